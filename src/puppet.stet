@@ -1,0 +1,130 @@
+// The puppet's skeleton, and where a pose puts each part of it.
+//
+// A pose holds only angles. Lengths are in millimeters and positions in micrometers, with x to the
+// right and y up from the floor.
+import math { tau }
+
+// A joint turns in whole steps of 1.5 degrees. A positive step is counterclockwise.
+pub const steps_per_turn = 240
+pub const micrometers_per_mm = 1000
+
+pub type Millimeters = Int where 0 <= it <= 1000
+
+// Each joint swings a limb that's `length` long. It's mounted on its parent's limb, `mount` from
+// the parent's pivot.
+pub table Joint | parent: Joint? | mount: Millimeters | length: Millimeters {
+  waist         | none           | 0                  | 60
+  chest         | :waist         | 60                 | 70
+  neck          | :chest         | 70                 | 40
+  shoulder      | :chest         | 50                 | 90
+  elbow         | :shoulder      | 90                 | 80
+  wrist         | :elbow         | 80                 | 50
+}
+
+pub const joint_count = 6
+
+// Whether this joint is attached beyond `other`, and so is carried along when that one turns.
+pub fn Joint.is_beyond(self, other: Joint) -> Bool {
+  match other {
+    :waist => self is not :waist
+    :chest => self is :neck | :shoulder | :elbow | :wrist
+    :shoulder => self is :elbow | :wrist
+    :elbow => self is :wrist
+    :neck | :wrist => false
+  }
+}
+
+pub data Point { x: Int, y: Int }
+
+pub fn Point.distance_squared(self, other: Point) -> Int {
+  (@x - other.x) * (@x - other.x) + (@y - other.y) * (@y - other.y)
+}
+
+// The waist is tied down here.
+pub const seat = Point { x: 150_000, y: 65_000 }
+
+// One millimeter along some heading, in micrometers.
+type Direction { x: Int, y: Int }
+  where -1000 <= x <= 1000 and -1000 <= y <= 1000 and 999 * 999 <= x * x + y * y <= 1001 * 1001
+
+fn direction_of(heading: Int) -> Direction {
+  radians = tau * F64(heading) / F64(steps_per_turn)
+  Direction {
+    x: (radians.cos() * 1000.0).round().to_int() else panic("a cosine is finite"),
+    y: (radians.sin() * 1000.0).round().to_int() else panic("a sine is finite"),
+  }
+}
+
+const directions: List<Direction> = List.filled_by(steps_per_turn, heading => direction_of(heading))
+
+pub fn Point.moved(self, heading: Int, distance: Millimeters) -> Point {
+  direction = directions[heading.floor_mod(steps_per_turn)]
+  Point { x: @x + direction.x * distance, y: @y + direction.y * distance }
+}
+
+// A limb as it stands on the stage. Its heading is in steps, where 0 points to the right.
+pub data Limb { pivot: Point, heading: Int, tip: Point }
+
+fn Limb.new(joint: Joint, pivot: Point, heading: Int) -> Limb {
+  Limb { pivot, heading, tip: pivot.moved(heading, joint.length) }
+}
+
+// Each joint's angle in steps, measured from its parent's limb. The waist's is from upright.
+pub data Pose { angles: [Int; joint_count] }
+
+pub fn Pose.angle(self, joint: Joint) -> Int { @angles[Int(joint)] }
+
+pub fn Pose.turned(self, joint: Joint, steps: Int) -> Pose {
+  var angles = @angles
+  angles[Int(joint)] += steps
+  Pose { angles }
+}
+
+pub fn Pose.limb(self, joint: Joint) -> Limb {
+  waist = Limb.new(:waist, seat, steps_per_turn / 4 + @angle(:waist))
+  chest = @attach(:chest, waist)
+  match joint {
+    :waist => waist
+    :chest => chest
+    :neck => @attach(:neck, chest)
+    :shoulder => @attach(:shoulder, chest)
+    :elbow => @attach(:elbow, @attach(:shoulder, chest))
+    :wrist => @attach(:wrist, @attach(:elbow, @attach(:shoulder, chest)))
+  }
+}
+
+fn Pose.attach(self, joint: Joint, parent: Limb) -> Limb {
+  Limb.new(joint, parent.pivot.moved(parent.heading, joint.mount), parent.heading + @angle(joint))
+}
+
+// Where the fingertips are.
+pub fn Pose.hand(self) -> Point { @limb(:wrist).tip }
+
+// Whether two points are `length` apart, to one part in a thousand.
+spec fn are_apart(a: Point, b: Point, length: Int) -> Bool {
+  squared = (a.x - b.x) * (a.x - b.x) + (a.y - b.y) * (a.y - b.y)
+  999 * 999 * length * length <= squared <= 1001 * 1001 * length * length
+}
+
+pub proof fn limbs_keep_their_lengths(pose: Pose, joint: Joint) {
+  claim are_apart(pose.limb(joint).pivot, pose.limb(joint).tip, joint.length)
+  claim if joint.parent is some(parent) {
+    are_apart(pose.limb(parent).pivot, pose.limb(joint).pivot, joint.mount)
+  }
+}
+
+pub proof fn a_turn_moves_only_what_is_beyond(pose: Pose, turned: Joint, steps: Int, other: Joint) {
+  // The joint's own pivot stays put, and so does every limb that doesn't hang from it.
+  claim pose.turned(turned, steps).limb(turned).pivot == pose.limb(turned).pivot
+  claim if other == turned or other.is_beyond(turned) {
+    pose.turned(turned, steps).limb(other).heading == pose.limb(other).heading + steps
+  } else {
+    pose.turned(turned, steps).limb(other) == pose.limb(other)
+  }
+}
+
+// `is_beyond` agrees with the table of parents.
+claim every joint: Joint, other: Joint {
+  joint.is_beyond(other)
+    == (joint.parent is some(parent) and (parent == other or parent.is_beyond(other)))
+}
