@@ -1,0 +1,81 @@
+// A shot as one pose for each frame, and how jerky its motion is.
+import ./puppet { Joint, Pose }
+
+pub const frame_count = 20
+
+// Frames count from 0 here, and from 1 on the screen.
+pub type FrameIndex = Int where 0 <= it < frame_count
+pub const last_frame = frame_count - 1
+
+// The puppet holds still before the first frame and after the last. So its motion is measured at
+// one more beat than there are frames: the stop at the end.
+pub type Beat = Int where 0 <= it <= frame_count
+
+pub data Film { poses: [Pose; frame_count] }
+
+pub fn Film.angle(self, joint: Joint, frame: FrameIndex) -> Int { @poses[frame].angle(joint) }
+
+// How many steps the joint has moved since the frame before.
+pub fn Film.turn(self, joint: Joint, beat: Beat) -> Int {
+  if beat == 0 or beat == frame_count { return 0 }
+  @angle(joint, beat) - @angle(joint, beat - 1)
+}
+
+// How much the joint's turn differs from the one before.
+pub fn Film.jerk(self, joint: Joint, beat: Beat) -> Int {
+  claim result == @second_difference(joint, beat).abs()
+
+  if beat == 0 { return 0 }
+  (@turn(joint, beat) - @turn(joint, beat - 1)).abs()
+}
+
+// A joint stays where it's put, so turning it in one frame turns it in all the later ones too.
+pub fn Film.turned_from(self, first: FrameIndex, joint: Joint, steps: Int) -> Film {
+  claim every frame in 0..frame_count {
+    result.poses[frame]
+      == if frame < first { @poses[frame] } else { @poses[frame].turned(joint, steps) }
+  }
+
+  var poses = @poses
+  for frame in first..frame_count { poses[frame] = poses[frame].turned(joint, steps) }
+  Film { poses }
+}
+
+// A jerk that's over the limit.
+pub data Jolt { joint: Joint, beat: Beat }
+
+// Returns the earliest jolt at or after the beat `first`.
+pub fn Film.first_jolt(self, first: Beat, limit: Int) -> Jolt? {
+  claim (result is none) == @is_smooth_from(first, limit)
+
+  for beat in first..frame_count + 1 {
+    invariant every done in first..beat { @is_smooth_at(done, limit) }
+
+    for at, joint in Joint.all {
+      invariant every done: Joint {
+        if Int(done) < at { @second_difference(done, beat).abs() <= limit }
+      }
+
+      if @jerk(joint, beat) > limit { return Jolt { joint, beat } }
+    }
+  }
+
+  none
+}
+
+spec fn Film.held_angle(self, joint: Joint, frame: Int) -> Int {
+  @poses[frame.clamp(0, last_frame)].angles[Int(joint)]
+}
+
+spec fn Film.second_difference(self, joint: Joint, beat: Int) -> Int {
+  @held_angle(joint, beat) - 2 * @held_angle(joint, beat - 1) + @held_angle(joint, beat - 2)
+}
+
+spec fn Film.is_smooth_at(self, beat: Int, limit: Int) -> Bool {
+  every joint: Joint { @second_difference(joint, beat).abs() <= limit }
+}
+
+// The limit on jerkiness, stated on the angles themselves.
+pub spec fn Film.is_smooth_from(self, first: Int, limit: Int) -> Bool {
+  every beat in first..frame_count + 1 { @is_smooth_at(beat, limit) }
+}
