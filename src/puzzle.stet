@@ -1,0 +1,106 @@
+// A shot that was knocked partway through, and what counts as repairing it.
+import ./film { Film, FrameIndex, Jolt, frame_count, last_frame }
+import ./puppet { Joint, Point, micrometers_per_mm }
+
+// The hand has reached the teacup if its fingertips end this close to the handle.
+pub const reach_mm = 3
+
+// The knock first shows in `frame`.
+pub data Bump { joint: Joint, frame: FrameIndex, steps: Int }
+
+// What the finished film has to do.
+pub data Goal {
+  // The frames before this one are already shot.
+  first_open: FrameIndex,
+  jerk_limit: Int,
+  teacup: Point,
+}
+
+pub type Flaw = jolt(Jolt) | miss
+
+pub fn Goal.is_reached_by(self, film: Film) -> Bool {
+  reach = reach_mm * micrometers_per_mm
+  film.poses[last_frame].hand().distance_squared(@teacup) <= reach * reach
+}
+
+// Returns why the film won't do, or none if it will.
+pub fn Goal.flaw(self, film: Film) -> Flaw? {
+  claim (result is none) == @is_met_by(film)
+
+  if film.first_jolt(@first_open, @jerk_limit) is some(jolt) { return :jolt(jolt) }
+  if @is_reached_by(film) { none } else { :miss }
+}
+
+spec fn Goal.is_hit_by(self, film: Film) -> Bool {
+  hand = film.poses[frame_count - 1].hand()
+  (hand.x - @teacup.x) * (hand.x - @teacup.x) + (hand.y - @teacup.y) * (hand.y - @teacup.y)
+    <= 3000 * 3000
+}
+
+pub spec fn Goal.is_met_by(self, film: Film) -> Bool {
+  film.is_smooth_from(@first_open, @jerk_limit) and @is_hit_by(film)
+}
+
+pub type Puzzle {
+  // The animator's intent, whose hand follows the graceful arc.
+  pub readonly plan: Film,
+  pub readonly bump: Bump,
+  // What's been shot, followed by what will be if nobody repairs it.
+  pub readonly knocked: Film,
+  pub readonly goal: Goal,
+  pub readonly known_repair: Film,
+}
+  // The known repair leaves the shot frames alone, is smooth and reaches the teacup.
+  claim every frame in 0..@goal.first_open { @known_repair.poses[frame] == @knocked.poses[frame] }
+  claim @goal.is_met_by(@known_repair)
+
+  // The plan was good, and one knock spoiled it. There's a shot frame on each side of the knock.
+  claim @plan.is_smooth_from(0, @goal.jerk_limit) and not @goal.is_hit_by(@knocked)
+  claim 1 <= @bump.frame < @goal.first_open - 1
+  claim every frame in 0..frame_count {
+    every joint: Joint {
+      @knocked.poses[frame].angles[Int(joint)]
+        == @plan.poses[frame].angles[Int(joint)]
+          + if joint == @bump.joint and frame >= @bump.frame { @bump.steps } else { 0 }
+    }
+  }
+
+// Puts the teacup where the plan ends, and knocks the puppet. Returns none if that doesn't make a
+// fair puzzle.
+pub fn Puzzle.of(plan: Film, bump: Bump, first_open: FrameIndex, jerk_limit: Int) -> Puzzle? {
+  if not 1 <= bump.frame < first_open - 1 { return none }
+  if plan.first_jolt(0, jerk_limit) is not none { return none }
+
+  goal = Goal { first_open, jerk_limit, teacup: plan.poses[last_frame].hand() }
+  knocked = plan.turned_from(bump.frame, bump.joint, bump.steps)
+  if goal.is_reached_by(knocked) { return none }
+
+  known_repair = try turn_back(knocked, bump, goal)
+  if goal.flaw(known_repair) is not none { return none }
+  Puzzle { plan, bump, knocked, goal, known_repair }
+}
+
+// Undoes the bump a step at a time. Each step goes in a frame that stays smooth, and of those, in
+// the one that has had the fewest. Returns none if the open frames can't hide them all.
+fn turn_back(knocked: Film, bump: Bump, goal: Goal) -> Film? {
+  claim if result is some(repair) {
+    every frame in 0..goal.first_open { repair.poses[frame] == knocked.poses[frame] }
+  }
+
+  step = -bump.steps.sign()
+  var repair = knocked
+  for _ in 0..bump.steps.abs() {
+    var best: (FrameIndex, Int)? = none
+    for frame in goal.first_open..frame_count {
+      used = (repair.turn(bump.joint, frame) - knocked.turn(bump.joint, frame)).abs()
+      if best is some((_, fewest)) and fewest <= used { continue }
+      tried = repair.turned_from(frame, bump.joint, step)
+      if tried.first_jolt(goal.first_open, goal.jerk_limit) is none { best = (frame, used) }
+    }
+
+    (chosen, _) = try best
+    repair = repair.turned_from(chosen, bump.joint, step)
+  }
+
+  repair
+}

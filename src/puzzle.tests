@@ -1,0 +1,55 @@
+import ./puppet { Pose, joint_count }
+
+const still = Film { poses: [Pose { angles: [0; joint_count] }; frame_count] }
+
+// The last five frames are open, which at a limit of 1 can hide 1 + 2 + 3 + 2 + 1 steps.
+fn knock(joint: Joint, frame: FrameIndex, steps: Int) -> Puzzle? {
+  Puzzle.of(still, Bump { joint, frame, steps }, 15, 1)
+}
+
+fn repair_turns(steps: Int) -> List<Int> {
+  puzzle = knock(:shoulder, 5, steps) else panic("there's no puzzle")
+  List.filled_by(5, offset => puzzle.known_repair.turn(:shoulder, 15 + offset))
+}
+
+test "the known repair is spread over the open frames" {
+  expect repair_turns(5) == [-1, -1, -1, -1, -1]
+  expect repair_turns(-9) == [1, 2, 3, 2, 1]
+}
+
+test "a knock that's too large to hide isn't a puzzle" { expect knock(:shoulder, 5, 10) is none }
+
+test "a knock that doesn't spoil the shot isn't a puzzle" {
+  expect knock(:neck, 5, 6) is none
+  expect knock(:shoulder, 5, 0) is none
+}
+
+test "the knock needs a shot frame on each side" {
+  frame = each(0..frame_count)
+  expect (knock(:elbow, frame, 6) is not none) == (1 <= frame <= 13)
+}
+
+test "a plan that jerks isn't a puzzle" {
+  plan = still.turned_from(2, :neck, 2)
+  expect Puzzle.of(plan, Bump { joint: :elbow, frame: 5, steps: 6 }, 15, 1) is none
+}
+
+test "a film that jolts or misses won't do" {
+  puzzle = knock(:elbow, 5, 6) else panic("there's no puzzle")
+  expect puzzle.goal.flaw(puzzle.knocked) == :miss
+  expect puzzle.goal.flaw(puzzle.knocked.turned_from(17, :elbow, -6))
+    == :jolt(Jolt { joint: :elbow, beat: 17 })
+  expect puzzle.goal.flaw(puzzle.known_repair) is none
+}
+
+test "the fingertips may end 3 mm from the handle, and no further" {
+  hand = still.poses[last_frame].hand()
+  goal = Goal {
+    first_open: 15,
+    jerk_limit: 1,
+    teacup: Point { x: hand.x + 1800, y: hand.y - 2400 },
+  }
+
+  expect goal.flaw(still) is none
+  expect Goal { ..goal, teacup: Point { x: hand.x + 1801, y: hand.y - 2400 } }.flaw(still) == :miss
+}
