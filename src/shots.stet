@@ -1,0 +1,94 @@
+// Makes up the puzzle for each numbered shot. The same number always gives the same puzzle.
+import math { tau }
+import random { Rng }
+import ./film { Film, FrameIndex, frame_count }
+import ./puppet { Joint, Pose, joint_count }
+import ./puzzle { Bump, Puzzle }
+
+pub type ShotNumber = Int where it >= 1, "shots are numbered from 1"
+
+// Each gesture begins at `start` and ends at the teacup. Halfway, `swing` takes it off the direct
+// route, which is what makes the arc. Both are in steps, in the order of `Joint`.
+pub table Gesture | title: Str               | start: [Int; joint_count] | swing: [Int; joint_count] {
+  hat             | "After a tip of the hat" | [6, 4, 4, -63, 60, 23]    | [0, 2, 4, 12, -6, 8]
+  lap             | "Up from the lap"        | [6, 2, -8, -118, 50, -7]  | [2, 0, 6, 6, 12, 12]
+  yawn            | "The end of a yawn"      | [8, 6, 12, -47, 22, 10]   | [-2, 2, 0, 5, -8, 10]
+  heart           | "Hand on heart"          | [5, 5, -6, -122, 86, 28]  | [2, 1, 6, 8, -4, -4]
+}
+
+const at_the_teacup = Pose { angles: [-6, -6, -2, -71, 30, -10] }
+
+// How far a joint's part in a gesture may vary, and the least that it's knocked by. Joints near the
+// hand have less leverage, so they get more of both.
+table leeway(joint: Joint) -> (Int, Int) {
+  :waist    => (2, 7)
+  :chest    => (2, 7)
+  :neck     => (4, 0)
+  :shoulder => (4, 8)
+  :elbow    => (6, 9)
+  :wrist    => (6, 12)
+}
+
+const knock_spread = 4
+
+data Difficulty { suspects: List<Joint>, first_open: FrameIndex, jerk_limit: Int }
+
+// The neck is never a suspect, since it can't move the hand.
+const every_suspect: List<Joint> = [:waist, :chest, :shoulder, :elbow, :wrist]
+
+table difficulty(number: ShotNumber) -> Difficulty {
+  1     => Difficulty { suspects: [:shoulder], first_open: 10, jerk_limit: 2 }
+  2     => Difficulty { suspects: [:chest, :elbow], first_open: 11, jerk_limit: 2 }
+  3..=5 => Difficulty { suspects: every_suspect, first_open: 11, jerk_limit: 1 }
+  6..=9 => Difficulty { suspects: every_suspect, first_open: 12, jerk_limit: 1 }
+  else  => Difficulty { suspects: every_suspect, first_open: 13, jerk_limit: 1 }
+}
+
+// Before this frame the puppet has hardly moved, so there's no trail to break.
+const earliest_bump = 3
+
+pub fn gesture(number: ShotNumber) -> Gesture { Gesture.all[(number - 1) % Gesture.all.size] }
+
+pub fn puzzle_for(number: ShotNumber) -> Puzzle {
+  var rng = random.new(number)
+  level = difficulty(number)
+
+  // This is chosen just once, or the joints that are easy to repair would come up most often.
+  joint = rng.choice(level.suspects) else panic("every level has a suspect")
+  loop {
+    plan = choreograph(edit rng, gesture(number))
+    size = leeway(joint).1 + rng.between(0, knock_spread)
+    bump = Bump {
+      joint,
+      frame: rng.between(earliest_bump, level.first_open - 2),
+      steps: if rng.chance(0.5) { size } else { -size },
+    }
+
+    if Puzzle.of(plan, bump, level.first_open, level.jerk_limit) is some(made) { return made }
+  }
+}
+
+fn choreograph(edit rng: Rng, chosen: Gesture) -> Film {
+  var plan = Film { poses: [Pose { angles: chosen.start }; frame_count] }
+  for at, joint in Joint.all {
+    play = leeway(joint).0
+    plan = plan.turned_from(0, joint, rng.between(-play, play))
+    travel = at_the_teacup.angle(joint) + rng.between(-play, play) - plan.angle(joint, 0)
+    swing = chosen.swing[at] + rng.between(-play, play)
+    for frame in 1..frame_count {
+      plan = plan.turned_from(frame, joint, eased_turn(travel, swing, frame))
+    }
+  }
+
+  plan
+}
+
+// One frame's part of a move that eases in and out. Rounding the turns, and not the angles, keeps
+// them from flickering between two sizes. The move then ends only near its mark, which is fine,
+// since the teacup is put wherever the hand ends.
+fn eased_turn(travel: Int, swing: Int, frame: FrameIndex) -> Int {
+  rate = tau / F64(2 * frame_count)
+  phase = rate * F64(frame)
+  turn = rate * (F64(travel) / 2.0 * phase.sin() + F64(swing) * (2.0 * phase).sin())
+  turn.round().to_int() else panic("a turn is finite")
+}

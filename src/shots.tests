@@ -1,0 +1,71 @@
+import ./film { last_frame }
+
+// The `model_` functions restate the rules plainly, with none of the game's own geometry.
+fn model_hand(pose: Pose) -> (F64, F64) {
+  var x = 0.0, y = 0.0, degrees = 90.0
+  for (at, length) in [(0, 60.0), (1, 50.0), (3, 90.0), (4, 80.0), (5, 50.0)] {
+    degrees += 1.5 * F64(pose.angles[at])
+    x += length * degrees.to_radians().cos()
+    y += length * degrees.to_radians().sin()
+  }
+
+  (x, y)
+}
+
+fn model_gap(a: Pose, b: Pose) -> F64 {
+  (ax, ay) = model_hand(a)
+  (bx, by) = model_hand(b)
+  ((ax - bx).powi(2) + (ay - by).powi(2)).sqrt()
+}
+
+// The places where a joint's speed changes by more than `limit`, as (joint, frame).
+fn model_jolts(film: Film, limit: Int) -> List<(Int, Int)> {
+  var jolts = List<(Int, Int)>()
+  for joint in 0..joint_count {
+    var angle = film.poses[0].angles[joint], speed = 0
+    for frame in 1..=frame_count {
+      next = film.poses[min(frame, last_frame)].angles[joint]
+      if (next - angle - speed).abs() > limit { jolts.push((joint, frame)) }
+      (angle, speed) = (next, next - angle)
+    }
+  }
+
+  jolts
+}
+
+fn check_shot(number: ShotNumber) {
+  made = puzzle_for(number)
+  bump = made.bump
+  open = made.goal.first_open
+  end = made.plan.poses[last_frame]
+
+  // The knock is the only jolt, before the repair and after it.
+  knock: List<(Int, Int)> = [(Int(bump.joint), bump.frame), (Int(bump.joint), bump.frame + 1)]
+  expect model_jolts(made.knocked, made.goal.jerk_limit) == knock
+  expect model_jolts(made.known_repair, made.goal.jerk_limit) == knock
+  expect made.known_repair.poses[..open] == made.knocked.poses[..open]
+  expect model_gap(made.known_repair.poses[last_frame], end) < 0.001
+
+  // It's large enough to see, both as it happens and at the teacup. A dot on the smallest screen
+  // is about 6 mm.
+  expect model_gap(made.knocked.poses[bump.frame], made.plan.poses[bump.frame]) >= 12.0
+  expect model_gap(made.knocked.poses[last_frame], end) >= 12.0
+}
+
+test "each of the first 1,000 shots is fair and can be repaired" {
+  for number in 1..=1000 { check_shot(number) }
+}
+
+test "so is any other" (number: ShotNumber) { check_shot(number) }
+
+test "a number always gives the same puzzle" {
+  expect puzzle_for(7).knocked == puzzle_for(7).knocked
+  expect puzzle_for(7).knocked != puzzle_for(11).knocked
+}
+
+test "every suspect is the culprit about as often as the others" {
+  culprits = List.filled_by(500, at => puzzle_for(at + 10).bump.joint)
+  for joint in every_suspect {
+    expect 70 <= culprits.count(culprit => culprit == joint) <= 130
+  }
+}
