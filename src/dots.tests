@@ -1,0 +1,37 @@
+const plain = Style {}
+
+fn at(x: Int, y: Int) -> Dot { Dot { x: F64(x), y: F64(y) } }
+
+fn Picture.text(self) -> Text {
+  var frame = Frame.new((@columns, @rows))
+  @paint(edit frame)
+  Text(frame.text().trim_end())
+}
+
+test "a line sets one dot in each row that it crosses" {
+  var picture = Picture.new(2, 1)
+  picture.line(at(0, 0), at(3, 3), plain)
+  expect picture.text() == "⠑⢄"
+}
+
+test "a bar is filled and a ring is hollow" {
+  var picture = Picture.new(4, 1)
+  picture.bar(at(1, 1), at(2, 1), 1.0, plain)
+  picture.ring(at(6, 1), 1.0, plain)
+  expect picture.text() == "⠺⠗⠸⠽"
+}
+
+test "a dot in another style takes over its cell" {
+  var picture = Picture.new(2, 1)
+  picture.line(at(0, 0), at(3, 0), plain)
+  picture.dot(at(3, 3), Style { color: :red })
+  expect picture.text() == "⠉⢀"
+}
+
+test "what's off the picture is left out" {
+  var picture = Picture.new(2, 1)
+  picture.line(at(-9, 0), at(9, 0), plain)
+  picture.bar(at(-5, -5), at(9, -5), 2.0, plain)
+  picture.dot(at(4, 2), plain)
+  expect picture.text() == "⠉⠉"
+}
