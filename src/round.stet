@@ -1,0 +1,89 @@
+// One puzzle as it's played: find the bump, repair the open frames, and shoot them.
+import ./film { Film, FrameIndex, frame_count }
+import ./puppet { Joint }
+import ./puzzle { Flaw, Puzzle }
+
+pub type Phase = finding | repairing | wrapped
+
+pub type Round {
+  pub readonly puzzle: Puzzle,
+  pub readonly film: Film,
+  pub readonly phase: Phase = :finding,
+  pub readonly wrong_guesses: Int = 0,
+}
+  // Frames that are already shot never change. Once the round is wrapped, that's all of them.
+  claim every frame in 0..@puzzle.goal.first_open {
+    @film.poses[frame] == @puzzle.knocked.poses[frame]
+  }
+  claim every method {
+    identical(@puzzle, old @puzzle)
+      and if old @phase is :wrapped { @phase is :wrapped and @film == old @film }
+  }
+
+  // Only a film that's smooth and reaches the teacup is ever wrapped.
+  claim if @phase is :wrapped { @puzzle.goal.is_met_by(@film) }
+
+pub fn Round.new(take puzzle: Puzzle) -> Round { Round { film: puzzle.knocked, puzzle } }
+
+pub fn Round.is_shot(self, frame: FrameIndex) -> Bool {
+  frame < @puzzle.goal.first_open or @phase is :wrapped
+}
+
+// There's nothing to see of the open frames until the player starts to pose them.
+pub fn Round.last_visible(self) -> FrameIndex {
+  if @phase is :finding { @puzzle.goal.first_open - 1 } else { frame_count - 1 }
+}
+
+// A joint that was `carried` is beyond the one that was knocked. An `unmoved` one wasn't disturbed.
+pub type Verdict = found | wrong_frame | carried | unmoved
+
+pub fn Round.accuse(edit self, joint: Joint, frame: FrameIndex) -> Verdict {
+  require @phase is :finding
+  claim (result is :found) == (joint == @puzzle.bump.joint and frame == @puzzle.bump.frame)
+  claim @phase == if result is :found { Phase.repairing } else { Phase.finding }
+
+  bump = @puzzle.bump
+  if joint == bump.joint and frame == bump.frame {
+    @phase = :repairing
+    return :found
+  }
+
+  @wrong_guesses += 1
+  if joint == bump.joint {
+    :wrong_frame
+  } else if joint.is_beyond(bump.joint) {
+    :carried
+  } else {
+    :unmoved
+  }
+}
+
+// The player's correction to this joint in this frame.
+pub fn Round.nudge_at(self, joint: Joint, frame: FrameIndex) -> Int {
+  @film.turn(joint, frame) - @puzzle.knocked.turn(joint, frame)
+}
+
+// Turns a joint in this frame and those after it. Returns false if the frame can't be changed.
+pub fn Round.nudge(edit self, joint: Joint, frame: FrameIndex, steps: Int) -> Bool {
+  claim result == (@phase is :repairing and frame >= @puzzle.goal.first_open)
+  claim @film == if result { (old @film).turned_from(frame, joint, steps) } else { old @film }
+
+  if @phase is not :repairing or @is_shot(frame) { return false }
+  @film = @film.turned_from(frame, joint, steps)
+  true
+}
+
+pub fn Round.clear_nudges(edit self) {
+  if @phase is :repairing { @film = @puzzle.knocked }
+}
+
+// Shoots the open frames, unless there's a flaw, which it returns.
+pub fn Round.shoot(edit self) -> Flaw? {
+  require @phase is :repairing
+  claim (result is none) == @puzzle.goal.is_met_by(@film)
+  claim (result is none) == (@phase is :wrapped) and @film == old @film
+
+  flaw = @puzzle.goal.flaw(@film)
+  if flaw is none { @phase = :wrapped }
+  flaw
+}

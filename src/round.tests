@@ -1,0 +1,59 @@
+import ./film { Jolt }
+import ./puppet { Pose, joint_count }
+import ./puzzle { Bump }
+
+// The shoulder of a puppet that's standing still is knocked by 4 steps in frame 5.
+fn new_round() -> Round {
+  still = Film { poses: [Pose { angles: [0; joint_count] }; frame_count] }
+  bump = Bump { joint: :shoulder, frame: 5, steps: 4 }
+  Round.new(Puzzle.of(still, bump, 12, 1) else panic("there's no puzzle"))
+}
+
+fn solved_mystery() -> Round {
+  var round = new_round()
+  expect round.accuse(:shoulder, 5) == :found
+  round
+}
+
+test "a wrong guess is counted, and told why it's wrong" {
+  var round = new_round()
+  expect round.accuse(:wrist, 5) == :carried and round.accuse(:elbow, 2) == :carried
+  expect round.accuse(:chest, 5) == :unmoved and round.accuse(:neck, 5) == :unmoved
+  expect round.accuse(:shoulder, 6) == :wrong_frame
+  expect round.phase is :finding and round.wrong_guesses == 5 and round.last_visible() == 11
+  expect round.accuse(:shoulder, 5) == :found
+  expect round.phase is :repairing and round.wrong_guesses == 5 and round.last_visible() == 19
+}
+
+test "nothing can be nudged until the bump is found" {
+  var round = new_round()
+  expect not round.nudge(:shoulder, 15, -1) and round.film == round.puzzle.knocked
+}
+
+test "only the open frames can be nudged" {
+  frame = each(0..frame_count)
+  var round = solved_mystery()
+  expect round.nudge(:shoulder, frame, -1) == (frame >= 12)
+  expect round.nudge_at(:shoulder, frame) == if frame >= 12 { -1 } else { 0 }
+}
+
+test "a correction made all at once is refused, and one that's spread out is shot" {
+  var round = solved_mystery()
+  expect round.shoot() == :miss
+  expect round.nudge(:shoulder, 12, -4)
+  expect round.shoot() == :jolt(Jolt { joint: :shoulder, beat: 12 })
+
+  round.clear_nudges()
+  for frame in 12..16 { expect round.nudge(:shoulder, frame, -1) }
+  expect round.shoot() is none and round.phase is :wrapped
+
+  finished = round.film
+  round.clear_nudges()
+  expect not round.nudge(:shoulder, 19, 1) and round.film == finished
+}
+
+test "the repair may use a joint that wasn't knocked" {
+  var round = solved_mystery()
+  for frame in 12..19 { expect round.nudge(:elbow, frame, -1) }
+  expect round.shoot() is none
+}
