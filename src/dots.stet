@@ -16,9 +16,14 @@ const dot_bits: [[u8; dots_across]; dots_down] = [
   [0x40, 0x80],
 ]
 
-type Cell { bits: u8 = 0, style: Style = Style {} }
+type Cell { bits: u8 = 0, style: Style = Style {}, layer: Int = 0 }
 
-pub type Picture { pub readonly columns: Size, pub readonly rows: Size, cells: List<Cell> }
+pub type Picture {
+  pub readonly columns: Size,
+  pub readonly rows: Size,
+  cells: List<Cell>,
+  layer: Int = 0,
+}
 
 pub fn Picture.new(columns: Size, rows: Size) -> Picture {
   Picture { columns, rows, cells: List.filled(columns * rows, Cell {}) }
@@ -31,12 +36,15 @@ pub fn Dot.cell(self) -> (Int, Int) {
   (whole(@x).floor_div(dots_across), whole(@y).floor_div(dots_down))
 }
 
-// A cell has just one style, so a dot in a new style wipes the others. Otherwise a ghost would
-// take on the color of the puppet in front of it.
+// A cell has just one style, which is its latest dot's. So a dot wipes its cell of earlier layers,
+// or what's behind the puppet would take on the puppet's color.
+pub fn Picture.start_layer(edit self) { @layer += 1 }
+
 fn Picture.set(edit self, x: Int, y: Int, style: Style) {
   if not (0 <= x < @columns * dots_across and 0 <= y < @rows * dots_down) { return }
   edit cell = @cells[y / dots_down * @columns + x / dots_across]
-  if cell.style != style { cell = Cell { style } }
+  if cell.layer != @layer { cell = Cell { layer: @layer } }
+  cell.style = style
   cell.bits |= dot_bits[y % dots_down][x % dots_across]
 }
 

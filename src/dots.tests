@@ -21,11 +21,13 @@ test "a bar is filled and a ring is hollow" {
   expect picture.text() == "⠺⠗⠸⠽"
 }
 
-test "a dot in another style takes over its cell" {
+test "a dot joins those of its own layer, and wipes those of an earlier one" {
   var picture = Picture.new(2, 1)
   picture.line(at(0, 0), at(3, 0), plain)
+  picture.dot(at(0, 3), Style { color: :red })
+  picture.start_layer()
   picture.dot(at(3, 3), Style { color: :red })
-  expect picture.text() == "⠉⢀"
+  expect picture.text() == "⡉⢀"
 }
 
 test "what's off the picture is left out" {

@@ -1,0 +1,107 @@
+// How the puppet and its set look.
+import extra/tui { Style }
+import ./camera { Camera }
+import ./dots { Picture }
+import ./palette
+import ./puppet { Joint, Limb, Millimeters, Point, Pose, micrometers_per_mm, seat, steps_per_turn }
+
+// A picture, and the camera that it's seen through.
+pub data Scene { picture: Picture, camera: Camera }
+
+// Joins the points with a thin line.
+pub fn Scene.path(edit self, points: [Point], style: Style) {
+  for at in 1..points.size {
+    @picture.line(@camera.dot(points[at - 1]), @camera.dot(points[at]), style)
+  }
+}
+
+// However far off the camera is, a bar is thick enough to have no gaps.
+fn Scene.bar(edit self, from: Point, to: Point, radius: Millimeters, style: Style) {
+  @picture.bar(@camera.dot(from), @camera.dot(to), max(@camera.span(radius), 0.75), style)
+}
+
+fn offset(origin: Point, x: Int, y: Int) -> Point {
+  Point { x: origin.x + x * micrometers_per_mm, y: origin.y + y * micrometers_per_mm }
+}
+
+// An outline whose corners are given in millimeters from `origin`.
+fn Scene.outline(edit self, origin: Point, corners: [(Int, Int)], style: Style) {
+  @path(corners.map(((x, y)) => offset(origin, x, y)), style)
+}
+
+// A point on the head, measured up the neck and then toward the face.
+fn on_head(neck: Limb, up: Millimeters, forward: Int) -> Point {
+  side = neck.heading - forward.sign() * steps_per_turn / 4
+  neck.pivot.moved(neck.heading, up).moved(side, forward.abs())
+}
+
+// The points that a camera has to take in to show the whole set.
+pub fn set_extent(teacup: Point) -> List<Point> { [offset(seat, -35, -35), offset(teacup, 85, 0)] }
+
+pub fn puppet_extent(pose: Pose) -> List<Point> {
+  neck = pose.limb(:neck)
+  [pose.hand(), on_head(neck, 88, -18), on_head(neck, 88, 18), on_head(neck, 56, -34)]
+}
+
+// Draws the stool, the legs, which never move, and the table. `teacup` is the edge of the handle.
+pub fn Scene.set(edit self, teacup: Point) {
+  @picture.start_layer()
+  @outline(seat, [(-30, -65), (-22, -16), (22, -16), (30, -65)], palette.furniture)
+  @outline(seat, [(-32, -16), (32, -16)], palette.furniture)
+  @bar(seat, offset(seat, 72, -4), 9, palette.coat)
+  @bar(offset(seat, 72, -4), offset(seat, 84, -58), 7, palette.coat)
+  @bar(offset(seat, 84, -60), offset(seat, 108, -60), 5, palette.coat)
+
+  stem_top = offset(teacup, 36, -30)
+  foot = Point { x: stem_top.x, y: 0 }
+  @outline(stem_top, [(-48, 0), (48, 0)], palette.furniture)
+  @path([stem_top, foot], palette.furniture)
+  @outline(foot, [(-28, 0), (0, 16), (28, 0)], palette.furniture)
+
+  @outline(teacup, [(14, 9), (4, 9), (0, 0), (6, -8), (16, -10)], palette.china)
+  @outline(
+    teacup,
+    [(14, 16), (60, 16), (58, -6), (48, -22), (26, -22), (16, -6), (14, 16)],
+    palette.china,
+  )
+}
+
+table thickness(joint: Joint) -> Millimeters {
+  :waist or :chest    => 12
+  :shoulder or :elbow => 6
+  :neck or :wrist     => 4
+}
+
+// Draws the puppet, and picks out the limb that `chosen` swings.
+pub fn Scene.puppet(edit self, pose: Pose, chosen: Joint?) {
+  @picture.start_layer()
+  for joint in Joint.all {
+    limb = pose.limb(joint)
+    usual = if joint is :waist | :chest { palette.coat } else { palette.wood }
+    style = if chosen == joint { palette.chosen } else { usual }
+    match joint {
+      :neck => @head(limb, style)
+      :wrist => @hand(limb, style)
+      else => @bar(limb.pivot, limb.tip, thickness(joint), style)
+    }
+  }
+}
+
+fn Scene.hand(edit self, wrist: Limb, style: Style) {
+  palm = wrist.pivot.moved(wrist.heading, 16)
+  @bar(wrist.pivot, palm, thickness(:elbow), style)
+  @bar(palm, wrist.tip, thickness(:wrist), style)
+  @path([palm, palm.moved(wrist.heading + steps_per_turn / 7, 22)], style)
+}
+
+fn Scene.head(edit self, neck: Limb, style: Style) {
+  @bar(neck.pivot, on_head(neck, 10, 0), thickness(:neck), style)
+  @picture.ring(@camera.dot(on_head(neck, 36, 0)), @camera.span(24), style)
+  @picture.dot(@camera.dot(on_head(neck, 38, 10)), style)
+  @path([on_head(neck, 34, 24), on_head(neck, 32, 42)], style)
+
+  @path([on_head(neck, 56, -34), on_head(neck, 56, 34)], palette.coat)
+  for up in 60..=84 by 4 {
+    @bar(on_head(neck, up, -14), on_head(neck, up, 14), 4, palette.coat)
+  }
+}
