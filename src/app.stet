@@ -1,8 +1,11 @@
 // What the player is looking at, and what she can do. This module knows nothing about the screen.
 import ./film { FrameIndex }
-import ./puppet { Joint, Pose, joint_count }
+import ./puppet { Joint, Point, Pose, joint_count }
 import ./round { Round }
 import ./shots { ShotNumber }
+
+// How many frames on each side of the current one show as ghosts.
+pub type GhostDepth = Int where 0 <= it <= 2
 
 pub type App {
   pub readonly number: ShotNumber,
@@ -10,6 +13,10 @@ pub type App {
   pub readonly frame: FrameIndex,
   pub readonly joint: Joint = :wrist,
   pub readonly is_playing: Bool = false,
+  pub readonly ghost_depth: GhostDepth = 1,
+  // These joints show their trails even when another is chosen.
+  pub readonly pinned: Set<Joint> = Set(),
+  pub readonly is_close_up: Bool = false,
 }
 
 pub fn App.new(number: ShotNumber) -> App {
@@ -34,3 +41,28 @@ pub fn App.toggle_playback(edit self) { @is_playing = not @is_playing }
 pub fn App.play_next_frame(edit self) {
   @frame = if @frame == @round.last_visible() { 0 } else { @frame + 1 }
 }
+
+pub fn App.cycle_ghosts(edit self) { @ghost_depth = (@ghost_depth + 1) % 3 }
+
+// The neighboring frames that show as ghosts, with the furthest first.
+pub fn App.ghosts(self) -> List<FrameIndex> {
+  var frames = List<FrameIndex>()
+  for distance in reverse 1..=@ghost_depth {
+    if @frame - distance >= 0 { frames.push(@frame - distance) }
+    if @frame + distance <= @round.last_visible() { frames.push(@frame + distance) }
+  }
+
+  frames
+}
+
+// A joint's trail follows the far end of the limb that it swings, since a knock doesn't move its
+// own pivot. So the culprit is the joint nearest the waist whose trail is broken.
+pub fn App.trail(self, joint: Joint) -> List<Point> {
+  @round.film.poses[..@round.last_visible() + 1].map(pose => pose.limb(joint).tip)
+}
+
+pub fn App.toggle_pin(edit self) {
+  if @pinned.has(@joint) { _ = @pinned.swap_remove(@joint) } else { @pinned.add(@joint) }
+}
+
+pub fn App.toggle_close_up(edit self) { @is_close_up = not @is_close_up }

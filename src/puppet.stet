@@ -40,6 +40,12 @@ pub fn Point.distance_squared(self, other: Point) -> Int {
   (@x - other.x) * (@x - other.x) + (@y - other.y) * (@y - other.y)
 }
 
+// Rounded up, so that a distance that's over a limit never reads as within it.
+pub fn Point.mm_to(self, other: Point) -> Int {
+  squared = @distance_squared(other)
+  if squared == 0 { 0 } else { (squared - 1).isqrt() / micrometers_per_mm + 1 }
+}
+
 // The waist is tied down here.
 pub const seat = Point { x: 150_000, y: 65_000 }
 

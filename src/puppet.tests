@@ -32,3 +32,9 @@ test "the hand is where plain trigonometry puts it" (angles: [i16; joint_count])
   expect (F64(pose.hand().x) / 1000.0 - x).abs() < 0.2
   expect (F64(pose.hand().y) / 1000.0 - y).abs() < 0.2
 }
+
+test "a distance in millimeters is rounded up" {
+  origin = Point { x: 0, y: 0 }
+  expect origin.mm_to(origin) == 0 and origin.mm_to(Point { x: 1, y: 0 }) == 1
+  expect origin.mm_to(Point { x: -3000, y: 0 }) == 3 and origin.mm_to(Point { x: 3000, y: 1 }) == 4
+}

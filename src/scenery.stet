@@ -105,3 +105,18 @@ fn Scene.head(edit self, neck: Limb, style: Style) {
     @bar(on_head(neck, up, -14), on_head(neck, up, 14), 4, palette.coat)
   }
 }
+
+// Draws the puppet in thin lines, for a ghost or a close-up.
+pub fn Scene.wire(edit self, pose: Pose, style: Style) {
+  @picture.start_layer()
+  for joint in Joint.all {
+    limb = pose.limb(joint)
+    @path([limb.pivot, limb.tip], style)
+  }
+}
+
+// Marks each point with a bead, so that the gaps show how far it moved in each frame.
+pub fn Scene.beads(edit self, points: [Point], style: Style) {
+  @picture.start_layer()
+  for point in points { @bar(point, point, 3, style) }
+}

@@ -3,6 +3,7 @@ import extra/tui { Frame }
 import ./app { App }
 import ./camera { Camera }
 import ./dots { Picture }
+import ./film { FrameIndex }
 import ./palette
 import ./puzzle { Puzzle }
 import ./scenery { Scene }
@@ -16,11 +17,53 @@ fn wide_camera(puzzle: Puzzle, picture: Picture) -> Camera {
 }
 
 pub fn draw(edit frame: Frame, state: App) {
+  if state.is_close_up { draw_close_up(edit frame, state) } else { draw_wide(edit frame, state) }
+}
+
+fn draw_background(edit scene: Scene, state: App) {
   puzzle = state.round.puzzle
-  picture = Picture.new(frame.columns, frame.rows)
-  var scene = Scene { camera: wide_camera(puzzle, picture), picture }
   scene.path(puzzle.plan.poses.map(pose => pose.hand()), palette.chalk)
   scene.set(puzzle.goal.teacup)
+  for ghost in state.ghosts() {
+    style = if ghost < state.frame { palette.earlier } else { palette.later }
+    scene.wire(state.round.film.poses[ghost], style)
+  }
+}
+
+fn draw_wide(edit frame: Frame, state: App) {
+  picture = Picture.new(frame.columns, frame.rows)
+  var scene = Scene { camera: wide_camera(state.round.puzzle, picture), picture }
+  draw_background(edit scene, state)
   scene.puppet(state.pose(), state.joint)
+  for joint in state.pinned { scene.beads(state.trail(joint), palette.pinned_trail) }
+  scene.beads(state.trail(state.joint), palette.trail)
   scene.picture.paint(edit frame)
+}
+
+// Fills the stage with the chosen joint's trail, and numbers its frames.
+fn draw_close_up(edit frame: Frame, state: App) {
+  trail = state.trail(state.joint)
+  picture = Picture.new(frame.columns, frame.rows)
+  var scene = Scene { camera: Camera.fitting(trail, 7, picture), picture }
+  draw_background(edit scene, state)
+  scene.wire(state.pose(), palette.wood)
+  scene.picture.start_layer()
+  for joint in state.pinned { scene.path(state.trail(joint), palette.pinned_trail) }
+  scene.path(trail, palette.trail_line)
+  scene.path(trail[max(state.frame - 1, 0)..state.frame + 1], palette.trail)
+  scene.picture.paint(edit frame)
+  number_frames(edit frame, trail.map(point => scene.camera.dot(point).cell()), state.frame)
+}
+
+// A number is left out if it would run into another. The current frame's always shows.
+fn number_frames(edit frame: Frame, cells: [(Int, Int)], current: FrameIndex) {
+  var taken = Set<(Int, Int)>()
+  for index in List.filled_by(cells.size, at => at).sorted_by(at => (at - current).abs()) {
+    (column, row) = cells[index]
+    number = "{index + 1}"
+    wanted = List.filled_by(number.size, at => (column + at, row))
+    if wanted.any(cell => taken.has(cell)) { continue }
+    for at in -1..=number.size { taken.add((column + at, row)) }
+    frame.put(column, row, number, if index == current { palette.cursor } else { palette.trail })
+  }
 }

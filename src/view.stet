@@ -1,5 +1,6 @@
 // What the screen shows, and what each key does.
 import extra/term_ui as ui
+import extra/tui { Run }
 import ./app { App }
 import ./film { frame_count }
 import ./palette
@@ -37,6 +38,9 @@ fn handle_keys(edit state: App) {
   if ui.is_pressed(:up) { state.choose_joint(-1) }
   if ui.is_pressed(:down) { state.choose_joint(1) }
   if ui.is_pressed(:char(' ')) { state.toggle_playback() }
+  if ui.is_pressed(:char('g')) { state.cycle_ghosts() }
+  if ui.is_pressed(:char('t')) { state.toggle_pin() }
+  if ui.is_pressed(:char('z')) { state.toggle_close_up() }
   if state.is_playing and ui.every("playback", frame_time) { state.play_next_frame() }
 }
 
@@ -49,7 +53,10 @@ fn screen(state: App) {
     })
 
     ui.canvas(height: :fixed(1), (edit frame) => sheet.draw(edit frame, state))
-    ui.label("←→ frame  ↑↓ joint  Space play  q quit", style: palette.muted)
+    ui.label(
+      "←→ frame  ↑↓ joint  Space play  g ghosts  t pin trail  z zoom  q quit",
+      style: palette.muted,
+    )
   })
 }
 
@@ -72,12 +79,37 @@ table branch(joint: Joint) -> Str {
 
 fn sidebar(state: App) {
   ui.label("")
-  for joint in Joint.all {
-    is_chosen = joint == state.joint
-    marker = if is_chosen { "▸" } else { " " }
-    ui.label(
-      "{marker} {branch(joint)}{joint.name}",
-      style: if is_chosen { palette.chosen } else { palette.plain },
-    )
-  }
+  for joint in Joint.all { joint_row(state, joint) }
+  ui.label("")
+  gauge(state)
+  ghost_legend(state)
+}
+
+fn joint_row(state: App, joint: Joint) {
+  is_chosen = joint == state.joint
+  name_style = if is_chosen { palette.chosen } else { palette.plain }
+  ui.styled_text(
+    runs: [
+      Run { text: if is_chosen { "▸ " } else { "  " }, style: palette.chosen },
+      Run { text: branch(joint), style: palette.muted },
+      Run { text: joint.name, style: name_style },
+      Run { text: if state.pinned.has(joint) { " ∴" } else { "" }, style: palette.pinned_trail },
+    ],
+    wraps: false,
+  )
+}
+
+// How far the chosen trail has come since the frame before.
+fn gauge(state: App) {
+  trail = state.trail(state.joint)
+  moved = trail[state.frame].mm_to(trail[max(state.frame - 1, 0)])
+  ui.label("trail moved {moved} mm", style: palette.trail)
+}
+
+fn ghost_legend(state: App) {
+  if state.ghost_depth == 0 { return ui.label("no ghosts", style: palette.muted) }
+  ui.row(gap: 2, () => {
+    ui.label("{state.ghost_depth} before", style: palette.earlier)
+    ui.label("{state.ghost_depth} after", style: palette.later)
+  })
 }

@@ -1,5 +1,5 @@
 // A Session runs the view with no terminal.
-import extra/tui { Frame }
+import extra/tui { Frame, Style }
 import ./shots { ShotNumber }
 
 const up = "\x1b[A"
@@ -67,4 +67,42 @@ test "a small terminal is asked to grow, and takes only q" {
   expect player.press(left).contains("80 by 24") and player.state.frame == 9
   _ = player.press("q")
   expect player.session.has_quit()
+}
+
+// Whether anything on the stage is drawn in this style.
+fn Player.sees(edit self, style: Style) -> Bool {
+  @look()
+    .runs()
+    .any(row => row.any(run => run.style == style and run.text.chars.any(c => c is '⠁'..='⣿')))
+}
+
+test "g goes through one ghost on each side, two and none" {
+  var player = Player.new(1)
+  _ = player.press(left.repeat(3))
+  expect player.state.ghosts() == [5, 7]
+  expect player.sees(palette.earlier) and player.sees(palette.later)
+  expect player.press("g").contains("2 before") and player.state.ghosts() == [4, 8, 5, 7]
+  expect player.press("g").contains("no ghosts")
+  expect not player.sees(palette.earlier) and not player.sees(palette.later)
+}
+
+test "ghosts and trails don't give away frames that aren't shot" {
+  var player = Player.new(1)
+  expect player.state.ghosts() == [8] and player.state.trail(:wrist).size == 10
+  _ = player.press(home)
+  expect player.state.ghosts() == [1]
+}
+
+test "a pinned trail stays when another joint is chosen" {
+  var player = Player.new(1)
+  expect player.press("t" + up).contains("wrist ∴")
+  expect player.sees(palette.trail) and player.sees(palette.pinned_trail)
+  expect not player.press(down + "t" + up).contains("∴") and not player.sees(palette.pinned_trail)
+}
+
+test "a close-up of any trail numbers the current frame" {
+  var player = Player.new(each(1..=4))
+  _ = player.press("z" + home + right.repeat(6) + up.repeat(each(0..6)))
+  stage_rows = player.look().runs()[1..18]
+  expect stage_rows.any(row => row.any(run => run.style == palette.cursor and run.text == "7"))
 }
