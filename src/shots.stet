@@ -10,7 +10,7 @@ pub type ShotNumber = Int where it >= 1, "shots are numbered from 1"
 // Each gesture begins at `start` and ends at the teacup. Halfway, `swing` takes it off the direct
 // route, which is what makes the arc. Both are in steps, in the order of `Joint`.
 pub table Gesture | title: Str               | start: [Int; joint_count] | swing: [Int; joint_count] {
-  hat             | "After a tip of the hat" | [6, 4, 4, -63, 60, 23]    | [0, 2, 4, 12, -6, 8]
+  hat             | "After a tip of the hat" | [6, 4, 4, -63, 60, 23]    | [0, 0, 4, 3, -8, -4]
   lap             | "Up from the lap"        | [6, 2, -8, -118, 50, -7]  | [2, 0, 6, 6, 12, 12]
   yawn            | "The end of a yawn"      | [8, 6, 12, -47, 22, 10]   | [-2, 2, 0, 5, -8, 10]
   heart           | "Hand on heart"          | [5, 5, -6, -122, 86, 28]  | [2, 1, 6, 8, -4, -4]
