@@ -1,11 +1,14 @@
 // What the player is looking at, and what she can do. This module knows nothing about the screen.
 import ./film { FrameIndex }
 import ./puppet { Joint, Point, Pose, joint_count }
-import ./round { Round }
+import ./round { Round, Verdict }
 import ./shots { ShotNumber }
 
 // How many frames on each side of the current one show as ghosts.
 pub type GhostDepth = Int where 0 <= it <= 2
+
+// What came of the player's last move.
+pub type Notice = verdict(Verdict, Joint, FrameIndex)
 
 pub type App {
   pub readonly number: ShotNumber,
@@ -17,6 +20,7 @@ pub type App {
   // These joints show their trails even when another is chosen.
   pub readonly pinned: Set<Joint> = Set(),
   pub readonly is_close_up: Bool = false,
+  pub readonly notice: Notice? = none,
 }
 
 pub fn App.new(number: ShotNumber) -> App {
@@ -66,3 +70,15 @@ pub fn App.toggle_pin(edit self) {
 }
 
 pub fn App.toggle_close_up(edit self) { @is_close_up = not @is_close_up }
+
+// Blames the chosen joint in the current frame. If that's right, it goes to the first open frame.
+pub fn App.accuse(edit self) {
+  require @round.phase is :finding
+
+  verdict = @round.accuse(@joint, @frame)
+  @notice = :verdict(verdict, @joint, @frame)
+  @is_playing = false
+  if verdict is :found {
+    (@frame, @is_close_up) = (@round.puzzle.goal.first_open, false)
+  }
+}

@@ -23,3 +23,6 @@ pub const later = Style { ..ink(84), dim: true }
 pub const trail = Style { ..ink(51), bold: true }
 pub const trail_line = Style { ..ink(38), dim: true }
 pub const pinned_trail = ink(213)
+
+pub const good = ink(120)
+pub const bad = Style { ..ink(203), bold: true }

@@ -3,6 +3,7 @@ import extra/term_ui as ui
 import extra/tui { Run }
 import ./app { App }
 import ./film { frame_count }
+import ./messages
 import ./palette
 import ./puppet { Joint }
 import ./sheet
@@ -41,6 +42,7 @@ fn handle_keys(edit state: App) {
   if ui.is_pressed(:char('g')) { state.cycle_ghosts() }
   if ui.is_pressed(:char('t')) { state.toggle_pin() }
   if ui.is_pressed(:char('z')) { state.toggle_close_up() }
+  if state.round.phase is :finding and ui.is_pressed(:enter) { state.accuse() }
   if state.is_playing and ui.every("playback", frame_time) { state.play_next_frame() }
 }
 
@@ -53,8 +55,9 @@ fn screen(state: App) {
     })
 
     ui.canvas(height: :fixed(1), (edit frame) => sheet.draw(edit frame, state))
+    ui.column(height: :fixed(2), () => ui.styled_text([messages.current(state)]))
     ui.label(
-      "←→ frame  ↑↓ joint  Space play  g ghosts  t pin trail  z zoom  q quit",
+      "←→ frame  ↑↓ joint  g ghosts  t pin  z zoom  Enter accuse  q quit",
       style: palette.muted,
     )
   })

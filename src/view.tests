@@ -106,3 +106,27 @@ test "a close-up of any trail numbers the current frame" {
   stage_rows = player.look().runs()[1..18]
   expect stage_rows.any(row => row.any(run => run.style == palette.cursor and run.text == "7"))
 }
+
+// Moves to the joint and the frame, with the keys that a player would use.
+fn Player.go_to(edit self, joint: Joint, frame: Int) {
+  _ = @press(home + right.repeat(frame))
+  while @state.joint != joint { _ = @press(down) }
+}
+
+fn Player.find_the_bump(edit self) -> Text {
+  bump = @state.round.puzzle.bump
+  @go_to(bump.joint, bump.frame)
+  @press("\r")
+}
+
+test "each wrong guess is explained, and the right one opens the rest of the shot" {
+  var player = Player.new(1)
+  expect player.press("\r").contains("The wrist is innocent. It was only carried")
+  expect player.press(down + "\r").contains("The waist is innocent. Its trail never jumps.")
+  player.go_to(:shoulder, 0)
+  expect player.press("\r").contains("It was the shoulder, but not in frame 1.")
+
+  screen = player.find_the_bump()
+  expect screen.contains("Found it! The shoulder was knocked by +8 steps in frame 6.")
+  expect screen.contains("19 20") and player.state.frame == 10
+}
