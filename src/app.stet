@@ -1,6 +1,7 @@
 // What the player is looking at, and what she can do. This module knows nothing about the screen.
-import ./film { FrameIndex }
+import ./film { FrameIndex, last_frame }
 import ./puppet { Joint, Point, Pose, joint_count }
+import ./puzzle { Flaw }
 import ./round { Round, Verdict }
 import ./shots { ShotNumber }
 
@@ -8,7 +9,7 @@ import ./shots { ShotNumber }
 pub type GhostDepth = Int where 0 <= it <= 2
 
 // What came of the player's last move.
-pub type Notice = verdict(Verdict, Joint, FrameIndex)
+pub type Notice = verdict(Verdict, Joint, FrameIndex) | already_shot(FrameIndex) | refused(Flaw)
 
 pub type App {
   pub readonly number: ShotNumber,
@@ -32,11 +33,12 @@ pub fn App.pose(self) -> Pose { @round.film.poses[@frame] }
 
 // Flipping stops at the first frame and at the last one that there is to see.
 pub fn App.flip(edit self, frames: Int) {
-  @is_playing = false
+  (@is_playing, @notice) = (false, none)
   @frame = (@frame + frames).clamp(0, @round.last_visible())
 }
 
 pub fn App.choose_joint(edit self, offset: Int) {
+  @notice = none
   @joint = Joint.all[(Int(@joint) + offset).floor_mod(joint_count)]
 }
 
@@ -80,5 +82,35 @@ pub fn App.accuse(edit self) {
   @is_playing = false
   if verdict is :found {
     (@frame, @is_close_up) = (@round.puzzle.goal.first_open, false)
+    @pinned.add(:wrist)  // The repair is all about where the hand's trail ends.
+  }
+}
+
+// During playback this only pauses, since the player can't know which frame she'd change.
+pub fn App.nudge(edit self, steps: Int) {
+  require @round.phase is :repairing
+
+  if replace(edit @is_playing, false) { return }
+  @notice = if @round.nudge(@joint, @frame, steps) { none } else { :already_shot(@frame) }
+}
+
+pub fn App.clear_nudges(edit self) {
+  @round.clear_nudges()
+  @notice = none
+}
+
+// Plays the finished film, or goes to what's wrong with it.
+pub fn App.shoot(edit self) {
+  require @round.phase is :repairing
+
+  flaw = @round.shoot() else {
+    (@frame, @is_playing, @is_close_up, @notice) = (0, true, false, none)
+    return
+  }
+
+  (@is_playing, @notice) = (false, :refused(flaw))
+  match flaw {
+    :jolt(jolt) => (@joint, @frame) = (jolt.joint, min(jolt.beat, last_frame))
+    :miss => @frame = last_frame
   }
 }

@@ -1,38 +1,68 @@
 // What the game says to the player, under the stage. Each message fits in two rows.
 import extra/tui { Run }
 import ./app { App }
-import ./film { FrameIndex }
+import ./film { FrameIndex, frame_count }
 import ./palette
 import ./puppet { Joint }
-import ./puzzle { Bump }
+import ./puzzle { Bump, Flaw, reach_mm }
 import ./round { Round, Verdict }
 
 fn plain(take text: Text) -> Run { Run { text, style: palette.plain } }
 fn good(take text: Text) -> Run { Run { text, style: palette.good } }
 fn bad(take text: Text) -> Run { Run { text, style: palette.bad } }
 
+pub fn signed(steps: Int) -> Text {
+  if steps > 0 { "+{steps}" } else { "{steps}" }
+}
+
 pub fn current(state: App) -> Run {
-  notice = state.notice else return task(state.round)
+  round = state.round
+  notice = state.notice else return task(round)
   match notice {
-    :verdict(verdict, joint, frame) => about_verdict(verdict, joint, frame, state.round.puzzle.bump)
+    :verdict(verdict, joint, frame) => about_verdict(verdict, joint, frame, round.puzzle.bump)
+    :already_shot(frame) => bad("Frame {frame + 1} is already shot, so it can't be changed.")
+    :refused(flaw) => about_flaw(flaw, round)
   }
 }
 
-fn task(_round: Round) -> Run {
-  plain(
-    "The hand has left its chalk arc. Find the frame where its trail jumps, then the joint "
-      + "nearest the waist whose own trail jumps too, and press Enter."
-  )
+fn task(round: Round) -> Run {
+  goal = round.puzzle.goal
+  match round.phase {
+    :finding => plain(
+      "The hand has left its chalk arc. Find the frame where its trail jumps, then the joint "
+        + "nearest the waist whose own trail jumps too, and press Enter."
+    )
+    :repairing if goal.flaw(round.film) is none =>
+      good("It's smooth, and the hand reaches the teacup. Press Enter to shoot it.")
+    :repairing => plain(
+      "Spread nudges over frames {goal.first_open + 1} to {frame_count} until the hand reaches "
+        + "the teacup. A joint's turn may differ from its turn in the frame before by {goal.jerk_limit} at most."
+    )
+    :wrapped => good("That's a wrap! The tea is still warm.")
+  }
 }
 
-fn signed(steps: Int) -> Text {
-  if steps > 0 { "+{steps}" } else { "{steps}" }
+fn about_flaw(flaw: Flaw, round: Round) -> Run {
+  match flaw {
+    :miss => bad(
+      "Not yet: the hand ends {round.gap_mm()} mm from the teacup, and has to come within {reach_mm}."
+    )
+    :jolt(jolt) => {
+      place = if jolt.beat == frame_count { "as it stops" } else { "in frame {jolt.beat + 1}" }
+      jerk = round.film.jerk(jolt.joint, jolt.beat)
+      bad(
+        "Not yet: the {jolt.joint.name} has a jerk of {jerk} {place}, and the limit is "
+          + "{round.puzzle.goal.jerk_limit}. Share the change with the frames beside it."
+      )
+    }
+  }
 }
 
 fn about_verdict(verdict: Verdict, joint: Joint, frame: FrameIndex, bump: Bump) -> Run {
   match verdict {
     :found => good(
-      "Found it! The {joint.name} was knocked by {signed(bump.steps)} steps in frame {frame + 1}."
+      "Found it! The {joint.name} was knocked by {signed(bump.steps)} steps in frame {frame + 1}. "
+        + "Now turn it back with + and -, a little in each of the frames still to be shot."
     )
     :wrong_frame => bad(
       "It was the {joint.name}, but not in frame {frame + 1}. Look for the first frame that's out of place."

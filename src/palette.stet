@@ -26,3 +26,5 @@ pub const pinned_trail = ink(213)
 
 pub const good = ink(120)
 pub const bad = Style { ..ink(203), bold: true }
+pub const alarm = Style { ..bad, reverse: true }
+pub const shot = Style { color: :numbered(250), background: :numbered(238) }

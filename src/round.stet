@@ -1,5 +1,5 @@
 // One puzzle as it's played: find the bump, repair the open frames, and shoot them.
-import ./film { Film, FrameIndex, frame_count }
+import ./film { Beat, Film, FrameIndex, frame_count, last_frame }
 import ./puppet { Joint }
 import ./puzzle { Flaw, Puzzle }
 
@@ -31,7 +31,7 @@ pub fn Round.is_shot(self, frame: FrameIndex) -> Bool {
 
 // There's nothing to see of the open frames until the player starts to pose them.
 pub fn Round.last_visible(self) -> FrameIndex {
-  if @phase is :finding { @puzzle.goal.first_open - 1 } else { frame_count - 1 }
+  if @phase is :finding { @puzzle.goal.first_open - 1 } else { last_frame }
 }
 
 // A joint that was `carried` is beyond the one that was knocked. An `unmoved` one wasn't disturbed.
@@ -62,6 +62,18 @@ pub fn Round.accuse(edit self, joint: Joint, frame: FrameIndex) -> Verdict {
 pub fn Round.nudge_at(self, joint: Joint, frame: FrameIndex) -> Int {
   @film.turn(joint, frame) - @puzzle.knocked.turn(joint, frame)
 }
+
+pub fn Round.total_nudge(self, joint: Joint) -> Int {
+  @film.angle(joint, last_frame) - @puzzle.knocked.angle(joint, last_frame)
+}
+
+// The bump's own jerk doesn't count, since it's already shot.
+pub fn Round.is_too_jerky(self, joint: Joint, beat: Beat) -> Bool {
+  beat >= @puzzle.goal.first_open and @film.jerk(joint, beat) > @puzzle.goal.jerk_limit
+}
+
+// How far the hand ends from the teacup.
+pub fn Round.gap_mm(self) -> Int { @film.poses[last_frame].hand().mm_to(@puzzle.goal.teacup) }
 
 // Turns a joint in this frame and those after it. Returns false if the frame can't be changed.
 pub fn Round.nudge(edit self, joint: Joint, frame: FrameIndex, steps: Int) -> Bool {

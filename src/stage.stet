@@ -16,6 +16,20 @@ fn wide_camera(puzzle: Puzzle, picture: Picture) -> Camera {
   Camera.fitting(points, 6, picture)
 }
 
+// Takes in the chosen trail's shot frames, or its open ones when the player is in those. It goes by
+// the film before any nudges, so that they move the trail and not the camera.
+fn close_camera(state: App, picture: Picture) -> Camera {
+  puzzle = state.round.puzzle
+  open = puzzle.goal.first_open
+  poses = if state.frame < open {
+    copy puzzle.knocked.poses[..open]
+  } else {
+    puzzle.knocked.poses[open - 1..] + puzzle.plan.poses[open - 1..]
+  }
+
+  Camera.fitting(poses.map(pose => pose.limb(state.joint).tip), 7, picture)
+}
+
 pub fn draw(edit frame: Frame, state: App) {
   if state.is_close_up { draw_close_up(edit frame, state) } else { draw_wide(edit frame, state) }
 }
@@ -44,7 +58,7 @@ fn draw_wide(edit frame: Frame, state: App) {
 fn draw_close_up(edit frame: Frame, state: App) {
   trail = state.trail(state.joint)
   picture = Picture.new(frame.columns, frame.rows)
-  var scene = Scene { camera: Camera.fitting(trail, 7, picture), picture }
+  var scene = Scene { camera: close_camera(state, picture), picture }
   draw_background(edit scene, state)
   scene.wire(state.pose(), palette.wood)
   scene.picture.start_layer()

@@ -3,16 +3,17 @@ import extra/term_ui as ui
 import extra/tui { Run }
 import ./app { App }
 import ./film { frame_count }
-import ./messages
+import ./messages { signed }
 import ./palette
 import ./puppet { Joint }
+import ./round { Phase, Round }
 import ./sheet
 import ./shots
 import ./stage
 
 const min_columns = 80
 const min_rows = 24
-const sidebar_width = 20
+const sidebar_width = 22
 const frame_time = 125ms
 
 // This runs again after every key or timer, so change the state only inside a handler.
@@ -42,8 +43,25 @@ fn handle_keys(edit state: App) {
   if ui.is_pressed(:char('g')) { state.cycle_ghosts() }
   if ui.is_pressed(:char('t')) { state.toggle_pin() }
   if ui.is_pressed(:char('z')) { state.toggle_close_up() }
-  if state.round.phase is :finding and ui.is_pressed(:enter) { state.accuse() }
   if state.is_playing and ui.every("playback", frame_time) { state.play_next_frame() }
+
+  match state.round.phase {
+    :finding => if ui.is_pressed(:enter) { state.accuse() }
+    :repairing => {
+      // + shares its key with =, and - with _, so Shift doesn't matter.
+      if ui.is_pressed(:char('+')) or ui.is_pressed(:char('=')) { state.nudge(1) }
+      if ui.is_pressed(:char('-')) or ui.is_pressed(:char('_')) { state.nudge(-1) }
+      if ui.is_pressed(:char('x')) { state.clear_nudges() }
+      if ui.is_pressed(:enter) { state.shoot() }
+    }
+    :wrapped => {}
+  }
+}
+
+table key_summary(phase: Phase) -> Str {
+  :finding   => "←→ frame  ↑↓ joint  z zoom  Space play  Enter accuse  q quit"
+  :repairing => "←→ frame  ↑↓ joint  + - nudge  x clear  Enter shoot  q quit"
+  :wrapped   => "←→ frame  ↑↓ joint  Space play  q quit"
 }
 
 fn screen(state: App) {
@@ -54,12 +72,9 @@ fn screen(state: App) {
       ui.column(width: :fixed(sidebar_width), () => sidebar(state))
     })
 
-    ui.canvas(height: :fixed(1), (edit frame) => sheet.draw(edit frame, state))
+    ui.canvas(height: :fixed(sheet.height(state)), (edit frame) => sheet.draw(edit frame, state))
     ui.column(height: :fixed(2), () => ui.styled_text([messages.current(state)]))
-    ui.label(
-      "←→ frame  ↑↓ joint  g ghosts  t pin  z zoom  Enter accuse  q quit",
-      style: palette.muted,
-    )
+    ui.label(key_summary(state.round.phase), style: palette.muted)
   })
 }
 
@@ -86,17 +101,20 @@ fn sidebar(state: App) {
   ui.label("")
   gauge(state)
   ghost_legend(state)
+  if state.round.phase is not :finding { repair_status(state.round) }
 }
 
 fn joint_row(state: App, joint: Joint) {
   is_chosen = joint == state.joint
   name_style = if is_chosen { palette.chosen } else { palette.plain }
+  nudged = state.round.total_nudge(joint)
   ui.styled_text(
     runs: [
       Run { text: if is_chosen { "▸ " } else { "  " }, style: palette.chosen },
       Run { text: branch(joint), style: palette.muted },
       Run { text: joint.name, style: name_style },
       Run { text: if state.pinned.has(joint) { " ∴" } else { "" }, style: palette.pinned_trail },
+      Run { text: if nudged == 0 { "" } else { " {signed(nudged)}" }, style: palette.chosen },
     ],
     wraps: false,
   )
@@ -115,4 +133,24 @@ fn ghost_legend(state: App) {
     ui.label("{state.ghost_depth} before", style: palette.earlier)
     ui.label("{state.ghost_depth} after", style: palette.later)
   })
+}
+
+fn repair_status(round: Round) {
+  (bump, goal) = (round.puzzle.bump, round.puzzle.goal)
+  ui.label("")
+  ui.label("{bump.joint.name} knocked {signed(bump.steps)}")
+  requirement(goal.is_reached_by(round.film), "{round.gap_mm()} mm from the cup")
+  if round.film.first_jolt(goal.first_open, goal.jerk_limit) is some(jolt) {
+    requirement(false, "{jolt.joint.name} jerk over {goal.jerk_limit}")
+  } else {
+    requirement(true, "no jerk over {goal.jerk_limit}")
+  }
+}
+
+fn requirement(is_met: Bool, text: Str) {
+  if is_met {
+    ui.label("✓ {text}", style: palette.good)
+  } else {
+    ui.label("✗ {text}", style: palette.bad)
+  }
 }

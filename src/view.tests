@@ -130,3 +130,57 @@ test "each wrong guess is explained, and the right one opens the rest of the sho
   expect screen.contains("Found it! The shoulder was knocked by +8 steps in frame 6.")
   expect screen.contains("19 20") and player.state.frame == 10
 }
+
+test "a frame that's already shot refuses a nudge" {
+  var player = Player.new(1)
+  _ = player.find_the_bump()
+  expect player.press(left + each("+", "-")).contains("Frame 10 is already shot")
+  expect player.state.round.film == player.state.round.puzzle.knocked
+}
+
+test "a nudge during playback only pauses it" {
+  var player = Player.new(1)
+  _ = player.find_the_bump()
+  _ = player.press(" +")
+  expect not player.state.is_playing and player.state.round.total_nudge(:shoulder) == 0
+}
+
+test "a miss or a jerk is refused, and the cursor goes to it" {
+  var player = Player.new(1)
+  _ = player.find_the_bump()
+  expect player.press("\r").contains("Not yet: the hand ends") and player.state.frame == 19
+
+  screen = player.press(left.repeat(5) + "-".repeat(8) + up + home + "\r")
+  expect screen.contains("✓ 0 mm from the cup") and screen.contains("✗ shoulder jerk over 2")
+  expect screen.contains("in frame 15, and the limit is 2.") and screen.contains("shoulder -8")
+  expect player.state.frame == 14 and player.state.joint == :shoulder
+
+  expect player.press("x").contains("✓ no jerk over 2")
+  expect player.press(end + "+++" + left + "++\r").contains("has a jerk of 3 as it stops")
+}
+
+test "the sheet shows a joint's nudges, turns and jerks under their frames" {
+  var player = Player.new(1)
+  _ = player.find_the_bump()
+  rows = player.press("---" + right + "=").lines()
+  expect rows[17..21].map(row => Text(row.trim())) == [
+    "frame    1  2  3  4  5  6  7  8  9 10 11 12 13 14 15 16 17 18 19 20 stop",
+    "nudge                                 -3 +1  ·  ·  ·  ·  ·  ·  ·  ·",
+    "turn     0  0  0 +1 +1 +9 +1  0  0  0 -4  0 -1 -1 -2 -2 -1 -1 -1  0  0",
+    "jerk     0  0  0  1  0  8  8  1  0  0  4  4  1  0  1  0  1  0  0  1  0",
+  ]
+}
+
+test "the known repair of each of the first shots can be typed in and shot" {
+  var player = Player.new(each(1..=12))
+  _ = player.find_the_bump()
+  puzzle = player.state.round.puzzle
+  joint = puzzle.bump.joint
+  for frame in puzzle.goal.first_open..frame_count {
+    steps = puzzle.known_repair.turn(joint, frame) - puzzle.knocked.turn(joint, frame)
+    _ = player.press((if steps > 0 { "+" } else { "-" }).repeat(steps.abs()) + right)
+  }
+
+  expect player.press("").contains("Press Enter to shoot it.")
+  expect player.press("\r").contains("That's a wrap!") and player.state.is_playing
+}
