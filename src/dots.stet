@@ -97,6 +97,20 @@ pub fn Picture.ring(edit self, center: Dot, radius: F64, style: Style) {
   @band(center, center, radius - 0.5, radius + 0.5, style)
 }
 
+// Wipes earlier layers from the cells in a circle, so that an outline can hide what's behind it.
+pub fn Picture.wipe(edit self, center: Dot, radius: F64) {
+  for at, edit cell in @cells {
+    middle = Dot {
+      x: (F64(at % @columns) + 0.25) * F64(dots_across),
+      y: (F64(at / @columns) + 0.375) * F64(dots_down),
+    }
+
+    if cell.layer != @layer and distance_to_line(middle, center, center) <= radius {
+      cell = Cell {}
+    }
+  }
+}
+
 pub fn Picture.paint(self, edit frame: Frame) {
   for at, cell in @cells {
     if cell.bits == 0 { continue }

@@ -37,3 +37,12 @@ test "what's off the picture is left out" {
   picture.dot(at(4, 2), plain)
   expect picture.text() == "⠉⠉"
 }
+
+test "a wipe clears only earlier layers, and only inside its circle" {
+  var picture = Picture.new(4, 1)
+  picture.line(at(0, 0), at(7, 0), plain)
+  picture.start_layer()
+  picture.dot(at(4, 3), plain)
+  picture.wipe(Dot { x: 3.5, y: 1.5 }, 2.0)
+  expect picture.text() == "⠉ ⡀⠉"
+}

@@ -96,7 +96,9 @@ fn Scene.hand(edit self, wrist: Limb, style: Style) {
 
 fn Scene.head(edit self, neck: Limb, style: Style) {
   @bar(neck.pivot, on_head(neck, 10, 0), thickness(:neck), style)
-  @picture.ring(@camera.dot(on_head(neck, 36, 0)), @camera.span(24), style)
+  (center, radius) = (@camera.dot(on_head(neck, 36, 0)), @camera.span(24))
+  @picture.wipe(center, radius)
+  @picture.ring(center, radius, style)
   @picture.dot(@camera.dot(on_head(neck, 38, 10)), style)
   @path([on_head(neck, 34, 24), on_head(neck, 32, 42)], style)
 
