@@ -3,7 +3,7 @@ import ./film { FrameIndex, last_frame }
 import ./puppet { Joint, Point, Pose, joint_count }
 import ./puzzle { Flaw }
 import ./round { Round, Verdict }
-import ./shots { ShotNumber }
+import ./shots { Gesture, Shot, ShotNumber }
 
 // How many frames on each side of the current one show as ghosts.
 pub type GhostDepth = Int where 0 <= it <= 2
@@ -13,6 +13,7 @@ pub type Notice = verdict(Verdict, Joint, FrameIndex) | already_shot(FrameIndex)
 
 pub type App {
   pub readonly number: ShotNumber,
+  pub readonly gesture: Gesture,
   pub readonly round: Round,
   pub readonly frame: FrameIndex,
   pub readonly joint: Joint = :wrist,
@@ -25,8 +26,9 @@ pub type App {
 }
 
 pub fn App.new(number: ShotNumber) -> App {
-  round = Round.new(shots.puzzle_for(number))
-  App { number, frame: round.last_visible(), round }
+  shot = Shot.new(number)
+  round = Round.new(shot.puzzle)
+  App { number, gesture: shot.gesture, frame: round.last_visible(), round }
 }
 
 pub fn App.pose(self) -> Pose { @round.film.poses[@frame] }

@@ -46,6 +46,15 @@ pub fn Point.mm_to(self, other: Point) -> Int {
   if squared == 0 { 0 } else { (squared - 1).isqrt() / micrometers_per_mm + 1 }
 }
 
+// The point on the line from `from` to `to` that's nearest to this one.
+pub fn Point.nearest_between(self, from: Point, to: Point) -> Point {
+  whole = from.distance_squared(to)
+  if whole == 0 { return from }
+  (across, up) = (to.x - from.x, to.y - from.y)
+  part = ((@x - from.x) * across + (@y - from.y) * up).clamp(0, whole)
+  Point { x: from.x + across * part / whole, y: from.y + up * part / whole }
+}
+
 // The waist is tied down here.
 pub const seat = Point { x: 150_000, y: 65_000 }
 

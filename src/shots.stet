@@ -14,6 +14,7 @@ pub table Gesture | title: Str               | start: [Int; joint_count] | swing
   lap             | "Up from the lap"        | [6, 2, -8, -118, 50, -7]  | [2, 0, 6, 6, 12, 12]
   yawn            | "The end of a yawn"      | [8, 6, 12, -47, 22, 10]   | [-2, 2, 0, 5, -8, 10]
   heart           | "Hand on heart"          | [5, 5, -6, -122, 86, 28]  | [2, 1, 6, 8, -4, -4]
+  chin            | "Deep in thought"        | [5, 5, 4, -103, 90, 33]   | [0, 0, -4, 6, 0, -6]
 }
 
 const at_the_teacup = Pose { angles: [-6, -6, -2, -71, 30, -10] }
@@ -47,16 +48,21 @@ table difficulty(number: ShotNumber) -> Difficulty {
 // Before this frame the puppet has hardly moved, so there's no trail to break.
 const earliest_bump = 3
 
-pub fn gesture(number: ShotNumber) -> Gesture { Gesture.all[(number - 1) % Gesture.all.size] }
+// A knock can slide the hand along its arc, but the story is that it has drifted off, by at least
+// this much in the last frame that was shot.
+const min_drift_mm = 10
 
-pub fn puzzle_for(number: ShotNumber) -> Puzzle {
+pub data Shot { gesture: Gesture, puzzle: Puzzle }
+
+pub fn Shot.new(number: ShotNumber) -> Shot {
   var rng = random.new(number)
   level = difficulty(number)
 
   // This is chosen just once, or the joints that are easy to repair would come up most often.
   joint = rng.choice(level.suspects) else panic("every level has a suspect")
   loop {
-    plan = choreograph(edit rng, gesture(number))
+    gesture = Gesture.all[rng.below(Gesture.all.size)]
+    plan = choreograph(edit rng, gesture)
     size = leeway(joint).1 + rng.between(0, knock_spread)
     bump = Bump {
       joint,
@@ -64,8 +70,19 @@ pub fn puzzle_for(number: ShotNumber) -> Puzzle {
       steps: if rng.chance(0.5) { size } else { -size },
     }
 
-    if Puzzle.of(plan, bump, level.first_open, level.jerk_limit) is some(made) { return made }
+    made = Puzzle.of(plan, bump, level.first_open, level.jerk_limit) else continue
+    if has_left_its_arc(made) { return Shot { gesture, puzzle: made } }
   }
+}
+
+fn has_left_its_arc(made: Puzzle) -> Bool {
+  hand = made.knocked.poses[made.goal.first_open - 1].hand()
+  arc = made.plan.poses.map(pose => pose.hand())
+  for frame in 1..frame_count {
+    if hand.mm_to(hand.nearest_between(arc[frame - 1], arc[frame])) <= min_drift_mm { return false }
+  }
+
+  true
 }
 
 fn choreograph(edit rng: Rng, chosen: Gesture) -> Film {

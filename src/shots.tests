@@ -18,6 +18,25 @@ fn model_gap(a: Pose, b: Pose) -> F64 {
   ((ax - bx).powi(2) + (ay - by).powi(2)).sqrt()
 }
 
+// How far the hand is from the planned arc, which is straight between frames.
+fn model_drift(pose: Pose, plan: Film) -> F64 {
+  (x, y) = model_hand(pose)
+  var least = F64.infinity()
+  for frame in 1..frame_count {
+    (ax, ay) = model_hand(plan.poses[frame - 1])
+    (bx, by) = model_hand(plan.poses[frame])
+    for step in 0..=50 {
+      part = F64(step) / 50.0
+      least = min(
+        least,
+        ((ax + (bx - ax) * part - x).powi(2) + (ay + (by - ay) * part - y).powi(2)).sqrt(),
+      )
+    }
+  }
+
+  least
+}
+
 // The places where a joint's speed changes by more than `limit`, as (joint, frame).
 fn model_jolts(film: Film, limit: Int) -> List<(Int, Int)> {
   var jolts = List<(Int, Int)>()
@@ -34,7 +53,7 @@ fn model_jolts(film: Film, limit: Int) -> List<(Int, Int)> {
 }
 
 fn check_shot(number: ShotNumber) {
-  made = puzzle_for(number)
+  made = Shot.new(number).puzzle
   bump = made.bump
   open = made.goal.first_open
   end = made.plan.poses[last_frame]
@@ -50,6 +69,7 @@ fn check_shot(number: ShotNumber) {
   // is about 6 mm.
   expect model_gap(made.knocked.poses[bump.frame], made.plan.poses[bump.frame]) >= 12.0
   expect model_gap(made.knocked.poses[last_frame], end) >= 12.0
+  expect model_drift(made.knocked.poses[open - 1], made.plan) >= 9.5
 }
 
 test "each of the first 1,000 shots is fair and can be repaired" {
@@ -59,13 +79,18 @@ test "each of the first 1,000 shots is fair and can be repaired" {
 test "so is any other" (number: ShotNumber) { check_shot(number) }
 
 test "a number always gives the same puzzle" {
-  expect puzzle_for(7).knocked == puzzle_for(7).knocked
-  expect puzzle_for(7).knocked != puzzle_for(11).knocked
+  expect Shot.new(7).puzzle.knocked == Shot.new(7).puzzle.knocked
+  expect Shot.new(7).puzzle.knocked != Shot.new(11).puzzle.knocked
 }
 
 test "every suspect is the culprit about as often as the others" {
-  culprits = List.filled_by(500, at => puzzle_for(at + 10).bump.joint)
+  culprits = List.filled_by(500, at => Shot.new(at + 10).puzzle.bump.joint)
   for joint in every_suspect {
     expect 70 <= culprits.count(culprit => culprit == joint) <= 130
   }
+}
+
+test "every gesture comes up" {
+  gestures = List.filled_by(100, at => Shot.new(at + 1).gesture)
+  expect Gesture.all.all(gesture => gestures.has(gesture))
 }

@@ -8,7 +8,6 @@ import ./palette
 import ./puppet { Joint }
 import ./round { Phase, Round }
 import ./sheet
-import ./shots
 import ./stage
 
 const min_columns = 80
@@ -81,7 +80,7 @@ fn screen(state: App) {
 fn header(state: App) {
   ui.row(gap: 2, () => {
     ui.label("Somebody Bumped the Puppet", style: palette.heading)
-    ui.label("Shot {state.number}: {shots.gesture(state.number).title}")
+    ui.label("Shot {state.number}: {state.gesture.title}")
   })
 }
 

@@ -29,7 +29,7 @@ fn Player.press(edit self, keys: Str) -> Text {
 
 test "a shot opens on the last frame that was shot" {
   var player = Player.new(1)
-  expect player.press("").contains("Shot 1: After a tip of the hat")
+  expect player.press("").contains("Shot 1: Up from the lap")
   expect player.press("").contains("  9 10  ·  ·")
   expect player.state.frame == 9
 }
@@ -127,7 +127,7 @@ test "each wrong guess is explained, and the right one opens the rest of the sho
   expect player.press("\r").contains("It was the shoulder, but not in frame 1.")
 
   screen = player.find_the_bump()
-  expect screen.contains("Found it! The shoulder was knocked by +8 steps in frame 6.")
+  expect screen.contains("Found it! The shoulder was knocked by +10 steps in frame 7.")
   expect screen.contains("19 20") and player.state.frame == 10
 }
 
@@ -150,13 +150,13 @@ test "a miss or a jerk is refused, and the cursor goes to it" {
   _ = player.find_the_bump()
   expect player.press("\r").contains("Not yet: the hand ends") and player.state.frame == 19
 
-  screen = player.press(left.repeat(5) + "-".repeat(8) + up + home + "\r")
+  screen = player.press(left.repeat(5) + "-".repeat(10) + up + home + "\r")
   expect screen.contains("✓ 0 mm from the cup") and screen.contains("✗ shoulder jerk over 2")
-  expect screen.contains("in frame 15, and the limit is 2.") and screen.contains("shoulder -8")
+  expect screen.contains("in frame 15, and the limit is 2.") and screen.contains("shoulder -10")
   expect player.state.frame == 14 and player.state.joint == :shoulder
 
   expect player.press("x").contains("✓ no jerk over 2")
-  expect player.press(end + "+++" + left + "++\r").contains("has a jerk of 3 as it stops")
+  expect player.press(end + "+++\r").contains("has a jerk of 3 as it stops")
 }
 
 test "the sheet shows a joint's nudges, turns and jerks under their frames" {
@@ -166,8 +166,8 @@ test "the sheet shows a joint's nudges, turns and jerks under their frames" {
   expect rows[17..21].map(row => Text(row.trim())) == [
     "frame    1  2  3  4  5  6  7  8  9 10 11 12 13 14 15 16 17 18 19 20 stop",
     "nudge                                 -3 +1  ·  ·  ·  ·  ·  ·  ·  ·",
-    "turn     0  0  0 +1 +1 +9 +1  0  0  0 -4  0 -1 -1 -2 -2 -1 -1 -1  0  0",
-    "jerk     0  0  0  1  0  8  8  1  0  0  4  4  1  0  1  0  1  0  0  1  0",
+    "turn     0 +1 +2 +2 +3 +3+14 +4 +4 +4 +1 +5 +3 +3 +3 +2 +2 +1 +1  0  0",
+    "jerk     0  1  1  0  1  0 11 10  0  0  3  4  2  0  0  1  0  1  0  1  0",
   ]
 }
 
