@@ -2,7 +2,7 @@
 import math { tau }
 import random { Rng }
 import ./film { Film, FrameIndex, frame_count }
-import ./puppet { Joint, Pose, joint_count }
+import ./puppet { Joint, Point, Pose, joint_count }
 import ./puzzle { Bump, Puzzle }
 
 pub type ShotNumber = Int where it >= 1, "shots are numbered from 1"
@@ -71,7 +71,7 @@ pub fn Shot.new(number: ShotNumber) -> Shot {
     }
 
     made = Puzzle.of(plan, bump, level.first_open, level.jerk_limit) else continue
-    if has_left_its_arc(made) { return Shot { gesture, puzzle: made } }
+    if has_left_its_arc(made) and is_conspicuous(made) { return Shot { gesture, puzzle: made } }
   }
 }
 
@@ -83,6 +83,29 @@ fn has_left_its_arc(made: Puzzle) -> Bool {
   }
 
   true
+}
+
+// Every trail wavers a little, since the joints move in whole steps. The culprit's has to break
+// twice as sharply as it wavers, and no trail that the knock missed may look as if it broke.
+fn is_conspicuous(made: Puzzle) -> Bool {
+  (bump, shot) = (made.bump, made.knocked.poses[..made.goal.first_open])
+  jump = min(swerve(shot, bump.joint, bump.frame), swerve(shot, bump.joint, bump.frame + 1))
+  for joint in Joint.all {
+    if joint.is_beyond(bump.joint) { continue }
+    for frame in 2..shot.size {
+      is_the_knock = joint == bump.joint and bump.frame <= frame <= bump.frame + 1
+      if not is_the_knock and 4 * swerve(shot, joint, frame) > jump { return false }
+    }
+  }
+
+  true
+}
+
+// The squared distance between a joint's trail and where it would be if it had kept its course.
+fn swerve(poses: [Pose], joint: Joint, frame: Int) -> Int {
+  (older, last) = (poses[frame - 2].limb(joint).tip, poses[frame - 1].limb(joint).tip)
+  on_course = Point { x: 2 * last.x - older.x, y: 2 * last.y - older.y }
+  poses[frame].limb(joint).tip.distance_squared(on_course)
 }
 
 fn choreograph(edit rng: Rng, chosen: Gesture) -> Film {

@@ -1,12 +1,17 @@
 import ./film { last_frame }
 
 // The `model_` functions restate the rules plainly, with none of the game's own geometry.
-fn model_hand(pose: Pose) -> (F64, F64) {
+fn model_hand(pose: Pose) -> (F64, F64) { model_tip(pose, 5) }
+
+// The far end of a joint's limb, for any joint between the waist and the hand.
+fn model_tip(pose: Pose, joint: Int) -> (F64, F64) {
   var x = 0.0, y = 0.0, degrees = 90.0
   for (at, length) in [(0, 60.0), (1, 50.0), (3, 90.0), (4, 80.0), (5, 50.0)] {
     degrees += 1.5 * F64(pose.angles[at])
-    x += length * degrees.to_radians().cos()
-    y += length * degrees.to_radians().sin()
+    reach = if at == 1 and joint == 1 { 70.0 } else { length }  // The shoulder is partway up.
+    x += reach * degrees.to_radians().cos()
+    y += reach * degrees.to_radians().sin()
+    if at == joint { break }
   }
 
   (x, y)
@@ -52,6 +57,26 @@ fn model_jolts(film: Film, limit: Int) -> List<(Int, Int)> {
   jolts
 }
 
+// Follows the game's advice, and sees only the trails of the shot frames. A trail jumps where it
+// lands well off the course that it was on.
+fn model_detective(shot: [Pose]) -> (Int, Int)? {
+  for joint in [0, 1, 3, 4, 5] {
+    trail = shot.map(pose => model_tip(pose, joint))
+    surprises = List.filled_by(trail.size - 2, at => {
+      (a, b, c) = (trail[at], trail[at + 1], trail[at + 2])
+      ((c.0 - 2.0 * b.0 + a.0).powi(2) + (c.1 - 2.0 * b.1 + a.1).powi(2)).sqrt()
+    })
+
+    for at in 0..surprises.size - 1 {
+      jump = min(surprises[at], surprises[at + 1])
+      others = surprises[..at] + surprises[at + 2..]
+      if jump >= 7.5 and others.all(other => other * 1.9 <= jump) { return (joint, at + 2) }
+    }
+  }
+
+  none
+}
+
 fn check_shot(number: ShotNumber) {
   made = Shot.new(number).puzzle
   bump = made.bump
@@ -64,6 +89,8 @@ fn check_shot(number: ShotNumber) {
   expect model_jolts(made.known_repair, made.goal.jerk_limit) == knock
   expect made.known_repair.poses[..open] == made.knocked.poses[..open]
   expect model_gap(made.known_repair.poses[last_frame], end) < 0.001
+
+  expect model_detective(made.knocked.poses[..open]) == (Int(bump.joint), bump.frame)
 
   // It's large enough to see, both as it happens and at the teacup. A dot on the smallest screen
   // is about 6 mm.
