@@ -2,14 +2,18 @@
 import ./film { FrameIndex, last_frame }
 import ./puppet { Joint, Point, Pose, joint_count }
 import ./puzzle { Flaw }
-import ./round { Round, Verdict }
+import ./round { Hint, Round, Verdict }
 import ./shots { Gesture, Shot, ShotNumber }
 
 // How many frames on each side of the current one show as ghosts.
 pub type GhostDepth = Int where 0 <= it <= 2
 
 // What came of the player's last move.
-pub type Notice = verdict(Verdict, Joint, FrameIndex) | already_shot(FrameIndex) | refused(Flaw)
+pub type Notice =
+  | verdict(Verdict, Joint, FrameIndex)
+  | already_shot(FrameIndex)
+  | refused(Flaw)
+  | hint(Hint)
 
 pub type App {
   pub readonly number: ShotNumber,
@@ -23,6 +27,7 @@ pub type App {
   pub readonly pinned: Set<Joint> = Set(),
   pub readonly is_close_up: Bool = false,
   pub readonly notice: Notice? = none,
+  earlier_stars: Int = 0,
 }
 
 pub fn App.new(number: ShotNumber) -> App {
@@ -115,4 +120,24 @@ pub fn App.shoot(edit self) {
     :jolt(jolt) => (@joint, @frame) = (jolt.joint, min(jolt.beat, last_frame))
     :miss => @frame = last_frame
   }
+}
+
+pub fn App.ask_for_hint(edit self) {
+  hint = @round.hint()
+  (@is_playing, @notice) = (false, :hint(hint))
+  match hint {
+    :the_frame(frame) => @frame = frame
+    :the_joint(joint, frame) | :nudged(joint, frame) => (@joint, @frame) = (joint, frame)
+    :needless => {}
+  }
+}
+
+pub fn App.stars(self) -> Int { @earlier_stars + @round.stars() }
+
+// After the highest number that there is, the shots start again from 1.
+pub fn App.next_shot(edit self) {
+  require @round.phase is :wrapped
+
+  next = App.new(@number.checked_add(1) else 1)
+  self = App { ..next, earlier_stars: @stars(), ghost_depth: @ghost_depth }
 }

@@ -5,7 +5,7 @@ import ./film { FrameIndex, frame_count }
 import ./palette
 import ./puppet { Joint }
 import ./puzzle { Bump, Flaw, reach_mm }
-import ./round { Round, Verdict }
+import ./round { Hint, Round, Verdict, max_stars }
 
 fn plain(take text: Text) -> Run { Run { text, style: palette.plain } }
 fn good(take text: Text) -> Run { Run { text, style: palette.good } }
@@ -22,6 +22,7 @@ pub fn current(state: App) -> Run {
     :verdict(verdict, joint, frame) => about_verdict(verdict, joint, frame, round.puzzle.bump)
     :already_shot(frame) => bad("Frame {frame + 1} is already shot, so it can't be changed.")
     :refused(flaw) => about_flaw(flaw, round)
+    :hint(hint) => about_hint(hint, round)
   }
 }
 
@@ -38,7 +39,32 @@ fn task(round: Round) -> Run {
       "Spread nudges over frames {goal.first_open + 1} to {frame_count} until the hand reaches "
         + "the teacup. A joint's turn may differ from its turn in the frame before by {goal.jerk_limit} at most."
     )
-    :wrapped => good("That's a wrap! The tea is still warm.")
+    :wrapped => review(round)
+  }
+}
+
+fn review(round: Round) -> Run {
+  stars = "★".repeat(round.stars()) + "☆".repeat(max_stars - round.stars())
+  guesses = round.wrong_guesses.with_noun("wrong guess", "wrong guesses")
+  remark = if round.stars() == max_stars {
+    "Nobody will ever know."
+  } else {
+    "It took {guesses} and {round.hints.with_noun("hint", "hints")}."
+  }
+
+  good("That's a wrap, and the tea is still warm! {stars}\n{remark}")
+}
+
+fn about_hint(hint: Hint, round: Round) -> Run {
+  match hint {
+    :the_frame(frame) =>
+      plain("Hint: it happened just before frame {frame + 1}. Try each joint's trail here.")
+    :the_joint(joint, frame) =>
+      plain("Hint: it was the {joint.name}, in frame {frame + 1}. Press Enter.")
+    :nudged(joint, frame) => plain(
+      "Hint: the {joint.name}'s nudge in frame {frame + 1} is now {signed(round.nudge_at(joint, frame))}, as in a repair that's known to work."
+    )
+    :needless => task(round)
   }
 }
 

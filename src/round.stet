@@ -10,6 +10,7 @@ pub type Round {
   pub readonly film: Film,
   pub readonly phase: Phase = :finding,
   pub readonly wrong_guesses: Int = 0,
+  pub readonly hints: Int = 0,
 }
   // Frames that are already shot never change. Once the round is wrapped, that's all of them.
   claim every frame in 0..@puzzle.goal.first_open {
@@ -98,4 +99,41 @@ pub fn Round.shoot(edit self) -> Flaw? {
   flaw = @puzzle.goal.flaw(@film)
   if flaw is none { @phase = :wrapped }
   flaw
+}
+
+pub type Hint =
+  | the_frame(FrameIndex)
+  | the_joint(Joint, FrameIndex)
+  | nudged(Joint, FrameIndex)
+  | needless
+
+// While the bump is being looked for, this gives away its frame and then its joint. After that, it
+// sets the first nudge that differs from the known repair's.
+pub fn Round.hint(edit self) -> Hint {
+  bump = @puzzle.bump
+  if @phase is :finding {
+    @hints += 1
+    return if @hints == 1 { :the_frame(bump.frame) } else { :the_joint(bump.joint, bump.frame) }
+  }
+
+  if @phase is :wrapped or @puzzle.goal.flaw(@film) is none { return :needless }
+  for frame in @puzzle.goal.first_open..frame_count {
+    for joint in Joint.all {
+      steps = @puzzle.known_repair.turn(joint, frame) - @film.turn(joint, frame)
+      if steps == 0 { continue }
+      @film = @film.turned_from(frame, joint, steps)
+      @hints += 1
+      return :nudged(joint, frame)
+    }
+  }
+
+  panic("a film that has a flaw differs from the known repair")
+}
+
+pub const max_stars = 3
+
+// A wrapped shot earns one star, another if no guess was wrong, and another if it took no hints.
+pub fn Round.stars(self) -> Size {
+  if @phase is not :wrapped { return 0 }
+  1 + (if @wrong_guesses == 0 { 1 } else { 0 }) + (if @hints == 0 { 1 } else { 0 })
 }

@@ -57,3 +57,29 @@ test "the repair may use a joint that wasn't knocked" {
   for frame in 12..19 { expect round.nudge(:elbow, frame, -1) }
   expect round.shoot() is none
 }
+
+test "hints give away the frame, and then the joint" {
+  var round = new_round()
+  expect round.hint() == :the_frame(5) and round.hint() == :the_joint(:shoulder, 5)
+  expect round.phase is :finding
+}
+
+test "hints finish the repair, whatever mess the player has made" (
+  mess: List<(Joint, FrameIndex, i8)>,
+) {
+  var round = solved_mystery()
+  for (joint, frame, steps) in mess { _ = round.nudge(joint, frame, Int(steps)) }
+  while round.hint() is not :needless { expect round.hints <= joint_count * 8 }
+  expect round.shoot() is none and round.film.poses[..12] == round.puzzle.knocked.poses[..12]
+}
+
+test "wrong guesses cost one star, and so do hints that were needed" {
+  (guesses, hints) = (each(0..3), each(0..3))
+  var round = new_round()
+  for _ in 0..guesses { _ = round.accuse(:wrist, 5) }
+  for _ in 0..hints { _ = round.hint() }
+  _ = round.accuse(:shoulder, 5)
+  for frame in 12..16 { _ = round.nudge(:shoulder, frame, -1) }
+  expect round.hint() == :needless and round.stars() == 0
+  expect round.shoot() is none and round.stars() == 3 - min(guesses, 1) - min(hints, 1)
+}

@@ -45,22 +45,26 @@ fn handle_keys(edit state: App) {
   if state.is_playing and ui.every("playback", frame_time) { state.play_next_frame() }
 
   match state.round.phase {
-    :finding => if ui.is_pressed(:enter) { state.accuse() }
+    :finding => {
+      if ui.is_pressed(:char('h')) { state.ask_for_hint() }
+      if ui.is_pressed(:enter) { state.accuse() }
+    }
     :repairing => {
       // + shares its key with =, and - with _, so Shift doesn't matter.
       if ui.is_pressed(:char('+')) or ui.is_pressed(:char('=')) { state.nudge(1) }
       if ui.is_pressed(:char('-')) or ui.is_pressed(:char('_')) { state.nudge(-1) }
       if ui.is_pressed(:char('x')) { state.clear_nudges() }
+      if ui.is_pressed(:char('h')) { state.ask_for_hint() }
       if ui.is_pressed(:enter) { state.shoot() }
     }
-    :wrapped => {}
+    :wrapped => if ui.is_pressed(:char('n')) { state.next_shot() }
   }
 }
 
 table key_summary(phase: Phase) -> Str {
-  :finding   => "←→ frame  ↑↓ joint  z zoom  Space play  Enter accuse  q quit"
-  :repairing => "←→ frame  ↑↓ joint  + - nudge  x clear  Enter shoot  q quit"
-  :wrapped   => "←→ frame  ↑↓ joint  Space play  q quit"
+  :finding   => "←→ frame  ↑↓ joint  z zoom  Space play  h hint  Enter accuse  q quit"
+  :repairing => "←→ frame  ↑↓ joint  + - nudge  x clear  h hint  Enter shoot  q quit"
+  :wrapped   => "←→ frame  ↑↓ joint  Space play  n next shot  q quit"
 }
 
 fn screen(state: App) {
@@ -80,7 +84,8 @@ fn screen(state: App) {
 fn header(state: App) {
   ui.row(gap: 2, () => {
     ui.label("Somebody Bumped the Puppet", style: palette.heading)
-    ui.label("Shot {state.number}: {state.gesture.title}")
+    ui.label("Shot {state.number}: {state.gesture.title}", width: :fill)
+    ui.label("★ {state.stars()}", style: palette.chosen)
   })
 }
 

@@ -182,5 +182,28 @@ test "the known repair of each of the first shots can be typed in and shot" {
   }
 
   expect player.press("").contains("Press Enter to shoot it.")
-  expect player.press("\r").contains("That's a wrap!") and player.state.is_playing
+  expect player.press("\r").contains("still warm! ★★★") and player.state.is_playing
+}
+
+fn Player.finish_by_hints(edit self) -> Text {
+  _ = @press("hh\r")
+  @press("h".repeat(frame_count) + "\r")
+}
+
+test "hints lead through a whole shot, and its stars are kept for the next" {
+  var player = Player.new(1)
+  expect player.press("n").contains("Shot 1:") and player.press("").contains("★ 0")
+  expect player.press("h").contains("just before frame 7") and player.state.frame == 6
+  screen = player.finish_by_hints()
+  expect screen.contains("★★☆") and screen.contains("0 wrong guesses")
+
+  screen_after = player.press("n")
+  expect screen_after.contains("Shot 2:") and screen_after.contains("★ 2")
+  expect player.state.round.phase is :finding and player.state.pinned.is_empty()
+  expect player.finish_by_hints().contains("★ 4")
+}
+
+test "the highest shot is followed by the first" {
+  var player = Player.new(Int.max_value())
+  expect player.finish_by_hints().contains("★ 2") and player.press("n").contains("Shot 1:")
 }
