@@ -43,14 +43,11 @@ pub fn puppet_extent(pose: Pose) -> List<Point> {
   [pose.hand(), on_head(neck, 88, -18), on_head(neck, 88, 18), on_head(neck, 56, -34)]
 }
 
-// Draws the stool, the legs, which never move, and the table. `teacup` is the edge of the handle.
+// Draws the stool, the table and the cup. `teacup` is the edge of the handle.
 pub fn Scene.set(edit self, teacup: Point) {
   @picture.start_layer()
   @outline(seat, [(-30, -65), (-22, -16), (22, -16), (30, -65)], palette.furniture)
   @outline(seat, [(-32, -16), (32, -16)], palette.furniture)
-  @bar(seat, offset(seat, 72, -4), 9, palette.coat)
-  @bar(offset(seat, 72, -4), offset(seat, 84, -58), 7, palette.coat)
-  @bar(offset(seat, 84, -60), offset(seat, 108, -60), 5, palette.coat)
 
   stem_top = offset(teacup, 36, -30)
   foot = Point { x: stem_top.x, y: 0 }
@@ -66,6 +63,15 @@ pub fn Scene.set(edit self, teacup: Point) {
   )
 }
 
+// Two wisps, whose curls rise a little in each frame.
+pub fn Scene.steam(edit self, teacup: Point, frame: Int) {
+  sway = [0, 4, 4, 0, -3]
+  for x in [28, 47] {
+    wisp = List.filled_by(6, at => (x + sway[(at - frame).floor_mod(sway.size)], 30 + 9 * at))
+    @outline(teacup, wisp, palette.chalk)
+  }
+}
+
 table thickness(joint: Joint) -> Millimeters {
   :waist or :chest    => 12
   :shoulder or :elbow => 6
@@ -75,6 +81,7 @@ table thickness(joint: Joint) -> Millimeters {
 // Draws the puppet, and picks out the limb that `chosen` swings.
 pub fn Scene.puppet(edit self, pose: Pose, chosen: Joint?) {
   @picture.start_layer()
+  @legs()
   for joint in Joint.all {
     limb = pose.limb(joint)
     usual = if joint is :waist | :chest { palette.coat } else { palette.wood }
@@ -85,6 +92,14 @@ pub fn Scene.puppet(edit self, pose: Pose, chosen: Joint?) {
       else => @bar(limb.pivot, limb.tip, thickness(joint), style)
     }
   }
+}
+
+// The legs are tied down, and never move.
+fn Scene.legs(edit self) {
+  knee = offset(seat, 72, -4)
+  @bar(seat, knee, 9, palette.coat)
+  @bar(knee, offset(seat, 84, -58), 7, palette.coat)
+  @bar(offset(seat, 84, -60), offset(seat, 108, -60), 5, palette.coat)
 }
 
 fn Scene.hand(edit self, wrist: Limb, style: Style) {

@@ -31,7 +31,24 @@ fn close_camera(state: App, picture: Picture) -> Camera {
 }
 
 pub fn draw(edit frame: Frame, state: App) {
-  if state.is_close_up { draw_close_up(edit frame, state) } else { draw_wide(edit frame, state) }
+  if state.is_close_up {
+    draw_close_up(edit frame, state)
+  } else if state.is_playing and state.round.phase is :wrapped {
+    draw_screening(edit frame, state)
+  } else {
+    draw_wide(edit frame, state)
+  }
+}
+
+// The finished film as an audience would see it, with none of the animator's marks.
+fn draw_screening(edit frame: Frame, state: App) {
+  puzzle = state.round.puzzle
+  picture = Picture.new(frame.columns, frame.rows)
+  var scene = Scene { camera: wide_camera(puzzle, picture), picture }
+  scene.steam(puzzle.goal.teacup, state.frame)
+  scene.set(puzzle.goal.teacup)
+  scene.puppet(state.pose(), none)
+  scene.picture.paint(edit frame)
 }
 
 fn draw_background(edit scene: Scene, state: App) {

@@ -207,3 +207,13 @@ test "the highest shot is followed by the first" {
   var player = Player.new(Int.max_value())
   expect player.finish_by_hints().contains("★ 2") and player.press("n").contains("Shot 1:")
 }
+
+test "the finished film plays without ghosts or trails, until it's paused" {
+  var player = Player.new(1)
+  _ = player.finish_by_hints()
+  expect player.sees(palette.wood)
+    and not player.sees(palette.trail)
+    and not player.sees(palette.later)
+  _ = player.press(" ")
+  expect player.sees(palette.trail) and player.sees(palette.pinned_trail)
+}
