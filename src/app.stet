@@ -27,6 +27,7 @@ pub type App {
   pub readonly pinned: Set<Joint> = Set(),
   pub readonly is_close_up: Bool = false,
   pub readonly notice: Notice? = none,
+  pub readonly is_help_open: Bool = false,
   earlier_stars: Int = 0,
 }
 
@@ -77,6 +78,8 @@ pub fn App.trail(self, joint: Joint) -> List<Point> {
 pub fn App.toggle_pin(edit self) {
   if @pinned.has(@joint) { _ = @pinned.swap_remove(@joint) } else { @pinned.add(@joint) }
 }
+
+pub fn App.toggle_help(edit self) { @is_help_open = not @is_help_open }
 
 pub fn App.toggle_close_up(edit self) { @is_close_up = not @is_close_up }
 

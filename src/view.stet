@@ -3,6 +3,7 @@ import extra/term_ui as ui
 import extra/tui { Run }
 import ./app { App }
 import ./film { frame_count }
+import ./help
 import ./messages { signed }
 import ./palette
 import ./puppet { Joint }
@@ -22,6 +23,11 @@ pub fn show(edit state: App) {
       ui.text(
         "The stage needs a terminal of {min_columns} by {min_rows}. Make this one larger, or press q to quit."
       )
+    } else if state.is_help_open {
+      help.show()
+      if ui.is_pressed(:char('?')) or ui.is_pressed(:escape) or ui.is_pressed(:enter) {
+        state.toggle_help()
+      }
     } else {
       screen(state)
       handle_keys(edit state)
@@ -42,6 +48,7 @@ fn handle_keys(edit state: App) {
   if ui.is_pressed(:char('g')) { state.cycle_ghosts() }
   if ui.is_pressed(:char('t')) { state.toggle_pin() }
   if ui.is_pressed(:char('z')) { state.toggle_close_up() }
+  if ui.is_pressed(:char('?')) { state.toggle_help() }
   if state.is_playing and ui.every("playback", frame_time) { state.play_next_frame() }
 
   match state.round.phase {
@@ -62,9 +69,9 @@ fn handle_keys(edit state: App) {
 }
 
 table key_summary(phase: Phase) -> Str {
-  :finding   => "←→ frame  ↑↓ joint  z zoom  Space play  h hint  Enter accuse  q quit"
-  :repairing => "←→ frame  ↑↓ joint  + - nudge  x clear  h hint  Enter shoot  q quit"
-  :wrapped   => "←→ frame  ↑↓ joint  Space play  n next shot  q quit"
+  :finding   => "←→ frame  ↑↓ joint  z zoom  g ghosts  h hint  Enter accuse  ? help  q quit"
+  :repairing => "←→ frame  ↑↓ joint  + - nudge  x clear  h hint  Enter shoot  ? help  q quit"
+  :wrapped   => "←→ frame  ↑↓ joint  Space play  n next shot  ? help  q quit"
 }
 
 fn screen(state: App) {

@@ -217,3 +217,64 @@ test "the finished film plays without ghosts or trails, until it's paused" {
   _ = player.press(" ")
   expect player.sees(palette.trail) and player.sees(palette.pinned_trail)
 }
+
+test "the help fits the smallest screen, and keeps keys from the game" {
+  var player = Player.new(1)
+  game = player.press("")
+  page = player.press("?" + left + "h")
+  expect page.contains("How to play") and page.contains("to go back.") and not page.contains("…")
+  expect player.press(each("?", "\r")) == game
+}
+
+const every_key: List<Text> = [
+  up,
+  down,
+  left,
+  right,
+  right,
+  home,
+  end,
+  "\r",
+  " ",
+  "g",
+  "t",
+  "z",
+  "+",
+  "-",
+  "x",
+  "h",
+  "n",
+  "?",
+]
+
+test "no keys change a shot frame, or overflow the screen" (
+  number: ShotNumber,
+  skips_ahead: Bool,
+  choices: List<u8>,
+) {
+  var player = Player.new(number)
+  if skips_ahead { _ = player.press("hh\r") }
+  for choice in choices {
+    before = player.state
+    player.session.advance(50ms)
+    screen = player.press(every_key[Int(choice) % every_key.size])
+    if player.state.number != before.number { continue }
+
+    for frame in 0..frame_count {
+      if before.round.is_shot(frame) {
+        expect player.state.round.film.poses[frame] == before.round.film.poses[frame]
+      }
+    }
+
+    // A long shot number may be cut short in the header.
+    expect player.state.frame <= player.state.round.last_visible()
+    expect not screen.lines()[1..].any(line => line.contains("…"))
+  }
+}
+
+test "a joint that's nudged absurdly far is still drawn" {
+  var player = Player.new(1)
+  _ = player.press("hh\r" + each("", "z"))
+  screen = player.press("+".repeat(130) + "\r")
+  expect screen.contains("###") and screen.contains("shoulder +130") and not screen.contains("…")
+}

@@ -1,0 +1,41 @@
+// The page that explains the game.
+import extra/term_ui as ui
+import ./palette
+
+const find = "Somebody knocked one joint between two frames. A knock carries everything beyond it, "
+  + "so the hand always looks guilty. A joint's trail follows the far end of its limb, and the "
+  + "culprit is the joint nearest the waist whose trail jumps. Accuse it in the first frame that's "
+  + "out of place."
+
+const hide = "Then nudge the frames still to be shot, until the hand ends at the teacup. A nudge "
+  + "is one step of 1.5°, and stays in every later frame. A joint's turn is how far it moves in a "
+  + "frame, and its jerk is how much the turn changes. Keep every jerk within the limit."
+
+const key_rows: List<[Text; 4]> = [
+  ["← →", "flip frames (also Home, End)", "Enter", "accuse, or shoot"],
+  ["↑ ↓", "choose a joint", "+ -", "nudge (+ is counterclockwise)"],
+  ["Space", "play or pause", "x", "clear every nudge"],
+  ["g", "one, two or no ghosts", "h", "hint, which costs a star"],
+  ["t", "pin the joint's trail", "n", "next shot, after a wrap"],
+  ["z", "zoom in on the trail", "q", "quit"],
+]
+
+pub fn show() {
+  ui.column(height: :fill, gap: 1, padding: (2, 1), style: palette.plain, () => {
+    ui.label("How to play", style: palette.heading)
+    ui.text(find)
+    ui.text(hide)
+    ui.column(
+      () => for [key, action, other_key, other_action] in key_rows {
+        ui.row(() => {
+          ui.label(key, style: palette.chosen, width: :fixed(7))
+          ui.label(action, width: :fixed(32))
+          ui.label(other_key, style: palette.chosen, width: :fixed(7))
+          ui.label(other_action)
+        })
+      }
+    )
+
+    ui.label("Press ?, Esc or Enter to go back.", style: palette.muted)
+  })
+}
