@@ -49,7 +49,7 @@ pub fn Scene.set(edit self, teacup: Point) {
   @outline(seat, [(-30, -65), (-22, -16), (22, -16), (30, -65)], palette.furniture)
   @outline(seat, [(-32, -16), (32, -16)], palette.furniture)
 
-  stem_top = offset(teacup, 36, -30)
+  stem_top = offset(teacup, 36, -25)
   foot = Point { x: stem_top.x, y: 0 }
   @outline(stem_top, [(-48, 0), (48, 0)], palette.furniture)
   @path([stem_top, foot], palette.furniture)
