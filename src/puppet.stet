@@ -126,6 +126,11 @@ pub proof fn limbs_keep_their_lengths(pose: Pose, joint: Joint) {
   claim if joint.parent is some(parent) {
     are_apart(pose.limb(parent).pivot, pose.limb(joint).pivot, joint.mount)
   }
+
+  // A joint at the end of a limb never comes away from it.
+  claim if joint.parent is some(parent) and joint.mount == parent.length {
+    pose.limb(joint).pivot == pose.limb(parent).tip
+  }
 }
 
 pub proof fn a_turn_moves_only_what_is_beyond(pose: Pose, turned: Joint, steps: Int, other: Joint) {
