@@ -1,5 +1,3 @@
-import arrays
-
 const straight_up = Pose { angles: [0; joint_count] }
 
 expect Joint.all.size == joint_count
@@ -15,7 +13,9 @@ test "a quarter turn clockwise at the shoulder holds the arm out to the right" {
 }
 
 test "the hand is where plain trigonometry puts it" (angles: [i16; joint_count]) {
-  pose = Pose { angles: arrays.map(angles, angle => Int(angle)) }
+  var pose = straight_up
+  for at, joint in Joint.all { pose = pose.turned(joint, Int(angles[at])) }
+
   var x = 150.0, y = 65.0, degrees = 90.0
   for (joint, length) in [
     (Joint.waist, 60.0),
