@@ -36,3 +36,16 @@ test "it says so if there's no terminal" {
   Terminal.attached = false
   expect main() == 1 and Log.lines.any(line => line.contains("can't use the terminal"))
 }
+
+test "the command line chooses the first shot" {
+  run_as_written()
+  Env.arguments = ["12"]
+  Stdin.after(1s, "q")
+  expect main() == 0 and Stdout.out.contains("Shot 12:")
+}
+
+test "a shot that isn't a positive whole number is refused" {
+  run_as_written()
+  Env.arguments = [each("0", "-3", "tea", "9223372036854775808")]
+  expect main() == 2 and Log.lines.any(line => line.contains("SHOT"))
+}

@@ -1,11 +1,13 @@
-// Types into the built program, PROGRAM, on a terminal of its own, and checks what it draws.
-//
-// Keep this to starting, a key or two and quitting. Test whole screens with a ui.Session.
+// Plays the first shot in the built program, PROGRAM, on the smallest terminal and on a huge one.
 import exec
 import net
 import settings
 import tasks
 import extra/tui
+
+const up = "\x1b[A"
+const right = "\x1b[C"
+const left = "\x1b[D"
 
 // Plays the program's output on `screen`, which is a terminal emulator, until that shows `text`.
 fn wait_for(terminal: net.Conn, edit screen: tui.Pane, text: Str) {
@@ -15,26 +17,38 @@ fn wait_for(terminal: net.Conn, edit screen: tui.Pane, text: Str) {
   }
 }
 
-fn main() {
+fn play(columns: tui.Dimension, rows: tui.Dimension) {
   program = settings.program("PROGRAM") else panic("PROGRAM isn't set")
   options = exec.Start {
     input: :terminal,
     output: :terminal,
-    rows: 24,
-    columns: 80,
+    rows,
+    columns,
     input_permit: exec.any_input(),
   }
 
-  // To pass arguments, write "{program} ARG" in place of `program`.
   :started(child) = exec.start(program, options) else panic("it didn't start")
   terminal = Exec.stream(child, :input) else panic("it has no terminal")
-  var screen = tui.Pane.new(80, 24, 0)
+  var screen = tui.Pane.new(columns, rows, 0)
   wait_for(terminal, edit screen, "Shot 1")
-  terminal.add("\x1b[B".bytes)
-  wait_for(terminal, edit screen, "▸ waist")
+  for (keys, reply) in [
+    (up.repeat(2) + left.repeat(3) + "\r", "Found it!"),
+    (("-" + right).repeat(10), "✓ 0 mm from the cup"),
+    (Text("\r"), "★★★"),
+    (Text("n"), "Shot 2"),
+  ] {
+    terminal.add(keys.bytes)
+    wait_for(terminal, edit screen, reply)
+  }
+
   terminal.add("q".bytes)
 
   // Read to the end, since it can't end while the terminal's buffer is full.
   while tasks.limit_waits(10s, () => terminal.next()) is not none {}
   if not exec.wait_for_end(child) is :exited(0) { panic("it didn't end cleanly") }
+}
+
+fn main() {
+  play(80, 24)
+  play(400, 120)
 }
