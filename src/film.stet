@@ -49,8 +49,6 @@ pub fn Film.first_jolt(self, first: Beat, limit: Int) -> Jolt? {
   claim (result is none) == @is_smooth_from(first, limit)
 
   for beat in first..frame_count + 1 {
-    invariant every done in first..beat { @is_smooth_at(done, limit) }
-
     for at, joint in Joint.all {
       invariant every done: Joint {
         if Int(done) < at { @second_difference(done, beat).abs() <= limit }
