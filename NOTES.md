@@ -14,3 +14,18 @@
 5. My repair is accepted if it's smooth and the hand ends at the teacup, and never otherwise.
 6. The mystery is fair: one joint was knocked, once, in a frame that I can see, and it makes the
    hand miss. Only that joint and that frame are the right answer.
+
+## Other rules that a player would notice
+- A shot has 20 frames. Shot 1 has 10 of them already shot, shots 2 to 5 have 11, shots 6 to 9 have
+  12, and the rest have 13.
+- The limit on jerkiness is 2 steps in shots 1 and 2, and 1 after that.
+- The neck can be chosen, nudged and accused, but is never the culprit, since it can't move the hand.
+- The open frames and the sheet's numbers are hidden until the bump is found.
+- Guesses are unlimited, and a wrong one is told why it's wrong. A refused repair costs nothing.
+- The first hint gives the frame and the second the joint. In the repair, each hint sets one nudge
+  to the known repair's, even over the player's own. If the repair already works, a hint is free and
+  changes nothing.
+- A nudge during playback only pauses it.
+- Joints have no end stops, and the puppet doesn't collide with itself or the set.
+- In a terminal that's too small, the game waits and takes only q.
+- The highest shot number, 2^63 - 1, is followed by shot 1.
