@@ -1,7 +1,7 @@
 // Makes up the puzzle for each numbered shot. The same number always gives the same puzzle.
 import math { tau }
 import random { Rng }
-import ./film { Film, FrameIndex, frame_count }
+import ./film { Film, FrameIndex, frame_count, last_frame }
 import ./puppet { Joint, Point, Pose, joint_count }
 import ./puzzle { Bump, Puzzle }
 
@@ -52,6 +52,10 @@ const earliest_bump = 3
 // this much in the last frame that was shot.
 const min_drift_mm = 10
 
+// A knock hardly moves a hand that's close to the knocked joint. It has to move it further than
+// this, both when it happens and at the teacup.
+const min_jump_mm = 13
+
 pub data Shot { gesture: Gesture, puzzle: Puzzle }
 
 pub fn Shot.new(number: ShotNumber) -> Shot {
@@ -71,8 +75,17 @@ pub fn Shot.new(number: ShotNumber) -> Shot {
     }
 
     made = Puzzle.of(plan, bump, level.first_open, level.jerk_limit) else continue
-    if has_left_its_arc(made) and is_conspicuous(made) { return Shot { gesture, puzzle: made } }
+    if moves_the_hand(made) and has_left_its_arc(made) and is_conspicuous(made) {
+      return Shot { gesture, puzzle: made }
+    }
   }
+}
+
+fn moves_the_hand(made: Puzzle) -> Bool {
+  frames: List<FrameIndex> = [made.bump.frame, last_frame]
+  frames.all(
+    frame => made.knocked.poses[frame].hand().mm_to(made.plan.poses[frame].hand()) > min_jump_mm
+  )
 }
 
 fn has_left_its_arc(made: Puzzle) -> Bool {

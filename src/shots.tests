@@ -1,5 +1,3 @@
-import ./film { last_frame }
-
 // The `model_` functions restate the rules plainly, with none of the game's own geometry.
 fn model_hand(pose: Pose) -> (F64, F64) { model_tip(pose, 5) }
 
@@ -104,6 +102,8 @@ test "each of the first 1,000 shots is fair and can be repaired" {
 }
 
 test "so is any other" (number: ShotNumber) { check_shot(number) }
+
+test "a knock isn't hidden by a hand that's close to the joint" { check_shot(5115381907478227591) }
 
 test "a number always gives the same puzzle" {
   expect Shot.new(7).puzzle.knocked == Shot.new(7).puzzle.knocked
