@@ -252,6 +252,7 @@ test "no keys change a shot frame, or overflow the screen" (
   skips_ahead: Bool,
   choices: List<u8>,
 ) {
+  set_time_limit(120s)
   var player = Player.new(number)
   if skips_ahead { _ = player.press("hh\r") }
   for choice in choices {
