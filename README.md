@@ -13,7 +13,7 @@ A game for the terminal. Halfway through a stop-motion shot, somebody knocked on
          ⠘⣿⣿⣿⣄              ⢀⣤⣾⡿⠟⠁  ⢀⠏      ⠳⡀  ⡤⠤⠤⠤⠤⠤⢤     trail moved 64 mm
           ⢿⣿⣿⣿⣿⣦⡀         ⣠⣴⡿⠟⠁     ⡸        ⠱⡎⠉⡇     ⡎     1 before  1 after
           ⠸⣿⣿⣿⠈⠛⢿⣶⣄⡀   ⢀⣤⣾⡿⠋       ⢠⠃         ⠙⠢⠧⡀   ⡠⠇
-           ⣿⣿⣿⡇⡀ ⠙⠿⣷⣦⣠⣴⣿⠟⠁   ⣀⣀⣀⠤⠤⠤⠶        ⣀⣀⣀⣀⣀⣑⣒⣒⣒⣁⣀⣀⣀⣀⡀
+           ⣿⣿⣿⡇⡀ ⠙⠿⣷⣦⣠⣴⣿⠟⠁   ⣀⣀⣀⠤⠤⠤⠶        ⠤⠤⠤⠤⠤⠵⠶⡶⠶⠥⠤⠤⠤⠤⠄
            ⢹⣿⣿⣧⠘⡄  ⠈⠻⠿⠋⣀⡠⠤⠒⠉⠉     ⠐                ⡇
            ⢸⣿⣿⣿ ⠈⢆⠤⠔⠒⠉⠉          ⠠⠄                ⡇
            ⠘⣿⣿⣿                  ⠶                 ⡇
