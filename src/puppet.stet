@@ -4,6 +4,8 @@
 // right and y up from the floor.
 import math { tau }
 
+part puppet_proofs
+
 // A joint turns in whole steps of 1.5 degrees. A positive step is counterclockwise.
 pub const steps_per_turn = 240
 pub const micrometers_per_mm = 1000
@@ -70,7 +72,19 @@ fn direction_of(heading: Int) -> Direction {
   }
 }
 
-const directions: List<Direction> = List.filled_by(steps_per_turn, heading => direction_of(heading))
+// The angle sum formulas, allowing for each direction's rounding.
+fn is_sum(sum: Direction, a: Direction, b: Direction) -> Bool {
+  (1000 * sum.x - (a.x * b.x - a.y * b.y)).abs() <= 2000
+    and (1000 * sum.y - (a.x * b.y + a.y * b.x)).abs() <= 2000
+}
+
+// The direction of each heading. The build checks this rule, so that proofs can rely on it.
+type Compass = List<Direction>
+  where it.size == steps_per_turn and every a in 0..steps_per_turn {
+    every b in 0..steps_per_turn { is_sum(it[(a + b) % steps_per_turn], it[a], it[b]) }
+  }
+
+const directions: Compass = List.filled_by(steps_per_turn, heading => direction_of(heading))
 
 pub fn Point.moved(self, heading: Int, distance: Millimeters) -> Point {
   direction = directions[heading.floor_mod(steps_per_turn)]
@@ -133,6 +147,17 @@ pub proof fn limbs_keep_their_lengths(pose: Pose, joint: Joint) {
   }
 }
 
+// A joint is on the line of its parent's limb, and exactly `mount` along it. That's what holds the
+// shoulder to the chest, since it isn't at the chest's end.
+pub proof fn joints_stay_on_their_limbs(pose: Pose, joint: Joint) {
+  claim if joint.parent is some(parent) {
+    (limb, pivot) = (pose.limb(parent), pose.limb(joint).pivot)
+    0 < joint.mount <= parent.length
+      and (pivot.x - limb.pivot.x) * parent.length == (limb.tip.x - limb.pivot.x) * joint.mount
+      and (pivot.y - limb.pivot.y) * parent.length == (limb.tip.y - limb.pivot.y) * joint.mount
+  }
+}
+
 pub proof fn a_turn_moves_only_what_is_beyond(pose: Pose, turned: Joint, steps: Int, other: Joint) {
   // The joint's own pivot stays put, and so does every limb that doesn't hang from it.
   claim pose.turned(turned, steps).limb(turned).pivot == pose.limb(turned).pivot
@@ -141,6 +166,33 @@ pub proof fn a_turn_moves_only_what_is_beyond(pose: Pose, turned: Joint, steps: 
   } else {
     pose.turned(turned, steps).limb(other) == pose.limb(other)
   }
+}
+
+// Whether `after` is where `before` goes when it swings about `center` by this many steps, to
+// within `slack` micrometers in x and in y.
+spec fn is_swung(before: Point, after: Point, center: Point, steps: Int, slack: Int) -> Bool {
+  turn = directions[steps.floor_mod(steps_per_turn)]
+  (x, y) = (before.x - center.x, before.y - center.y)
+  (1000 * (after.x - center.x) - (x * turn.x - y * turn.y)).abs() <= 1000 * slack
+    and (1000 * (after.y - center.y) - (x * turn.y + y * turn.x)).abs() <= 1000 * slack
+}
+
+// Everything that a joint carries swings about its pivot as one piece, to 0.7 mm.
+pub proof fn what_is_beyond_swings_as_one(pose: Pose, turned: Joint, steps: Int, other: Joint) {
+  require other == turned or other.is_beyond(turned)
+
+  spec center = pose.limb(turned).pivot
+  spec before = pose.limb(other)
+  spec after = pose.turned(turned, steps).limb(other)
+  claim is_swung(before.pivot, after.pivot, center, steps, 700)
+  claim is_swung(before.tip, after.tip, center, steps, 700)
+
+  pivot_swings(pose, turned, steps, other)
+  a_turn_moves_only_what_is_beyond(pose, turned, steps, other)
+  is_mounted(pose, other)
+  is_mounted(pose.turned(turned, steps), other)
+  limb_swings(before, after, center, steps, 2 * other.depth(), other.length)
+  prove other.depth() + other.length <= 350
 }
 
 // `is_beyond` agrees with the table of parents.
