@@ -1,3 +1,5 @@
+import ./model { Spot, spot_of }
+
 const straight_up = Pose { angles: [0; joint_count] }
 
 expect Joint.all.size == joint_count
@@ -12,25 +14,30 @@ test "a quarter turn clockwise at the shoulder holds the arm out to the right" {
   expect pose.limb(:neck) == straight_up.limb(:neck)
 }
 
-test "the hand is where plain trigonometry puts it" (angles: [i16; joint_count]) {
-  var pose = straight_up
-  for at, joint in Joint.all { pose = pose.turned(joint, Int(angles[at])) }
+fn expect_near(point: Point, spot: Spot) {
+  expect (spot_of(point).x - spot.x).abs() < 0.2 and (spot_of(point).y - spot.y).abs() < 0.2
+}
 
-  var x = 150.0, y = 65.0, degrees = 90.0
-  for (joint, length) in [
-    (Joint.waist, 60.0),
-    (Joint.chest, 50.0),
-    (Joint.shoulder, 90.0),
-    (Joint.elbow, 80.0),
-    (Joint.wrist, 50.0),
-  ] {
-    degrees += 1.5 * F64(pose.angle(joint))
-    x += length * degrees.to_radians().cos()
-    y += length * degrees.to_radians().sin()
+fn check_limbs(pose: Pose) {
+  for joint in Joint.all {
+    (pivot, tip) = model.limb(pose, joint)
+    expect_near(pose.limb(joint).pivot, pivot)
+    expect_near(pose.limb(joint).tip, tip)
   }
 
-  expect (F64(pose.hand().x) / 1000.0 - x).abs() < 0.2
-  expect (F64(pose.hand().y) / 1000.0 - y).abs() < 0.2
+  expect_near(pose.hand(), model.hand(pose))
+}
+
+test "every limb is where plain trigonometry puts it" (angles: [i16; joint_count]) {
+  var pose = straight_up
+  for at, joint in Joint.all { pose = pose.turned(joint, Int(angles[at])) }
+  check_limbs(pose)
+}
+
+test "and so it is at each step of a full turn, either way" {
+  for joint in Joint.all {
+    for steps in -240..=240 { check_limbs(straight_up.turned(joint, steps)) }
+  }
 }
 
 test "a distance in millimeters is rounded up" {
