@@ -45,6 +45,15 @@ pub fn limb(pose: Pose, joint: Joint) -> (Spot, Spot) {
 pub fn tip(pose: Pose, joint: Joint) -> Spot { limb(pose, joint).1 }
 pub fn hand(pose: Pose) -> Spot { tip(pose, :wrist) }
 
+// How many frames are already shot, and the limit on jerkiness, from NOTES.md.
+pub table level(number: Int) -> (Int, Int) {
+  1     => (10, 2)
+  2     => (11, 2)
+  3..=5 => (11, 1)
+  6..=9 => (12, 1)
+  else  => (13, 1)
+}
+
 // The places where a joint's speed changes by more than `limit`. Frame 20 is the stop at the end.
 pub fn jolts(film: Film, limit: Int) -> List<(Joint, Int)> {
   var found = List<(Joint, Int)>()

@@ -56,6 +56,7 @@ pub type Puzzle {
 
   // The plan was good, and one knock spoiled it. There's a shot frame on each side of the knock.
   claim @plan.is_smooth_from(0, @goal.jerk_limit) and not @goal.is_hit_by(@knocked)
+  claim @goal.teacup == @plan.poses[last_frame].hand()
   claim 1 <= @bump.frame < @goal.first_open - 1
   claim every frame in 0..frame_count {
     every joint: Joint {
@@ -65,9 +66,19 @@ pub type Puzzle {
     }
   }
 
+  // The knock is to blame for the miss, so it isn't one that couldn't move the hand.
+  claim @bump.steps != 0 and @bump.joint is not :neck
+
 // Puts the teacup where the plan ends, and knocks the puppet. Returns none if that doesn't make a
 // fair puzzle.
 pub fn Puzzle.of(plan: Film, bump: Bump, first_open: FrameIndex, jerk_limit: Int) -> Puzzle? {
+  claim if result is some(made) {
+    made.plan == plan
+      and made.bump == bump
+      and made.goal.first_open == first_open
+      and made.goal.jerk_limit == jerk_limit
+  }
+
   if not 1 <= bump.frame < first_open - 1 { return none }
   if plan.first_jolt(0, jerk_limit) is not none { return none }
 

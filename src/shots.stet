@@ -58,7 +58,24 @@ const min_jump_mm = 13
 
 pub data Shot { gesture: Gesture, puzzle: Puzzle }
 
+// Whether a puzzle is as hard as NOTES.md says for this number. It doesn't read `difficulty`, so
+// that a slip in that table can't change both.
+pub spec fn is_set_for(made: Puzzle, number: Int) -> Bool {
+  already_shot = match number {
+    1 => 10
+    2..=5 => 11
+    6..=9 => 12
+    else => 13
+  }
+
+  frame_count == 20
+    and made.goal.first_open == already_shot
+    and made.goal.jerk_limit == if number <= 2 { 2 } else { 1 }
+}
+
 pub fn Shot.new(number: ShotNumber) -> Shot {
+  claim is_set_for(result.puzzle, number)
+
   var rng = random.new(number)
   level = difficulty(number)
 

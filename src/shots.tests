@@ -39,13 +39,14 @@ fn model_detective(shot: [Pose]) -> (Joint, Int)? {
 fn check_shot(number: ShotNumber) {
   made = Shot.new(number).puzzle
   bump = made.bump
-  open = made.goal.first_open
+  (open, limit) = model.level(number)
+  expect made.goal.first_open == open and made.goal.jerk_limit == limit
   end = made.plan.poses[last_frame]
 
   // The knock is the only jolt, before the repair and after it.
   knock: List<(Joint, Int)> = [(bump.joint, bump.frame), (bump.joint, bump.frame + 1)]
-  expect model.jolts(made.knocked, made.goal.jerk_limit) == knock
-  expect model.jolts(made.known_repair, made.goal.jerk_limit) == knock
+  expect model.jolts(made.knocked, limit) == knock
+  expect model.jolts(made.known_repair, limit) == knock
   expect made.known_repair.poses[..open] == made.knocked.poses[..open]
   expect model_gap(made.known_repair.poses[last_frame], end) < 0.001
 
