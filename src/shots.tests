@@ -1,3 +1,5 @@
+import codec
+import sha256
 import ./model
 
 fn model_gap(a: Pose, b: Pose) -> F64 { model.hand(a).distance(model.hand(b)) }
@@ -66,6 +68,50 @@ test "each of the first 1,000 shots is fair and can be repaired" {
 test "so is any other" (number: ShotNumber) { check_shot(number) }
 
 test "a knock isn't hidden by a hand that's close to the joint" { check_shot(5115381907478227591) }
+
+// The gesture, and the knock's joint, frame and steps. Frames count from 0.
+fn answer(number: ShotNumber) -> (Gesture, Joint, Int, Int) {
+  shot = Shot.new(number)
+  bump = shot.puzzle.bump
+  (shot.gesture, bump.joint, bump.frame, bump.steps)
+}
+
+// A number has to give the same puzzle in every run and every version. If this test or the next one
+// fails, players' shots have changed, so don't just copy in the new values.
+test answer {
+  1                   => (:lap, :shoulder, 6, 10)
+  2                   => (:heart, :chest, 6, 7)
+  3                   => (:heart, :elbow, 6, -12)
+  4                   => (:chin, :chest, 3, -8)
+  5                   => (:heart, :chest, 6, 8)
+  6                   => (:heart, :elbow, 9, 11)
+  7                   => (:lap, :elbow, 8, -9)
+  8                   => (:lap, :wrist, 10, -16)
+  9                   => (:lap, :waist, 7, 10)
+  10                  => (:heart, :wrist, 11, 16)
+  11                  => (:chin, :chest, 5, -9)
+  12                  => (:chin, :chest, 9, 9)
+  1000                => (:lap, :elbow, 9, -11)
+  4294967297          => (:yawn, :waist, 4, -10)
+  9223372036854775807 => (:lap, :waist, 8, -9)
+}
+
+test "no angle, teacup or known repair in the first 1,000 shots has changed" {
+  var hash = sha256.Sha256.new()
+  for number in 1..=1000 {
+    shot = Shot.new(number)
+    made = shot.puzzle
+    hash.add("{shot.gesture.title} {made.goal.teacup.x} {made.goal.teacup.y}\n")
+    for film in [made.plan, made.knocked, made.known_repair] {
+      for pose in film.poses {
+        for angle in pose.angles { hash.add("{angle} ") }
+      }
+    }
+  }
+
+  expect codec.hex(hash.digest())
+    == "1e395fa89f4a3e9edb7cc69376f0821c18ff7c1237c095cc56089877df0896a3"
+}
 
 test "a number always gives the same puzzle" {
   expect Shot.new(7).puzzle.knocked == Shot.new(7).puzzle.knocked

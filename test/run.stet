@@ -1,4 +1,5 @@
-// Plays the first shot in the built program, PROGRAM, on the smallest terminal and on a huge one.
+// Plays the first shot in the built program, PROGRAM, on the smallest terminal and on a huge one,
+// and checks the answers to some later shots.
 import exec
 import net
 import settings
@@ -17,8 +18,16 @@ fn wait_for(terminal: net.Conn, edit screen: tui.Pane, text: Str) {
   }
 }
 
-fn play(columns: tui.Dimension, rows: tui.Dimension) {
-  program = settings.program("PROGRAM") else panic("PROGRAM isn't set")
+fn program() -> exec.Command { settings.program("PROGRAM") else panic("PROGRAM isn't set") }
+
+// Each move is the keys to press, and what the screen should then show.
+fn play(
+  command: exec.Command,
+  shot: Int,
+  columns: tui.Dimension,
+  rows: tui.Dimension,
+  moves: [(Text, Text)],
+) {
   options = exec.Start {
     input: :terminal,
     output: :terminal,
@@ -27,16 +36,11 @@ fn play(columns: tui.Dimension, rows: tui.Dimension) {
     input_permit: exec.any_input(),
   }
 
-  :started(child) = exec.start(program, options) else panic("it didn't start")
+  :started(child) = exec.start(command, options) else panic("it didn't start")
   terminal = Exec.stream(child, :input) else panic("it has no terminal")
   var screen = tui.Pane.new(columns, rows, 0)
-  wait_for(terminal, edit screen, "Shot 1")
-  for (keys, reply) in [
-    (up.repeat(2) + left.repeat(3) + "\r", "Found it!"),
-    (("-" + right).repeat(10), "✓ 0 mm from the cup"),
-    (Text("\r"), "★★★"),
-    (Text("n"), "Shot 2"),
-  ] {
+  wait_for(terminal, edit screen, "Shot {shot}:")
+  for (keys, reply) in moves {
     terminal.add(keys.bytes)
     wait_for(terminal, edit screen, reply)
   }
@@ -48,7 +52,28 @@ fn play(columns: tui.Dimension, rows: tui.Dimension) {
   if not exec.wait_for_end(child) is :exited(0) { panic("it didn't end cleanly") }
 }
 
+fn play_the_first_shot(columns: tui.Dimension, rows: tui.Dimension) {
+  play(program(), 1, columns, rows, [
+    (up.repeat(2) + left.repeat(3) + "\r", "Found it!"),
+    (("-" + right).repeat(10), "✓ 0 mm from the cup"),
+    ("\r", "★★★"),
+    ("n", "Shot 2"),
+  ])
+}
+
+// The optimized build has to make the same puzzles as the tests' build, floats and all.
+fn check_answer(shot: Int, knock: Str, gap_mm: Int) {
+  play("{program()} {shot}", shot, 80, 24, [
+    ("hh\r", "Found it! {knock}."),
+    ("", "✗ {gap_mm} mm from the cup"),
+  ])
+}
+
 fn main() {
-  play(80, 24)
-  play(400, 120)
+  play_the_first_shot(80, 24)
+  play_the_first_shot(400, 120)
+  check_answer(2, "The chest was knocked by +7 steps in frame 7", 40)
+  check_answer(6, "The elbow was knocked by +11 steps in frame 10", 37)
+  check_answer(12, "The chest was knocked by +9 steps in frame 10", 52)
+  check_answer(Int.max_value(), "The waist was knocked by -9 steps in frame 9", 58)
 }
