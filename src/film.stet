@@ -47,6 +47,11 @@ pub data Jolt { joint: Joint, beat: Beat }
 // Returns the earliest jolt at or after the beat `first`.
 pub fn Film.first_jolt(self, first: Beat, limit: Int) -> Jolt? {
   claim (result is none) == @is_smooth_from(first, limit)
+  claim if result is some(jolt) {
+    jolt.beat >= first
+      and @is_jolt(jolt.joint, jolt.beat, limit)
+      and every beat in first..jolt.beat { @is_smooth_at(beat, limit) }
+  }
 
   for beat in first..frame_count + 1 {
     for at, joint in Joint.all {
@@ -67,6 +72,10 @@ spec fn Film.held_angle(self, joint: Joint, frame: Int) -> Int {
 
 spec fn Film.second_difference(self, joint: Joint, beat: Int) -> Int {
   @held_angle(joint, beat) - 2 * @held_angle(joint, beat - 1) + @held_angle(joint, beat - 2)
+}
+
+pub spec fn Film.is_jolt(self, joint: Joint, beat: Int, limit: Int) -> Bool {
+  @second_difference(joint, beat).abs() > limit
 }
 
 spec fn Film.is_smooth_at(self, beat: Int, limit: Int) -> Bool {

@@ -44,6 +44,9 @@ pub fn Point.distance_squared(self, other: Point) -> Int {
 
 // Rounded up, so that a distance that's over a limit never reads as within it.
 pub fn Point.mm_to(self, other: Point) -> Int {
+  claim result >= 0 and @distance_squared(other) <= result * result * 1_000_000
+  claim result == 0 or @distance_squared(other) > (result - 1) * (result - 1) * 1_000_000
+
   squared = @distance_squared(other)
   if squared == 0 { 0 } else { (squared - 1).isqrt() / micrometers_per_mm + 1 }
 }

@@ -19,6 +19,8 @@ pub data Goal {
 pub type Flaw = jolt(Jolt) | miss
 
 pub fn Goal.is_reached_by(self, film: Film) -> Bool {
+  claim result == @is_hit_by(film)
+
   reach = reach_mm * micrometers_per_mm
   film.poses[last_frame].hand().distance_squared(@teacup) <= reach * reach
 }
@@ -26,12 +28,16 @@ pub fn Goal.is_reached_by(self, film: Film) -> Bool {
 // Returns why the film won't do, or none if it will.
 pub fn Goal.flaw(self, film: Film) -> Flaw? {
   claim (result is none) == @is_met_by(film)
+  claim if result is some(:miss) { not @is_hit_by(film) }
+  claim if result is some(:jolt(jolt)) {
+    jolt.beat >= @first_open and film.is_jolt(jolt.joint, jolt.beat, @jerk_limit)
+  }
 
   if film.first_jolt(@first_open, @jerk_limit) is some(jolt) { return :jolt(jolt) }
   if @is_reached_by(film) { none } else { :miss }
 }
 
-spec fn Goal.is_hit_by(self, film: Film) -> Bool {
+pub spec fn Goal.is_hit_by(self, film: Film) -> Bool {
   hand = film.poses[frame_count - 1].hand()
   (hand.x - @teacup.x) * (hand.x - @teacup.x) + (hand.y - @teacup.y) * (hand.y - @teacup.y)
     <= 3000 * 3000

@@ -70,11 +70,27 @@ pub fn Round.total_nudge(self, joint: Joint) -> Int {
 
 // The bump's own jerk doesn't count, since it's already shot.
 pub fn Round.is_too_jerky(self, joint: Joint, beat: Beat) -> Bool {
+  claim result
+    == (beat >= @puzzle.goal.first_open and @film.is_jolt(joint, beat, @puzzle.goal.jerk_limit))
+
   beat >= @puzzle.goal.first_open and @film.jerk(joint, beat) > @puzzle.goal.jerk_limit
 }
 
 // How far the hand ends from the teacup.
-pub fn Round.gap_mm(self) -> Int { @film.poses[last_frame].hand().mm_to(@puzzle.goal.teacup) }
+pub fn Round.gap_mm(self) -> Int {
+  claim (result <= 3) == @puzzle.goal.is_hit_by(@film)
+
+  @film.poses[last_frame].hand().mm_to(@puzzle.goal.teacup)
+}
+
+// A repair that would be accepted has no mark against it, and one that wouldn't shows why.
+pub proof fn the_marks_agree_with_the_verdict(round: Round, joint: Joint, beat: Beat) {
+  claim match round.puzzle.goal.flaw(round.film) {
+    none => round.gap_mm() <= 3 and not round.is_too_jerky(joint, beat)
+    some(:jolt(jolt)) => round.is_too_jerky(jolt.joint, jolt.beat)
+    some(:miss) => round.gap_mm() > 3
+  }
+}
 
 // Turns a joint in this frame and those after it. Returns false if the frame can't be changed.
 pub fn Round.nudge(edit self, joint: Joint, frame: FrameIndex, steps: Int) -> Bool {

@@ -52,6 +52,18 @@ test "a correction made all at once is refused, and one that's spread out is sho
   expect not round.nudge(:shoulder, 19, 1) and round.film == finished
 }
 
+test "a jerk is marked only if it's over the limit, and isn't already shot" {
+  (frame, steps) = (each(12..frame_count), each(-2..=2))
+  var round = solved_mystery()
+  expect round.nudge(:elbow, frame, steps)
+  for joint in Joint.all {
+    for beat in 0..=frame_count {
+      is_over = steps.abs() == 2 and joint == :elbow and frame <= beat <= frame + 1
+      expect round.is_too_jerky(joint, beat) == is_over
+    }
+  }
+}
+
 test "the repair may use a joint that wasn't knocked" {
   var round = solved_mystery()
   for frame in 12..19 { expect round.nudge(:elbow, frame, -1) }
