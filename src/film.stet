@@ -36,9 +36,31 @@ pub fn Film.turned_from(self, first: FrameIndex, joint: Joint, steps: Int) -> Fi
       == if frame < first { @poses[frame] } else { @poses[frame].turned(joint, steps) }
   }
 
+  claim every frame in 0..frame_count {
+    every other: Joint {
+      result.poses[frame].angles[Int(other)]
+        == @poses[frame].angles[Int(other)]
+          + if other == joint and frame >= first { steps } else { 0 }
+    }
+  }
+
   var poses = @poses
   for frame in first..frame_count { poses[frame] = poses[frame].turned(joint, steps) }
   Film { poses }
+}
+
+// So it changes just one of the film's turns.
+pub proof fn only_one_turn_changes(
+  film: Film,
+  first: FrameIndex,
+  joint: Joint,
+  steps: Int,
+  other: Joint,
+  at: FrameIndex,
+) {
+  require first > 0
+  claim film.turned_from(first, joint, steps).turn(other, at)
+    == film.turn(other, at) + if other == joint and at == first { steps } else { 0 }
 }
 
 // A jerk that's over the limit.

@@ -75,6 +75,15 @@ pub type Puzzle {
   // The knock is to blame for the miss, so it isn't one that couldn't move the hand.
   claim @bump.steps != 0 and @bump.joint is not :neck
 
+// A joint that's told "its trail never jumps" is just where the plan has it, in every frame. So is
+// every joint before the knock.
+pub proof fn the_knock_leaves_the_rest_alone(puzzle: Puzzle, joint: Joint, frame: FrameIndex) {
+  spec bump = puzzle.bump
+  claim if frame < bump.frame or not (joint == bump.joint or joint.is_beyond(bump.joint)) {
+    puzzle.knocked.poses[frame].limb(joint) == puzzle.plan.poses[frame].limb(joint)
+  }
+}
+
 // Puts the teacup where the plan ends, and knocks the puppet. Returns none if that doesn't make a
 // fair puzzle.
 pub fn Puzzle.of(plan: Film, bump: Bump, first_open: FrameIndex, jerk_limit: Int) -> Puzzle? {

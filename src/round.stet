@@ -24,7 +24,18 @@ pub type Round {
   // Only a film that's smooth and reaches the teacup is ever wrapped.
   claim if @phase is :wrapped { @puzzle.goal.is_met_by(@film) }
 
-pub fn Round.new(take puzzle: Puzzle) -> Round { Round { film: puzzle.knocked, puzzle } }
+  // The mystery stays as it was set until an accusation solves it, and only shooting wraps a round.
+  claim if @phase is :finding { @film == @puzzle.knocked }
+  claim every method except [accuse, shoot] { @phase == old @phase }
+  claim every method except [accuse] { @wrong_guesses == old @wrong_guesses }
+  claim every method except [hint] { @hints == old @hints }
+
+pub fn Round.new(take puzzle: Puzzle) -> Round {
+  claim identical(result.puzzle, old puzzle) and result.phase is :finding
+  claim result.wrong_guesses == 0 and result.hints == 0
+
+  Round { film: puzzle.knocked, puzzle }
+}
 
 pub fn Round.is_shot(self, frame: FrameIndex) -> Bool {
   frame < @puzzle.goal.first_open or @phase is :wrapped
@@ -42,6 +53,12 @@ pub fn Round.accuse(edit self, joint: Joint, frame: FrameIndex) -> Verdict {
   require @phase is :finding
   claim (result is :found) == (joint == @puzzle.bump.joint and frame == @puzzle.bump.frame)
   claim @phase == if result is :found { Phase.repairing } else { Phase.finding }
+  claim @film == old @film
+  claim @wrong_guesses == old @wrong_guesses + if result is :found { 0 } else { 1 }
+
+  // The reason that's given for a wrong guess is true.
+  claim (result is :wrong_frame) == (joint == @puzzle.bump.joint and frame != @puzzle.bump.frame)
+  claim (result is :carried) == joint.is_beyond(@puzzle.bump.joint)
 
   bump = @puzzle.bump
   if joint == bump.joint and frame == bump.frame {
@@ -103,6 +120,8 @@ pub fn Round.nudge(edit self, joint: Joint, frame: FrameIndex, steps: Int) -> Bo
 }
 
 pub fn Round.clear_nudges(edit self) {
+  claim @film == if @phase is :repairing { @puzzle.knocked } else { old @film }
+
   if @phase is :repairing { @film = @puzzle.knocked }
 }
 
@@ -110,7 +129,8 @@ pub fn Round.clear_nudges(edit self) {
 pub fn Round.shoot(edit self) -> Flaw? {
   require @phase is :repairing
   claim (result is none) == @puzzle.goal.is_met_by(@film)
-  claim (result is none) == (@phase is :wrapped) and @film == old @film
+  claim @phase == if result is none { Phase.wrapped } else { Phase.repairing }
+  claim @film == old @film
 
   flaw = @puzzle.goal.flaw(@film)
   if flaw is none { @phase = :wrapped }
@@ -126,6 +146,18 @@ pub type Hint =
 // While the bump is being looked for, this gives away its frame and then its joint. After that, it
 // sets the first nudge that differs from the known repair's.
 pub fn Round.hint(edit self) -> Hint {
+  claim @hints == old @hints + if result is :needless { 0 } else { 1 }
+  claim (result is :needless) == (@phase is not :finding and @puzzle.goal.is_met_by(old @film))
+  claim match result {
+    :the_frame(frame) => @phase is :finding and old @hints == 0 and frame == @puzzle.bump.frame
+    :the_joint(joint, frame) => @phase is :finding
+      and old @hints != 0
+      and joint == @puzzle.bump.joint
+      and frame == @puzzle.bump.frame
+    :nudged(joint, frame) => @phase is :repairing and @has_mended(old @film, joint, frame)
+    :needless => @film == old @film
+  }
+
   bump = @puzzle.bump
   if @phase is :finding {
     @hints += 1
@@ -137,13 +169,35 @@ pub fn Round.hint(edit self) -> Hint {
     for joint in Joint.all {
       steps = @puzzle.known_repair.turn(joint, frame) - @film.turn(joint, frame)
       if steps == 0 { continue }
+      spec before = @film
       @film = @film.turned_from(frame, joint, steps)
+      prove every at in 0..frame_count {
+        every other: Joint {
+          @film.turn(other, at)
+            == before.turn(other, at) + if other == joint and at == frame { steps } else { 0 }
+        }
+      } by {
+        film.only_one_turn_changes(before, frame, joint, steps, other, at)
+      }
+
       @hints += 1
       return :nudged(joint, frame)
     }
   }
 
   panic("a film that has a flaw differs from the known repair")
+}
+
+// Whether this turn differed from the known repair's in `before`, and is the same now, with every
+// other turn left alone.
+spec fn Round.has_mended(self, before: Film, joint: Joint, frame: FrameIndex) -> Bool {
+  wanted = @puzzle.known_repair.turn(joint, frame)
+  before.turn(joint, frame) != wanted and every at in 0..frame_count {
+    every other: Joint {
+      @film.turn(other, at)
+        == if other == joint and at == frame { wanted } else { before.turn(other, at) }
+    }
+  }
 }
 
 pub const max_stars = 3
