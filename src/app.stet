@@ -1,5 +1,5 @@
 // What the player is looking at, and what she can do. This module knows nothing about the screen.
-import ./film { FrameIndex, last_frame }
+import ./film { FrameIndex, frame_count, last_frame }
 import ./puppet { Joint, Point, Pose, joint_count }
 import ./puzzle { Flaw }
 import ./round { Hint, Round, Verdict }
@@ -30,8 +30,27 @@ pub type App {
   pub readonly is_help_open: Bool = false,
   earlier_stars: Int = 0,
 }
+  // The puzzle is the one that its number gives, and the player is never at a frame that's hidden.
+  claim identical(@round.puzzle, Shot.new(@number).puzzle)
+  claim if @round.phase is :finding { @frame < @round.puzzle.goal.first_open }
+
+  // A Round protects its shot frames, and this keeps a move from getting past that with a new
+  // Round.
+  claim every method except [next_shot] {
+    @number == old @number
+      and if old @round.phase is :wrapped {
+        @round.phase is :wrapped and @round.film == old @round.film
+      }
+  }
+
+  // Looking at the shot never changes it.
+  claim every method except [accuse, nudge, clear_nudges, shoot, ask_for_hint, next_shot] {
+    identical(@round, old @round)
+  }
 
 pub fn App.new(number: ShotNumber) -> App {
+  claim result.number == number and result.round.phase is :finding
+
   shot = Shot.new(number)
   round = Round.new(shot.puzzle)
   App { number, gesture: shot.gesture, frame: round.last_visible(), round }
@@ -60,6 +79,10 @@ pub fn App.cycle_ghosts(edit self) { @ghost_depth = (@ghost_depth + 1) % 3 }
 
 // The neighboring frames that show as ghosts, with the furthest first.
 pub fn App.ghosts(self) -> List<FrameIndex> {
+  claim if @round.phase is :finding {
+    every frame in result { frame < @round.puzzle.goal.first_open }
+  }
+
   var frames = List<FrameIndex>()
   for distance in reverse 1..=@ghost_depth {
     if @frame - distance >= 0 { frames.push(@frame - distance) }
@@ -72,6 +95,10 @@ pub fn App.ghosts(self) -> List<FrameIndex> {
 // A joint's trail follows the far end of the limb that it swings, since a knock doesn't move its
 // own pivot. So the culprit is the joint nearest the waist whose trail is broken.
 pub fn App.trail(self, joint: Joint) -> List<Point> {
+  claim result.size
+    == if @round.phase is :finding { @round.puzzle.goal.first_open } else { frame_count }
+  claim every frame, point in result { point == @round.film.poses[frame].limb(joint).tip }
+
   @round.film.poses[..@round.last_visible() + 1].map(pose => pose.limb(joint).tip)
 }
 
@@ -86,6 +113,8 @@ pub fn App.toggle_close_up(edit self) { @is_close_up = not @is_close_up }
 // Blames the chosen joint in the current frame. If that's right, it goes to the first open frame.
 pub fn App.accuse(edit self) {
   require @round.phase is :finding
+  claim (@round.phase is not :finding)
+    == (old @joint == @round.puzzle.bump.joint and old @frame == @round.puzzle.bump.frame)
 
   verdict = @round.accuse(@joint, @frame)
   @notice = :verdict(verdict, @joint, @frame)
@@ -99,6 +128,12 @@ pub fn App.accuse(edit self) {
 // During playback this only pauses, since the player can't know which frame she'd change.
 pub fn App.nudge(edit self, steps: Int) {
   require @round.phase is :repairing
+  claim @round.film
+    == if old @is_playing or old @frame < @round.puzzle.goal.first_open {
+      old @round.film
+    } else {
+      (old @round.film).turned_from(old @frame, old @joint, steps)
+    }
 
   if replace(edit @is_playing, false) { return }
   @notice = if @round.nudge(@joint, @frame, steps) { none } else { :already_shot(@frame) }
@@ -112,6 +147,8 @@ pub fn App.clear_nudges(edit self) {
 // Plays the finished film, or goes to what's wrong with it.
 pub fn App.shoot(edit self) {
   require @round.phase is :repairing
+  claim (@round.phase is :wrapped) == @round.puzzle.goal.is_met_by(old @round.film)
+  claim @round.film == old @round.film
 
   flaw = @round.shoot() else {
     (@frame, @is_playing, @is_close_up, @notice) = (0, true, false, none)
