@@ -31,6 +31,21 @@ fn close_camera(state: App, picture: Picture) -> Camera {
 }
 
 pub fn draw(edit frame: Frame, state: App) {
+  // The puppet is drawn in the pose that the rules judge, and the cup where they look for the hand.
+  claim before Scene.puppet(_, pose, _) { pose == state.round.film.poses[state.frame] }
+  claim before Scene.set(_, teacup) { teacup == state.round.puzzle.goal.teacup }
+  claim Scene.set called
+  claim if not state.is_close_up { Scene.puppet called }
+
+  // A close-up draws the puppet in wire, and any other wire is a ghost of a frame of the same film.
+  claim if state.is_close_up {
+    last Scene.wire(_, pose, _) returned _ and pose == state.round.film.poses[state.frame]
+  }
+
+  claim before Scene.wire(_, pose, _) {
+    any at in 0..state.round.last_visible() + 1 { pose == state.round.film.poses[at] }
+  }
+
   if state.is_close_up {
     draw_close_up(edit frame, state)
   } else if state.is_playing and state.round.phase is :wrapped {
