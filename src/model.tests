@@ -18,7 +18,7 @@ pub fn Spot.toward(self, other: Spot, part: F64) -> Spot {
 }
 
 // Goes this far in a direction that's `steps` counterclockwise from straight up.
-fn Spot.go(self, steps: Int, mm: F64) -> Spot {
+pub fn Spot.go(self, steps: Int, mm: F64) -> Spot {
   radians = (90.0 + 1.5 * F64(steps)).to_radians()
   Spot { x: @x + mm * radians.cos(), y: @y + mm * radians.sin() }
 }

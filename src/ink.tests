@@ -1,0 +1,60 @@
+// Reads a drawn picture back as places on the stage, so that tests can measure what a player sees.
+import extra/tui { Frame, Style }
+import ./camera { Camera }
+import ./model { Spot }
+import ./puppet { Point }
+
+// A dot that's lit.
+pub data Speck { spot: Spot, style: Style }
+
+pub type Ink { specks: List<Speck> }
+
+// The column and row in its cell of each of a braille character's bits, from the lowest.
+const braille: List<(Int, Int)> = [(0, 0), (0, 1), (0, 2), (1, 0), (1, 1), (1, 2), (0, 3), (1, 3)]
+
+// It takes only an origin and one scale from the camera, so a picture that's stretched reads wrong.
+pub fn Ink.new(frame: Frame, camera: Camera) -> Ink {
+  origin = camera.dot(Point { x: 0, y: 0 })
+  dots_per_mm = camera.span(1)
+  var specks = List<Speck>()
+  for row, runs in frame.runs() {
+    var column = 0
+    for run in runs {
+      for c in run.text.chars {
+        bits = if c is '⠁'..='⣿' { Int(c) - 0x2800 } else { 0 }
+        for bit, (across, down) in braille {
+          if ((bits >> bit) & 1) == 0 { continue }
+          x = (F64(2 * column + across) - origin.x) / dots_per_mm
+          y = (origin.y - F64(4 * row + down)) / dots_per_mm
+          specks.push(Speck { spot: Spot { x, y }, style: run.style })
+        }
+
+        column += 1
+      }
+    }
+  }
+
+  Ink { specks }
+}
+
+pub fn Ink.only(self, style: Style) -> Ink {
+  Ink { specks: @specks.filter(speck => speck.style == style) }
+}
+
+pub fn Ink.touches(self, spot: Spot, mm: F64) -> Bool {
+  @specks.any(speck => speck.spot.distance(spot) <= mm)
+}
+
+// Whether there's ink within `mm` of each of the spots.
+pub fn Ink.covers(self, spots: [Spot], mm: F64) -> Bool { spots.all(spot => @touches(spot, mm)) }
+
+// Whether all of the ink is within `mm` of one of the spots.
+pub fn Ink.keeps_to(self, spots: [Spot], mm: F64) -> Bool {
+  @specks.all(speck => spots.any(spot => speck.spot.distance(spot) <= mm))
+}
+
+// Spots along a line, about 2 mm apart and including both ends.
+pub fn along(line: (Spot, Spot)) -> List<Spot> {
+  gaps = (line.0.distance(line.1) / 2.0).ceil().to_int_clamped(1, 1000)
+  List.filled_by(gaps + 1, at => line.0.toward(line.1, F64(at) / F64(gaps)))
+}
