@@ -1,4 +1,9 @@
-import ./shots { Shot }
+import extra/tui { Style }
+import ./film { frame_count }
+import ./ink { Ink, along }
+import ./model { Spot, spot_of }
+import ./puppet { Joint, Pose }
+import ./shots { Shot, ShotNumber }
 
 test "on the smallest stage, the repaired hand never leaves the picture" {
   picture = Picture.new(55, 16)
@@ -10,4 +15,165 @@ test "on the smallest stage, the repaired hand never leaves the picture" {
       expect 0 <= column < picture.columns and 0 <= row < picture.rows
     }
   }
+}
+
+test "nor does any limb or the top of the hat, knocked or repaired" {
+  picture = Picture.new(55, 16)
+  for number in 1..=300 {
+    puzzle = Shot.new(number).puzzle
+    camera = wide_camera(puzzle, picture)
+    for pose in puzzle.knocked.poses[..] + puzzle.known_repair.poses[..] {
+      neck = pose.limb(:neck)
+      for point in Joint.all.map(joint => pose.limb(joint).tip)
+          + [neck.pivot.moved(neck.heading, 84)] {
+        (column, row) = camera.dot(point).cell()
+        expect 0 <= column < picture.columns and 0 <= row < picture.rows
+      }
+    }
+  }
+}
+
+// On a stage of this size a dot is about 1.5 mm, and a cell is 3 by 6.
+const stage_size = (160, 50)
+
+// What's drawn on top wipes whole cells, so a line that's under it may have gaps this wide.
+const cell_mm = 7.0
+
+fn drawn(state: App) -> Frame {
+  var frame = Frame.new(stage_size)
+  draw(edit frame, state)
+  frame
+}
+
+fn blank() -> Picture { Picture.new(stage_size.0, stage_size.1) }
+fn wide_ink(state: App) -> Ink { Ink(drawn(state), wide_camera(state.round.puzzle, blank())) }
+
+fn App.go_to(edit self, joint: Joint, frame: Int) {
+  @choose_joint(Int(joint) - Int(@joint))
+  @flip(frame - @frame)
+}
+
+fn solved_mystery(number: ShotNumber) -> App {
+  var state = App.new(number)
+  bump = state.round.puzzle.bump
+  state.go_to(bump.joint, bump.frame)
+  state.accuse()
+  state
+}
+
+// Every open frame is far from the plan, the knocked film and the known repair. The waist's nudge
+// is small, since a close-up's camera doesn't follow a trail that's nudged out of its view.
+fn half_repaired(number: ShotNumber) -> App {
+  var state = solved_mystery(number)
+  for (joint, steps) in [(Joint.waist, -2), (Joint.neck, -12), (Joint.elbow, 25)] {
+    state.go_to(joint, state.round.puzzle.goal.first_open)
+    state.nudge(steps)
+  }
+
+  state
+}
+
+fn body(pose: Pose) -> List<Spot> {
+  [Joint.waist, :chest, :shoulder, :elbow, :wrist].flat_map(joint => along(model.limb(pose, joint)))
+}
+
+fn skeleton(pose: Pose) -> List<Spot> { body(pose) + along(model.limb(pose, :neck)) }
+
+fn trail_of(state: App, joint: Joint) -> List<Spot> {
+  seen = if state.round.phase is :finding { model.level(state.number).0 } else { frame_count }
+  state.round.film.poses[..seen].map(pose => model.tip(pose, joint))
+}
+
+fn joined(spots: [Spot]) -> List<Spot> {
+  List.filled_by(spots.size - 1, at => along((spots[at], spots[at + 1]))).flat_map(part => part)
+}
+
+// The style shows on this thin line, and nowhere else.
+fn expect_line(ink: Ink, style: Style, line: [Spot]) {
+  own = ink.only(style)
+  expect line.any(spot => own.touches(spot, 1.5)) and own.keeps_to(line, 2.0)
+}
+
+test "the puppet on the stage follows the player's nudges" {
+  var state = half_repaired(each(1, 10))
+  state.go_to(each(Joint.chest, :elbow), each(0, 9, 13, 19))
+  pose = state.round.film.poses[state.frame]
+  ink = wide_ink(state)
+  expect ink.covers(body(pose), cell_mm)
+
+  (pivot, tip) = model.limb(pose, state.joint)
+  expect ink.only(palette.chosen).touches(pivot.toward(tip, 0.5), cell_mm)
+  expect ink.only(palette.chosen).keeps_to(along((pivot, tip)), 12.0 + cell_mm)
+}
+
+test "the ghosts are the frames on each side, in their own colors" {
+  var state = half_repaired(each(1, 10))
+  state.go_to(:waist, each(5, 14))
+  state.cycle_ghosts()
+  (ink, poses, at) = (wide_ink(state), state.round.film.poses, state.frame)
+  for (style, side) in [(palette.earlier, -1), (palette.later, 1)] {
+    ghosts = [poses[at + side], poses[at + 2 * side]]
+    expect_line(ink, style, ghosts.flat_map(pose => skeleton(pose)))
+    expect ink.covers(ghosts.flat_map(pose => body(pose)), cell_mm)
+  }
+}
+
+test "a trail has a bead for each frame that there is to see, and no others" {
+  number = each(1, 10)
+  var state = if each(false, true) { half_repaired(number) } else { App.new(number) }
+  state.go_to(:wrist, 0)
+  if not state.pinned.has(:wrist) { state.toggle_pin() }
+  state.go_to(each(Joint.neck, :shoulder), 0)
+  ink = wide_ink(state)
+  for (joint, style) in [(state.joint, palette.trail), (Joint.wrist, palette.pinned_trail)] {
+    expect ink.only(style).covers(trail_of(state, joint), 1.5)
+    expect ink.only(style).keeps_to(trail_of(state, joint), 3.5)
+  }
+}
+
+test "the chalk arc is the plan's, and ends at the cup's handle" {
+  var state = App.new(each(1..=4))
+  state.go_to(:waist, 0)
+  (ink, plan) = (wide_ink(state), state.round.puzzle.plan)
+  arc = joined(plan.poses.map(pose => model.hand(pose)))
+  expect_line(ink, palette.chalk, arc)
+  expect ink.covers(arc, cell_mm)
+  expect ink.only(palette.china).touches(model.hand(plan.poses[19]), 1.5)
+}
+
+test "a close-up shows the nudged pose and trail, and puts the frame's number on it" {
+  var state = half_repaired(each(1, 10))
+  state.go_to(each(Joint.chest, :shoulder), each(4, 16))
+  state.toggle_close_up()
+  camera = close_camera(state, blank())
+  (frame, pose) = (drawn(state), state.round.film.poses[state.frame])
+  ink = Ink(frame, camera)
+  expect_line(ink, palette.wood, skeleton(pose))
+  expect_line(ink, palette.trail_line, joined(trail_of(state, state.joint)))
+
+  (column, row) = camera.dot(pose.limb(state.joint).tip).cell()
+  expect frame.text()
+    .lines()[row]
+    .char_list()[column..]
+    .starts_with("{state.frame + 1}".char_list())
+}
+
+test "in the finished film, the puppet goes through every frame and ends at the cup's handle" {
+  var state = solved_mystery(each(1..=12))
+  handle = spot_of(state.round.puzzle.goal.teacup)
+  while state.notice != :hint(:needless) { state.ask_for_hint() }
+  state.shoot()
+  for frame in 0..frame_count {
+    expect state.is_playing and state.frame == frame
+    ink = wide_ink(state)
+    expect ink.covers(body(state.round.film.poses[frame]), 1.5)
+    if frame == frame_count - 1 {
+      expect ink.only(palette.wood).touches(handle, 1.5)
+        and ink.only(palette.china).touches(handle, 12.0)
+    }
+
+    state.play_next_frame()
+  }
+
+  expect state.frame == 0
 }
