@@ -1,5 +1,7 @@
 // A Session runs the view with no terminal.
 import extra/tui { Frame, Style }
+import ./film { FrameIndex }
+import ./model_game { ModelGame }
 import ./shots { ShotNumber }
 
 const up = "\x1b[A"
@@ -278,4 +280,137 @@ test "a joint that's nudged absurdly far is still drawn" {
   _ = player.press("hh\r" + each("", "z"))
   screen = player.press("+".repeat(130) + "\r")
   expect screen.contains("###") and screen.contains("shoulder +130") and not screen.contains("…")
+}
+
+// The last three are runs of keys, which get a random player through the mystery and the repair.
+type Move =
+  | go_to(Joint, FrameIndex)
+  | flip_back
+  | flip_on
+  | play
+  | wait
+  | nudge(Bool)
+  | shifted_nudge(Bool)
+  | clear
+  | hint
+  | enter
+  | next_shot
+  | look_closer
+  | go_to_the_bump
+  | hint_until_repaired
+  | shoot_by_hints
+
+type Moves = List<Move> where it.size <= 24
+
+// Makes the move in both games.
+fn Player.make(edit self, edit game: ModelGame, move: Move) {
+  match move {
+    :go_to(joint, frame) => {
+      @go_to(joint, frame)
+      game.joint = joint
+      game.flip_to(frame)
+    }
+    :flip_back => {
+      _ = @press(left)
+      game.flip_to(game.frame - 1)
+    }
+    :flip_on => {
+      _ = @press(right)
+      game.flip_to(game.frame + 1)
+    }
+    :play => {
+      _ = @press(" ")
+      game.is_playing = not game.is_playing
+    }
+    :wait => {
+      @session.advance(125ms)
+      _ = @look()
+      game.tick()
+    }
+    :nudge(is_up) => {
+      _ = @press(if is_up { "=" } else { "-" })
+      game.nudge(if is_up { 1 } else { -1 })
+    }
+    :shifted_nudge(is_up) => {
+      _ = @press(if is_up { "+" } else { "_" })
+      game.nudge(if is_up { 1 } else { -1 })
+    }
+    :clear => {
+      _ = @press("x")
+      game.clear()
+    }
+    :hint => {
+      _ = @press("h")
+      game.hint()
+    }
+    :enter => {
+      _ = @press("\r")
+      game.enter()
+    }
+    :next_shot => {
+      _ = @press("n")
+      game.next_shot()
+    }
+    :look_closer => _ = @press("zgt")
+    :go_to_the_bump => @make(edit game, :go_to(game.puzzle.bump.joint, game.puzzle.bump.frame))
+    :hint_until_repaired => while game.phase is :repairing and not game.is_repaired() {
+      @make(edit game, :hint)
+    }
+    :shoot_by_hints => for part in [Move.hint_until_repaired, :enter] { @make(edit game, part) }
+  }
+}
+
+fn check_moves(number: ShotNumber, moves: [Move]) {
+  var player = Player.new(number), game = ModelGame(number)
+  for move in moves {
+    player.make(edit game, move)
+    (state, round) = (player.state, player.state.round)
+    expect (state.number, state.joint, state.frame) == (game.number, game.joint, game.frame)
+    expect (round.phase, state.is_playing) == (game.phase, game.is_playing)
+    expect (round.wrong_guesses, round.hints) == (game.wrong_guesses, game.hints)
+    expect round.film == game.film() and state.stars() == game.stars
+  }
+}
+
+test "the keys do what the model says" (number: ShotNumber, skips_ahead: Bool, moves: Moves) {
+  set_time_limit(120s)
+  opening: List<Move> = if skips_ahead { [:go_to_the_bump, :enter] } else { [] }
+  check_moves(number, opening + moves)
+}
+
+test "an accusation during playback is of the frame that's showing" {
+  check_moves(1, [:go_to(:shoulder, 4), :play, :wait, :enter, :play, :wait, :enter, :nudge(true)])
+}
+
+test "a whole game with mistakes, playback and a second shot follows the model" {
+  check_moves(each(1, 2, 5, 9, Int.max_value()), [
+    :enter,
+    :hint,
+    :hint,
+    :hint,
+    :hint,
+    :enter,
+    :go_to(:neck, 15),
+    :nudge(true),
+    :shifted_nudge(true),
+    :shifted_nudge(true),
+    :enter,
+    :go_to(:wrist, 18),
+    :shifted_nudge(false),
+    :play,
+    :wait,
+    :wait,
+    :nudge(false),
+    :clear,
+    :nudge(false),
+    :shoot_by_hints,
+    :nudge(true),
+    :clear,
+    :hint,
+    :enter,
+    :next_shot,
+    :go_to_the_bump,
+    :enter,
+    :shoot_by_hints,
+  ])
 }

@@ -1,0 +1,147 @@
+// The game as README.md and NOTES.md describe it, a key at a time. It keeps the player's nudges in
+// a table, and works the film out from those. From the real game it takes only the puzzles, and the
+// positions of limbs, which puppet.tests checks.
+import ./film { Film }
+import ./model
+import ./puppet { Joint, Point }
+import ./puzzle { Puzzle }
+import ./round { Phase }
+import ./shots { Shot, ShotNumber }
+
+pub data ModelGame {
+  number: ShotNumber,
+  puzzle: Puzzle,
+  open: Int,
+  limit: Int,
+  frame: Int,
+  joint: Joint = :wrist,
+  phase: Phase = :finding,
+  is_playing: Bool = false,
+  nudges: [[Int; 20]; 6] = [[0; 20]; 6],
+  wrong_guesses: Int = 0,
+  hints: Int = 0,
+  stars: Int = 0,
+}
+
+pub fn ModelGame.new(number: ShotNumber) -> ModelGame {
+  (open, limit) = model.level(number)
+  ModelGame { number, puzzle: Shot.new(number).puzzle, open, limit, frame: open - 1 }
+}
+
+pub fn ModelGame.film(self) -> Film {
+  var poses = @puzzle.knocked.poses
+  for frame in 0..20 {
+    for joint in 0..6 { poses[frame].angles[joint] += @nudges[joint][..=frame].sum() }
+  }
+
+  Film { poses }
+}
+
+// How far a joint moves into this frame. It's still before the shot and after it.
+pub fn turn(film: Film, joint: Joint, frame: Int) -> Int {
+  if not 1 <= frame <= 19 { return 0 }
+  film.poses[frame].angles[Int(joint)] - film.poses[frame - 1].angles[Int(joint)]
+}
+
+// The jerks that are over the limit and not yet shot, with the earliest first.
+pub fn ModelGame.jolts(self) -> List<(Joint, Int)> {
+  model.jolts(@film(), @limit)
+    .filter(((_, frame)) => frame >= @open)
+    .sorted_by(((_, frame)) => frame)
+}
+
+// Rounded up.
+pub fn whole_mm(a: Point, b: Point) -> Int {
+  var mm = 0
+  while (1000 * mm).pow(2) < (a.x - b.x).pow(2) + (a.y - b.y).pow(2) { mm += 1 }
+  mm
+}
+
+pub fn ModelGame.gap_mm(self) -> Int {
+  whole_mm(@film().poses[19].hand(), @puzzle.plan.poses[19].hand())
+}
+
+pub fn ModelGame.is_repaired(self) -> Bool { @jolts().is_empty() and @gap_mm() <= 3 }
+
+pub fn ModelGame.last_frame(self) -> Int {
+  if @phase is :finding { @open - 1 } else { 19 }
+}
+
+pub fn ModelGame.flip_to(edit self, frame: Int) {
+  (@frame, @is_playing) = (frame.clamp(0, @last_frame()), false)
+}
+
+// An eighth of a second goes by.
+pub fn ModelGame.tick(edit self) {
+  if @is_playing { @frame = (@frame + 1) % (@last_frame() + 1) }
+}
+
+pub fn ModelGame.nudge(edit self, steps: Int) {
+  if @phase is not :repairing { return }
+  if not @is_playing and @frame >= @open { @nudges[Int(@joint)][@frame] += steps }
+  @is_playing = false
+}
+
+pub fn ModelGame.clear(edit self) {
+  if @phase is :repairing { @nudges = [[0; 20]; 6] }
+}
+
+pub fn ModelGame.enter(edit self) {
+  match @phase {
+    :finding => @accuse()
+    :repairing => @shoot()
+    :wrapped => {}
+  }
+}
+
+fn ModelGame.accuse(edit self) {
+  @is_playing = false
+  if @joint == @puzzle.bump.joint and @frame == @puzzle.bump.frame {
+    (@phase, @frame) = (:repairing, @open)
+  } else {
+    @wrong_guesses += 1
+  }
+}
+
+fn ModelGame.shoot(edit self) {
+  if @is_repaired() {
+    (@phase, @frame, @is_playing) = (:wrapped, 0, true)
+    @stars += 3 - min(@wrong_guesses, 1) - min(@hints, 1)
+  } else if @jolts().first() is some((joint, frame)) {
+    @joint = joint
+    @flip_to(frame)
+  } else {
+    @flip_to(19)
+  }
+}
+
+pub fn ModelGame.hint(edit self) {
+  if @phase is :wrapped { return }
+  @is_playing = false
+  if @phase is :finding {
+    @hints += 1
+    @frame = @puzzle.bump.frame
+    if @hints > 1 { @joint = @puzzle.bump.joint }
+  } else if not @is_repaired() {
+    @hints += 1
+    @mend_first_nudge()
+  }
+}
+
+fn ModelGame.mend_first_nudge(edit self) {
+  for frame in @open..20 {
+    for at, joint in Joint.all {
+      known = turn(@puzzle.known_repair, joint, frame) - turn(@puzzle.knocked, joint, frame)
+      if @nudges[at][frame] == known { continue }
+      @nudges[at][frame] = known
+      (@joint, @frame) = (joint, frame)
+      return
+    }
+  }
+}
+
+pub fn ModelGame.next_shot(edit self) {
+  if @phase is not :wrapped { return }
+  number = if @number == Int.max_value() { 1 } else { @number + 1 }
+  self = ModelGame { ..ModelGame(number), stars: @stars }
+}
