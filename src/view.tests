@@ -65,10 +65,19 @@ test "Space plays the shot in a loop, until a frame is flipped" {
 
 test "a small terminal is asked to grow, and takes only q" {
   var player = Player.new(1)
-  player.session.resize((60, 20))
+  player.session.resize(each((60, 20), (79, 24), (80, 23)))
   expect player.press(left).contains("80 by 24") and player.state.frame == 9
   _ = player.press("q")
   expect player.session.has_quit()
+}
+
+test "playback waits while the terminal is too small" {
+  var player = Player.new(1)
+  _ = player.press(home + " ")
+  player.session.resize((60, 20))
+  _ = player.look()
+  player.session.advance(1s)
+  expect player.press("").contains("80 by 24") and player.state.frame == 0
 }
 
 // Whether anything on the stage is drawn in this style.
@@ -205,6 +214,19 @@ test "hints lead through a whole shot, and its stars are kept for the next" {
   expect player.finish_by_hints().contains("★ 4")
 }
 
+test "the second hint names the joint and the frame as the sheet numbers it" {
+  var player = Player.new(1)
+  expect player.press("hh").contains("it was the shoulder, in frame 7.")
+}
+
+test "the screen's stage is the picture that stage.tests measures" {
+  var player = Player.new(1)
+  rows = player.press("hh\r" + "-".repeat(5)).lines()
+  var picture = Frame.new((55, 16))
+  stage.draw(edit picture, player.state)
+  for row, line in picture.text().lines() { expect rows[row + 1].starts_with(" {line}".trim_end()) }
+}
+
 test "the highest shot is followed by the first" {
   var player = Player.new(Int.max_value())
   expect player.finish_by_hints().contains("★ 2") and player.press("n").contains("Shot 1:")
@@ -225,7 +247,7 @@ test "the help fits the smallest screen, and keeps keys from the game" {
   game = player.press("")
   page = player.press("?" + left + "h")
   expect page.contains("How to play") and page.contains("to go back.") and not page.contains("…")
-  expect player.press(each("?", "\r")) == game
+  expect player.press(each("?", "\r", "\x1b")) == game
 }
 
 const every_key: List<Text> = [
@@ -369,7 +391,76 @@ fn check_moves(number: ShotNumber, moves: [Move]) {
     expect (round.phase, state.is_playing) == (game.phase, game.is_playing)
     expect (round.wrong_guesses, round.hints) == (game.wrong_guesses, game.hints)
     expect round.film == game.film() and state.stars() == game.stars
+
+    screen = player.look()
+    check_sheet(screen, game)
+    check_readouts(screen.text(), game)
   }
+}
+
+// The text and the style of the sheet's cell for a frame. Frame 20 is the stop.
+fn sheet_cell(screen: Frame, row: Int, frame: Int) -> (Text, Style) {
+  cells = screen.runs()[row].flat_map(run => run.text.char_list().map(c => ("{c}", run.style)))
+  own = cells[8 + 3 * frame..11 + 3 * frame]
+  (Text(own.map(cell => cell.0).join("").trim()), own[2].1)
+}
+
+fn with_sign(steps: Int) -> Text {
+  (if steps > 0 { "+" } else { "" }) + "{steps}"
+}
+
+// A cell has room for three characters.
+fn fitted(take number: Text) -> Text {
+  if number.size > 3 { "###" } else { number }
+}
+
+fn check_sheet(screen: Frame, game: ModelGame) {
+  top = if game.phase is :finding { 20 } else { 17 }
+  for frame in 0..20 {
+    is_shot = frame < game.open or game.phase is :wrapped
+    usual = if is_shot { palette.shot } else { palette.plain }
+    (number, style) = sheet_cell(screen, top, frame)
+    expect number == if frame <= game.last_frame() { "{frame + 1}" } else { "·" }
+    expect style == if frame == game.frame { palette.cursor } else { usual }
+  }
+
+  if game.phase is :finding { return }
+  (film, joint, jolts) = (game.film(), game.joint, game.jolts())
+  for frame in 0..=20 {
+    if game.open <= frame < 20 {
+      nudge = game.nudges[Int(joint)][frame]
+      expect sheet_cell(screen, 18, frame).0
+        == if nudge == 0 { "·" } else { fitted(with_sign(nudge)) }
+    }
+
+    turn = model_game.turn(film, joint, frame)
+    expect sheet_cell(screen, 19, frame).0 == fitted(with_sign(turn))
+    (jerk, style) = sheet_cell(screen, 20, frame)
+    expect jerk == fitted("{(turn - model_game.turn(film, joint, frame - 1)).abs()}")
+    expect (style == palette.alarm) == jolts.has((joint, frame))
+  }
+}
+
+fn check_readouts(screen: Str, game: ModelGame) {
+  poses = game.film().poses
+  (now, before) =
+    (poses[game.frame].limb(game.joint), poses[max(game.frame - 1, 0)].limb(game.joint))
+  expect screen.contains("trail moved {model_game.whole_mm(now.tip, before.tip)} mm")
+  expect screen.contains("★ {game.stars}")
+  if game.phase is :finding {
+    for giveaway in ["knocked", "from the cup", "jerk", "nudge"] {
+      expect not screen.contains(giveaway)
+    }
+
+    return
+  }
+
+  (bump, gap) = (game.puzzle.bump, game.gap_mm())
+  expect screen.contains("{bump.joint.name} knocked {with_sign(bump.steps)}")
+  expect screen.contains("{if gap <= 3 { "✓" } else { "✗" }} {gap} mm from the cup")
+  verdict = if game.jolts().first() is some((joint, _)) { "✗ {joint.name}" } else { "✓ no" }
+  expect screen.contains("{verdict} jerk over {game.limit}")
+  expect game.is_repaired() or not screen.contains("Press Enter to shoot it.")
 }
 
 test "the keys do what the model says" (number: ShotNumber, skips_ahead: Bool, moves: Moves) {
@@ -380,6 +471,16 @@ test "the keys do what the model says" (number: ShotNumber, skips_ahead: Bool, m
 
 test "an accusation during playback is of the frame that's showing" {
   check_moves(1, [:go_to(:shoulder, 4), :play, :wait, :enter, :play, :wait, :enter, :nudge(true)])
+}
+
+test "the screen shows a jerk at the limit as fine, and one that's over it as too large" {
+  (number, frame, is_up) = (each(1, 3), each(11, 15, 19), each(false, true))
+  nudges = List.filled(4, Move.nudge(is_up))
+  check_moves(number, [:go_to_the_bump, :enter, :go_to(:neck, frame)] + nudges)
+}
+
+test "a hand that's at the cup isn't enough, and nor is one that's a step short of it" {
+  check_moves(1, [:go_to_the_bump, :enter] + List.filled(11, Move.nudge(false)))
 }
 
 test "a whole game with mistakes, playback and a second shot follows the model" {
