@@ -49,7 +49,7 @@ pub fn Film.turned_from(self, first: FrameIndex, joint: Joint, steps: Int) -> Fi
   Film { poses }
 }
 
-// So it changes just one of the film's turns.
+// A nudge changes just one of the film's turns, which is why the sheet can show it in one cell.
 pub proof fn only_one_turn_changes(
   film: Film,
   first: FrameIndex,

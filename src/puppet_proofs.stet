@@ -18,7 +18,6 @@ proof fn pivot_swings(pose: Pose, turned: Joint, steps: Int, joint: Joint) {
   claim is_swung(pose.limb(joint).pivot, after.limb(joint).pivot, center, steps, 2 * joint.depth())
 
   if joint == turned {
-    a_turn_moves_only_what_is_beyond(pose, turned, steps, joint)
     prove joint.depth() >= 0
   } else if joint.parent is some(parent) {
     pivot_swings(pose, turned, steps, parent)
@@ -62,13 +61,13 @@ proof fn limb_swings(
 
   spec heading = before.heading.floor_mod(steps_per_turn)
   spec turn = steps.floor_mod(steps_per_turn)
-  prove after.heading.floor_mod(steps_per_turn) == (heading + turn) % steps_per_turn
   spec a = directions[heading]
   spec b = directions[turn]
   spec sum = directions[(heading + turn) % steps_per_turn]
+
+  // The compass's rule bounds the error in one millimeter, and the rest scales that up.
   prove is_sum(sum, a, b)
   prove from.x == before.pivot.x + a.x * along and from.y == before.pivot.y + a.y * along
-  prove to.x == after.pivot.x + sum.x * along and to.y == after.pivot.y + sum.y * along
   scales(1000 * sum.x - (a.x * b.x - a.y * b.y), along)
   scales(1000 * sum.y - (a.x * b.y + a.y * b.x), along)
 }

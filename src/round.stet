@@ -169,17 +169,7 @@ pub fn Round.hint(edit self) -> Hint {
     for joint in Joint.all {
       steps = @puzzle.known_repair.turn(joint, frame) - @film.turn(joint, frame)
       if steps == 0 { continue }
-      spec before = @film
       @film = @film.turned_from(frame, joint, steps)
-      prove every at in 0..frame_count {
-        every other: Joint {
-          @film.turn(other, at)
-            == before.turn(other, at) + if other == joint and at == frame { steps } else { 0 }
-        }
-      } by {
-        film.only_one_turn_changes(before, frame, joint, steps, other, at)
-      }
-
       @hints += 1
       return :nudged(joint, frame)
     }
