@@ -52,25 +52,52 @@ A finished shot earns one star, another if no guess was wrong, and another if it
 | z | zoom in on the trail | ? q | help, quit |
 
 ## What's proved
-- Every limb keeps its length to one part in a thousand, in any pose, and the arm never comes apart at the elbow or the wrist.
-- Turning a joint turns its own limb and those beyond it by just that much, and moves no other.
+**The puppet**
+- Every limb keeps its length to one part in a thousand, in any pose. Each joint stays at its own place on the limb that carries it, so the shoulder never leaves the chest, and the arm never comes apart.
+- Turning a joint swings its own limb and those beyond it about its pivot as one piece, to within a millimeter, and moves no other limb.
+
+**The mystery**
+- Each shot has as many frames already shot, and the limit on jerkiness, that NOTES.md gives for its number.
+- A puzzle is a smooth plan that ends at the teacup, with one joint knocked in one shot frame. That joint is never the neck.
+- An accusation succeeds only for that joint and frame, and always for those. Nothing else opens the repair. A wrong guess is called carried just when it's beyond the culprit, and unmoved only when its limb never leaves the plan.
+- Until the bump is found, the player can't flip or play to an open frame, and no ghost or trail includes one.
+
+**The repair**
 - No nudge, hint or clearing changes a frame that's already shot. Once the shot is wrapped, no frame changes.
+- A nudge in an open frame turns just the chosen joint, from that frame on, unless the film is playing.
 - A repair is accepted if every jerk in the open frames and at the final stop is within the limit and the hand ends within 3 mm of the teacup, and never otherwise.
-- A puzzle is a smooth plan with one joint knocked in one shot frame. An accusation succeeds only for that joint and frame, and always for those.
+- A jerk counts as too large just when it's one of those and is over the limit. The distance to the cup comes to 3 mm or less just when the hand has reached it.
+- A hint gives the real frame or joint, or sets one turn to the known repair's and leaves the others alone. It's free just when the repair already works.
+
+**The stage**
+- The puppet is drawn from the very pose that the rules judge, the ghosts from frames of the same film, and the cup at the point that the hand has to reach.
+
+### Where the proofs stop
+- They're about calls that return. They don't rule out a panic, such as from an angle that overflows 64 bits.
+- They use the game's own limb lengths and table of sines and cosines. Those are only tested.
+- They cover the moves in src/app.stet, and not which key makes which move.
+- They end at the poses and numbers that are handed over to be drawn, and say nothing of the dots and text that come out.
 
 ## What's checked as it runs
 Each puzzle is checked before it's offered: the knock makes the hand miss, and a known repair in whole steps leaves the shot frames alone, stays within the limit and reaches the teacup. It's proved that no puzzle can skip those checks.
 
+The build checks that the table of sines and cosines has the right lengths and obeys the angle sum formulas, which the proofs about the puppet rely on.
+
 ## What's only tested
 - That a puzzle is found for every number. The first 1,000 and random others are tried against a separate model, which also checks that the hand has left its arc and that the culprit can be named from the trails alone.
-- That the hand is where trigonometry puts it. The proofs about the teacup rely on the game's own geometry.
-- That hints finish any repair, and the stars, the keys and everything that's drawn.
+- That a number's puzzle stays the same between runs, builds and versions. Fifteen answers are written down, the first 1,000 puzzles have a checksum, and the built program is asked for five answers.
+- That every limb is where trigonometry puts it, at each step of a full turn and in random poses.
+- The picture. Tests read its dots back, and measure the puppet, the ghosts, the trails, the arc and the cup's handle. The furniture and the steam aren't measured.
+- The keys, the stars, the sheet and the sidebar. Random play is compared with a plain model of the game after every move.
+- That hints finish any repair, and the wording of the messages.
 
 ## The code
 | In src/ | What it has |
 |-|-|
 | puppet, film, puzzle, round | The rules: the skeleton, jerkiness, what a repair is, and what the player may do |
+| puppet_proofs | Why a turn swings the parts beyond it as one piece |
 | shots | Making up a puzzle from its number |
 | app | What the player is looking at |
 | view, help, messages, sheet, palette | The screen and its keys |
 | stage, scenery, camera, dots | The picture |
+| model, model_game, ink (.tests) | What the tests compare with: plain geometry, a plain game, and a reader of dots |
