@@ -75,7 +75,7 @@ A finished shot earns one star, another if no guess was wrong, and another if it
 ### Where the proofs stop
 - They're about calls that return. They don't rule out a panic, such as from an angle that overflows 64 bits.
 - They use the game's own limb lengths and table of sines and cosines. Those are only tested.
-- They cover the moves in src/app.stet, and not which key makes which move.
+- They cover the moves in src/round.stet and src/app.stet, and not which key makes which move.
 - They end at the poses and numbers that are handed over to be drawn, and say nothing of the dots and text that come out.
 
 ## What's checked as it runs

@@ -43,6 +43,9 @@ pub type App {
       }
   }
 
+  // No other move accuses or shoots for the player.
+  claim every method except [accuse, shoot, next_shot] { @round.phase == old @round.phase }
+
   // Looking at the shot never changes it.
   claim every method except [accuse, nudge, clear_nudges, shoot, ask_for_hint, next_shot] {
     identical(@round, old @round)
