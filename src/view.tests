@@ -219,6 +219,15 @@ test "the second hint names the joint and the frame as the sheet numbers it" {
   expect player.press("hh").contains("it was the shoulder, in frame 7.")
 }
 
+test "a hint doesn't say to press Enter once playback has left its frame" {
+  var player = Player.new(1)
+  expect player.press("hh").contains("in frame 7. Press Enter.")
+  _ = player.press(" ")
+  player.session.advance(frame_time)
+  screen = player.press(" ")
+  expect player.state.frame == 7 and not screen.contains("in frame 7. Press Enter.")
+}
+
 test "the screen's stage is the picture that stage.tests measures" {
   var player = Player.new(1)
   rows = player.press("hh\r" + "-".repeat(5)).lines()
