@@ -34,6 +34,14 @@ pub type App {
   claim identical(@round.puzzle, Shot.new(@number).puzzle)
   claim if @round.phase is :finding { @frame < @round.puzzle.goal.first_open }
 
+  // A hint about the mystery shows only while the player is where it points, so she can act on it.
+  claim match @notice {
+    some(:hint(:the_frame(_))) => @frame == @round.puzzle.bump.frame
+    some(:hint(:the_joint(_, _))) =>
+      @frame == @round.puzzle.bump.frame and @joint == @round.puzzle.bump.joint
+    else => true
+  }
+
   // A Round protects its shot frames, and this keeps a move from getting past that with a new
   // Round.
   claim every method except [next_shot] {
