@@ -26,6 +26,8 @@
   to the known repair's, even over the player's own. If the repair already works, a hint is free and
   changes nothing.
 - A nudge during playback only pauses it.
+- A hint, a verdict or a refusal goes away when the player leaves its frame or joint, even by
+  playback.
 - A close-up's camera doesn't follow nudges, so a trail can be nudged out of its view.
 - Joints have no end stops, and the puppet doesn't collide with itself or the set.
 - In a terminal that's too small, the game waits and takes only q.

@@ -61,6 +61,7 @@ A finished shot earns one star, another if no guess was wrong, and another if it
 - A puzzle is a smooth plan that ends at the teacup, with one joint knocked in one shot frame. That joint is never the neck.
 - An accusation succeeds only for that joint and frame, and always for those. Nothing else opens the repair. A wrong guess is called carried just when it's beyond the culprit, and unmoved only when its limb never leaves the plan.
 - Until the bump is found, the player can't flip or play to an open frame, and no ghost or trail includes one.
+- A hint about the bump shows only while the player is at the frame and the joint that it names.
 
 **The repair**
 - No nudge, hint or clearing changes a frame that's already shot. Once the shot is wrapped, no frame changes.

@@ -83,6 +83,7 @@ pub fn App.choose_joint(edit self, offset: Int) {
 pub fn App.toggle_playback(edit self) { @is_playing = not @is_playing }
 
 pub fn App.play_next_frame(edit self) {
+  @notice = none
   @frame = if @frame == @round.last_visible() { 0 } else { @frame + 1 }
 }
 
