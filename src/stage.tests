@@ -39,8 +39,8 @@ const stage_size = (160, 50)
 // What's drawn on top wipes whole cells, so a line that's under it may have gaps this wide.
 const cell_mm = 7.0
 
-fn drawn(state: App) -> Frame {
-  var frame = Frame.new(stage_size)
+fn drawn(state: App, size: (Int, Int) = stage_size) -> Frame {
+  var frame = Frame.new(size)
   draw(edit frame, state)
   frame
 }
@@ -156,6 +156,35 @@ test "a close-up shows the nudged pose and trail, and puts the frame's number on
     .lines()[row]
     .char_list()[column..]
     .starts_with("{state.frame + 1}".char_list())
+}
+
+// A number on the stage, and the cells that it takes.
+data Label { text: Text, column: Int, row: Int }
+
+fn labels(frame: Frame) -> List<Label> {
+  var found = List<Label>()
+  for row, line in frame.text().lines() {
+    var digits = ""
+    for column, c in "{line} ".char_list() {
+      if c.is_digit() {
+        digits.push_char(c)
+      } else if not digits.is_empty() {
+        found.push(Label { column: column - digits.size, row, text: replace(edit digits, "") })
+      }
+    }
+  }
+
+  found
+}
+
+// This is the stage in a terminal of 80 by 24, once the sheet is showing.
+const smallest_stage = (55, 16)
+
+test "frame 13 isn't numbered 1 at the edge of a close-up" {
+  var state = solved_mystery(3)
+  state.go_to(:shoulder, 0)
+  state.toggle_close_up()
+  expect labels(drawn(state, smallest_stage)).count(label => label.text == "1") == 1
 }
 
 test "in the finished film, the puppet goes through every frame and ends at the cup's handle" {
