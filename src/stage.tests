@@ -187,6 +187,60 @@ test "frame 13 isn't numbered 1 at the edge of a close-up" {
   expect labels(drawn(state, smallest_stage)).count(label => label.text == "1") == 1
 }
 
+type Nudges = List<(Joint, FrameIndex, i8)> where it.size <= 6
+
+fn after_nudges(number: ShotNumber, nudges: Nudges) -> App {
+  var state = solved_mystery(number)
+  for (joint, frame, steps) in nudges {
+    state.go_to(joint, max(frame, state.round.puzzle.goal.first_open))
+    state.nudge(Int(steps))
+  }
+
+  state
+}
+
+// How many more columns or rows a stage has than the smallest.
+type Spare = Int where 0 <= it <= 60
+
+fn stage_sizes(spare: (Spare, Spare)) -> List<(Int, Int)> {
+  [smallest_stage, (smallest_stage.0 + spare.0, smallest_stage.1 + spare.1)]
+}
+
+// Each joint's close-up, in this frame and at both ends of the shot.
+fn close_ups(take state: App, frame: FrameIndex) -> List<App> {
+  var views = List<App>()
+  state.toggle_close_up()
+  for joint in Joint.all {
+    for at in [0, frame, frame_count - 1] {
+      state.go_to(joint, at)
+      views.push(state)
+    }
+  }
+
+  views
+}
+
+fn check_labels(state: App, size: (Int, Int)) {
+  camera = close_camera(state, Picture.new(size.0, size.1))
+  for label in labels(drawn(state, size)) {
+    shown = label.text.to_int() else panic("a label is a number")
+    expect 1 <= shown <= frame_count
+    (column, row) = camera.dot(state.round.film.poses[shown - 1].limb(state.joint).tip).cell()
+    expect row == label.row and label.column <= column < label.column + label.text.size
+  }
+}
+
+test "every number in a close-up is on its own frame's point of the trail" (
+  number: ShotNumber,
+  nudges: Nudges,
+  frame: FrameIndex,
+  spare: (Spare, Spare),
+) {
+  for state in close_ups(after_nudges(number, nudges), frame) {
+    for size in stage_sizes(spare) { check_labels(state, size) }
+  }
+}
+
 test "in the finished film, the puppet goes through every frame and ends at the cup's handle" {
   var state = solved_mystery(each(1..=12))
   handle = spot_of(state.round.puzzle.goal.teacup)
