@@ -106,10 +106,14 @@ fn number_frames(edit frame: Frame, cells: [(Int, Int)], current: FrameIndex) {
   var taken = Set<(Int, Int)>()
   for index in List.filled_by(cells.size, at => at).sorted_by(at => (at - current).abs()) {
     (column, row) = cells[index]
+    if not 0 <= column < frame.columns { continue }
+
+    // A number that lost a digit over the edge would read as another frame's.
     number = "{index + 1}"
-    wanted = List.filled_by(number.size, at => (column + at, row))
+    start = min(column, frame.columns - number.size)
+    wanted = List.filled_by(number.size, at => (start + at, row))
     if wanted.any(cell => taken.has(cell)) { continue }
-    for at in -1..=number.size { taken.add((column + at, row)) }
-    frame.put(column, row, number, if index == current { palette.cursor } else { palette.trail })
+    for at in -1..=number.size { taken.add((start + at, row)) }
+    frame.put(start, row, number, if index == current { palette.cursor } else { palette.trail })
   }
 }
