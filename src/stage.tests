@@ -241,6 +241,25 @@ test "every number in a close-up is on its own frame's point of the trail" (
   }
 }
 
+test "a close-up keeps a trail that four smooth nudges have lifted" {
+  var state = after_nudges(1, [(:chest, 10, 1), (:chest, 11, 1), (:chest, 12, 1), (:chest, 13, 1)])
+  state.go_to(:shoulder, 14)
+  state.toggle_close_up()
+  expect labels(drawn(state, smallest_stage)).any(label => label.text == "15")
+}
+
+test "the stage keeps a hand that smooth nudges have lowered" {
+  var state = solved_mystery(4)
+  for at, steps in [1, 2, 2, 2, 2, 2, 1] {
+    state.go_to(:waist, 11 + at)
+    state.nudge(-steps)
+  }
+
+  expect state.round.puzzle.goal.flaw(state.round.film) == :miss
+  camera = wide_camera(state.round.puzzle, Picture.new(smallest_stage.0, smallest_stage.1))
+  expect camera.dot(state.pose().hand()).cell().1 < smallest_stage.1
+}
+
 test "in the finished film, the puppet goes through every frame and ends at the cup's handle" {
   var state = solved_mystery(each(1..=12))
   handle = spot_of(state.round.puzzle.goal.teacup)
