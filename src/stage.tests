@@ -260,6 +260,38 @@ test "the stage keeps a hand that smooth nudges have lowered" {
   expect camera.dot(state.pose().hand()).cell().1 < smallest_stage.1
 }
 
+test "however the puppet is nudged, a close-up shows the current frame" (
+  number: ShotNumber,
+  nudges: Nudges,
+  frame: FrameIndex,
+  spare: (Spare, Spare),
+) {
+  for state in close_ups(after_nudges(number, nudges), frame) {
+    for size in stage_sizes(spare) {
+      expect labels(drawn(state, size)).any(label => label.text == "{state.frame + 1}")
+    }
+  }
+}
+
+test "however the puppet is nudged, its limbs and its hat stay on the stage" (
+  number: ShotNumber,
+  nudges: Nudges,
+  spare: (Spare, Spare),
+) {
+  state = after_nudges(number, nudges)
+  for (columns, rows) in stage_sizes(spare) {
+    camera = wide_camera(state.round.puzzle, Picture.new(columns, rows))
+    for pose in state.round.film.poses {
+      neck = pose.limb(:neck)
+      hat = neck.pivot.moved(neck.heading, 84)
+      for point in Joint.all.map(joint => pose.limb(joint).tip) + [hat] {
+        (column, row) = camera.dot(point).cell()
+        expect 0 <= column < columns and 0 <= row < rows
+      }
+    }
+  }
+}
+
 test "in the finished film, the puppet goes through every frame and ends at the cup's handle" {
   var state = solved_mystery(each(1..=12))
   handle = spot_of(state.round.puzzle.goal.teacup)
