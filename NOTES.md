@@ -28,7 +28,7 @@
 - A nudge during playback only pauses it.
 - A hint, a verdict or a refusal goes away when the player leaves its frame or joint, even by
   playback.
-- A close-up's camera doesn't follow nudges, so a trail can be nudged out of its view.
+- A nudge moves the camera only if the puppet, or a close-up's trail, would be out of its usual view.
 - Joints have no end stops, and the puppet doesn't collide with itself or the set.
 - In a terminal that's too small, the game waits and takes only q.
 - The highest shot number, 2^63 - 1, is followed by shot 1.

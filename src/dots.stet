@@ -36,6 +36,11 @@ pub fn Dot.cell(self) -> (Int, Int) {
   (whole(@x).floor_div(dots_across), whole(@y).floor_div(dots_down))
 }
 
+pub fn Picture.has(self, at: Dot) -> Bool {
+  (column, row) = at.cell()
+  0 <= column < @columns and 0 <= row < @rows
+}
+
 // A cell has just one style, which is its latest dot's. So a dot wipes its cell of earlier layers,
 // or what's behind the puppet would take on the puppet's color.
 pub fn Picture.start_layer(edit self) { @layer += 1 }

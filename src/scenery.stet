@@ -40,7 +40,8 @@ pub fn set_extent(teacup: Point) -> List<Point> { [offset(seat, -35, -35), offse
 
 pub fn puppet_extent(pose: Pose) -> List<Point> {
   neck = pose.limb(:neck)
-  [pose.hand(), on_head(neck, 88, -18), on_head(neck, 88, 18), on_head(neck, 56, -34)]
+  hat = [on_head(neck, 88, -18), on_head(neck, 88, 18), on_head(neck, 56, -34)]
+  Joint.all.map(joint => pose.limb(joint).tip) + hat
 }
 
 // Draws the stool, the table and the cup. `teacup` is the edge of the handle.

@@ -5,29 +5,35 @@ import ./camera { Camera }
 import ./dots { Picture }
 import ./film { FrameIndex }
 import ./palette
-import ./puzzle { Puzzle }
+import ./puppet { Millimeters, Point }
+import ./round { Round }
 import ./scenery { Scene }
 
-// The camera is locked for the whole shot, so that only the puppet moves as the frames are flipped.
-fn wide_camera(puzzle: Puzzle, picture: Picture) -> Camera {
-  var points = scenery.set_extent(puzzle.goal.teacup)
-  for pose in puzzle.plan.poses { points.append(scenery.puppet_extent(pose)) }
-  for pose in puzzle.knocked.poses { points.append(scenery.puppet_extent(pose)) }
-  Camera.fitting(points, 6, picture)
+// Frames the `usual` points, so that a nudge moves the puppet and not the camera. It takes in the
+// `nudged` ones as well only if some of them would be out of view.
+fn steady_camera(usual: [Point], nudged: [Point], margin: Millimeters, picture: Picture) -> Camera {
+  still = Camera.fitting(usual, margin, picture)
+  if nudged.all(point => picture.has(still.dot(point))) { return still }
+  Camera.fitting(usual + nudged, margin, picture)
 }
 
-// Takes in the chosen trail's shot frames, or its open ones when the player is in those. It goes by
-// the film before any nudges, so that they move the trail and not the camera.
-fn close_camera(state: App, picture: Picture) -> Camera {
-  puzzle = state.round.puzzle
-  open = puzzle.goal.first_open
-  poses = if state.frame < open {
-    copy puzzle.knocked.poses[..open]
-  } else {
-    puzzle.knocked.poses[open - 1..] + puzzle.plan.poses[open - 1..]
-  }
+// The camera is locked for the whole shot, so that only the puppet moves as the frames are flipped.
+fn wide_camera(round: Round, picture: Picture) -> Camera {
+  puzzle = round.puzzle
+  var usual = scenery.set_extent(puzzle.goal.teacup)
+  for pose in puzzle.plan.poses { usual.append(scenery.puppet_extent(pose)) }
+  for pose in puzzle.knocked.poses { usual.append(scenery.puppet_extent(pose)) }
+  steady_camera(usual, round.film.poses.flat_map(scenery.puppet_extent), 6, picture)
+}
 
-  Camera.fitting(poses.map(pose => pose.limb(state.joint).tip), 7, picture)
+// Takes in the chosen trail's shot frames, or its open ones when the player is in those.
+fn close_camera(state: App, picture: Picture) -> Camera {
+  (puzzle, trail, margin) = (state.round.puzzle, state.trail(state.joint), 7)
+  open = puzzle.goal.first_open
+  if state.frame < open { return Camera.fitting(trail[..open], margin, picture) }
+
+  poses = puzzle.knocked.poses[open - 1..] + puzzle.plan.poses[open - 1..]
+  steady_camera(poses.map(pose => pose.limb(state.joint).tip), trail[open..], margin, picture)
 }
 
 pub fn draw(edit frame: Frame, state: App) {
@@ -59,7 +65,7 @@ pub fn draw(edit frame: Frame, state: App) {
 fn draw_screening(edit frame: Frame, state: App) {
   puzzle = state.round.puzzle
   picture = Picture.new(frame.columns, frame.rows)
-  var scene = Scene { camera: wide_camera(puzzle, picture), picture }
+  var scene = Scene { camera: wide_camera(state.round, picture), picture }
   scene.steam(puzzle.goal.teacup, state.frame)
   scene.set(puzzle.goal.teacup)
   scene.puppet(state.pose(), none)
@@ -78,7 +84,7 @@ fn draw_background(edit scene: Scene, state: App) {
 
 fn draw_wide(edit frame: Frame, state: App) {
   picture = Picture.new(frame.columns, frame.rows)
-  var scene = Scene { camera: wide_camera(state.round.puzzle, picture), picture }
+  var scene = Scene { camera: wide_camera(state.round, picture), picture }
   draw_background(edit scene, state)
   scene.puppet(state.pose(), state.joint)
   for joint in state.pinned { scene.beads(state.trail(joint), palette.pinned_trail) }

@@ -9,7 +9,7 @@ test "on the smallest stage, the repaired hand never leaves the picture" {
   picture = Picture.new(55, 16)
   for number in 1..=300 {
     puzzle = Shot.new(number).puzzle
-    camera = wide_camera(puzzle, picture)
+    camera = wide_camera(Round.new(puzzle), picture)
     for pose in puzzle.known_repair.poses {
       (column, row) = camera.dot(pose.hand()).cell()
       expect 0 <= column < picture.columns and 0 <= row < picture.rows
@@ -21,7 +21,7 @@ test "nor does any limb or the top of the hat, knocked or repaired" {
   picture = Picture.new(55, 16)
   for number in 1..=300 {
     puzzle = Shot.new(number).puzzle
-    camera = wide_camera(puzzle, picture)
+    camera = wide_camera(Round.new(puzzle), picture)
     for pose in puzzle.knocked.poses[..] + puzzle.known_repair.poses[..] {
       neck = pose.limb(:neck)
       for point in Joint.all.map(joint => pose.limb(joint).tip)
@@ -46,7 +46,7 @@ fn drawn(state: App, size: (Int, Int) = stage_size) -> Frame {
 }
 
 fn blank() -> Picture { Picture.new(stage_size.0, stage_size.1) }
-fn wide_ink(state: App) -> Ink { Ink(drawn(state), wide_camera(state.round.puzzle, blank())) }
+fn wide_ink(state: App) -> Ink { Ink(drawn(state), wide_camera(state.round, blank())) }
 
 fn App.go_to(edit self, joint: Joint, frame: Int) {
   @choose_joint(Int(joint) - Int(@joint))
@@ -61,8 +61,7 @@ fn solved_mystery(number: ShotNumber) -> App {
   state
 }
 
-// Every open frame is far from the plan, the knocked film and the known repair. The waist's nudge
-// is small, since a close-up's camera doesn't follow a trail that's nudged out of its view.
+// Every open frame is far from the plan, the knocked film and the known repair.
 fn half_repaired(number: ShotNumber) -> App {
   var state = solved_mystery(number)
   for (joint, steps) in [(Joint.waist, -2), (Joint.neck, -12), (Joint.elbow, 25)] {
@@ -256,7 +255,7 @@ test "the stage keeps a hand that smooth nudges have lowered" {
   }
 
   expect state.round.puzzle.goal.flaw(state.round.film) == :miss
-  camera = wide_camera(state.round.puzzle, Picture.new(smallest_stage.0, smallest_stage.1))
+  camera = wide_camera(state.round, Picture.new(smallest_stage.0, smallest_stage.1))
   expect camera.dot(state.pose().hand()).cell().1 < smallest_stage.1
 }
 
@@ -280,7 +279,7 @@ test "however the puppet is nudged, its limbs and its hat stay on the stage" (
 ) {
   state = after_nudges(number, nudges)
   for (columns, rows) in stage_sizes(spare) {
-    camera = wide_camera(state.round.puzzle, Picture.new(columns, rows))
+    camera = wide_camera(state.round, Picture.new(columns, rows))
     for pose in state.round.film.poses {
       neck = pose.limb(:neck)
       hat = neck.pivot.moved(neck.heading, 84)
@@ -289,6 +288,15 @@ test "however the puppet is nudged, its limbs and its hat stay on the stage" (
         expect 0 <= column < columns and 0 <= row < rows
       }
     }
+  }
+}
+
+test "nudges that stay in view move neither camera" {
+  var state = solved_mystery(each(1..=12))
+  (wide, close) = (wide_camera(state.round, blank()), close_camera(state, blank()))
+  while state.notice != :hint(:needless) {
+    state.ask_for_hint()
+    expect wide_camera(state.round, blank()) == wide and close_camera(state, blank()) == close
   }
 }
 
