@@ -66,7 +66,7 @@ A finished shot earns one star, another if no guess was wrong, and another if it
 **The repair**
 - No nudge, hint or clearing changes a frame that's already shot. Once the shot is wrapped, no frame changes.
 - A nudge in an open frame turns just the chosen joint, from that frame on, unless the film is playing.
-- A repair is accepted if every jerk in the open frames and at the final stop is within the limit and the hand ends within 3 mm of the teacup, and never otherwise.
+- A repair is accepted if every jerk in the open frames and at the final stop is within the limit and the hand ends within 3 mm of the teacup, and never otherwise. The reason that's given for refusing one is true.
 - A jerk counts as too large just when it's one of those and is over the limit. The distance to the cup comes to 3 mm or less just when the hand has reached it.
 - A hint gives the real frame or joint, or sets one turn to the known repair's and leaves the others alone. It's free just when the repair already works.
 

@@ -15,6 +15,24 @@ pub type Notice =
   | refused(Flaw)
   | hint(Hint)
 
+spec fn Notice.is_true_of(self, round: Round) -> Bool {
+  (bump, goal) = (round.puzzle.bump, round.puzzle.goal)
+  match self {
+    :verdict(:found, joint, frame) | :hint(:the_joint(joint, frame)) =>
+      joint == bump.joint and frame == bump.frame
+    :verdict(:wrong_frame, joint, frame) => joint == bump.joint and frame != bump.frame
+    :verdict(:carried, joint, _) => joint.is_beyond(bump.joint)
+    :verdict(:unmoved, joint, _) => joint != bump.joint and not joint.is_beyond(bump.joint)
+    :already_shot(frame) => frame < goal.first_open
+    :refused(:miss) => not goal.is_hit_by(round.film)
+    :refused(:jolt(jolt)) =>
+      jolt.beat >= goal.first_open and round.film.is_jolt(jolt.joint, jolt.beat, goal.jerk_limit)
+    :hint(:the_frame(frame)) => frame == bump.frame
+    :hint(:nudged(_, frame)) => frame >= goal.first_open
+    :hint(:needless) => goal.is_met_by(round.film)
+  }
+}
+
 pub type App {
   pub readonly number: ShotNumber,
   pub readonly gesture: Gesture,
@@ -33,6 +51,9 @@ pub type App {
   // The puzzle is the one that its number gives, and the player is never at a frame that's hidden.
   claim identical(@round.puzzle, Shot.new(@number).puzzle)
   claim if @round.phase is :finding { @frame < @round.puzzle.goal.first_open }
+
+  // What the player is told is true for as long as it shows.
+  claim if @notice is some(notice) { notice.is_true_of(@round) }
 
   // A hint about the mystery shows only while the player is where it points, so she can act on it.
   claim match @notice {

@@ -129,6 +129,7 @@ pub fn Round.clear_nudges(edit self) {
 pub fn Round.shoot(edit self) -> Flaw? {
   require @phase is :repairing
   claim (result is none) == @puzzle.goal.is_met_by(@film)
+  claim result == @puzzle.goal.flaw(@film)
   claim @phase == if result is none { Phase.wrapped } else { Phase.repairing }
   claim @film == old @film
 
