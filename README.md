@@ -57,7 +57,7 @@ A finished shot earns one star, another if no guess was wrong, and another if it
 - Turning a joint swings its own limb and those beyond it about its pivot as one piece, to within a millimeter, and moves no other limb.
 
 **The mystery**
-- Each shot has as many frames already shot, and the limit on jerkiness, that NOTES.md gives for its number.
+- Each shot has as many frames already shot, and the limit on jerkiness, that NOTES.md gives for its number. The next shot has the next number, and starts unsolved.
 - A puzzle is a smooth plan that ends at the teacup, with one joint knocked in one shot frame. That joint is never the neck.
 - An accusation succeeds only for that joint and frame, and always for those. Nothing else opens the repair. A wrong guess is called carried just when it's beyond the culprit, and unmoved only when its limb never leaves the plan.
 - Until the bump is found, the player can't flip or play to an open frame, and no ghost or trail includes one.
@@ -65,7 +65,7 @@ A finished shot earns one star, another if no guess was wrong, and another if it
 
 **The repair**
 - No nudge, hint or clearing changes a frame that's already shot. Once the shot is wrapped, no frame changes.
-- A nudge in an open frame turns just the chosen joint, from that frame on, unless the film is playing.
+- A nudge in an open frame turns just the chosen joint, from that frame on, unless the film is playing. Clearing undoes every nudge.
 - A repair is accepted if every jerk in the open frames and at the final stop is within the limit and the hand ends within 3 mm of the teacup, and never otherwise. The reason that's given for refusing one is true.
 - A jerk counts as too large just when it's one of those and is over the limit. The distance to the cup comes to 3 mm or less just when the hand has reached it.
 - A hint gives the real frame or joint, or sets one turn to the known repair's and leaves the others alone. It's free just when the repair already works.

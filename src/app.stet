@@ -148,6 +148,8 @@ pub fn App.accuse(edit self) {
   require @round.phase is :finding
   claim (@round.phase is not :finding)
     == (old @joint == @round.puzzle.bump.joint and old @frame == @round.puzzle.bump.frame)
+  claim @round.film == old @round.film
+  claim @notice is some(:verdict(_, joint, frame)) and joint == old @joint and frame == old @frame
 
   verdict = @round.accuse(@joint, @frame)
   @notice = :verdict(verdict, @joint, @frame)
@@ -173,6 +175,8 @@ pub fn App.nudge(edit self, steps: Int) {
 }
 
 pub fn App.clear_nudges(edit self) {
+  claim if @round.phase is :repairing { @round.film == @round.puzzle.knocked }
+
   @round.clear_nudges()
   @notice = none
 }
@@ -196,6 +200,15 @@ pub fn App.shoot(edit self) {
 }
 
 pub fn App.ask_for_hint(edit self) {
+  claim @round.hints
+    == old @round.hints + if @round.puzzle.goal.is_met_by(old @round.film) { 0 } else { 1 }
+  claim match @notice {
+    some(:hint(:the_frame(_) | :the_joint(_, _))) => @round.phase is :finding
+    some(:hint(:nudged(joint, frame))) => @round.has_mended(old @round.film, joint, frame)
+    some(:hint(:needless)) => @round.film == old @round.film
+    else => false
+  }
+
   hint = @round.hint()
   (@is_playing, @notice) = (false, :hint(hint))
   match hint {
@@ -210,6 +223,8 @@ pub fn App.stars(self) -> Int { @earlier_stars + @round.stars() }
 // After the highest number that there is, the shots start again from 1.
 pub fn App.next_shot(edit self) {
   require @round.phase is :wrapped
+  claim @round.phase is :finding
+  claim @number == if old @number == Int.max_value() { 1 } else { old @number + 1 }
 
   next = App.new(@number.checked_add(1) else 1)
   self = App { ..next, earlier_stars: @stars(), ghost_depth: @ghost_depth }

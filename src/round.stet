@@ -181,7 +181,7 @@ pub fn Round.hint(edit self) -> Hint {
 
 // Whether this turn differed from the known repair's in `before`, and is the same now, with every
 // other turn left alone.
-spec fn Round.has_mended(self, before: Film, joint: Joint, frame: FrameIndex) -> Bool {
+pub spec fn Round.has_mended(self, before: Film, joint: Joint, frame: FrameIndex) -> Bool {
   wanted = @puzzle.known_repair.turn(joint, frame)
   before.turn(joint, frame) != wanted and every at in 0..frame_count {
     every other: Joint {
