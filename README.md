@@ -60,7 +60,8 @@ A finished shot earns one star, another if no guess was wrong, and another if it
 - Each shot has as many frames already shot, and the limit on jerkiness, that NOTES.md gives for its number. The next shot has the next number, and starts unsolved.
 - A puzzle is a smooth plan that ends at the teacup, with one joint knocked in one shot frame. That joint is never the neck.
 - An accusation succeeds only for that joint and frame, and always for those. Nothing else opens the repair. A wrong guess is called carried just when it's beyond the culprit, and unmoved only when its limb never leaves the plan.
-- Until the bump is found, the player can't flip or play to an open frame, and no ghost or trail includes one.
+- Until the bump is found, the player can't flip or play to an open frame, and no ghost shows one.
+- The frames chosen as ghosts are just the visible ones on each side, as many as the player asked for. A trail is worked out from just the visible frames. That the stage draws those same ghosts and trails is only tested.
 - A hint about the bump shows only while the player is at the frame and the joint that it names.
 
 **The repair**

@@ -116,6 +116,12 @@ pub fn App.ghosts(self) -> List<FrameIndex> {
     every frame in result { frame < @round.puzzle.goal.first_open }
   }
 
+  claim every frame: FrameIndex {
+    result.has(frame)
+      == (1 <= (frame - @frame).abs() <= @ghost_depth
+        and (@round.phase is not :finding or frame < @round.puzzle.goal.first_open))
+  }
+
   var frames = List<FrameIndex>()
   for distance in reverse 1..=@ghost_depth {
     if @frame - distance >= 0 { frames.push(@frame - distance) }
