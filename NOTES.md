@@ -5,6 +5,10 @@
   frame before, and its *jerk* is how much that turn differs from the one before it. The limit
   covers every joint in every frame still to be shot, and the stop after the last frame.
 - It doesn't say whether the repair has to use the knocked joint. Here any joints will do.
+- It doesn't say whether the puppet is solid. Here joints have no end stops, and the puppet doesn't
+  collide with itself or the set. So a repair can tip the head back by 90°, and the known repair,
+  which the hints lead to, takes the fingertips through the table in about 1 shot in 60 (such as
+  45), and into the cup about as often (115). Refusing those would change some numbers' puzzles.
 
 ## Rules that must always hold
 1. The puppet's limbs never stretch or shrink.
@@ -29,6 +33,5 @@
 - A hint, a verdict or a refusal goes away when the player leaves its frame or joint, even by
   playback.
 - A nudge moves the camera only if the puppet, or a close-up's trail, would be out of its usual view.
-- Joints have no end stops, and the puppet doesn't collide with itself or the set.
 - In a terminal that's too small, the game waits and takes only q.
 - The highest shot number, 2^63 - 1, is followed by shot 1.
