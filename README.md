@@ -89,7 +89,7 @@ The build checks that the table of sines and cosines has the right lengths and o
 - That a puzzle is found for every number. The first 1,000 and random others are tried against a separate model, which also checks that the hand has left its arc and that the culprit can be named from the trails alone.
 - That a number's puzzle stays the same between runs, builds and versions. Fifteen answers are written down, the first 1,000 puzzles have a checksum, and the built program is asked for five answers.
 - That every limb is where trigonometry puts it, at each step of a full turn and in random poses.
-- The picture. Tests read its dots back, and measure the puppet, the ghosts, the trails, the arc and the cup's handle. The furniture and the steam aren't measured.
+- The picture. Tests read its dots back, and measure the puppet, the ghosts, the trails, the arc, the table and the cup. The stool and the steam aren't measured.
 - That no nudge takes a limb off the stage or the current frame out of a close-up, and that each number in a close-up is on its own frame.
 - The keys, the stars, the sheet and the sidebar. Random play is compared with a plain model of the game after every move.
 - That hints finish any repair, and the wording of the messages.
@@ -103,4 +103,4 @@ The build checks that the table of sines and cosines has the right lengths and o
 | app | What the player is looking at |
 | view, help, messages, sheet, palette | The screen and its keys |
 | stage, scenery, camera, dots | The picture |
-| model, model_game, ink (.tests) | What the tests compare with: plain geometry, a plain game, and a reader of dots |
+| model, model_set, model_game, ink (.tests) | What the tests compare with: plain geometry, a plain table and cup, a plain game, and a reader of dots |

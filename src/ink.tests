@@ -1,7 +1,8 @@
 // Reads a drawn picture back as places on the stage, so that tests can measure what a player sees.
 import extra/tui { Frame, Style }
 import ./camera { Camera }
-import ./model { Spot }
+import ./model { Spot, spot_of }
+import ./model_set { Line }
 import ./puppet { Point }
 
 // A dot that's lit.
@@ -41,6 +42,10 @@ pub fn Ink.only(self, style: Style) -> Ink {
   Ink { specks: @specks.filter(speck => speck.style == style) }
 }
 
+pub fn Ink.right_of(self, x: F64) -> Ink {
+  Ink { specks: @specks.filter(speck => speck.spot.x > x) }
+}
+
 pub fn Ink.touches(self, spot: Spot, mm: F64) -> Bool {
   @specks.any(speck => speck.spot.distance(spot) <= mm)
 }
@@ -57,4 +62,8 @@ pub fn Ink.keeps_to(self, spots: [Spot], mm: F64) -> Bool {
 pub fn along(line: (Spot, Spot)) -> List<Spot> {
   gaps = (line.0.distance(line.1) / 2.0).ceil().to_int_clamped(1, 1000)
   List.filled_by(gaps + 1, at => line.0.toward(line.1, F64(at) / F64(gaps)))
+}
+
+pub fn along_all(lines: [Line]) -> List<Spot> {
+  lines.flat_map(((from, to)) => along((spot_of(from), spot_of(to))))
 }

@@ -1,6 +1,7 @@
 import extra/tui { Frame }
-import ./ink { Ink, along }
+import ./ink { Ink, along, along_all }
 import ./model { Spot, spot_of }
+import ./model_set
 import ./puppet { joint_count }
 
 // A dot is about 2 mm, and the picture has room for any pose.
@@ -67,4 +68,29 @@ test "the point that the hand has to reach is the near edge of the cup's handle"
   china = scene.ink().only(palette.china)
   expect china.touches(spot_of(teacup), 1.5)
   expect not china.touches(spot_of(offset(teacup, -10, 0)), 8.0)
+}
+
+// Where a teacup may be, in millimeters. Each is clear of the stool.
+type Across = Int where 250 <= it <= 400
+type Height = Int where 50 <= it <= 300
+
+test "the table and the cup are drawn to the millimeter, wherever the teacup is" (
+  x: Across,
+  y: Height,
+) {
+  teacup = model_set.beside(Point { x: 0, y: 0 }, x, y)
+
+  // A dot is at most 0.6 mm, so the bowl never shares a cell with the table.
+  picture = Picture.new(150, 150)
+  corners = [Point { x: teacup.x - 20_000, y: 0 }, offset(teacup, 90, 20)]
+  var scene = Scene { camera: Camera.fitting(corners, 10, picture), picture }
+  scene.set(teacup)
+  drawn = scene.ink().right_of(200.0)
+  for (style, lines) in [
+    (palette.furniture, model_set.top_and_stem(teacup) + model_set.foot(teacup)),
+    (palette.china, model_set.bowl(teacup) + model_set.handle(teacup)),
+  ] {
+    expect drawn.only(style).covers(along_all(lines), 0.5)
+    expect drawn.only(style).keeps_to(along_all(lines), 1.2)
+  }
 }

@@ -1,7 +1,8 @@
 import extra/tui { Style }
 import ./film { frame_count }
-import ./ink { Ink, along }
+import ./ink { Ink, along, along_all }
 import ./model { Spot, spot_of }
+import ./model_set
 import ./puppet { Joint, Pose }
 import ./shots { Shot, ShotNumber }
 
@@ -138,6 +139,34 @@ test "the chalk arc is the plan's, and ends at the cup's handle" {
   expect_line(ink, palette.chalk, arc)
   expect ink.covers(arc, cell_mm)
   expect ink.only(palette.china).touches(model.hand(plan.poses[19]), 1.5)
+}
+
+test "the table and the cup stand at the plan's end, in the wide view and the close-up" {
+  number = each(1..=4)
+  var state = solved_mystery(number)
+  state.go_to(:wrist, 19)
+
+  // In shots 1 and 2 the hand ends high, so its close-up needn't take in the table.
+  if number > 2 and each(false, true) { state.toggle_close_up() }
+  camera = if state.is_close_up {
+    close_camera(state, blank())
+  } else {
+    wide_camera(state.round, blank())
+  }
+
+  // The stool ends 182 mm from the left.
+  ink = Ink(drawn(state), camera).right_of(190.0)
+  teacup = state.round.puzzle.plan.poses[19].hand()
+  furniture = along_all(model_set.top_and_stem(teacup) + model_set.foot(teacup))
+  cup = along_all(model_set.bowl(teacup) + model_set.handle(teacup))
+  expect_line(ink, palette.furniture, furniture)
+
+  // The wide view doesn't have to take in the last 30 mm above the floor.
+  expect state.is_close_up or ink.covers((furniture + cup).filter(spot => spot.y >= 30.0), cell_mm)
+
+  // Where the bowl shares a cell with the table's top, both have the bowl's color.
+  under_the_bowl = (model_set.beside(teacup, 20, -25), model_set.beside(teacup, 54, -25))
+  expect_line(ink, palette.china, cup + along_all([under_the_bowl]))
 }
 
 test "a close-up shows the nudged pose and trail, and puts the frame's number on it" {
