@@ -24,7 +24,7 @@ spec fn Notice.is_true_of(self, round: Round) -> Bool {
     :verdict(:carried, joint, _) => joint.is_beyond(bump.joint)
     :verdict(:unmoved, joint, _) => joint != bump.joint and not joint.is_beyond(bump.joint)
     :already_shot(frame) => frame < goal.first_open
-    :refused(:miss) => not goal.is_hit_by(round.film)
+    :refused(:miss) => not goal.ends_at_the_teacup(round.film)
     :refused(:jolt(jolt)) =>
       jolt.beat >= goal.first_open and round.film.is_jolt(jolt.joint, jolt.beat, goal.jerk_limit)
     :hint(:the_frame(frame)) => frame == bump.frame

@@ -19,7 +19,7 @@ pub data Goal {
 pub type Flaw = jolt(Jolt) | miss
 
 pub fn Goal.is_reached_by(self, film: Film) -> Bool {
-  claim result == @is_hit_by(film)
+  claim result == @ends_at_the_teacup(film)
 
   reach = reach_mm * micrometers_per_mm
   film.poses[last_frame].hand().distance_squared(@teacup) <= reach * reach
@@ -28,7 +28,7 @@ pub fn Goal.is_reached_by(self, film: Film) -> Bool {
 // Returns why the film won't do, or none if it will.
 pub fn Goal.flaw(self, film: Film) -> Flaw? {
   claim (result is none) == @is_met_by(film)
-  claim if result is some(:miss) { not @is_hit_by(film) }
+  claim if result is some(:miss) { not @ends_at_the_teacup(film) }
   claim if result is some(:jolt(jolt)) {
     jolt.beat >= @first_open and film.is_jolt(jolt.joint, jolt.beat, @jerk_limit)
   }
@@ -37,14 +37,14 @@ pub fn Goal.flaw(self, film: Film) -> Flaw? {
   if @is_reached_by(film) { none } else { :miss }
 }
 
-pub spec fn Goal.is_hit_by(self, film: Film) -> Bool {
+pub spec fn Goal.ends_at_the_teacup(self, film: Film) -> Bool {
   hand = film.poses[frame_count - 1].hand()
   (hand.x - @teacup.x) * (hand.x - @teacup.x) + (hand.y - @teacup.y) * (hand.y - @teacup.y)
     <= 3000 * 3000
 }
 
 pub spec fn Goal.is_met_by(self, film: Film) -> Bool {
-  film.is_smooth_from(@first_open, @jerk_limit) and @is_hit_by(film)
+  film.is_smooth_from(@first_open, @jerk_limit) and @ends_at_the_teacup(film)
 }
 
 pub type Puzzle {
@@ -61,7 +61,7 @@ pub type Puzzle {
   claim @goal.is_met_by(@known_repair)
 
   // The plan was good, and one knock spoiled it. There's a shot frame on each side of the knock.
-  claim @plan.is_smooth_from(0, @goal.jerk_limit) and not @goal.is_hit_by(@knocked)
+  claim @plan.is_smooth_from(0, @goal.jerk_limit) and not @goal.ends_at_the_teacup(@knocked)
   claim @goal.teacup == @plan.poses[last_frame].hand()
   claim 1 <= @bump.frame < @goal.first_open - 1
   claim every frame in 0..frame_count {

@@ -95,7 +95,7 @@ pub fn Round.is_too_jerky(self, joint: Joint, beat: Beat) -> Bool {
 
 // How far the hand ends from the teacup.
 pub fn Round.gap_mm(self) -> Int {
-  claim (result <= 3) == @puzzle.goal.is_hit_by(@film)
+  claim (result <= 3) == @puzzle.goal.ends_at_the_teacup(@film)
 
   @film.poses[last_frame].hand().mm_to(@puzzle.goal.teacup)
 }
