@@ -2,6 +2,7 @@
 import extra/tui { Frame, Style }
 import ./film { FrameIndex }
 import ./model_game { ModelGame }
+import ./model_set
 import ./shots { ShotNumber }
 
 const up = "\x1b[A"
@@ -212,6 +213,34 @@ test "hints lead through a whole shot, and its stars are kept for the next" {
   expect screen_after.contains("Shot 2:") and screen_after.contains("★ 2")
   expect player.state.round.phase is :finding and player.state.pinned.is_empty()
   expect player.finish_by_hints().contains("★ 4")
+}
+
+test "hints don't lead the hand through the table or into the cup" {
+  var player = Player.new(each(45, 60, 115, 130))
+  expect player.finish_by_hints().contains("That's a wrap")
+  round = player.state.round
+  expect model_set.hits(round.film, round.puzzle.goal.teacup) == []
+}
+
+// Nudges the chosen joint in each frame from 14 to 20, and returns the text on the screen.
+fn Player.nudge_the_last_frames(edit self, nudges: [Int; 7]) -> Text {
+  _ = @press(home + right.repeat(13))
+  for steps in nudges {
+    _ = @press((if steps > 0 { "+" } else { "-" }).repeat(steps.abs()) + right)
+  }
+
+  @press("")
+}
+
+test "a smooth repair that ends at the teacup is refused if it goes through the set" {
+  (number, nudges) =
+    each((93, [0, 1, 2, 2, 3, 2, 1]), (442, [-1, 0, 1, 1, 2, 3, 1]), (273, [0, 0, 1, 2, 2, 2, 1]))
+
+  var player = Player.new(number)
+  _ = player.find_the_bump()
+  screen = player.nudge_the_last_frames(nudges)
+  expect screen.contains("✓ 0 mm from the cup") and screen.contains("✓ no jerk over 1")
+  expect player.press("\r").contains("Not yet") and player.state.round.phase is :repairing
 }
 
 test "the second hint names the joint and the frame as the sheet numbers it" {
