@@ -1,6 +1,10 @@
+import random
 import ./film { Jolt }
+import ./model
+import ./model_set
 import ./puppet { Pose, joint_count }
 import ./puzzle { Bump }
+import ./shots { Shot, ShotNumber }
 
 // The shoulder of a puppet that's standing still is knocked by 4 steps in frame 5.
 fn new_round() -> Round {
@@ -83,6 +87,44 @@ test "hints finish the repair, whatever mess the player has made" (
   for (joint, frame, steps) in mess { _ = round.nudge(joint, frame, Int(steps)) }
   while round.hint() is not :needless { expect round.hints <= joint_count * 8 }
   expect round.shoot() is none and round.film.poses[..12] == round.puzzle.knocked.poses[..12]
+}
+
+// Moving a step from one open frame to another leaves the hand's end where it was. So this wanders
+// among the repairs that are smooth and reach the teacup, which differ only in what they hit. It
+// returns whether each was accepted.
+fn check_repairs(number: ShotNumber, seed: Int) -> List<Bool> {
+  var round = Round.new(Shot.new(number).puzzle), rng = random.new(seed), verdicts = List<Bool>()
+  (bump, goal) = (round.puzzle.bump, round.puzzle.goal)
+  _ = round.accuse(bump.joint, bump.frame)
+  while round.hint() is not :needless {}
+  for _ in 0..300 {
+    var tried = copy round
+    joint = Joint.all[rng.below(joint_count)]
+    for steps in [1, -1] {
+      _ = tried.nudge(joint, rng.between(goal.first_open, last_frame), steps)
+    }
+
+    if model.jolts(tried.film, goal.jerk_limit).any(((_, at)) => at >= goal.first_open) { continue }
+
+    round = tried
+    is_clear = model_set.hits(round.film, goal.teacup).is_empty()
+    var hinted = copy round
+    expect (hinted.hint() is :needless) == is_clear
+    expect (tried.shoot() is none) == is_clear
+    verdicts.push(is_clear)
+  }
+
+  verdicts
+}
+
+test "a smooth repair that reaches the teacup is accepted just when it hits nothing" {
+  verdicts = List.filled_by(50, at => check_repairs(at + 1, at)).flat_map(some_of => some_of)
+  expect verdicts.count(is_accepted => is_accepted) >= 100
+  expect verdicts.count(is_accepted => not is_accepted) >= 100
+}
+
+test "so is one in any other shot" (number: ShotNumber, seed: Int) {
+  _ = check_repairs(number, seed)
 }
 
 test "wrong guesses cost one star, and so do hints that were needed" {

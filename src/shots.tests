@@ -1,6 +1,7 @@
 import codec
 import sha256
 import ./model
+import ./model_set
 
 fn model_gap(a: Pose, b: Pose) -> F64 { model.hand(a).distance(model.hand(b)) }
 
@@ -52,6 +53,10 @@ fn check_shot(number: ShotNumber) {
   expect made.known_repair.poses[..open] == made.knocked.poses[..open]
   expect model_gap(made.known_repair.poses[last_frame], end) < 0.001
 
+  // The known repair begins with the shot frames.
+  expect model_set.hits(made.plan, end.hand()) == []
+  expect model_set.hits(made.known_repair, end.hand()) == []
+
   expect model_detective(made.knocked.poses[..open]) == (bump.joint, bump.frame)
 
   // It's large enough to see, both as it happens and at the teacup. A dot on the smallest screen
@@ -96,9 +101,9 @@ test answer {
   9223372036854775807 => (:lap, :waist, 8, -9)
 }
 
-test "no angle, teacup or known repair in the first 1,000 shots has changed" {
+fn checksum(numbers: [Int]) -> Text {
   var hash = sha256.Sha256.new()
-  for number in 1..=1000 {
+  for number in numbers {
     shot = Shot.new(number)
     made = shot.puzzle
     hash.add("{shot.gesture.title} {made.goal.teacup.x} {made.goal.teacup.y}\n")
@@ -109,8 +114,21 @@ test "no angle, teacup or known repair in the first 1,000 shots has changed" {
     }
   }
 
-  expect codec.hex(hash.digest())
-    == "1e395fa89f4a3e9edb7cc69376f0821c18ff7c1237c095cc56089877df0896a3"
+  codec.hex(hash.digest())
+}
+
+// The first puzzle that each of these would otherwise give has a hit.
+const passed_over: List<Int> = [
+  45, 60, 115, 122, 130, 143, 145, 155, 172, 207, 248, 251, 268, 298, 324, 328, 363, 375, 377, 394,
+  425, 476, 498, 522, 528, 538, 540, 580, 581, 610, 612, 615, 616, 617, 618, 655, 657, 691, 692,
+  702, 742, 750, 783, 789, 803, 805, 819, 831, 837, 868, 877, 910, 927, 942, 991,
+]
+
+test "no angle, teacup or known repair in the first 1,000 shots has changed" {
+  numbers = List.filled_by(1000, at => at + 1)
+  expect checksum(numbers) == "1e395fa89f4a3e9edb7cc69376f0821c18ff7c1237c095cc56089877df0896a3"
+  expect checksum(numbers.filter(number => not passed_over.has(number)))
+    == "dbb7b672037d2038160f3f8c0523b45e1734ba7f94d532b7235805e187900aaa"
 }
 
 test "a number always gives the same puzzle" {
