@@ -97,7 +97,7 @@ The build checks that the table of sines and cosines has the right lengths and o
 ## The code
 | In src/ | What it has |
 |-|-|
-| puppet, film, puzzle, round | The rules: the skeleton, jerkiness, what a repair is, and what the player may do |
+| puppet, film, solids, puzzle, round | The rules: the skeleton, jerkiness, what can be hit, what a repair is, and what the player may do |
 | puppet_proofs | Why a turn swings the parts beyond it as one piece |
 | shots | Making up a puzzle from its number |
 | app | What the player is looking at |

@@ -38,6 +38,11 @@ pub fn Joint.is_beyond(self, other: Joint) -> Bool {
 
 pub data Point { x: Int, y: Int }
 
+// The point that's `x` millimeters to the right of `origin`, and `y` above it.
+pub fn offset(origin: Point, x: Int, y: Int) -> Point {
+  Point { x: origin.x + x * micrometers_per_mm, y: origin.y + y * micrometers_per_mm }
+}
+
 pub fn Point.distance_squared(self, other: Point) -> Int {
   (@x - other.x) * (@x - other.x) + (@y - other.y) * (@y - other.y)
 }

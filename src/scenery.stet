@@ -3,7 +3,8 @@ import extra/tui { Style }
 import ./camera { Camera }
 import ./dots { Picture }
 import ./palette
-import ./puppet { Joint, Limb, Millimeters, Point, Pose, micrometers_per_mm, seat, steps_per_turn }
+import ./puppet { Joint, Limb, Millimeters, Point, Pose, offset, seat, steps_per_turn }
+import ./solids
 
 // A picture, and the camera that it's seen through.
 pub data Scene { picture: Picture, camera: Camera }
@@ -18,10 +19,6 @@ pub fn Scene.path(edit self, points: [Point], style: Style) {
 // However far off the camera is, a bar is thick enough to have no gaps.
 fn Scene.bar(edit self, from: Point, to: Point, radius: Millimeters, style: Style) {
   @picture.bar(@camera.dot(from), @camera.dot(to), max(@camera.span(radius), 0.75), style)
-}
-
-fn offset(origin: Point, x: Int, y: Int) -> Point {
-  Point { x: origin.x + x * micrometers_per_mm, y: origin.y + y * micrometers_per_mm }
 }
 
 // An outline whose corners are given in millimeters from `origin`.
@@ -50,18 +47,14 @@ pub fn Scene.set(edit self, teacup: Point) {
   @outline(seat, [(-30, -65), (-22, -16), (22, -16), (30, -65)], palette.furniture)
   @outline(seat, [(-32, -16), (32, -16)], palette.furniture)
 
-  stem_top = offset(teacup, 36, -25)
-  foot = Point { x: stem_top.x, y: 0 }
-  @outline(stem_top, [(-48, 0), (48, 0)], palette.furniture)
+  [stem_top, foot] = solids.stem(teacup)
+  @path(solids.table_top(teacup), palette.furniture)
   @path([stem_top, foot], palette.furniture)
   @outline(foot, [(-28, 0), (0, 16), (28, 0)], palette.furniture)
 
   @outline(teacup, [(14, 9), (4, 9), (0, 0), (6, -8), (16, -10)], palette.china)
-  @outline(
-    teacup,
-    [(14, 16), (60, 16), (58, -6), (48, -22), (26, -22), (16, -6), (14, 16)],
-    palette.china,
-  )
+  bowl = solids.bowl(teacup)
+  @path(bowl[..] + [bowl[0]], palette.china)
 }
 
 // Two wisps, whose curls rise a little in each frame.
