@@ -27,6 +27,7 @@ spec fn Notice.is_true_of(self, round: Round) -> Bool {
     :refused(:miss) => not goal.ends_at_the_teacup(round.film)
     :refused(:jolt(jolt)) =>
       jolt.beat >= goal.first_open and round.film.is_jolt(jolt.joint, jolt.beat, goal.jerk_limit)
+    :refused(:hit(hit)) => goal.is_first_hit(round.film, hit)
     :hint(:the_frame(frame)) => frame == bump.frame
     :hint(:nudged(_, frame)) => frame >= goal.first_open
     :hint(:needless) => goal.is_met_by(round.film)
@@ -192,6 +193,9 @@ pub fn App.shoot(edit self) {
   require @round.phase is :repairing
   claim (@round.phase is :wrapped) == @round.puzzle.goal.is_met_by(old @round.film)
   claim @round.film == old @round.film
+  claim if @round.puzzle.goal.flaw(@round.film) is some(flaw) {
+    @notice == :refused(flaw) and if flaw is :hit(hit) { @frame == hit.frame }
+  }
 
   flaw = @round.shoot() else {
     (@frame, @is_playing, @is_close_up, @notice) = (0, true, false, none)
@@ -202,6 +206,7 @@ pub fn App.shoot(edit self) {
   match flaw {
     :jolt(jolt) => (@joint, @frame) = (jolt.joint, min(jolt.beat, last_frame))
     :miss => @frame = last_frame
+    :hit(hit) => @frame = hit.frame
   }
 }
 

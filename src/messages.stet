@@ -81,6 +81,10 @@ fn about_flaw(flaw: Flaw, round: Round) -> Run {
           + "{round.puzzle.goal.jerk_limit}. Share the change with the frames beside it."
       )
     }
+    :hit(hit) => bad(
+      "Not yet: frame {hit.frame + 1} hits the {hit.solid.name}. Keep the arm clear of it, and the "
+        + "fingertips on their way from one frame to the next."
+    )
   }
 }
 

@@ -3,6 +3,7 @@
 // positions of limbs, which puppet.tests checks.
 import ./film { Film }
 import ./model
+import ./model_set
 import ./puppet { Joint, Point }
 import ./puzzle { Puzzle }
 import ./round { Phase }
@@ -61,7 +62,13 @@ pub fn ModelGame.gap_mm(self) -> Int {
   whole_mm(@film().poses[19].hand(), @puzzle.plan.poses[19].hand())
 }
 
-pub fn ModelGame.is_repaired(self) -> Bool { @jolts().is_empty() and @gap_mm() <= 3 }
+pub fn ModelGame.hits(self) -> List<(Int, Text)> {
+  model_set.hits(@film(), @puzzle.plan.poses[19].hand())
+}
+
+pub fn ModelGame.is_repaired(self) -> Bool {
+  @jolts().is_empty() and @gap_mm() <= 3 and @hits().is_empty()
+}
 
 pub fn ModelGame.last_frame(self) -> Int {
   if @phase is :finding { @open - 1 } else { 19 }
@@ -110,8 +117,10 @@ fn ModelGame.shoot(edit self) {
   } else if @jolts().first() is some((joint, frame)) {
     @joint = joint
     @flip_to(frame)
-  } else {
+  } else if @gap_mm() > 3 {
     @flip_to(19)
+  } else {
+    @flip_to(@hits()[0].0)
   }
 }
 

@@ -1,6 +1,7 @@
 // A shot that was knocked partway through, and what counts as repairing it.
 import ./film { Film, FrameIndex, Jolt, frame_count, last_frame }
 import ./puppet { Joint, Point, micrometers_per_mm }
+import ./solids { Solid }
 
 // The hand has reached the teacup if its fingertips end this close to the handle.
 pub const reach_mm = 3
@@ -16,13 +17,36 @@ pub data Goal {
   teacup: Point,
 }
 
-pub type Flaw = jolt(Jolt) | miss
+pub data Hit { solid: Solid, frame: FrameIndex }
+
+pub type Flaw = jolt(Jolt) | miss | hit(Hit)
 
 pub fn Goal.is_reached_by(self, film: Film) -> Bool {
   claim result == @ends_at_the_teacup(film)
 
   reach = reach_mm * micrometers_per_mm
   film.poses[last_frame].hand().distance_squared(@teacup) <= reach * reach
+}
+
+// What this frame hits. If it hits both, that's the cup.
+pub fn Goal.hit_in(self, film: Film, frame: FrameIndex) -> Solid? {
+  claim (result is none) == @is_clear_in(film, frame)
+  claim if result is some(solid) { @is_told_to_hit(film, frame, solid) }
+
+  (before, pose) = (film.poses[max(frame - 1, 0)], film.poses[frame])
+  if Solid.cup.is_hit(before, pose, @teacup) { return :cup }
+  if Solid.table.is_hit(before, pose, @teacup) { :table } else { none }
+}
+
+pub fn Goal.first_hit(self, film: Film) -> Hit? {
+  claim (result is none) == @is_clear_until(film, frame_count)
+  claim if result is some(hit) { @is_first_hit(film, hit) }
+
+  for frame in 0..frame_count {
+    if @hit_in(film, frame) is some(solid) { return Hit { solid, frame } }
+  }
+
+  none
 }
 
 // Returns why the film won't do, or none if it will.
@@ -33,8 +57,15 @@ pub fn Goal.flaw(self, film: Film) -> Flaw? {
     jolt.beat >= @first_open and film.is_jolt(jolt.joint, jolt.beat, @jerk_limit)
   }
 
+  claim if result is some(:hit(hit)) { @is_first_hit(film, hit) }
+
+  // A jerk is told of before a miss, and a miss before a hit.
+  claim if result is some(:miss | :hit(_)) { film.is_smooth_from(@first_open, @jerk_limit) }
+  claim if result is some(:hit(_)) { @ends_at_the_teacup(film) }
+
   if film.first_jolt(@first_open, @jerk_limit) is some(jolt) { return :jolt(jolt) }
-  if @is_reached_by(film) { none } else { :miss }
+  if not @is_reached_by(film) { return :miss }
+  :hit(try @first_hit(film))
 }
 
 pub spec fn Goal.ends_at_the_teacup(self, film: Film) -> Bool {
@@ -43,8 +74,33 @@ pub spec fn Goal.ends_at_the_teacup(self, film: Film) -> Bool {
     <= 3000 * 3000
 }
 
+// The fingertips are still before the first frame.
+spec fn Goal.hits(self, film: Film, frame: FrameIndex, solid: Solid) -> Bool {
+  solid.is_hit(film.poses[max(frame - 1, 0)], film.poses[frame], @teacup)
+}
+
+pub spec fn Goal.is_clear_in(self, film: Film, frame: FrameIndex) -> Bool {
+  not @hits(film, frame, :cup) and not @hits(film, frame, :table)
+}
+
+pub spec fn Goal.is_clear_until(self, film: Film, end: Int) -> Bool {
+  every frame in 0..frame_count {
+    if frame < end { @is_clear_in(film, frame) }
+  }
+}
+
+spec fn Goal.is_told_to_hit(self, film: Film, frame: FrameIndex, solid: Solid) -> Bool {
+  @hits(film, frame, solid) and (solid is :cup or not @hits(film, frame, :cup))
+}
+
+pub spec fn Goal.is_first_hit(self, film: Film, hit: Hit) -> Bool {
+  @is_clear_until(film, hit.frame) and @is_told_to_hit(film, hit.frame, hit.solid)
+}
+
 pub spec fn Goal.is_met_by(self, film: Film) -> Bool {
-  film.is_smooth_from(@first_open, @jerk_limit) and @ends_at_the_teacup(film)
+  film.is_smooth_from(@first_open, @jerk_limit)
+    and @ends_at_the_teacup(film)
+    and @is_clear_until(film, frame_count)
 }
 
 pub type Puzzle {
@@ -56,9 +112,13 @@ pub type Puzzle {
   pub readonly goal: Goal,
   pub readonly known_repair: Film,
 }
-  // The known repair leaves the shot frames alone, is smooth and reaches the teacup.
+  // The known repair leaves the shot frames alone, is smooth, reaches the teacup and hits nothing.
   claim every frame in 0..@goal.first_open { @known_repair.poses[frame] == @knocked.poses[frame] }
   claim @goal.is_met_by(@known_repair)
+
+  // Nor does the plan hit anything, or a frame that's already shot.
+  claim @goal.is_clear_until(@plan, frame_count)
+    and @goal.is_clear_until(@knocked, @goal.first_open)
 
   // The plan was good, and one knock spoiled it. There's a shot frame on each side of the knock.
   claim @plan.is_smooth_from(0, @goal.jerk_limit) and not @goal.ends_at_the_teacup(@knocked)
@@ -102,7 +162,7 @@ pub fn Puzzle.of(plan: Film, bump: Bump, first_open: FrameIndex, jerk_limit: Int
   if goal.is_reached_by(knocked) { return none }
 
   known_repair = try turn_back(knocked, bump, goal)
-  if goal.flaw(known_repair) is not none { return none }
+  if goal.flaw(known_repair) is not none or goal.first_hit(plan) is not none { return none }
   Puzzle { plan, bump, knocked, goal, known_repair }
 }
 

@@ -21,7 +21,7 @@ pub type Round {
       and if old @phase is :wrapped { @phase is :wrapped and @film == old @film }
   }
 
-  // Only a film that's smooth and reaches the teacup is ever wrapped.
+  // Only a film that's smooth, reaches the teacup and hits nothing is ever wrapped.
   claim if @phase is :wrapped { @puzzle.goal.is_met_by(@film) }
 
   // The mystery stays as it was set until an accusation solves it, and only shooting wraps a round.
@@ -106,6 +106,7 @@ pub proof fn the_marks_agree_with_the_verdict(round: Round, joint: Joint, beat: 
     none => round.gap_mm() <= 3 and not round.is_too_jerky(joint, beat)
     some(:jolt(jolt)) => round.is_too_jerky(jolt.joint, jolt.beat)
     some(:miss) => round.gap_mm() > 3
+    some(:hit(hit)) => round.puzzle.goal.first_hit(round.film) == hit
   }
 }
 

@@ -6,9 +6,9 @@ import ./puppet { Pose, joint_count }
 import ./puzzle { Bump }
 import ./shots { Shot, ShotNumber }
 
-// The shoulder of a puppet that's standing still is knocked by 4 steps in frame 5.
+// The shoulder of a puppet that's holding still at the teacup is knocked by 4 steps in frame 5.
 fn new_round() -> Round {
-  still = Film { poses: [Pose { angles: [0; joint_count] }; frame_count] }
+  still = Film { poses: [Pose { angles: [0, 0, 0, -80, 0, 0] }; frame_count] }
   bump = Bump { joint: :shoulder, frame: 5, steps: 4 }
   Round.new(Puzzle.of(still, bump, 12, 1) else panic("there's no puzzle"))
 }

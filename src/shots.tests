@@ -97,7 +97,7 @@ test answer {
   11                  => (:chin, :chest, 5, -9)
   12                  => (:chin, :chest, 9, 9)
   1000                => (:lap, :elbow, 9, -11)
-  4294967297          => (:yawn, :waist, 4, -10)
+  4294967297          => (:hat, :waist, 9, -10)
   9223372036854775807 => (:lap, :waist, 8, -9)
 }
 
@@ -125,10 +125,9 @@ const passed_over: List<Int> = [
 ]
 
 test "no angle, teacup or known repair in the first 1,000 shots has changed" {
-  numbers = List.filled_by(1000, at => at + 1)
-  expect checksum(numbers) == "1e395fa89f4a3e9edb7cc69376f0821c18ff7c1237c095cc56089877df0896a3"
-  expect checksum(numbers.filter(number => not passed_over.has(number)))
-    == "dbb7b672037d2038160f3f8c0523b45e1734ba7f94d532b7235805e187900aaa"
+  others = List.filled_by(1000, at => at + 1).filter(number => not passed_over.has(number))
+  expect checksum(others) == "dbb7b672037d2038160f3f8c0523b45e1734ba7f94d532b7235805e187900aaa"
+  expect checksum(passed_over) == "3d02dbdd19ae0d937ac8c828fa842ef36320dbfd0713c9856781943d2b45f420"
 }
 
 test "a number always gives the same puzzle" {

@@ -233,14 +233,45 @@ fn Player.nudge_the_last_frames(edit self, nudges: [Int; 7]) -> Text {
 }
 
 test "a smooth repair that ends at the teacup is refused if it goes through the set" {
-  (number, nudges) =
-    each((93, [0, 1, 2, 2, 3, 2, 1]), (442, [-1, 0, 1, 1, 2, 3, 1]), (273, [0, 0, 1, 2, 2, 2, 1]))
+  (number, nudges, frame, solid) = each(
+    (93, [0, 1, 2, 2, 3, 2, 1], 17, "table"),
+    (442, [-1, 0, 1, 1, 2, 3, 1], 17, "table"),
+    (273, [0, 0, 1, 2, 2, 2, 1], 16, "cup"),
+  )
 
   var player = Player.new(number)
   _ = player.find_the_bump()
   screen = player.nudge_the_last_frames(nudges)
   expect screen.contains("✓ 0 mm from the cup") and screen.contains("✓ no jerk over 1")
-  expect player.press("\r").contains("Not yet") and player.state.round.phase is :repairing
+  expect player.press("\r").contains("Not yet: frame {frame} hits the {solid}.")
+  expect player.state.round.phase is :repairing and player.state.frame + 1 == frame
+}
+
+test "a hand that clears the table by 4 mm is a wrap, and a refusal before it costs nothing" {
+  var player = Player.new(93)
+  expect player.find_the_bump().contains("The shoulder was knocked by -11 steps in frame 11.")
+  _ = player.nudge_the_last_frames([0, 1, 2, 2, 3, 2, 1])
+  expect player.press("\r").contains("Not yet")
+  _ = player.press("x")
+  _ = player.nudge_the_last_frames([1, 1, 2, 2, 2, 2, 1])
+  expect player.press("\r").contains("still warm! ★★★")
+}
+
+test "a hint isn't free while a frame hits" {
+  var player = Player.new(273)
+  _ = player.find_the_bump()
+  _ = player.nudge_the_last_frames([0, 0, 1, 2, 2, 2, 1])
+  expect player.press("\rh").contains("Hint: the waist's nudge in frame 14 is now +1")
+  expect player.press("h".repeat(frame_count) + "\r").contains("still warm! ★★☆")
+}
+
+test "a jerk or a miss is told of before a hit" {
+  var player = Player.new(3)
+  expect player.find_the_bump().contains("The elbow was knocked by -12 steps in frame 7.")
+  expect player.press("\r").contains("Not yet: the hand ends 41 mm from the teacup")
+  expect player.press("--\r").contains("Not yet: the elbow has a jerk")
+  round = player.state.round
+  expect round.puzzle.goal.first_hit(round.film) is not none
 }
 
 test "the second hint names the joint and the frame as the sheet numbers it" {
