@@ -9,7 +9,9 @@ const find = "Somebody knocked one joint between two frames. A knock carries eve
 
 const hide = "Then nudge the frames still to be shot, until the hand ends at the teacup. A nudge "
   + "is one step of 1.5°, and stays in every later frame. A joint's turn is how far it moves in a "
-  + "frame, and its jerk is how much the turn changes. Keep every jerk within the limit."
+  + "frame, and its jerk is how much the turn changes. Keep every jerk within the limit. The "
+  + "table's top and stem and the cup's bowl are solid: the arm mustn't touch them, nor the "
+  + "fingertips on their straight way between frames. ✗ marks a frame that hits."
 
 const key_rows: List<[Text; 4]> = [
   ["← →", "flip frames (also Home, End)", "Enter", "accuse, or shoot"],

@@ -35,6 +35,10 @@ fn task(round: Round) -> Run {
     )
     :repairing if goal.flaw(round.film) is none =>
       good("It's smooth, and the hand reaches the teacup. Press Enter to shoot it.")
+    :repairing if goal.flaw(round.film) is some(:hit(hit)) => plain(
+      "It's smooth, and the hand reaches the teacup, but frame {hit.frame + 1} hits the "
+        + "{hit.solid.name}. Move some nudges to other frames, until none is marked ✗."
+    )
     :repairing => plain(
       "Spread nudges over frames {goal.first_open + 1} to {frame_count} until the hand reaches "
         + "the teacup. A joint's turn may differ from its turn in the frame before by {goal.jerk_limit} at most."

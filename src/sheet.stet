@@ -1,9 +1,10 @@
 // The exposure sheet under the stage, which has a column for each frame.
 import extra/tui { Frame, Style }
 import ./app { App }
-import ./film { Beat, frame_count }
+import ./film { Beat, FrameIndex, frame_count }
 import ./messages { signed }
 import ./palette
+import ./round { Round }
 
 const label_width = 7
 const cell_width = 3
@@ -27,10 +28,19 @@ pub fn draw(edit frame: Frame, state: App) {
 fn draw_frame_numbers(edit frame: Frame, state: App) {
   frame.put(0, 0, "frame", palette.muted)
   for index in 0..frame_count {
-    text = if index <= state.round.last_visible() { "{index + 1}" } else { "·" }
-    usual = if state.round.is_shot(index) { palette.shot } else { palette.plain }
+    (text, usual) = heading(state.round, index)
     put_cell(edit frame, index, 0, text, if index == state.frame { palette.cursor } else { usual })
   }
+}
+
+// A hit is marked in the text, so that it shows under the cursor and without color.
+fn heading(round: Round, index: FrameIndex) -> (Text, Style) {
+  if index > round.last_visible() { return ("·", palette.plain) }
+  if round.puzzle.goal.hit_in(round.film, index) is not none {
+    return ("✗{index + 1}", palette.bad)
+  }
+
+  ("{index + 1}", if round.is_shot(index) { palette.shot } else { palette.plain })
 }
 
 // The chosen joint's rows. They have one more column, for the stop after the last frame.

@@ -156,6 +156,12 @@ fn repair_status(round: Round) {
   } else {
     requirement(true, "no jerk over {goal.jerk_limit}")
   }
+
+  if goal.first_hit(round.film) is some(hit) {
+    requirement(false, "frame {hit.frame + 1} hits {hit.solid.name}")
+  } else {
+    requirement(true, "nothing is hit")
+  }
 }
 
 fn requirement(is_met: Bool, text: Str) {

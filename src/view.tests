@@ -232,19 +232,33 @@ fn Player.nudge_the_last_frames(edit self, nudges: [Int; 7]) -> Text {
   @press("")
 }
 
+// The numbers that follow a ✗ in the sheet's first row.
+fn marked_frames(screen: Str) -> List<Int> {
+  screen.lines()[17]
+    .split_text("✗")
+    .list()[1..]
+    .map(rest => rest[..2].to_int() else panic("a frame"))
+}
+
 test "a smooth repair that ends at the teacup is refused if it goes through the set" {
-  (number, nudges, frame, solid) = each(
-    (93, [0, 1, 2, 2, 3, 2, 1], 17, "table"),
-    (442, [-1, 0, 1, 1, 2, 3, 1], 17, "table"),
-    (273, [0, 0, 1, 2, 2, 2, 1], 16, "cup"),
+  (number, nudges, marked, solid) = each(
+    (93, [0, 1, 2, 2, 3, 2, 1], [17, 18], "table"),
+    (442, [-1, 0, 1, 1, 2, 3, 1], [17], "table"),
+    (273, [0, 0, 1, 2, 2, 2, 1], [16, 17], "cup"),
   )
 
   var player = Player.new(number)
   _ = player.find_the_bump()
   screen = player.nudge_the_last_frames(nudges)
   expect screen.contains("✓ 0 mm from the cup") and screen.contains("✓ no jerk over 1")
-  expect player.press("\r").contains("Not yet: frame {frame} hits the {solid}.")
-  expect player.state.round.phase is :repairing and player.state.frame + 1 == frame
+  first = marked[0]
+  expect screen.contains("✗ frame {first} hits {solid}") and marked_frames(screen) == marked
+  expect screen.contains("but frame {first} hits the {solid}.") and not screen.contains("…")
+
+  refused = player.press("\r")
+  expect refused.contains("Not yet: frame {first} hits the {solid}.")
+  expect refused.contains("to the next.") and marked_frames(refused) == marked
+  expect player.state.round.phase is :repairing and player.state.frame + 1 == first
 }
 
 test "a hand that clears the table by 4 mm is a wrap, and a refusal before it costs nothing" {
@@ -253,7 +267,8 @@ test "a hand that clears the table by 4 mm is a wrap, and a refusal before it co
   _ = player.nudge_the_last_frames([0, 1, 2, 2, 3, 2, 1])
   expect player.press("\r").contains("Not yet")
   _ = player.press("x")
-  _ = player.nudge_the_last_frames([1, 1, 2, 2, 2, 2, 1])
+  screen = player.nudge_the_last_frames([1, 1, 2, 2, 2, 2, 1])
+  expect screen.count("✓") == 3 and not screen.contains("✗")
   expect player.press("\r").contains("still warm! ★★★")
 }
 
@@ -268,10 +283,11 @@ test "a hint isn't free while a frame hits" {
 test "a jerk or a miss is told of before a hit" {
   var player = Player.new(3)
   expect player.find_the_bump().contains("The elbow was knocked by -12 steps in frame 7.")
-  expect player.press("\r").contains("Not yet: the hand ends 41 mm from the teacup")
-  expect player.press("--\r").contains("Not yet: the elbow has a jerk")
-  round = player.state.round
-  expect round.puzzle.goal.first_hit(round.film) is not none
+  missed = player.press("\r")
+  expect missed.contains("Not yet: the hand ends 41 mm from the teacup")
+  jerked = player.press("--\r")
+  expect jerked.contains("Not yet: the elbow has a jerk")
+  expect missed.contains("hits table") and jerked.contains("hits table")
 }
 
 test "the second hint names the joint and the frame as the sheet numbers it" {
@@ -316,6 +332,7 @@ test "the help fits the smallest screen, and keeps keys from the game" {
   game = player.press("")
   page = player.press("?" + left + "h")
   expect page.contains("How to play") and page.contains("to go back.") and not page.contains("…")
+  expect page.contains("solid: the arm") and page.contains("a frame that hits.")
   expect player.press(each("?", "\r", "\x1b")) == game
 }
 
@@ -485,11 +502,14 @@ fn fitted(take number: Text) -> Text {
 
 fn check_sheet(screen: Frame, game: ModelGame) {
   top = if game.phase is :finding { 20 } else { 17 }
+  hits = game.hits()
   for frame in 0..20 {
     is_shot = frame < game.open or game.phase is :wrapped
-    usual = if is_shot { palette.shot } else { palette.plain }
+    is_marked = game.phase is not :finding and hits.any(((at, _)) => at == frame)
+    usual = if is_marked { palette.bad } else if is_shot { palette.shot } else { palette.plain }
     (number, style) = sheet_cell(screen, top, frame)
-    expect number == if frame <= game.last_frame() { "{frame + 1}" } else { "·" }
+    mark = if is_marked { "✗" } else { "" }
+    expect number == if frame <= game.last_frame() { "{mark}{frame + 1}" } else { "·" }
     expect style == if frame == game.frame { palette.cursor } else { usual }
   }
 
@@ -517,7 +537,7 @@ fn check_readouts(screen: Str, game: ModelGame) {
   expect screen.contains("trail moved {model_game.whole_mm(now.tip, before.tip)} mm")
   expect screen.contains("★ {game.stars}")
   if game.phase is :finding {
-    for giveaway in ["knocked", "from the cup", "jerk", "nudge"] {
+    for giveaway in ["knocked", "from the cup", "jerk", "nudge", "hits", "✗"] {
       expect not screen.contains(giveaway)
     }
 
@@ -529,6 +549,11 @@ fn check_readouts(screen: Str, game: ModelGame) {
   expect screen.contains("{if gap <= 3 { "✓" } else { "✗" }} {gap} mm from the cup")
   verdict = if game.jolts().first() is some((joint, _)) { "✗ {joint.name}" } else { "✓ no" }
   expect screen.contains("{verdict} jerk over {game.limit}")
+  expect screen.contains(match game.hits().first() {
+    some((frame, solid)) => "✗ frame {frame + 1} hits {solid}"
+    none => "✓ nothing is hit"
+  })
+
   expect game.is_repaired() or not screen.contains("Press Enter to shoot it.")
 }
 
@@ -550,6 +575,19 @@ test "the screen shows a jerk at the limit as fine, and one that's over it as to
 
 test "a hand that's at the cup isn't enough, and nor is one that's a step short of it" {
   check_moves(1, [:go_to_the_bump, :enter] + List.filled(11, Move.nudge(false)))
+}
+
+test "the marks follow a hit as it's made, refused and mended" {
+  nudges = List.filled_by(7, at => at).flat_map(at => {
+    List.filled(1, Move.go_to(:waist, 13 + at))
+      + List.filled([0, 0, 1, 2, 2, 2, 1][at], Move.nudge(true))
+  })
+
+  check_moves(273, [:go_to_the_bump, :enter] + nudges + [:play, :enter, :hint, :shoot_by_hints])
+}
+
+test "the hits that the open frames start with are hidden until the bump is found" {
+  check_moves(3, [:flip_on, :go_to_the_bump, :enter, :enter])
 }
 
 test "a whole game with mistakes, playback and a second shot follows the model" {
