@@ -58,6 +58,9 @@ pub fn Ink.keeps_to(self, spots: [Spot], mm: F64) -> Bool {
   @specks.all(speck => spots.any(spot => speck.spot.distance(spot) <= mm))
 }
 
+// What's left of a style under NO_COLOR.
+pub fn without_color(style: Style) -> Style { Style { ..style, color: :usual, background: :usual } }
+
 // Spots along a line, about 2 mm apart and including both ends.
 pub fn along(line: (Spot, Spot)) -> List<Spot> {
   gaps = (line.0.distance(line.1) / 2.0).ceil().to_int_clamped(1, 1000)

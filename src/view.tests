@@ -1,6 +1,7 @@
 // A Session runs the view with no terminal.
 import extra/tui { Frame, Style }
 import ./film { FrameIndex }
+import ./ink
 import ./model_game { ModelGame }
 import ./model_set
 import ./shots { ShotNumber }
@@ -96,6 +97,17 @@ test "g goes through one ghost on each side, two and none" {
   expect player.press("g").contains("2 before") and player.state.ghosts() == [4, 8, 5, 7]
   expect player.press("g").contains("no ghosts")
   expect not player.sees(palette.earlier) and not player.sees(palette.later)
+}
+
+test "without color, frame 8's ghost doesn't look like frame 10's, and the legend tells them apart" {
+  var player = Player.new(1)
+  _ = player.press(left + each("z", ""))
+  expect player.sees(palette.earlier) and player.sees(palette.later)
+  expect ink.without_color(palette.earlier) != ink.without_color(palette.later)
+
+  runs = player.look().runs().flat_map(row => row)
+  expect runs.any(run => run.text.trim() == "─── 1 before" and run.style == palette.earlier)
+  expect runs.any(run => run.text.trim() == "··· 1 after" and run.style == palette.later)
 }
 
 test "ghosts and trails don't give away frames that aren't shot" {
