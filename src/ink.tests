@@ -8,7 +8,7 @@ import ./puppet { Point }
 // A dot that's lit.
 pub data Speck { spot: Spot, style: Style }
 
-pub type Ink { specks: List<Speck> }
+pub type Ink { pub readonly specks: List<Speck> }
 
 // The column and row in its cell of each of a braille character's bits, from the lowest.
 const braille: List<(Int, Int)> = [(0, 0), (0, 1), (0, 2), (1, 0), (1, 1), (1, 2), (0, 3), (1, 3)]
@@ -48,6 +48,11 @@ pub fn Ink.right_of(self, x: F64) -> Ink {
 
 pub fn Ink.touches(self, spot: Spot, mm: F64) -> Bool {
   @specks.any(speck => speck.spot.distance(spot) <= mm)
+}
+
+// How many of the dots have another within `mm`.
+pub fn Ink.count_joined(self, mm: F64) -> Int {
+  @specks.count(speck => @specks.any(other => 0.0 < speck.spot.distance(other.spot) <= mm))
 }
 
 // Whether there's ink within `mm` of each of the spots.

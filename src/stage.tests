@@ -1,6 +1,6 @@
 import extra/tui { Style }
 import ./film { frame_count }
-import ./ink { Ink, along, along_all }
+import ./ink { Ink, along, along_all, without_color }
 import ./model { Spot, spot_of }
 import ./model_set
 import ./puppet { Joint, Pose }
@@ -48,6 +48,11 @@ fn drawn(state: App, size: (Int, Int) = stage_size) -> Frame {
 
 fn blank() -> Picture { Picture.new(stage_size.0, stage_size.1) }
 fn wide_ink(state: App) -> Ink { Ink(drawn(state), wide_camera(state.round, blank())) }
+
+fn camera_of(state: App, size: (Int, Int)) -> Camera {
+  picture = Picture.new(size.0, size.1)
+  if state.is_close_up { close_camera(state, picture) } else { wide_camera(state.round, picture) }
+}
 
 fn App.go_to(edit self, joint: Joint, frame: Int) {
   @choose_joint(Int(joint) - Int(@joint))
@@ -148,14 +153,9 @@ test "the table and the cup stand at the plan's end, in the wide view and the cl
 
   // In shots 1 and 2 the hand ends high, so its close-up needn't take in the table.
   if number > 2 and each(false, true) { state.toggle_close_up() }
-  camera = if state.is_close_up {
-    close_camera(state, blank())
-  } else {
-    wide_camera(state.round, blank())
-  }
 
   // The stool ends 182 mm from the left.
-  ink = Ink(drawn(state), camera).right_of(190.0)
+  ink = Ink(drawn(state), camera_of(state, stage_size)).right_of(190.0)
   teacup = state.round.puzzle.plan.poses[19].hand()
   furniture = along_all(model_set.top_and_stem(teacup) + model_set.foot(teacup))
   cup = along_all(model_set.bowl(teacup) + model_set.handle(teacup))
@@ -318,6 +318,46 @@ test "however the puppet is nudged, its limbs and its hat stay on the stage" (
       }
     }
   }
+}
+
+// Returns the earlier ghost's ink, and how far apart two dots are if they touch.
+fn check_ghosts(state: App, size: (Int, Int)) -> (Ink, F64) {
+  camera = camera_of(state, size)
+  (ink, touching) = (Ink(drawn(state, size), camera), 1.5 / camera.span(1))
+  (earlier, later) = (ink.only(palette.earlier), ink.only(palette.later))
+  expect later.count_joined(touching) == 0
+
+  // The puppet may hide all but a dot of a ghost, so single dots have to differ too.
+  if (earlier.specks.first(), later.specks.first()) is (some(one), some(other)) {
+    expect without_color(one.style) != without_color(other.style)
+  }
+
+  (earlier, touching)
+}
+
+test "without color, a later ghost is dotted, and no dot of it looks like an earlier ghost's" (
+  number: ShotNumber,
+  nudges: Nudges,
+  joint: Joint,
+  frame: FrameIndex,
+  is_close_up: Bool,
+  spare: (Spare, Spare),
+) {
+  var state = after_nudges(number, nudges)
+  state.go_to(joint, frame)
+  if is_close_up { state.toggle_close_up() }
+  for size in stage_sizes(spare) { _ = check_ghosts(state, size) }
+}
+
+test "an earlier ghost is an unbroken line, in the wide view and the close-up" {
+  var state = App.new(1)
+  state.go_to(:wrist, 8)
+  if each(false, true) { state.toggle_close_up() }
+  (earlier, touching) = check_ghosts(state, stage_size)
+
+  // What's drawn on top can leave a dot on its own.
+  expect earlier.specks.size >= 50
+    and earlier.count_joined(touching) * 10 >= earlier.specks.size * 9
 }
 
 test "nudges that stay in view move neither camera" {
