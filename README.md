@@ -2,21 +2,21 @@
 A game for the terminal. Halfway through a stop-motion shot, somebody knocked one of the puppet's joints. Flip through the frames to find which joint and when. Then hide the mistake in the frames still to be shot, so that the hand reaches its teacup after all.
 
     Somebody Bumped the Puppet  Shot 1: Up from the lap                        ★ 0
-       ⢀⣀⣀⣀⣀⡀
-       ⢸⣿⣿⣿⣿⡇                                                 waist
-       ⢸⣿⣿⣿⣿⣇⣀⣀⡀                                              └ chest
-     ⠉⠉⡝⠉⠁  ⠈⢆                                                  ├ neck
-       ⡇   ⠈ ⢸⠒⠒⠂                   ⡰⠆                          └ shoulder
-       ⠱⢄⡀ ⢀⡠⠋                      ⣁                             └ elbow
-         ⣼⣿⣷⡄                   ⢠⣀⠔⢀⡁  ⢀                    ▸       └ wrist
-         ⢹⣿⣿⣧                 ⢀⢀⣇⣤⡾⠛⠁ ⡔⠁⠉⠑⠲⢄
-         ⠘⣿⣿⣿⣄              ⢀⣤⣾⡿⠟⠁  ⢀⠏      ⠳⡀  ⡤⠤⠤⠤⠤⠤⢤     trail moved 64 mm
-          ⢿⣿⣿⣿⣿⣦⡀         ⣠⣴⡿⠟⠁     ⡸        ⠱⡎⠉⡇     ⡎     1 before  1 after
-          ⠸⣿⣿⣿⠈⠛⢿⣶⣄⡀   ⢀⣤⣾⡿⠋       ⢠⠃         ⠙⠢⠧⡀   ⡠⠇
-           ⣿⣿⣿⡇⡀ ⠙⠿⣷⣦⣠⣴⣿⠟⠁   ⣀⣀⣀⠤⠤⠤⠶        ⠤⠤⠤⠤⠤⠵⠶⡶⠶⠥⠤⠤⠤⠤⠄
-           ⢹⣿⣿⣧⠘⡄  ⠈⠻⠿⠋⣀⡠⠤⠒⠉⠉     ⠐                ⡇
-           ⢸⣿⣿⣿ ⠈⢆⠤⠔⠒⠉⠉          ⠠⠄                ⡇
-           ⠘⣿⣿⣿                  ⠶                 ⡇
+         ⣀⣀⣤⣤⣤
+         ⣿⣿⣿⣿⣿⡄                                               waist
+        ⢀⣹⣿⣿⣿⣿⣇⠤⠤                                             └ chest
+       ⠉⢡⠊    ⠘⡆                                                ├ neck
+        ⢸    ⠈ ⡜⠒⠒⠂              ⡄ ⣀⡰⠆                          └ shoulder
+         ⠳⢄⣀⣀⣀⠔⠁                ⢀⣧⡾⠛⣁                             └ elbow
+           ⣾⣿⣷                ⢀⣴⡿⠟  ⡁  ⢀                    ▸       └ wrist
+           ⣿⣿⣿⡇             ⢀⣴⣿⠏    ⠁ ⡔⠁⠉⠑⠲⢄
+           ⣿⣿⣿⣷⣤⣀          ⣠⣿⠟⠁     ⢀⠏      ⠳⡀  ⡤⠤⠤⠤⠤⠤⢤     trail moved 8 mm
+           ⢸⣿⣿⣿⠙⠻⢿⣶⣤⣀    ⣠⣾⡿⠃       ⡸        ⠱⡎⠉⡇     ⡎     ─── 1 before
+           ⢸⣿⣿⣿   ⠈⠙⠻⢿⣶⣤⣴⡿⠋        ⢠⠃         ⠙⠢⠧⡀   ⡠⠇     ··· 1 after
+           ⠈⣿⣿⣿⡀     ⠈⠈⠙⠛⠁         ⠶        ⠤⠤⠤⠤⠤⠵⠶⡶⠶⠥⠤⠤⠤⠤⠄
+            ⣿⣿⣿⡇                  ⠐                ⡇
+            ⣿⣿⣿⡇                 ⠠⠄                ⡇
+            ⣿⣿⣿⡇                 ⠶                 ⡇
             ⣿⣿⣿⣧⣤⣤⣤⣤⣤⣤⣄⣀⣀       ⠴⠂                 ⡇
             ⠻⠿⠿⠿⠿⠿⠿⠿⠿⢿⣿⣿⣿⡂                         ⡇
          ⠉⡝⠉⠉⠉⠉⠉⠙⡍⠁    ⢸⣿⡇                         ⡇
@@ -36,7 +36,7 @@ It needs a terminal of at least 80 by 24 whose font has braille. A larger one gi
 A number always gives the same puzzle. They get harder up to shot 10. Nothing is saved.
 
 ## Playing
-**Find it.** A knock carries everything beyond it, so the hand always looks guilty. Each joint's trail follows the far end of its limb, and the culprit is the joint nearest the waist whose trail jumps. Choose it, go to the first frame that's out of place, and press Enter.
+**Find it.** A knock carries everything beyond it, so the hand always looks guilty. Each joint's trail follows the far end of its limb, and the culprit is the joint nearest the waist whose trail jumps. The ghost of an earlier frame is a dim line, and that of a later one is dotted. Choose the culprit, go to the first frame that's out of place, and press Enter.
 
 **Hide it.** A nudge turns a joint by one step of 1.5°, in that frame and every later one. The sheet under the stage shows the joint's *turn*, which is how far it moves in each frame, and its *jerk*, which is how much the turn changes. Bring the fingertips within 3 mm of the cup's handle with no jerk over the limit and no frame that hits, and press Enter to shoot.
 

@@ -55,11 +55,25 @@ fn Picture.set(edit self, x: Int, y: Int, style: Style) {
 
 pub fn Picture.dot(edit self, at: Dot, style: Style) { @set(whole(at.x), whole(at.y), style) }
 
+// A dotted line has one dot in every cell that it crosses, so it shows wherever an unbroken one
+// does.
+pub type Stroke = unbroken | dotted
+
 // A line that's one dot thick.
-pub fn Picture.line(edit self, from: Dot, to: Dot, style: Style) {
+pub fn Picture.line(edit self, from: Dot, to: Dot, style: Style, stroke: Stroke = :unbroken) {
   steps = whole(max((to.x - from.x).abs(), (to.y - from.y).abs()).ceil())
-  @dot(from, style)
-  for step in 1..=steps { @dot(between(from, to, F64(step) / F64(steps)), style) }
+  for step in 0..=steps {
+    at = if step == 0 { from } else { between(from, to, F64(step) / F64(steps)) }
+    if stroke is :unbroken or not @is_inked(at) { @dot(at, style) }
+  }
+}
+
+// Whether this dot's cell has any dot of the current layer.
+fn Picture.is_inked(self, at: Dot) -> Bool {
+  if not @has(at) { return false }
+  (column, row) = at.cell()
+  cell = @cells[row * @columns + column]
+  cell.layer == @layer and cell.bits != 0
 }
 
 fn between(from: Dot, to: Dot, part: F64) -> Dot {

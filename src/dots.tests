@@ -14,6 +14,14 @@ test "a line sets one dot in each row that it crosses" {
   expect picture.text() == "⠑⢄"
 }
 
+test "a dotted line sets one dot in each cell, whatever is behind it" {
+  var picture = Picture.new(4, 1)
+  picture.line(at(0, 1), at(7, 1), plain)
+  picture.start_layer()
+  picture.line(at(-2, 0), at(9, 0), plain, :dotted)
+  expect picture.text() == "⠁⠁⠁⠁"
+}
+
 test "a bar is filled and a ring is hollow" {
   var picture = Picture.new(4, 1)
   picture.bar(at(1, 1), at(2, 1), 1.0, plain)

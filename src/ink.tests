@@ -8,7 +8,7 @@ import ./puppet { Point }
 // A dot that's lit.
 pub data Speck { spot: Spot, style: Style }
 
-pub type Ink { pub readonly specks: List<Speck> }
+pub type Ink { specks: List<Speck> }
 
 // The column and row in its cell of each of a braille character's bits, from the lowest.
 const braille: List<(Int, Int)> = [(0, 0), (0, 1), (0, 2), (1, 0), (1, 1), (1, 2), (0, 3), (1, 3)]
@@ -50,17 +50,24 @@ pub fn Ink.touches(self, spot: Spot, mm: F64) -> Bool {
   @specks.any(speck => speck.spot.distance(spot) <= mm)
 }
 
-// How many of the dots have another within `mm`.
-pub fn Ink.count_joined(self, mm: F64) -> Int {
-  @specks.count(speck => @specks.any(other => 0.0 < speck.spot.distance(other.spot) <= mm))
-}
-
 // Whether there's ink within `mm` of each of the spots.
 pub fn Ink.covers(self, spots: [Spot], mm: F64) -> Bool { spots.all(spot => @touches(spot, mm)) }
 
 // Whether all of the ink is within `mm` of one of the spots.
 pub fn Ink.keeps_to(self, spots: [Spot], mm: F64) -> Bool {
   @specks.all(speck => spots.any(spot => speck.spot.distance(spot) <= mm))
+}
+
+// How many dots there are in each cell that's drawn in this style.
+pub fn dots_per_cell(frame: Frame, style: Style) -> List<Int> {
+  var cells = List<Int>()
+  for run in frame.runs().flat_map(row => row) {
+    for c in run.text.chars {
+      if run.style == style and c is '⠁'..='⣿' { cells.push(u8(Int(c) - 0x2800).count_ones()) }
+    }
+  }
+
+  cells
 }
 
 // What's left of a style under NO_COLOR.

@@ -18,8 +18,9 @@ pub const chalk = Style { ..ink(250), dim: true }
 pub const coat = ink(140)
 pub const wood = ink(223)
 
+// A later ghost is dotted. It's brighter too, since the puppet may hide all but a dot of a ghost.
 pub const earlier = Style { ..ink(203), dim: true }
-pub const later = Style { ..ink(84), dim: true }
+pub const later = ink(84)
 pub const trail = Style { ..ink(51), bold: true }
 pub const trail_line = Style { ..ink(38), dim: true }
 pub const pinned_trail = ink(213)

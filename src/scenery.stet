@@ -1,7 +1,7 @@
 // How the puppet and its set look.
 import extra/tui { Style }
 import ./camera { Camera }
-import ./dots { Picture }
+import ./dots { Picture, Stroke }
 import ./palette
 import ./puppet { Joint, Limb, Millimeters, Point, Pose, offset, seat, steps_per_turn }
 import ./solids
@@ -10,9 +10,9 @@ import ./solids
 pub data Scene { picture: Picture, camera: Camera }
 
 // Joins the points with a thin line.
-pub fn Scene.path(edit self, points: [Point], style: Style) {
+pub fn Scene.path(edit self, points: [Point], style: Style, stroke: Stroke = :unbroken) {
   for at in 1..points.size {
-    @picture.line(@camera.dot(points[at - 1]), @camera.dot(points[at]), style)
+    @picture.line(@camera.dot(points[at - 1]), @camera.dot(points[at]), style, stroke)
   }
 }
 
@@ -118,11 +118,11 @@ fn Scene.head(edit self, neck: Limb, style: Style) {
 }
 
 // Draws the puppet in thin lines, for a ghost or a close-up.
-pub fn Scene.wire(edit self, pose: Pose, style: Style) {
+pub fn Scene.wire(edit self, pose: Pose, style: Style, stroke: Stroke = :unbroken) {
   @picture.start_layer()
   for joint in Joint.all {
     limb = pose.limb(joint)
-    @path([limb.pivot, limb.tip], style)
+    @path([limb.pivot, limb.tip], style, stroke)
   }
 }
 

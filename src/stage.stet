@@ -45,10 +45,10 @@ pub fn draw(edit frame: Frame, state: App) {
 
   // A close-up draws the puppet in wire, and any other wire is a ghost of a frame of the same film.
   claim if state.is_close_up {
-    last Scene.wire(_, pose, _) returned _ and pose == state.round.film.poses[state.frame]
+    last Scene.wire(_, pose, _, _) returned _ and pose == state.round.film.poses[state.frame]
   }
 
-  claim before Scene.wire(_, pose, _) {
+  claim before Scene.wire(_, pose, _, _) {
     any at in 0..state.round.last_visible() + 1 { pose == state.round.film.poses[at] }
   }
 
@@ -77,8 +77,12 @@ fn draw_background(edit scene: Scene, state: App) {
   scene.path(puzzle.plan.poses.map(pose => pose.hand()), palette.chalk)
   scene.set(puzzle.goal.teacup)
   for ghost in state.ghosts() {
-    style = if ghost < state.frame { palette.earlier } else { palette.later }
-    scene.wire(state.round.film.poses[ghost], style)
+    pose = state.round.film.poses[ghost]
+    if ghost < state.frame {
+      scene.wire(pose, palette.earlier)
+    } else {
+      scene.wire(pose, palette.later, :dotted)
+    }
   }
 }
 

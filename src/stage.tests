@@ -1,6 +1,6 @@
 import extra/tui { Style }
 import ./film { frame_count }
-import ./ink { Ink, along, along_all, without_color }
+import ./ink { Ink, along, along_all, dots_per_cell, without_color }
 import ./model { Spot, spot_of }
 import ./model_set
 import ./puppet { Joint, Pose }
@@ -320,44 +320,37 @@ test "however the puppet is nudged, its limbs and its hat stay on the stage" (
   }
 }
 
-// Returns the earlier ghost's ink, and how far apart two dots are if they touch.
-fn check_ghosts(state: App, size: (Int, Int)) -> (Ink, F64) {
-  camera = camera_of(state, size)
-  (ink, touching) = (Ink(drawn(state, size), camera), 1.5 / camera.span(1))
-  (earlier, later) = (ink.only(palette.earlier), ink.only(palette.later))
-  expect later.count_joined(touching) == 0
+// The puppet may hide all but a dot of a ghost, so single dots have to differ too.
+expect without_color(palette.earlier) != without_color(palette.later)
 
-  // The puppet may hide all but a dot of a ghost, so single dots have to differ too.
-  if (earlier.specks.first(), later.specks.first()) is (some(one), some(other)) {
-    expect without_color(one.style) != without_color(other.style)
-  }
-
-  (earlier, touching)
-}
-
-test "without color, a later ghost is dotted, and no dot of it looks like an earlier ghost's" (
+test "a later ghost is dotted, in any view" (
   number: ShotNumber,
   nudges: Nudges,
   joint: Joint,
   frame: FrameIndex,
   is_close_up: Bool,
+  has_two_ghosts: Bool,
   spare: (Spare, Spare),
 ) {
   var state = after_nudges(number, nudges)
   state.go_to(joint, frame)
   if is_close_up { state.toggle_close_up() }
-  for size in stage_sizes(spare) { _ = check_ghosts(state, size) }
+  if has_two_ghosts { state.cycle_ghosts() }
+  for size in stage_sizes(spare) {
+    expect dots_per_cell(drawn(state, size), palette.later).all(dots => dots == 1)
+  }
 }
 
 test "an earlier ghost is an unbroken line, in the wide view and the close-up" {
   var state = App.new(1)
-  state.go_to(:wrist, 8)
+  state.go_to(:wrist, 6)
   if each(false, true) { state.toggle_close_up() }
-  (earlier, touching) = check_ghosts(state, stage_size)
+  frame = drawn(state, each(smallest_stage, stage_size))
+  earlier = dots_per_cell(frame, palette.earlier)
 
-  // What's drawn on top can leave a dot on its own.
-  expect earlier.specks.size >= 50
-    and earlier.count_joined(touching) * 10 >= earlier.specks.size * 9
+  // A line clips the corners of some cells, which leaves them one dot.
+  expect 2 * earlier.count(dots => dots > 1) > earlier.size
+  expect not dots_per_cell(frame, palette.later).is_empty()
 }
 
 test "nudges that stay in view move neither camera" {

@@ -139,10 +139,10 @@ fn gauge(state: App) {
 }
 
 fn ghost_legend(state: App) {
-  if state.ghost_depth == 0 { return ui.label("no ghosts", style: palette.muted) }
-  ui.row(gap: 2, () => {
-    ui.label("{state.ghost_depth} before", style: palette.earlier)
-    ui.label("{state.ghost_depth} after", style: palette.later)
+  ui.column(height: :fixed(2), () => {
+    if state.ghost_depth == 0 { return ui.label("no ghosts", style: palette.muted) }
+    ui.label("─── {state.ghost_depth} before", style: palette.earlier)
+    ui.label("··· {state.ghost_depth} after", style: palette.later)
   })
 }
 
