@@ -73,6 +73,9 @@ A finished shot earns one star, another if no guess was wrong, and another if it
 - A jerk counts as too large just when it's one of those and is over the limit. The distance to the cup comes to 3 mm or less just when the hand has reached it.
 - A hint gives the real frame or joint, or sets one turn to the known repair's and leaves the others alone. It's free just when the repair already works.
 
+**The set**
+- A line that has any point in common with the table's top, its stem, or the bowl or its inside is found to touch it. That no other line is, and that the lines tried are those of the arm and the fingertips, is only tested.
+
 **The stage**
 - The puppet is drawn from the very pose that the rules judge, the ghosts from frames of the same film, and the cup at the point that the hand has to reach.
 
@@ -100,7 +103,7 @@ The build checks that the table of sines and cosines has the right lengths and o
 | In src/ | What it has |
 |-|-|
 | puppet, film, solids, puzzle, round | The rules: the skeleton, jerkiness, what can be hit, what a repair is, and what the player may do |
-| puppet_proofs | Why a turn swings the parts beyond it as one piece |
+| puppet_proofs, solids_proofs | Why a turn swings the parts beyond it as one piece, and why no touch is missed |
 | shots | Making up a puzzle from its number |
 | app | What the player is looking at |
 | view, help, messages, sheet, palette | The screen and its keys |

@@ -1,6 +1,8 @@
 // The parts of the set that the puppet can hit. The stage draws these same outlines.
 import ./puppet { Joint, Point, Pose, offset }
 
+part solids_proofs
+
 pub type Solid = cup | table
 
 // The set is placed by `teacup`, which is the edge of the cup's handle.
