@@ -70,7 +70,6 @@ proof fn is_found(
   averages_overlap(at, from.x, to.x, a.x, b.x, c.x)
   averages_overlap(at, from.y, to.y, a.y, b.y, c.y)
   no_line_parts_them(from, to, a, b, c, at, from, to)
-  no_line_parts_them(from, to, a, b, c, at, to, from)
   prove every i in 0..corners.size {
     side(from, corners[i], corners[(i + 1) % corners.size]) <= 0
       or side(to, corners[i], corners[(i + 1) % corners.size]) <= 0
