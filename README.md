@@ -69,9 +69,10 @@ A finished shot earns one star, another if no guess was wrong, and another if it
 **The repair**
 - No nudge, hint or clearing changes a frame that's already shot. Once the shot is wrapped, no frame changes.
 - A nudge in an open frame turns just the chosen joint, from that frame on, unless the film is playing. Clearing undoes every nudge.
-- A repair is accepted if every jerk in the open frames and at the final stop is within the limit and the hand ends within 3 mm of the teacup, and never otherwise. The reason that's given for refusing one is true.
+- A repair is accepted if every jerk in the open frames and at the final stop is within the limit, the hand ends within 3 mm of the teacup and no frame is found to hit, and never otherwise. The reason that's given for refusing one is true, and is a jerk before a miss, and a miss before a hit.
+- A refusal for a hit names the first frame that's found to hit, names the cup if that frame hits both, and takes the player there.
 - A jerk counts as too large just when it's one of those and is over the limit. The distance to the cup comes to 3 mm or less just when the hand has reached it.
-- A hint gives the real frame or joint, or sets one turn to the known repair's and leaves the others alone. It's free just when the repair already works.
+- A hint gives the real frame or joint, or sets one turn to the known repair's and leaves the others alone. It's free just when the repair would be accepted.
 
 **The set**
 - A line that has any point in common with the table's top, its stem, or the bowl or its inside is found to touch it. That no other line is, and that the lines tried are those of the arm and the fingertips, is only tested.
@@ -86,15 +87,17 @@ A finished shot earns one star, another if no guess was wrong, and another if it
 - They end at the poses and numbers that are handed over to be drawn, and say nothing of the dots and text that come out.
 
 ## What's checked as it runs
-Each puzzle is checked before it's offered: the knock makes the hand miss, and a known repair in whole steps leaves the shot frames alone, stays within the limit and reaches the teacup. It's proved that no puzzle can skip those checks.
+Each puzzle is checked before it's offered: the knock makes the hand miss, the plan and the shot frames hit nothing, and a known repair in whole steps leaves the shot frames alone, stays within the limit, reaches the teacup and hits nothing. It's proved that no puzzle can skip those checks.
 
 The build checks that the table of sines and cosines has the right lengths and obeys the angle sum formulas, which the proofs about the puppet rely on.
 
 ## What's only tested
 - That a puzzle is found for every number. The first 1,000 and random others are tried against a separate model, which also checks that the hand has left its arc and that the culprit can be named from the trails alone.
-- That a number's puzzle stays the same between runs, builds and versions. Fifteen answers are written down, the first 1,000 puzzles have a checksum, and the built program is asked for five answers.
+- That a number's puzzle stays the same between runs, builds and versions. Fifteen answers are written down, the first 1,000 puzzles have checksums, and the built program is asked for five answers.
 - That every limb is where trigonometry puts it, at each step of a full turn and in random poses.
-- The picture. Tests read its dots back, and measure the puppet, the ghosts, the trails, the arc, the table and the cup. The stool and the steam aren't measured.
+- Which frames hit. Lines that graze or just miss each edge, every puzzle above and thousands of smooth repairs are compared with a separate model of the set.
+- The picture. Tests read its dots back, and measure the puppet, the ghosts, the trails, the arc, the table and the cup. Those last two are measured against the same model as the hits. The stool and the steam aren't measured.
+- That earlier and later ghosts differ without color.
 - That no nudge takes a limb off the stage or the current frame out of a close-up, and that each number in a close-up is on its own frame.
 - The keys, the stars, the sheet and the sidebar. Random play is compared with a plain model of the game after every move.
 - That hints finish any repair, and the wording of the messages.

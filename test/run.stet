@@ -1,5 +1,5 @@
 // Plays the first shot in the built program, PROGRAM, on the smallest terminal and on a huge one,
-// and checks the answers to some later shots.
+// and checks a refusal and the answers in some later shots.
 import exec
 import net
 import settings
@@ -61,6 +61,19 @@ fn play_the_first_shot(columns: tui.Dimension, rows: tui.Dimension) {
   ])
 }
 
+// The first repair takes the fingertips through the table, and the second clears it by 4 mm.
+fn mind_the_table() {
+  play("{program()} 93", 93, 80, 24, [
+    ("hh\r", "Found it!"),
+    (raise([0, 1, 2, 2, 3, 2, 1]) + "\r", "Not yet: frame 17 hits the table."),
+    ("x" + left.repeat(3) + raise([1, 1, 2, 2, 2, 2, 1]), "Press Enter to shoot it."),
+    ("\r", "That's a wrap"),
+  ])
+}
+
+// The keys that nudge a joint up by this much in each frame, from the current one.
+fn raise(nudges: [Size]) -> Text { nudges.map(steps => "+".repeat(steps) + right).join("") }
+
 // The optimized build has to make the same puzzles as the tests' build, floats and all.
 fn check_answer(shot: Int, knock: Str, gap_mm: Int) {
   play("{program()} {shot}", shot, 80, 24, [
@@ -72,6 +85,7 @@ fn check_answer(shot: Int, knock: Str, gap_mm: Int) {
 fn main() {
   play_the_first_shot(80, 24)
   play_the_first_shot(400, 120)
+  mind_the_table()
   check_answer(2, "The chest was knocked by +7 steps in frame 7", 40)
   check_answer(6, "The elbow was knocked by +11 steps in frame 10", 37)
   check_answer(12, "The chest was knocked by +9 steps in frame 10", 52)
