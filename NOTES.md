@@ -17,6 +17,8 @@ None.
 ## Other rules that a player would notice
 - A shot has 20 frames. Shot 1 has 10 of them already shot, shots 2 to 5 have 11, shots 6 to 9 have
   12, and the rest have 13.
+- A joint's *turn* is how many steps it has moved since the frame before, and its *jerk* is how much
+  that turn differs from the one before it.
 - The limit on jerkiness is 2 steps in shots 1 and 2, and 1 after that. It covers every joint in
   every frame still to be shot, and the stop after the last frame.
 - A repair may use any joints. They have no end stops, and the arm may pass in front of the body.
