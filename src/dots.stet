@@ -16,7 +16,8 @@ const dot_bits: [[u8; dots_across]; dots_down] = [
   [0x40, 0x80],
 ]
 
-type Cell { bits: u8 = 0, style: Style = Style {}, layer: Int = 0 }
+// `kept` is the part of `bits` that outlasts its layer.
+type Cell { bits: u8 = 0, kept: u8 = 0, style: Style = Style {}, layer: Int = 0 }
 
 pub type Picture {
   pub readonly columns: Size,
@@ -45,10 +46,18 @@ pub fn Picture.has(self, at: Dot) -> Bool {
 // or what's behind the puppet would take on the puppet's color.
 pub fn Picture.start_layer(edit self) { @layer += 1 }
 
+// Later dots will join the current layer's and not wipe them, though they'll still restyle the
+// cell.
+pub fn Picture.keep_layer(edit self) {
+  for edit cell in @cells {
+    if cell.layer == @layer { cell.kept = cell.bits }
+  }
+}
+
 fn Picture.set(edit self, x: Int, y: Int, style: Style) {
   if not (0 <= x < @columns * dots_across and 0 <= y < @rows * dots_down) { return }
   edit cell = @cells[y / dots_down * @columns + x / dots_across]
-  if cell.layer != @layer { cell = Cell { layer: @layer } }
+  if cell.layer != @layer { (cell.bits, cell.layer) = (cell.kept, @layer) }
   cell.style = style
   cell.bits |= dot_bits[y % dots_down][x % dots_across]
 }

@@ -38,6 +38,20 @@ test "a dot joins those of its own layer, and wipes those of an earlier one" {
   expect picture.text() == "⡉⢀"
 }
 
+test "a layer that's kept outlasts every later one, and the rest are wiped as usual" {
+  var picture = Picture.new(2, 1)
+  picture.line(at(0, 0), at(3, 0), plain)
+  picture.start_layer()
+  picture.dot(at(0, 1), plain)
+  picture.keep_layer()
+  for row in [2, 3] {
+    picture.start_layer()
+    picture.line(at(1, row), at(2, row), plain)
+  }
+
+  expect picture.text() == "⢂⡀"
+}
+
 test "what's off the picture is left out" {
   var picture = Picture.new(2, 1)
   picture.line(at(-9, 0), at(9, 0), plain)

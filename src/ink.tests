@@ -13,6 +13,10 @@ pub type Ink { specks: List<Speck> }
 // The column and row in its cell of each of a braille character's bits, from the lowest.
 const braille: List<(Int, Int)> = [(0, 0), (0, 1), (0, 2), (1, 0), (1, 1), (1, 2), (0, 3), (1, 3)]
 
+fn bits_of(c: Char) -> Int {
+  if c is '⠁'..='⣿' { Int(c) - 0x2800 } else { 0 }
+}
+
 // It takes only an origin and one scale from the camera, so a picture that's stretched reads wrong.
 pub fn Ink.new(frame: Frame, camera: Camera) -> Ink {
   origin = camera.dot(Point { x: 0, y: 0 })
@@ -22,7 +26,7 @@ pub fn Ink.new(frame: Frame, camera: Camera) -> Ink {
     var column = 0
     for run in runs {
       for c in run.text.chars {
-        bits = if c is '⠁'..='⣿' { Int(c) - 0x2800 } else { 0 }
+        bits = bits_of(c)
         for bit, (across, down) in braille {
           if ((bits >> bit) & 1) == 0 { continue }
           x = (F64(2 * column + across) - origin.x) / dots_per_mm
@@ -40,6 +44,10 @@ pub fn Ink.new(frame: Frame, camera: Camera) -> Ink {
 
 pub fn Ink.only(self, style: Style) -> Ink {
   Ink { specks: @specks.filter(speck => speck.style == style) }
+}
+
+pub fn Ink.apart_from(self, other: Ink) -> Ink {
+  Ink { specks: @specks.filter(speck => not other.touches(speck.spot, 0.01)) }
 }
 
 pub fn Ink.right_of(self, x: F64) -> Ink {
@@ -68,6 +76,19 @@ pub fn dots_per_cell(frame: Frame, style: Style) -> List<Int> {
   }
 
   cells
+}
+
+// Whether `frame` has every dot of `part`, apart from those that are under a number.
+pub fn has_every_dot(frame: Frame, part: Frame) -> Bool {
+  lines = frame.text().lines().map(line => line.pad_end(frame.columns).char_list())
+  for row, line in part.text().lines() {
+    for column, c in line.char_list() {
+      shown = lines[row][column]
+      if not shown.is_digit() and (bits_of(c) & ~bits_of(shown)) != 0 { return false }
+    }
+  }
+
+  true
 }
 
 // What's left of a style under NO_COLOR.

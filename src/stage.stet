@@ -91,6 +91,7 @@ fn draw_wide(edit frame: Frame, state: App) {
   var scene = Scene { camera: wide_camera(state.round, picture), picture }
   draw_background(edit scene, state)
   scene.puppet(state.pose(), state.joint)
+  scene.picture.keep_layer()
   for joint in state.pinned { scene.beads(state.trail(joint), palette.pinned_trail) }
   scene.beads(state.trail(state.joint), palette.trail)
   scene.picture.paint(edit frame)
@@ -103,6 +104,7 @@ fn draw_close_up(edit frame: Frame, state: App) {
   var scene = Scene { camera: close_camera(state, picture), picture }
   draw_background(edit scene, state)
   scene.wire(state.pose(), palette.wood)
+  scene.picture.keep_layer()
   scene.picture.start_layer()
   for joint in state.pinned { scene.path(state.trail(joint), palette.pinned_trail) }
   scene.path(trail, palette.trail_line)

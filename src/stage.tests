@@ -1,6 +1,6 @@
 import extra/tui { Style }
 import ./film { frame_count }
-import ./ink { Ink, along, along_all, dots_per_cell, without_color }
+import ./ink { Ink, along, along_all, dots_per_cell, has_every_dot, without_color }
 import ./model { Spot, spot_of }
 import ./model_set
 import ./puppet { Joint, Pose }
@@ -130,9 +130,13 @@ test "a trail has a bead for each frame that there is to see, and no others" {
   if not state.pinned.has(:wrist) { state.toggle_pin() }
   state.go_to(each(Joint.neck, :shoulder), 0)
   ink = wide_ink(state)
+  figure = Ink(puppet_alone(state, stage_size), camera_of(state, stage_size))
   for (joint, style) in [(state.joint, palette.trail), (Joint.wrist, palette.pinned_trail)] {
     expect ink.only(style).covers(trail_of(state, joint), 1.5)
-    expect ink.only(style).keeps_to(trail_of(state, joint), 3.5)
+    expect ink.only(style).apart_from(figure).keeps_to(trail_of(state, joint), 3.5)
+
+    // The puppet's own dots have a bead's color where they share its cell.
+    expect ink.only(style).keeps_to(trail_of(state, joint), 3.5 + cell_mm)
   }
 }
 
@@ -318,6 +322,51 @@ test "however the puppet is nudged, its limbs and its hat stay on the stage" (
       }
     }
   }
+}
+
+// The puppet as the stage would show it with nothing else there.
+fn puppet_alone(state: App, size: (Int, Int)) -> Frame {
+  var scene = Scene { camera: camera_of(state, size), picture: Picture.new(size.0, size.1) }
+  if state.is_close_up {
+    scene.wire(state.pose(), palette.wood)
+  } else {
+    scene.puppet(state.pose(), none)
+  }
+
+  var frame = Frame.new(size)
+  scene.picture.paint(edit frame)
+  frame
+}
+
+test "the arm and the body are whole in shot 1, just after the shoulder is accused" {
+  state = solved_mystery(1)
+  expect has_every_dot(drawn(state, smallest_stage), puppet_alone(state, smallest_stage))
+}
+
+test "no trail cuts a hole in the puppet, in any view" (
+  number: ShotNumber,
+  nudges: Nudges,
+  pinned: Joint,
+  chosen: Joint,
+  frame: FrameIndex,
+  is_close_up: Bool,
+  spare: (Spare, Spare),
+) {
+  var state = after_nudges(number, nudges)
+  state.go_to(pinned, frame)
+  state.toggle_pin()
+  state.go_to(chosen, frame)
+  if is_close_up { state.toggle_close_up() }
+  for size in stage_sizes(spare) {
+    expect has_every_dot(drawn(state, size), puppet_alone(state, size))
+  }
+}
+
+test "a trail that's inside the body still shows, even without color" {
+  var state = App.new(1)
+  state.go_to(:waist, 5)
+  expect not dots_per_cell(drawn(state, smallest_stage), palette.trail).is_empty()
+  expect without_color(palette.trail) != without_color(palette.coat)
 }
 
 // The puppet may hide all but a dot of a ghost, so single dots have to differ too.
