@@ -53,6 +53,11 @@ fn check_shot(number: ShotNumber) {
   expect made.known_repair.poses[..open] == made.knocked.poses[..open]
   expect model_gap(made.known_repair.poses[last_frame], end) < 0.001
 
+  // The sheet has room for one digit in a turn that's already shot, unless it's a knock's.
+  for frame in 0..open {
+    expect Joint.all.all(joint => made.plan.turn(joint, frame).abs() <= 9)
+  }
+
   // The known repair begins with the shot frames.
   expect model_set.hits(made.plan, end.hand()) == []
   expect model_set.hits(made.known_repair, end.hand()) == []

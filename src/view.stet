@@ -13,7 +13,7 @@ import ./stage
 
 const min_columns = 80
 const min_rows = 24
-const sidebar_width = 22
+const sidebar_width = 24
 const frame_time = 125ms
 
 // This runs again after every key or timer, so change the state only inside a handler.
@@ -74,8 +74,9 @@ table key_summary(phase: Phase) -> Str {
   :wrapped   => "←→ frame  ↑↓ joint  Space play  n next shot  ? help  q quit"
 }
 
+// There are no margins, since shot 1's sheet needs all 80 columns.
 fn screen(state: App) {
-  ui.column(height: :fill, padding: (1, 0), style: palette.plain, () => {
+  ui.column(height: :fill, style: palette.plain, () => {
     header(state)
     ui.row(height: :fill, gap: 1, () => {
       ui.canvas((edit frame) => stage.draw(edit frame, state))

@@ -152,7 +152,7 @@ test "each wrong guess is explained, and the right one opens the rest of the sho
 
   screen = player.find_the_bump()
   expect screen.contains("Found it! The shoulder was knocked by +10 steps in frame 7.")
-  expect screen.contains("19 20") and player.state.frame == 10
+  expect screen.contains("19  20") and player.state.frame == 10
 }
 
 test "a frame that's already shot refuses a nudge" {
@@ -188,11 +188,20 @@ test "the sheet shows a joint's nudges, turns and jerks under their frames" {
   _ = player.find_the_bump()
   rows = player.press("---" + right + "=").lines()
   expect rows[17..21].map(row => Text(row.trim())) == [
-    "frame    1  2  3  4  5  6  7  8  9 10 11 12 13 14 15 16 17 18 19 20 stop",
-    "nudge                                 -3 +1  ·  ·  ·  ·  ·  ·  ·  ·",
-    "turn     0 +1 +2 +2 +3 +3+14 +4 +4 +4 +1 +5 +3 +3 +3 +2 +2 +1 +1  0  0",
-    "jerk     0  1  1  0  1  0 11 10  0  0  3  4  2  0  0  1  0  1  0  1  0",
+    "frame 1  2  3  4  5  6   7  8  9 10  11  12  13  14  15  16  17  18  19  20 stop",
+    "nudge                                -3  +1   ·   ·   ·   ·   ·   ·   ·   ·",
+    "turn  0 +1 +2 +2 +3 +3 +14 +4 +4 +4  +1  +5  +3  +3  +3  +2  +2  +1  +1   0    0",
+    "jerk  0  1  1  0  1  0  11 10  0  0   3   4   2   0   0   1   0   1   0   1    0",
   ]
+}
+
+test "the sheet's columns stay apart when every open frame is as wide as can be" {
+  var player = Player.new(each(1, 2, 6, 10))
+  _ = player.find_the_bump()
+  open = player.state.round.puzzle.goal.first_open
+  rows = player.press(("-".repeat(20) + right).repeat(frame_count - open)).lines()[17..21]
+  expect rows.map(row => row.words().count()) == [22, 1 + frame_count - open, 22, 22]
+  expect rows[0].trim_end().ends_with(" stop") and rows[1].count(" -20") == frame_count - open
 }
 
 test "the known repair of each of the first shots can be typed in and shot" {
@@ -321,7 +330,7 @@ test "the screen's stage is the picture that stage.tests measures" {
   rows = player.press("hh\r" + "-".repeat(5)).lines()
   var picture = Frame.new((55, 16))
   stage.draw(edit picture, player.state)
-  for row, line in picture.text().lines() { expect rows[row + 1].starts_with(" {line}".trim_end()) }
+  for row, line in picture.text().lines() { expect rows[row + 1].starts_with(line.trim_end()) }
 }
 
 test "the highest shot is followed by the first" {
@@ -496,11 +505,18 @@ fn check_moves(number: ShotNumber, moves: [Move]) {
   }
 }
 
-// The text and the style of the sheet's cell for a frame. Frame 20 is the stop.
-fn sheet_cell(screen: Frame, row: Int, frame: Int) -> (Text, Style) {
-  cells = screen.runs()[row].flat_map(run => run.text.char_list().map(c => ("{c}", run.style)))
-  own = cells[8 + 3 * frame..11 + 3 * frame]
-  (Text(own.map(cell => cell.0).join("").trim()), own[2].1)
+// The text and the style of the sheet's cell for a frame. Frame 20 is the stop. A cell ends where
+// its heading does, and has to start with a blank.
+fn sheet_cell(screen: Frame, top: Int, row: Int, frame: Int) -> (Text, Style) {
+  headings = "{screen.text().lines()[top]} ".char_list()
+  ends = List
+    .filled_by(headings.size - 1, at => at + 1)
+    .filter(at => headings[at - 1] != ' ' and headings[at] == ' ')
+  cells =
+    screen.runs()[top + row].flat_map(run => run.text.char_list().map(c => ("{c}", run.style)))
+  own = cells[ends[frame]..ends[frame + 1]]
+  expect own[0].0 == " "
+  (Text(own.map(cell => cell.0).join("").trim()), own[own.size - 1].1)
 }
 
 fn with_sign(steps: Int) -> Text {
@@ -519,7 +535,7 @@ fn check_sheet(screen: Frame, game: ModelGame) {
     is_shot = frame < game.open or game.phase is :wrapped
     is_marked = game.phase is not :finding and hits.any(((at, _)) => at == frame)
     usual = if is_marked { palette.bad } else if is_shot { palette.shot } else { palette.plain }
-    (number, style) = sheet_cell(screen, top, frame)
+    (number, style) = sheet_cell(screen, top, 0, frame)
     mark = if is_marked { "✗" } else { "" }
     expect number == if frame <= game.last_frame() { "{mark}{frame + 1}" } else { "·" }
     expect style == if frame == game.frame { palette.cursor } else { usual }
@@ -530,13 +546,13 @@ fn check_sheet(screen: Frame, game: ModelGame) {
   for frame in 0..=20 {
     if game.open <= frame < 20 {
       nudge = game.nudges[Int(joint)][frame]
-      expect sheet_cell(screen, 18, frame).0
+      expect sheet_cell(screen, top, 1, frame).0
         == if nudge == 0 { "·" } else { fitted(with_sign(nudge)) }
     }
 
     turn = model_game.turn(film, joint, frame)
-    expect sheet_cell(screen, 19, frame).0 == fitted(with_sign(turn))
-    (jerk, style) = sheet_cell(screen, 20, frame)
+    expect sheet_cell(screen, top, 2, frame).0 == fitted(with_sign(turn))
+    (jerk, style) = sheet_cell(screen, top, 3, frame)
     expect jerk == fitted("{(turn - model_game.turn(film, joint, frame - 1)).abs()}")
     expect (style == palette.alarm) == jolts.has((joint, frame))
   }
