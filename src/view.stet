@@ -68,10 +68,27 @@ fn handle_keys(edit state: App) {
   }
 }
 
-table key_summary(phase: Phase) -> Str {
-  :finding   => "←→ frame  ↑↓ joint  z zoom  g ghosts  h hint  Enter accuse  ? help  q quit"
-  :repairing => "←→ frame  ↑↓ joint  + - nudge  x clear  h hint  Enter shoot  ? help  q quit"
-  :wrapped   => "←→ frame  ↑↓ joint  Space play  n next shot  ? help  q quit"
+// Each key, and what it does in this phase.
+fn key_summary(phase: Phase) -> List<(Text, Text)> {
+  looking: List<(Text, Text)> = [("←→↑↓", "move"), ("Space", "play"), ("t", "pin")]
+  acting: List<(Text, Text)> = match phase {
+    :finding => [("z", "zoom"), ("g", "ghosts"), ("h", "hint"), ("Enter", "accuse")]
+    :repairing => [("+ -", "nudge"), ("x", "clear"), ("h", "hint"), ("Enter", "shoot")]
+    :wrapped => [("n", "next shot")]
+  }
+
+  looking + acting + [("?", "help"), ("q", "quit")]
+}
+
+// There's room for just one blank between the entries, so the keys are bold to set them apart.
+fn key_line(phase: Phase) {
+  ui.row(
+    gap: 1,
+    () => for (key, action) in key_summary(phase) {
+      ui.label(key, style: palette.heading)
+      ui.label(action, style: palette.muted)
+    },
+  )
 }
 
 // There are no margins, since shot 1's sheet needs all 80 columns.
@@ -85,7 +102,7 @@ fn screen(state: App) {
 
     ui.canvas(height: :fixed(sheet.height(state)), (edit frame) => sheet.draw(edit frame, state))
     ui.column(height: :fixed(2), () => ui.styled_text([messages.current(state)]))
-    ui.label(key_summary(state.round.phase), style: palette.muted)
+    key_line(state.round.phase)
   })
 }
 

@@ -348,6 +348,19 @@ test "the finished film plays without ghosts or trails, until it's paused" {
   expect player.sees(palette.trail) and player.sees(palette.pinned_trail)
 }
 
+fn Player.key_line(edit self) -> Text { Text(@press("").lines()[23].trim()) }
+
+test "the key line offers t and Space in every phase" {
+  var player = Player.new(1)
+  expect player.key_line()
+    == "←→↑↓ move Space play t pin z zoom g ghosts h hint Enter accuse ? help q quit"
+  _ = player.find_the_bump()
+  expect player.key_line()
+    == "←→↑↓ move Space play t pin + - nudge x clear h hint Enter shoot ? help q quit"
+  _ = player.press("h".repeat(frame_count) + "\r")
+  expect player.key_line() == "←→↑↓ move Space play t pin n next shot ? help q quit"
+}
+
 test "the help fits the smallest screen, and keeps keys from the game" {
   var player = Player.new(1)
   game = player.press("")
