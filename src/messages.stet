@@ -15,6 +15,29 @@ pub fn signed(steps: Int) -> Text {
   if steps > 0 { "+{steps}" } else { "{steps}" }
 }
 
+// Which way the fingertips miss the handle. It's empty if both parts are 0.
+pub fn direction(miss_mm: (Int, Int)) -> Text {
+  (right, high) = miss_mm
+  var parts = List<Text>()
+  if right != 0 {
+    parts.push("{right.abs()} {if right > 0 { "right" } else { "left" }}")
+  }
+
+  if high != 0 {
+    parts.push("{high.abs()} {if high > 0 { "high" } else { "low" }}")
+  }
+
+  parts.join(", ")
+}
+
+test direction {
+  (-3, -50) => "3 left, 50 low"
+  (2, 53)   => "2 right, 53 high"
+  (0, -1)   => "1 low"
+  (7, 0)    => "7 right"
+  (0, 0)    => ""
+}
+
 pub fn current(state: App) -> Run {
   round = state.round
   notice = state.notice else return task(round)

@@ -62,6 +62,22 @@ pub fn ModelGame.gap_mm(self) -> Int {
   whole_mm(@film().poses[19].hand(), @puzzle.plan.poses[19].hand())
 }
 
+// Which way the fingertips miss the handle, as the player should read it.
+pub fn ModelGame.direction(self) -> Text {
+  (hand, handle) = (@film().poses[19].hand(), @puzzle.plan.poses[19].hand())
+  sides: List<(Text, Int)> = [
+    ("left", handle.x - hand.x),
+    ("right", hand.x - handle.x),
+    ("low", handle.y - hand.y),
+    ("high", hand.y - handle.y),
+  ]
+
+  sides
+    .filter(((_, far)) => far >= 500)
+    .map(((side, far)) => "{(far + 500) / 1000} {side}")
+    .join(", ")
+}
+
 pub fn ModelGame.hits(self) -> List<(Int, Text)> {
   model_set.hits(@film(), @puzzle.plan.poses[19].hand())
 }

@@ -56,6 +56,14 @@ pub fn Point.mm_to(self, other: Point) -> Int {
   if squared == 0 { 0 } else { (squared - 1).isqrt() / micrometers_per_mm + 1 }
 }
 
+// A half goes away from 0, so that left and right round alike.
+pub fn nearest_mm(micrometers: Int) -> Int {
+  claim (1000 * result - micrometers).abs() <= 500
+  claim (result == 0) == (micrometers.abs() < 500)
+
+  (micrometers + micrometers.sign() * micrometers_per_mm / 2) / micrometers_per_mm
+}
+
 // The point on the line from `from` to `to` that's nearest to this one.
 pub fn Point.nearest_between(self, from: Point, to: Point) -> Point {
   whole = from.distance_squared(to)

@@ -45,3 +45,13 @@ test "a distance in millimeters is rounded up" {
   expect origin.mm_to(origin) == 0 and origin.mm_to(Point { x: 1, y: 0 }) == 1
   expect origin.mm_to(Point { x: -3000, y: 0 }) == 3 and origin.mm_to(Point { x: 3000, y: 1 }) == 4
 }
+
+test nearest_mm {
+  0     => 0
+  499   => 0
+  -499  => 0
+  500   => 1
+  -500  => -1
+  2499  => 2
+  -2501 => -3
+}

@@ -1,6 +1,6 @@
 // One puzzle as it's played: find the bump, repair the open frames, and shoot them.
 import ./film { Beat, Film, FrameIndex, frame_count, last_frame }
-import ./puppet { Joint }
+import ./puppet { Joint, nearest_mm }
 import ./puzzle { Flaw, Puzzle }
 
 pub type Phase = finding | repairing | wrapped
@@ -98,6 +98,15 @@ pub fn Round.gap_mm(self) -> Int {
   claim (result <= 3) == @puzzle.goal.ends_at_the_teacup(@film)
 
   @film.poses[last_frame].hand().mm_to(@puzzle.goal.teacup)
+}
+
+// How far the hand ends to the right of the teacup, and how far above it.
+pub fn Round.miss_mm(self) -> (Int, Int) {
+  claim (@puzzle.goal.teacup.x + 1000 * result.0 - @film.poses[19].hand().x).abs() <= 500
+  claim (@puzzle.goal.teacup.y + 1000 * result.1 - @film.poses[19].hand().y).abs() <= 500
+
+  (hand, teacup) = (@film.poses[last_frame].hand(), @puzzle.goal.teacup)
+  (nearest_mm(hand.x - teacup.x), nearest_mm(hand.y - teacup.y))
 }
 
 // A repair that would be accepted has no mark against it, and one that wouldn't shows why.

@@ -125,7 +125,6 @@ table branch(joint: Joint) -> Str {
 }
 
 fn sidebar(state: App) {
-  ui.label("")
   for joint in Joint.all { joint_row(state, joint) }
   ui.label("")
   gauge(state)
@@ -169,6 +168,7 @@ fn repair_status(round: Round) {
   ui.label("")
   ui.label("{bump.joint.name} knocked {signed(bump.steps)}")
   requirement(goal.is_reached_by(round.film), "{round.gap_mm()} mm from the cup")
+  ui.label("  {messages.direction(round.miss_mm())}")
   if round.film.first_jolt(goal.first_open, goal.jerk_limit) is some(jolt) {
     requirement(false, "{jolt.joint.name} jerk over {goal.jerk_limit}")
   } else {

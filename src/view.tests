@@ -183,6 +183,21 @@ test "a miss or a jerk is refused, and the cursor goes to it" {
   expect player.press(end + "+++\r").contains("has a jerk of 3 as it stops")
 }
 
+// The sidebar's line under the distance to the cup.
+fn direction_shown(screen: Str) -> Text {
+  lines = screen.lines()
+  at = lines.find_where(line => line.contains("mm from the cup")) else panic("there's no distance")
+  Text(lines[at + 1].pad_end(80).char_list()[56..].map(c => "{c}").join("").trim())
+}
+
+test "the sidebar says which way the fingertips miss in the last frame, until they don't" {
+  var player = Player.new(1)
+  expect direction_shown(player.find_the_bump()) == "2 left, 53 high"
+  expect direction_shown(player.press(home)) == "2 left, 53 high"
+  screen = player.press(right.repeat(10) + ("-" + right).repeat(10))
+  expect direction_shown(screen) == "" and screen.count("✓") == 3
+}
+
 test "the sheet shows a joint's nudges, turns and jerks under their frames" {
   var player = Player.new(1)
   _ = player.find_the_bump()
@@ -588,6 +603,7 @@ fn check_readouts(screen: Str, game: ModelGame) {
   (bump, gap) = (game.puzzle.bump, game.gap_mm())
   expect screen.contains("{bump.joint.name} knocked {with_sign(bump.steps)}")
   expect screen.contains("{if gap <= 3 { "✓" } else { "✗" }} {gap} mm from the cup")
+  expect direction_shown(screen) == game.direction()
   verdict = if game.jolts().first() is some((joint, _)) { "✗ {joint.name}" } else { "✓ no" }
   expect screen.contains("{verdict} jerk over {game.limit}")
   expect screen.contains(match game.hits().first() {
