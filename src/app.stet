@@ -16,19 +16,18 @@ pub type Notice =
   | hint(Hint)
 
 spec fn Notice.is_true_of(self, round: Round) -> Bool {
-  (bump, goal) = (round.puzzle.bump, round.puzzle.goal)
+  goal = round.puzzle.goal
   match self {
-    :verdict(:found, joint, frame) | :hint(:the_joint(joint, frame)) =>
-      joint == bump.joint and frame == bump.frame
-    :verdict(:wrong_frame, joint, frame) => joint == bump.joint and frame != bump.frame
-    :verdict(:carried, joint, _) => joint.is_beyond(bump.joint)
-    :verdict(:unmoved, joint, _) => joint != bump.joint and not joint.is_beyond(bump.joint)
+    :verdict(verdict, joint, frame) => verdict.is_true_of(round.puzzle.bumps, joint, frame)
+      and (verdict is :found | :already_found) == round.has_found(joint, frame)
     :already_shot(frame) => frame < goal.first_open
     :refused(:miss) => not goal.ends_at_the_teacup(round.film)
     :refused(:jolt(jolt)) =>
       jolt.beat >= goal.first_open and round.film.is_jolt(jolt.joint, jolt.beat, goal.jerk_limit)
     :refused(:hit(hit)) => goal.is_first_hit(round.film, hit)
-    :hint(:the_frame(frame)) => frame == bump.frame
+    :hint(:the_frame(frame)) => round.next_bump() is some(bump) and frame == bump.frame
+    :hint(:the_joint(joint, frame)) =>
+      round.next_bump() is some(bump) and joint == bump.joint and frame == bump.frame
     :hint(:nudged(_, frame)) => frame >= goal.first_open
     :hint(:needless) => goal.is_met_by(round.film)
   }
@@ -58,9 +57,8 @@ pub type App {
 
   // A hint about the mystery shows only while the player is where it points, so she can act on it.
   claim match @notice {
-    some(:hint(:the_frame(_))) => @frame == @round.puzzle.bump.frame
-    some(:hint(:the_joint(_, _))) =>
-      @frame == @round.puzzle.bump.frame and @joint == @round.puzzle.bump.joint
+    some(:hint(:the_frame(frame))) => @frame == frame
+    some(:hint(:the_joint(joint, frame))) => @frame == frame and @joint == joint
     else => true
   }
 
@@ -74,6 +72,7 @@ pub type App {
   }
 
   // No other move accuses or shoots for the player.
+  claim every method except [accuse, next_shot] { @round.found == old @round.found }
   claim every method except [accuse, shoot, next_shot] { @round.phase == old @round.phase }
 
   // Looking at the shot never changes it.
@@ -82,7 +81,7 @@ pub type App {
   }
 
 pub fn App.new(number: ShotNumber) -> App {
-  claim result.number == number and result.round.phase is :finding
+  claim result.number == number and result.round.phase is :finding and result.round.found.is_empty()
 
   shot = Shot.new(number)
   round = Round.new(shot.puzzle)
@@ -150,18 +149,23 @@ pub fn App.toggle_help(edit self) { @is_help_open = not @is_help_open }
 
 pub fn App.toggle_close_up(edit self) { @is_close_up = not @is_close_up }
 
-// Blames the chosen joint in the current frame. If that's right, it goes to the first open frame.
+// Blames the chosen joint in the current frame. If that was the last knock to be found, it goes to
+// the first open frame.
 pub fn App.accuse(edit self) {
   require @round.phase is :finding
-  claim (@round.phase is not :finding)
-    == (old @joint == @round.puzzle.bump.joint and old @frame == @round.puzzle.bump.frame)
+  claim every bump in @round.puzzle.bumps {
+    @round.found.has(bump)
+      == ((old @round.found).has(bump) or (bump.joint == old @joint and bump.frame == old @frame))
+  }
+
+  claim @round.phase is not :wrapped
   claim @round.film == old @round.film
   claim @notice is some(:verdict(_, joint, frame)) and joint == old @joint and frame == old @frame
 
   verdict = @round.accuse(@joint, @frame)
   @notice = :verdict(verdict, @joint, @frame)
   @is_playing = false
-  if verdict is :found {
+  if @round.phase is :repairing {
     (@frame, @is_close_up) = (@round.puzzle.goal.first_open, false)
     @pinned.add(:wrist)  // The repair is all about where the hand's trail ends.
   }
@@ -234,7 +238,7 @@ pub fn App.stars(self) -> Int { @earlier_stars + @round.stars() }
 // After the highest number that there is, the shots start again from 1.
 pub fn App.next_shot(edit self) {
   require @round.phase is :wrapped
-  claim @round.phase is :finding
+  claim @round.phase is :finding and @round.found.is_empty()
   claim @number == if old @number == Int.max_value() { 1 } else { old @number + 1 }
 
   next = App.new(@number.checked_add(1) else 1)

@@ -4,7 +4,7 @@ import ./app { App }
 import ./film { FrameIndex, frame_count }
 import ./palette
 import ./puppet { Joint }
-import ./puzzle { Bump, Flaw, reach_mm }
+import ./puzzle { Flaw, reach_mm }
 import ./round { Hint, Round, Verdict, max_stars }
 
 fn plain(take text: Text) -> Run { Run { text, style: palette.plain } }
@@ -42,7 +42,7 @@ pub fn current(state: App) -> Run {
   round = state.round
   notice = state.notice else return task(round)
   match notice {
-    :verdict(verdict, joint, frame) => about_verdict(verdict, joint, frame, round.puzzle.bump)
+    :verdict(verdict, joint, frame) => about_verdict(verdict, joint, frame, round)
     :already_shot(frame) => bad("Frame {frame + 1} is already shot, so it can't be changed.")
     :refused(flaw) => about_flaw(flaw, round)
     :hint(hint) => about_hint(hint, round)
@@ -115,11 +115,17 @@ fn about_flaw(flaw: Flaw, round: Round) -> Run {
   }
 }
 
-fn about_verdict(verdict: Verdict, joint: Joint, frame: FrameIndex, bump: Bump) -> Run {
+fn about_verdict(verdict: Verdict, joint: Joint, frame: FrameIndex, round: Round) -> Run {
   match verdict {
-    :found => good(
-      "Found it! The {joint.name} was knocked by {signed(bump.steps)} steps in frame {frame + 1}. "
-        + "Now turn it back with + and -, a little in each of the frames still to be shot."
+    :found => {
+      bump = round.found.last() else panic("a knock has just been found")
+      good(
+        "Found it! The {joint.name} was knocked by {signed(bump.steps)} steps in frame {frame + 1}. "
+          + "Now turn it back with + and -, a little in each of the frames still to be shot."
+      )
+    }
+    :already_found => plain(
+      "The {joint.name}'s knock in frame {frame + 1} is already found. Look for the other one."
     )
     :wrong_frame => bad(
       "It was the {joint.name}, but not in frame {frame + 1}. Look for the first frame that's out of place."

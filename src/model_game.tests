@@ -119,7 +119,7 @@ pub fn ModelGame.enter(edit self) {
 
 fn ModelGame.accuse(edit self) {
   @is_playing = false
-  if @joint == @puzzle.bump.joint and @frame == @puzzle.bump.frame {
+  if @joint == @puzzle.bumps[0].joint and @frame == @puzzle.bumps[0].frame {
     (@phase, @frame) = (:repairing, @open)
   } else {
     @wrong_guesses += 1
@@ -145,8 +145,8 @@ pub fn ModelGame.hint(edit self) {
   @is_playing = false
   if @phase is :finding {
     @hints += 1
-    @frame = @puzzle.bump.frame
-    if @hints > 1 { @joint = @puzzle.bump.joint }
+    @frame = @puzzle.bumps[0].frame
+    if @hints > 1 { @joint = @puzzle.bumps[0].joint }
   } else if not @is_repaired() {
     @hints += 1
     @mend_first_nudge()

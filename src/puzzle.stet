@@ -9,6 +9,14 @@ pub const reach_mm = 3
 // The knock first shows in `frame`.
 pub data Bump { joint: Joint, frame: FrameIndex, steps: Int }
 
+// Two knocks are at least this many frames apart, so that a trail is back on course between them.
+pub const bump_spacing = 3
+
+// How far this knock has put a joint from its planned angle.
+spec fn Bump.steps_in(self, joint: Joint, frame: FrameIndex) -> Int {
+  if joint == @joint and frame >= @frame { @steps } else { 0 }
+}
+
 // What the finished film has to do.
 pub data Goal {
   // The frames before this one are already shot.
@@ -106,7 +114,8 @@ pub spec fn Goal.is_met_by(self, film: Film) -> Bool {
 pub type Puzzle {
   // The animator's intent, whose hand follows the graceful arc.
   pub readonly plan: Film,
-  pub readonly bump: Bump,
+  // The earlier one is first.
+  pub readonly bumps: List<Bump>,
   // What's been shot, followed by what will be if nobody repairs it.
   pub readonly knocked: Film,
   pub readonly goal: Goal,
@@ -120,72 +129,101 @@ pub type Puzzle {
   claim @goal.is_clear_until(@plan, frame_count)
     and @goal.is_clear_until(@knocked, @goal.first_open)
 
-  // The plan was good, and one knock spoiled it. There's a shot frame on each side of the knock.
+  // The plan was good, and the knocks spoiled it.
   claim @plan.is_smooth_from(0, @goal.jerk_limit) and not @goal.ends_at_the_teacup(@knocked)
   claim @goal.teacup == @plan.poses[last_frame].hand()
-  claim 1 <= @bump.frame < @goal.first_open - 1
   claim every frame in 0..frame_count {
     every joint: Joint {
       @knocked.poses[frame].angles[Int(joint)]
-        == @plan.poses[frame].angles[Int(joint)]
-          + if joint == @bump.joint and frame >= @bump.frame { @bump.steps } else { 0 }
+        == @plan.poses[frame].angles[Int(joint)] + @bumps.sum(bump => bump.steps_in(joint, frame))
     }
   }
 
-  // The knock is to blame for the miss, so it isn't one that couldn't move the hand.
-  claim @bump.steps != 0 and @bump.joint is not :neck
+  // There's one knock, or two on different joints and at least three frames apart.
+  claim @bumps.size == 1
+    or (@bumps.size == 2
+      and @bumps[0].joint != @bumps[1].joint
+      and @bumps[0].frame + 3 <= @bumps[1].frame)
+
+  // Each has a shot frame on both sides, and isn't one that couldn't move the hand.
+  claim every bump in @bumps {
+    1 <= bump.frame < @goal.first_open - 1 and bump.steps != 0 and bump.joint is not :neck
+  }
 
 // A joint that's told "its trail never jumps" is just where the plan has it, in every frame. So is
-// every joint before the knock.
-pub proof fn the_knock_leaves_the_rest_alone(puzzle: Puzzle, joint: Joint, frame: FrameIndex) {
-  spec bump = puzzle.bump
-  claim if frame < bump.frame or not (joint == bump.joint or joint.is_beyond(bump.joint)) {
-    puzzle.knocked.poses[frame].limb(joint) == puzzle.plan.poses[frame].limb(joint)
+// every joint until a knock reaches it.
+pub proof fn the_knocks_leave_the_rest_alone(puzzle: Puzzle, joint: Joint, frame: FrameIndex) {
+  require every bump in puzzle.bumps {
+    frame < bump.frame or not (joint == bump.joint or joint.is_beyond(bump.joint))
   }
+
+  claim puzzle.knocked.poses[frame].limb(joint) == puzzle.plan.poses[frame].limb(joint)
 }
 
 // Puts the teacup where the plan ends, and knocks the puppet. Returns none if that doesn't make a
 // fair puzzle.
-pub fn Puzzle.of(plan: Film, bump: Bump, first_open: FrameIndex, jerk_limit: Int) -> Puzzle? {
+pub fn Puzzle.of(plan: Film, bumps: [Bump], first_open: FrameIndex, jerk_limit: Int) -> Puzzle? {
   claim if result is some(made) {
     made.plan == plan
-      and made.bump == bump
+      and made.bumps == bumps
       and made.goal.first_open == first_open
       and made.goal.jerk_limit == jerk_limit
   }
 
-  if not 1 <= bump.frame < first_open - 1 { return none }
+  if not are_fair(bumps, first_open) { return none }
   if plan.first_jolt(0, jerk_limit) is not none { return none }
 
   goal = Goal { first_open, jerk_limit, teacup: plan.poses[last_frame].hand() }
-  knocked = plan.turned_from(bump.frame, bump.joint, bump.steps)
-  if goal.is_reached_by(knocked) { return none }
-
-  known_repair = try turn_back(knocked, bump, goal)
-  if goal.flaw(known_repair) is not none or goal.first_hit(plan) is not none { return none }
-  Puzzle { plan, bump, knocked, goal, known_repair }
-}
-
-// Undoes the bump a step at a time. Each step goes in a frame that stays smooth, and of those, in
-// the one that has had the fewest. Returns none if the open frames can't hide them all.
-fn turn_back(knocked: Film, bump: Bump, goal: Goal) -> Film? {
-  claim if result is some(repair) {
-    every frame in 0..goal.first_open { repair.poses[frame] == knocked.poses[frame] }
+  var knocked = plan
+  for bump in bumps {
+    knocked = knocked.turned_from(bump.frame, bump.joint, bump.steps)
   }
 
-  step = -bump.steps.sign()
-  var repair = knocked
-  for _ in 0..bump.steps.abs() {
+  if goal.is_reached_by(knocked) { return none }
+
+  var known_repair = knocked
+  for bump in bumps {
+    known_repair = try goal.spread(known_repair, bump.joint, -bump.steps)
+  }
+
+  if goal.flaw(known_repair) is not none or goal.first_hit(plan) is not none { return none }
+  Puzzle { plan, bumps, knocked, goal, known_repair }
+}
+
+fn are_fair(bumps: [Bump], first_open: FrameIndex) -> Bool {
+  are_distinct = match bumps {
+    [_] => true
+    [earlier, later] => earlier.joint != later.joint and earlier.frame + bump_spacing <= later.frame
+    else => false
+  }
+
+  are_distinct
+    and bumps.all(
+      bump => 1 <= bump.frame < first_open - 1 and bump.steps != 0 and bump.joint is not :neck
+    )
+}
+
+// Turns a joint by `steps` in all, a step at a time. Each step goes in an open frame that stays
+// smooth, and of those, in the one that has had the fewest. Returns none if they can't all be
+// hidden.
+fn Goal.spread(self, film: Film, joint: Joint, steps: Int) -> Film? {
+  claim if result is some(repair) {
+    every frame in 0..@first_open { repair.poses[frame] == film.poses[frame] }
+  }
+
+  step = steps.sign()
+  var repair = film
+  for _ in 0..steps.abs() {
     var best: (FrameIndex, Int)? = none
-    for frame in goal.first_open..frame_count {
-      used = (repair.turn(bump.joint, frame) - knocked.turn(bump.joint, frame)).abs()
+    for frame in @first_open..frame_count {
+      used = (repair.turn(joint, frame) - film.turn(joint, frame)).abs()
       if best is some((_, fewest)) and fewest <= used { continue }
-      tried = repair.turned_from(frame, bump.joint, step)
-      if tried.first_jolt(goal.first_open, goal.jerk_limit) is none { best = (frame, used) }
+      tried = repair.turned_from(frame, joint, step)
+      if tried.first_jolt(@first_open, @jerk_limit) is none { best = (frame, used) }
     }
 
     (chosen, _) = try best
-    repair = repair.turned_from(chosen, bump.joint, step)
+    repair = repair.turned_from(chosen, joint, step)
   }
 
   repair

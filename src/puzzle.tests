@@ -6,7 +6,7 @@ const still = Film { poses: [Pose { angles: [0, 0, 0, -80, 0, 0] }; frame_count]
 
 // The last five frames are open, which at a limit of 1 can hide 1 + 2 + 3 + 2 + 1 steps.
 fn knock(joint: Joint, frame: FrameIndex, steps: Int) -> Puzzle? {
-  Puzzle.of(still, Bump { joint, frame, steps }, 15, 1)
+  Puzzle.of(still, [Bump { joint, frame, steps }], 15, 1)
 }
 
 fn repair_turns(steps: Int) -> List<Int> {
@@ -31,9 +31,33 @@ test "the knock needs a shot frame on each side" {
   expect (knock(:elbow, frame, 6) is not none) == (1 <= frame <= 13)
 }
 
+fn knock_twice(joint: Joint, frame: FrameIndex) -> Puzzle? {
+  bumps = [Bump { joint: :shoulder, frame: 5, steps: 4 }, Bump { joint, frame, steps: 6 }]
+  Puzzle.of(still, bumps, 15, 1)
+}
+
+test "a second knock is on another joint but the neck, and at least three frames later" {
+  (joint, frame) = (each(Joint.all), each(0..frame_count))
+  expect (knock_twice(joint, frame) is not none)
+    == (joint is not :shoulder and joint is not :neck and 8 <= frame <= 13)
+}
+
+test "the known repair turns both knocks back" {
+  puzzle = knock_twice(:elbow, 8) else panic("there's no puzzle")
+  expect puzzle.knocked.poses[7].angles == [0, 0, 0, -76, 0, 0]
+  expect puzzle.knocked.poses[8].angles == [0, 0, 0, -76, 6, 0]
+  expect puzzle.known_repair.poses[last_frame] == still.poses[last_frame]
+}
+
+test "two knocks that leave the hand at the teacup aren't a puzzle" {
+  bumps = [Bump { joint: :elbow, frame: 5, steps: 2 }, Bump { joint: :wrist, frame: 8, steps: -5 }]
+  expect bumps.all(bump => Puzzle.of(still, [bump], 15, 1) is not none)
+  expect Puzzle.of(still, bumps, 15, 1) is none
+}
+
 test "a plan that jerks isn't a puzzle" {
   plan = still.turned_from(2, :neck, 2)
-  expect Puzzle.of(plan, Bump { joint: :elbow, frame: 5, steps: 6 }, 15, 1) is none
+  expect Puzzle.of(plan, [Bump { joint: :elbow, frame: 5, steps: 6 }], 15, 1) is none
 }
 
 test "a film that jolts or misses won't do" {

@@ -1,7 +1,7 @@
-// One puzzle as it's played: find the bump, repair the open frames, and shoot them.
+// One puzzle as it's played: find the bumps, repair the open frames, and shoot them.
 import ./film { Beat, Film, FrameIndex, frame_count, last_frame }
 import ./puppet { Joint, nearest_mm }
-import ./puzzle { Flaw, Puzzle }
+import ./puzzle { Bump, Flaw, Puzzle }
 
 pub type Phase = finding | repairing | wrapped
 
@@ -9,6 +9,10 @@ pub type Round {
   pub readonly puzzle: Puzzle,
   pub readonly film: Film,
   pub readonly phase: Phase = :finding,
+  // The knocks that the player has named, in the order that she did.
+  pub readonly found: List<Bump> = [],
+  // The latest knock whose frame a hint has given.
+  pub readonly hinted: Bump? = none,
   pub readonly wrong_guesses: Int = 0,
   pub readonly hints: Int = 0,
 }
@@ -24,14 +28,23 @@ pub type Round {
   // Only a film that's smooth, reaches the teacup and hits nothing is ever wrapped.
   claim if @phase is :wrapped { @puzzle.goal.is_met_by(@film) }
 
-  // The mystery stays as it was set until an accusation solves it, and only shooting wraps a round.
+  // The repair is open just when every knock has been named, and none is counted twice.
+  claim (@phase is not :finding) == every bump in @puzzle.bumps { @found.has(bump) }
+  claim every bump in @found {
+    @puzzle.bumps.has(bump) and @found.count(other => other == bump) == 1
+  }
+
+  // The mystery stays as it was set until accusations solve it, and only shooting wraps a round.
   claim if @phase is :finding { @film == @puzzle.knocked }
   claim every method except [accuse, shoot] { @phase == old @phase }
-  claim every method except [accuse] { @wrong_guesses == old @wrong_guesses }
-  claim every method except [hint] { @hints == old @hints }
+  claim every method except [accuse] {
+    @found == old @found and @wrong_guesses == old @wrong_guesses
+  }
+  claim every method except [hint] { @hints == old @hints and @hinted == old @hinted }
 
 pub fn Round.new(take puzzle: Puzzle) -> Round {
   claim identical(result.puzzle, old puzzle) and result.phase is :finding
+  claim result.found.is_empty() and result.hinted is none
   claim result.wrong_guesses == 0 and result.hints == 0
 
   Round { film: puzzle.knocked, puzzle }
@@ -46,30 +59,61 @@ pub fn Round.last_visible(self) -> FrameIndex {
   if @phase is :finding { @puzzle.goal.first_open - 1 } else { last_frame }
 }
 
-// A joint that was `carried` is beyond the one that was knocked. An `unmoved` one wasn't disturbed.
-pub type Verdict = found | wrong_frame | carried | unmoved
+// The earliest knock that the player hasn't named.
+pub fn Round.next_bump(self) -> Bump? {
+  claim (result is none) == (@phase is not :finding)
+  claim if result is some(next) {
+    @puzzle.bumps.has(next)
+      and not @found.has(next)
+      and every bump in @puzzle.bumps { @found.has(bump) or next.frame <= bump.frame }
+  }
+
+  @puzzle.bumps.first_where(bump => not @found.has(bump))
+}
+
+// A joint that was `carried` is beyond one that was knocked. An `unmoved` one wasn't disturbed.
+pub type Verdict = found | already_found | wrong_frame | carried | unmoved
+
+// Whether this is so of a guess. Only one kind of verdict is, apart from the two for a right guess.
+pub spec fn Verdict.is_true_of(self, bumps: [Bump], joint: Joint, frame: FrameIndex) -> Bool {
+  is_right = any bump in bumps { bump.joint == joint and bump.frame == frame }
+  was_knocked = any bump in bumps { bump.joint == joint }
+  was_carried = any bump in bumps { joint.is_beyond(bump.joint) }
+  match self {
+    :found | :already_found => is_right
+    :wrong_frame => was_knocked and not is_right
+    :carried => was_carried and not was_knocked
+    :unmoved => not was_carried and not was_knocked
+  }
+}
+
+pub spec fn Round.has_found(self, joint: Joint, frame: FrameIndex) -> Bool {
+  any bump in @found { bump.joint == joint and bump.frame == frame }
+}
 
 pub fn Round.accuse(edit self, joint: Joint, frame: FrameIndex) -> Verdict {
   require @phase is :finding
-  claim (result is :found) == (joint == @puzzle.bump.joint and frame == @puzzle.bump.frame)
-  claim @phase == if result is :found { Phase.repairing } else { Phase.finding }
-  claim @film == old @film
-  claim @wrong_guesses == old @wrong_guesses + if result is :found { 0 } else { 1 }
+  claim result.is_true_of(@puzzle.bumps, joint, frame)
+  claim (result is :already_found) == (old self).has_found(joint, frame)
+  claim every bump in @puzzle.bumps {
+    @found.has(bump) == ((old @found).has(bump) or (bump.joint == joint and bump.frame == frame))
+  }
 
-  // The reason that's given for a wrong guess is true.
-  claim (result is :wrong_frame) == (joint == @puzzle.bump.joint and frame != @puzzle.bump.frame)
-  claim (result is :carried) == joint.is_beyond(@puzzle.bump.joint)
+  claim @phase is not :wrapped and @film == old @film
+  claim @wrong_guesses == old @wrong_guesses + if result is :found | :already_found { 0 } else { 1 }
 
-  bump = @puzzle.bump
-  if joint == bump.joint and frame == bump.frame {
-    @phase = :repairing
+  own = @puzzle.bumps.first_where(bump => bump.joint == joint)
+  if own is some(bump) and bump.frame == frame {
+    if @found.has(bump) { return :already_found }
+    @found.push(bump)
+    if @puzzle.bumps.all(other => @found.has(other)) { @phase = :repairing }
     return :found
   }
 
   @wrong_guesses += 1
-  if joint == bump.joint {
+  if own is not none {
     :wrong_frame
-  } else if joint.is_beyond(bump.joint) {
+  } else if @puzzle.bumps.any(bump => joint.is_beyond(bump.joint)) {
     :carried
   } else {
     :unmoved
@@ -85,7 +129,7 @@ pub fn Round.total_nudge(self, joint: Joint) -> Int {
   @film.angle(joint, last_frame) - @puzzle.knocked.angle(joint, last_frame)
 }
 
-// The bump's own jerk doesn't count, since it's already shot.
+// A bump's own jerk doesn't count, since it's already shot.
 pub fn Round.is_too_jerky(self, joint: Joint, beat: Beat) -> Bool {
   claim result
     == (beat >= @puzzle.goal.first_open and @film.is_jolt(joint, beat, @puzzle.goal.jerk_limit))
@@ -154,25 +198,28 @@ pub type Hint =
   | nudged(Joint, FrameIndex)
   | needless
 
-// While the bump is being looked for, this gives away its frame and then its joint. After that, it
-// sets the first nudge that differs from the known repair's.
+// While a bump is being looked for, this gives away the earliest one's frame and then its joint.
+// After that, it sets the first nudge that differs from the known repair's.
 pub fn Round.hint(edit self) -> Hint {
   claim @hints == old @hints + if result is :needless { 0 } else { 1 }
   claim (result is :needless) == (@phase is not :finding and @puzzle.goal.is_met_by(old @film))
   claim match result {
-    :the_frame(frame) => @phase is :finding and old @hints == 0 and frame == @puzzle.bump.frame
-    :the_joint(joint, frame) => @phase is :finding
-      and old @hints != 0
-      and joint == @puzzle.bump.joint
-      and frame == @puzzle.bump.frame
+    :the_frame(frame) => @next_bump() is some(bump) and old @hinted != bump and frame == bump.frame
+    :the_joint(joint, frame) => @next_bump() is some(bump)
+      and old @hinted == bump
+      and joint == bump.joint
+      and frame == bump.frame
     :nudged(joint, frame) => @phase is :repairing and @has_mended(old @film, joint, frame)
     :needless => @film == old @film
   }
 
-  bump = @puzzle.bump
-  if @phase is :finding {
+  claim if @phase is :finding { @hinted == @next_bump() }
+
+  if @next_bump() is some(bump) {
     @hints += 1
-    return if @hints == 1 { :the_frame(bump.frame) } else { :the_joint(bump.joint, bump.frame) }
+    if @hinted == bump { return :the_joint(bump.joint, bump.frame) }
+    @hinted = bump
+    return :the_frame(bump.frame)
   }
 
   if @phase is :wrapped or @puzzle.goal.flaw(@film) is none { return :needless }

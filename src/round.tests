@@ -3,14 +3,20 @@ import ./film { Jolt }
 import ./model
 import ./model_set
 import ./puppet { Pose, joint_count }
-import ./puzzle { Bump }
 import ./shots { Shot, ShotNumber }
 
-// The shoulder of a puppet that's holding still at the teacup is knocked by 4 steps in frame 5.
-fn new_round() -> Round {
+// The puppet is holding still at the teacup when it's knocked.
+fn round_with(bumps: [Bump]) -> Round {
   still = Film { poses: [Pose { angles: [0, 0, 0, -80, 0, 0] }; frame_count] }
-  bump = Bump { joint: :shoulder, frame: 5, steps: 4 }
-  Round.new(Puzzle.of(still, bump, 12, 1) else panic("there's no puzzle"))
+  Round.new(Puzzle.of(still, bumps, 12, 1) else panic("there's no puzzle"))
+}
+
+const shoulder_bump = Bump { joint: :shoulder, frame: 5, steps: 4 }
+
+fn new_round() -> Round { round_with([shoulder_bump]) }
+
+fn twice_knocked(later: Joint) -> Round {
+  round_with([shoulder_bump, Bump { joint: later, frame: 8, steps: 3 }])
 }
 
 fn solved_mystery() -> Round {
@@ -27,6 +33,33 @@ test "a wrong guess is counted, and told why it's wrong" {
   expect round.phase is :finding and round.wrong_guesses == 5 and round.last_visible() == 11
   expect round.accuse(:shoulder, 5) == :found
   expect round.phase is :repairing and round.wrong_guesses == 5 and round.last_visible() == 19
+}
+
+test "the repair opens only when both knocks are found, in either order" {
+  var round = twice_knocked(:wrist)
+  (first, second) =
+    each(((Joint.shoulder, 5), (Joint.wrist, 8)), ((Joint.wrist, 8), (Joint.shoulder, 5)))
+  expect round.accuse(first.0, first.1) == :found
+  expect round.accuse(first.0, first.1) == :already_found
+  expect round.phase is :finding and round.found.size == 1 and round.last_visible() == 11
+  expect not round.nudge(first.0, 15, -1)
+  expect round.accuse(second.0, second.1) == :found
+  expect round.phase is :repairing and round.found.size == 2 and round.wrong_guesses == 0
+}
+
+test "with two knocks, a wrong guess is told the truth about both, whatever has been found" {
+  (later, verdicts) = each(
+    (Joint.wrist, [Verdict.unmoved, :unmoved, :unmoved, :wrong_frame, :carried, :wrong_frame]),
+    (Joint.chest, [Verdict.unmoved, :wrong_frame, :carried, :wrong_frame, :carried, :carried]),
+  )
+
+  var round = twice_knocked(later)
+  if each(false, true) { expect round.accuse(:shoulder, 5) == :found }
+  for at, joint in Joint.all {
+    expect round.accuse(joint, if joint is :shoulder { 8 } else { 5 }) == verdicts[at]
+  }
+
+  expect round.phase is :finding and round.wrong_guesses == 6
 }
 
 test "nothing can be nudged until the bump is found" {
@@ -80,6 +113,19 @@ test "hints give away the frame, and then the joint" {
   expect round.phase is :finding
 }
 
+test "the first hint for each knock gives only its frame" {
+  var round = twice_knocked(:wrist)
+  for _ in 0..each(0..4) { _ = round.hint() }
+  expect round.accuse(:shoulder, 5) == :found
+  expect round.hint() == :the_frame(8) and round.hint() == :the_joint(:wrist, 8)
+}
+
+test "hints stay with the earlier knock when the later one is found" {
+  var round = twice_knocked(:wrist)
+  expect round.hint() == :the_frame(5) and round.accuse(:wrist, 8) == :found
+  expect round.hint() == :the_joint(:shoulder, 5) and round.hint() == :the_joint(:shoulder, 5)
+}
+
 test "hints finish the repair, whatever mess the player has made" (
   mess: List<(Joint, FrameIndex, i8)>,
 ) {
@@ -94,7 +140,7 @@ test "hints finish the repair, whatever mess the player has made" (
 // returns whether each was accepted.
 fn check_repairs(number: ShotNumber, seed: Int) -> List<Bool> {
   var round = Round.new(Shot.new(number).puzzle), rng = random.new(seed), verdicts = List<Bool>()
-  (bump, goal) = (round.puzzle.bump, round.puzzle.goal)
+  (bump, goal) = (round.puzzle.bumps[0], round.puzzle.goal)
   _ = round.accuse(bump.joint, bump.frame)
   while round.hint() is not :needless {}
   for _ in 0..300 {

@@ -19,7 +19,8 @@ fn column_width(round: Round, beat: Beat) -> Size {
 
   // A wider column would give the bump away.
   if round.phase is :finding { return 3 }
-  if beat >= round.puzzle.goal.first_open or beat == round.puzzle.bump.frame { 4 } else { 3 }
+  has_a_bump = round.puzzle.bumps.any(bump => bump.frame == beat)
+  if has_a_bump or beat >= round.puzzle.goal.first_open { 4 } else { 3 }
 }
 
 fn column_start(round: Round, beat: Beat) -> Int {

@@ -91,7 +91,7 @@ pub fn Shot.new(number: ShotNumber) -> Shot {
       steps: if rng.chance(0.5) { size } else { -size },
     }
 
-    made = Puzzle.of(plan, bump, level.first_open, level.jerk_limit) else continue
+    made = Puzzle.of(plan, [bump], level.first_open, level.jerk_limit) else continue
     if moves_the_hand(made) and has_left_its_arc(made) and is_conspicuous(made) {
       return Shot { gesture, puzzle: made }
     }
@@ -99,7 +99,7 @@ pub fn Shot.new(number: ShotNumber) -> Shot {
 }
 
 fn moves_the_hand(made: Puzzle) -> Bool {
-  frames: List<FrameIndex> = [made.bump.frame, last_frame]
+  frames: List<FrameIndex> = [made.bumps[0].frame, last_frame]
   frames.all(
     frame => made.knocked.poses[frame].hand().mm_to(made.plan.poses[frame].hand()) > min_jump_mm
   )
@@ -118,7 +118,7 @@ fn has_left_its_arc(made: Puzzle) -> Bool {
 // Every trail wavers a little, since the joints move in whole steps. The culprit's has to break
 // twice as sharply as it wavers, and no trail that the knock missed may look as if it broke.
 fn is_conspicuous(made: Puzzle) -> Bool {
-  (bump, shot) = (made.bump, made.knocked.poses[..made.goal.first_open])
+  (bump, shot) = (made.bumps[0], made.knocked.poses[..made.goal.first_open])
   jump = min(swerve(shot, bump.joint, bump.frame), swerve(shot, bump.joint, bump.frame + 1))
   for joint in Joint.all {
     if joint.is_beyond(bump.joint) { continue }

@@ -41,7 +41,7 @@ fn model_detective(shot: [Pose]) -> (Joint, Int)? {
 
 fn check_shot(number: ShotNumber) {
   made = Shot.new(number).puzzle
-  bump = made.bump
+  bump = made.bumps[0]
   (open, limit) = model.level(number)
   expect made.goal.first_open == open and made.goal.jerk_limit == limit
   end = made.plan.poses[last_frame]
@@ -82,7 +82,7 @@ test "a knock isn't hidden by a hand that's close to the joint" { check_shot(511
 // The gesture, and the knock's joint, frame and steps. Frames count from 0.
 fn answer(number: ShotNumber) -> (Gesture, Joint, Int, Int) {
   shot = Shot.new(number)
-  bump = shot.puzzle.bump
+  bump = shot.puzzle.bumps[0]
   (shot.gesture, bump.joint, bump.frame, bump.steps)
 }
 
@@ -141,7 +141,7 @@ test "a number always gives the same puzzle" {
 }
 
 test "every suspect is the culprit about as often as the others" {
-  culprits = List.filled_by(500, at => Shot.new(at + 10).puzzle.bump.joint)
+  culprits = List.filled_by(500, at => Shot.new(at + 10).puzzle.bumps[0].joint)
   for joint in every_suspect {
     expect 70 <= culprits.count(culprit => culprit == joint) <= 130
   }

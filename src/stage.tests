@@ -61,7 +61,7 @@ fn App.go_to(edit self, joint: Joint, frame: Int) {
 
 fn solved_mystery(number: ShotNumber) -> App {
   var state = App.new(number)
-  bump = state.round.puzzle.bump
+  bump = state.round.puzzle.bumps[0]
   state.go_to(bump.joint, bump.frame)
   state.accuse()
   state

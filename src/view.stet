@@ -164,9 +164,9 @@ fn ghost_legend(state: App) {
 }
 
 fn repair_status(round: Round) {
-  (bump, goal) = (round.puzzle.bump, round.puzzle.goal)
+  goal = round.puzzle.goal
   ui.label("")
-  ui.label("{bump.joint.name} knocked {signed(bump.steps)}")
+  for bump in round.found { ui.label("{bump.joint.name} knocked {signed(bump.steps)}") }
   requirement(goal.is_reached_by(round.film), "{round.gap_mm()} mm from the cup")
   ui.label("  {messages.direction(round.miss_mm())}")
   if round.film.first_jolt(goal.first_open, goal.jerk_limit) is some(jolt) {

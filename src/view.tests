@@ -138,7 +138,7 @@ fn Player.go_to(edit self, joint: Joint, frame: Int) {
 }
 
 fn Player.find_the_bump(edit self) -> Text {
-  bump = @state.round.puzzle.bump
+  bump = @state.round.puzzle.bumps[0]
   @go_to(bump.joint, bump.frame)
   @press("\r")
 }
@@ -223,7 +223,7 @@ test "the known repair of each of the first shots can be typed in and shot" {
   var player = Player.new(each(1..=12))
   _ = player.find_the_bump()
   puzzle = player.state.round.puzzle
-  joint = puzzle.bump.joint
+  joint = puzzle.bumps[0].joint
   for frame in puzzle.goal.first_open..frame_count {
     steps = puzzle.known_repair.turn(joint, frame) - puzzle.knocked.turn(joint, frame)
     _ = player.press((if steps > 0 { "+" } else { "-" }).repeat(steps.abs()) + right)
@@ -509,7 +509,8 @@ fn Player.make(edit self, edit game: ModelGame, move: Move) {
       game.next_shot()
     }
     :look_closer => _ = @press("zgt")
-    :go_to_the_bump => @make(edit game, :go_to(game.puzzle.bump.joint, game.puzzle.bump.frame))
+    :go_to_the_bump =>
+      @make(edit game, :go_to(game.puzzle.bumps[0].joint, game.puzzle.bumps[0].frame))
     :hint_until_repaired => while game.phase is :repairing and not game.is_repaired() {
       @make(edit game, :hint)
     }
@@ -600,7 +601,7 @@ fn check_readouts(screen: Str, game: ModelGame) {
     return
   }
 
-  (bump, gap) = (game.puzzle.bump, game.gap_mm())
+  (bump, gap) = (game.puzzle.bumps[0], game.gap_mm())
   expect screen.contains("{bump.joint.name} knocked {with_sign(bump.steps)}")
   expect screen.contains("{if gap <= 3 { "✓" } else { "✗" }} {gap} mm from the cup")
   expect direction_shown(screen) == game.direction()
