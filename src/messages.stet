@@ -52,6 +52,10 @@ pub fn current(state: App) -> Run {
 fn task(round: Round) -> Run {
   goal = round.puzzle.goal
   match round.phase {
+    :finding if round.puzzle.bumps.size > 1 => plain(
+      "There were two knocks. For each, find a frame where the hand's trail jumps, then the joint "
+        + "nearest the waist whose own trail jumps there, and press Enter."
+    )
     :finding => plain(
       "The hand has left its chalk arc. Find the frame where its trail jumps, then the joint "
         + "nearest the waist whose own trail jumps too, and press Enter."
@@ -121,11 +125,16 @@ fn about_verdict(verdict: Verdict, joint: Joint, frame: FrameIndex, round: Round
       bump = round.found.last() else panic("a knock has just been found")
       good(
         "Found it! The {joint.name} was knocked by {signed(bump.steps)} steps in frame {frame + 1}. "
-          + "Now turn it back with + and -, a little in each of the frames still to be shot."
+          + next_step(round)
       )
     }
     :already_found => plain(
       "The {joint.name}'s knock in frame {frame + 1} is already found. Look for the other one."
+    )
+    // With two knocks, the first frame that's out of place may be the other's.
+    :wrong_frame if round.puzzle.bumps.size > 1 => bad(
+      "It was the {joint.name}, but not in frame {frame + 1}. Its knock is in the frame where it's "
+        + "the joint nearest the waist whose trail jumps."
     )
     :wrong_frame => bad(
       "It was the {joint.name}, but not in frame {frame + 1}. Look for the first frame that's out of place."
@@ -134,4 +143,11 @@ fn about_verdict(verdict: Verdict, joint: Joint, frame: FrameIndex, round: Round
       bad("The {joint.name} is innocent. It was only carried along by a joint nearer the waist.")
     :unmoved => bad("The {joint.name} is innocent. Its trail never jumps.")
   }
+}
+
+// What to do once a knock is found.
+fn next_step(round: Round) -> Text {
+  if round.phase is :finding { return "That's one of two. The other is on another joint." }
+  which = if round.puzzle.bumps.size > 1 { "both joints" } else { "it" }
+  "Now turn {which} back with + and -, a little in each of the frames still to be shot."
 }

@@ -54,6 +54,11 @@ pub table level(number: Int) -> (Int, Int) {
   else  => (13, 1)
 }
 
+// From README.md.
+pub fn knock_count(number: Int) -> Int {
+  if number > 10 and number % 3 == 0 { 2 } else { 1 }
+}
+
 // The places where a joint's speed changes by more than `limit`. Frame 20 is the stop at the end.
 pub fn jolts(film: Film, limit: Int) -> List<(Joint, Int)> {
   var found = List<(Joint, Int)>()

@@ -5,7 +5,7 @@ import ./film { Film }
 import ./model
 import ./model_set
 import ./puppet { Joint, Point }
-import ./puzzle { Puzzle }
+import ./puzzle { Bump, Puzzle }
 import ./round { Phase }
 import ./shots { Shot, ShotNumber }
 
@@ -19,6 +19,9 @@ pub data ModelGame {
   phase: Phase = :finding,
   is_playing: Bool = false,
   nudges: [[Int; 20]; 6] = [[0; 20]; 6],
+  // Whether each joint's knock has been named, and how many hints there have been about it.
+  is_named: [Bool; 6] = [false; 6],
+  hints_about: [Int; 6] = [0; 6],
   wrong_guesses: Int = 0,
   hints: Int = 0,
   stars: Int = 0,
@@ -117,13 +120,20 @@ pub fn ModelGame.enter(edit self) {
   }
 }
 
+// The earlier one is first.
+pub fn ModelGame.unnamed(self) -> List<Bump> {
+  @puzzle.bumps.filter(bump => not @is_named[Int(bump.joint)]).sorted_by(bump => bump.frame)
+}
+
 fn ModelGame.accuse(edit self) {
   @is_playing = false
-  if @joint == @puzzle.bumps[0].joint and @frame == @puzzle.bumps[0].frame {
-    (@phase, @frame) = (:repairing, @open)
+  if @puzzle.bumps.any(bump => bump.joint == @joint and bump.frame == @frame) {
+    @is_named[Int(@joint)] = true
   } else {
     @wrong_guesses += 1
   }
+
+  if @unnamed().is_empty() { (@phase, @frame) = (:repairing, @open) }
 }
 
 fn ModelGame.shoot(edit self) {
@@ -145,8 +155,10 @@ pub fn ModelGame.hint(edit self) {
   @is_playing = false
   if @phase is :finding {
     @hints += 1
-    @frame = @puzzle.bumps[0].frame
-    if @hints > 1 { @joint = @puzzle.bumps[0].joint }
+    bump = @unnamed()[0]
+    @hints_about[Int(bump.joint)] += 1
+    @frame = bump.frame
+    if @hints_about[Int(bump.joint)] > 1 { @joint = bump.joint }
   } else if not @is_repaired() {
     @hints += 1
     @mend_first_nudge()

@@ -140,8 +140,8 @@ test "hints finish the repair, whatever mess the player has made" (
 // returns whether each was accepted.
 fn check_repairs(number: ShotNumber, seed: Int) -> List<Bool> {
   var round = Round.new(Shot.new(number).puzzle), rng = random.new(seed), verdicts = List<Bool>()
-  (bump, goal) = (round.puzzle.bumps[0], round.puzzle.goal)
-  _ = round.accuse(bump.joint, bump.frame)
+  goal = round.puzzle.goal
+  while round.next_bump() is some(bump) { _ = round.accuse(bump.joint, bump.frame) }
   while round.hint() is not :needless {}
   for _ in 0..300 {
     var tried = copy round

@@ -3,7 +3,7 @@ import math { tau }
 import random { Rng }
 import ./film { Film, FrameIndex, frame_count, last_frame }
 import ./puppet { Joint, Point, Pose, joint_count }
-import ./puzzle { Bump, Puzzle }
+import ./puzzle { Bump, Puzzle, bump_spacing }
 
 pub type ShotNumber = Int where it >= 1, "shots are numbered from 1"
 
@@ -45,6 +45,15 @@ table difficulty(number: ShotNumber) -> Difficulty {
   else  => Difficulty { suspects: every_suspect, first_open: 13, jerk_limit: 1 }
 }
 
+// What a shot has on top of its difficulty.
+data Twists { has_two_knocks: Bool = false }
+
+const first_hard_shot = 11
+
+fn twists_of(number: ShotNumber) -> Twists {
+  if number < first_hard_shot { Twists {} } else { Twists { has_two_knocks: number % 3 == 0 } }
+}
+
 // Before this frame the puppet has hardly moved, so there's no trail to break.
 const earliest_bump = 3
 
@@ -58,8 +67,8 @@ const min_jump_mm = 13
 
 pub data Shot { gesture: Gesture, puzzle: Puzzle }
 
-// Whether a puzzle is as hard as NOTES.md says for this number. It doesn't read `difficulty`, so
-// that a slip in that table can't change both.
+// Whether a puzzle is as hard as NOTES.md and README.md say for this number. It doesn't read
+// `difficulty` or `twists_of`, so that a slip in those can't change both.
 pub spec fn is_set_for(made: Puzzle, number: Int) -> Bool {
   already_shot = match number {
     1 => 10
@@ -71,38 +80,59 @@ pub spec fn is_set_for(made: Puzzle, number: Int) -> Bool {
   frame_count == 20
     and made.goal.first_open == already_shot
     and made.goal.jerk_limit == if number <= 2 { 2 } else { 1 }
+    and made.bumps.size == if number >= 11 and number % 3 == 0 { 2 } else { 1 }
 }
 
 pub fn Shot.new(number: ShotNumber) -> Shot {
   claim is_set_for(result.puzzle, number)
 
+  make_up(number, twists_of(number))
+}
+
+fn make_up(number: ShotNumber, twists: Twists) -> Shot {
   var rng = random.new(number)
   level = difficulty(number)
 
-  // This is chosen just once, or the joints that are easy to repair would come up most often.
+  // These are chosen just once, or the joints that are easy to repair would come up most often.
   joint = rng.choice(level.suspects) else panic("every level has a suspect")
+  later_joint = if twists.has_two_knocks {
+    rng.choice(level.suspects.filter(other => other != joint))
+  } else {
+    none
+  }
+
   loop {
     gesture = Gesture.all[rng.below(Gesture.all.size)]
     plan = choreograph(edit rng, gesture)
-    size = leeway(joint).1 + rng.between(0, knock_spread)
-    bump = Bump {
-      joint,
-      frame: rng.between(earliest_bump, level.first_open - 2),
-      steps: if rng.chance(0.5) { size } else { -size },
-    }
-
-    made = Puzzle.of(plan, [bump], level.first_open, level.jerk_limit) else continue
+    bumps = knocks(edit rng, joint, later_joint, level.first_open - 2)
+    made = Puzzle.of(plan, bumps, level.first_open, level.jerk_limit) else continue
     if moves_the_hand(made) and has_left_its_arc(made) and is_conspicuous(made) {
       return Shot { gesture, puzzle: made }
     }
   }
 }
 
+fn knocks(edit rng: Rng, joint: Joint, later_joint: Joint?, latest: Int) -> List<Bump> {
+  other = later_joint else return [knock(edit rng, joint, earliest_bump, latest)]
+  earlier = knock(edit rng, joint, earliest_bump, latest - bump_spacing)
+  [earlier, knock(edit rng, other, earlier.frame + bump_spacing, latest)]
+}
+
+fn knock(edit rng: Rng, joint: Joint, earliest: Int, latest: Int) -> Bump {
+  size = leeway(joint).1 + rng.between(0, knock_spread)
+  Bump {
+    joint,
+    frame: rng.between(earliest, latest),
+    steps: if rng.chance(0.5) { size } else { -size },
+  }
+}
+
 fn moves_the_hand(made: Puzzle) -> Bool {
-  frames: List<FrameIndex> = [made.bumps[0].frame, last_frame]
-  frames.all(
-    frame => made.knocked.poses[frame].hand().mm_to(made.plan.poses[frame].hand()) > min_jump_mm
-  )
+  made.knocked.poses[last_frame].hand().mm_to(made.goal.teacup) > min_jump_mm
+    and made.bumps.all(bump => {
+      pose = made.knocked.poses[bump.frame]
+      pose.hand().mm_to(pose.turned(bump.joint, -bump.steps).hand()) > min_jump_mm
+    })
 }
 
 fn has_left_its_arc(made: Puzzle) -> Bool {
@@ -115,20 +145,28 @@ fn has_left_its_arc(made: Puzzle) -> Bool {
   true
 }
 
-// Every trail wavers a little, since the joints move in whole steps. The culprit's has to break
-// twice as sharply as it wavers, and no trail that the knock missed may look as if it broke.
+// Every trail wavers a little, since the joints move in whole steps. A culprit's has to break
+// twice as sharply as it wavers, and no trail that its knock missed may look as if it broke, except
+// where the other knock does break it.
 fn is_conspicuous(made: Puzzle) -> Bool {
-  (bump, shot) = (made.bumps[0], made.knocked.poses[..made.goal.first_open])
-  jump = min(swerve(shot, bump.joint, bump.frame), swerve(shot, bump.joint, bump.frame + 1))
-  for joint in Joint.all {
-    if joint.is_beyond(bump.joint) { continue }
-    for frame in 2..shot.size {
-      is_the_knock = joint == bump.joint and bump.frame <= frame <= bump.frame + 1
-      if not is_the_knock and 4 * swerve(shot, joint, frame) > jump { return false }
+  shot = made.knocked.poses[..made.goal.first_open]
+  for bump in made.bumps {
+    jump = min(swerve(shot, bump.joint, bump.frame), swerve(shot, bump.joint, bump.frame + 1))
+    for joint in Joint.all {
+      if joint.is_beyond(bump.joint) { continue }
+      for frame in 2..shot.size {
+        is_a_knock = made.bumps.any(either => breaks_trail(either, joint, frame))
+        if not is_a_knock and 4 * swerve(shot, joint, frame) > jump { return false }
+      }
     }
   }
 
   true
+}
+
+// A trail swerves as it jumps, and again as it takes up its course.
+fn breaks_trail(bump: Bump, joint: Joint, frame: Int) -> Bool {
+  (joint == bump.joint or joint.is_beyond(bump.joint)) and bump.frame <= frame <= bump.frame + 1
 }
 
 // The squared distance between a joint's trail and where it would be if it had kept its course.

@@ -2,6 +2,7 @@ import codec
 import sha256
 import ./model
 import ./model_set
+import ./puzzle { Flaw, Hit }
 
 fn model_gap(a: Pose, b: Pose) -> F64 { model.hand(a).distance(model.hand(b)) }
 
@@ -20,36 +21,47 @@ fn model_drift(pose: Pose, plan: Film) -> F64 {
 }
 
 // Follows the game's advice, and sees only the trails of the shot frames. A trail jumps where it
-// lands well off the course that it was on.
-fn model_detective(shot: [Pose]) -> (Joint, Int)? {
+// lands well off the course that it was on. A jump that a trail nearer the waist has shown is
+// explained, and she looks on until she has `count` of them.
+fn model_detective(shot: [Pose], count: Int) -> List<(Joint, Int)> {
+  var found = List<(Joint, Int)>()
   for joint in [Joint.waist, :chest, :shoulder, :elbow, :wrist] {
     trail = shot.map(pose => model.tip(pose, joint))
-    surprises = List.filled_by(
+    var surprises = List.filled_by(
       trail.size - 2,
       at => trail[at].toward(trail[at + 1], 2.0).distance(trail[at + 2]),
     )
 
+    for (_, frame) in found { (surprises[frame - 2], surprises[frame - 1]) = (0.0, 0.0) }
     for at in 0..surprises.size - 1 {
       jump = min(surprises[at], surprises[at + 1])
       others = surprises[..at] + surprises[at + 2..]
-      if jump >= 7.5 and others.all(other => other * 1.9 <= jump) { return (joint, at + 2) }
+      if found.size < count and jump >= 7.5 and others.all(other => other * 1.9 <= jump) {
+        found.push((joint, at + 2))
+      }
     }
   }
 
-  none
+  found.sorted_by(((_, frame)) => frame)
 }
 
 fn check_shot(number: ShotNumber) {
   made = Shot.new(number).puzzle
-  bump = made.bumps[0]
+  bumps = made.bumps
   (open, limit) = model.level(number)
   expect made.goal.first_open == open and made.goal.jerk_limit == limit
+  expect bumps.size == model.knock_count(number)
+  expect bumps.size == 1 or bumps[1].frame - bumps[0].frame >= 3
   end = made.plan.poses[last_frame]
 
-  // The knock is the only jolt, before the repair and after it.
-  knock: List<(Joint, Int)> = [(bump.joint, bump.frame), (bump.joint, bump.frame + 1)]
-  expect model.jolts(made.knocked, limit) == knock
-  expect model.jolts(made.known_repair, limit) == knock
+  // The knocks are the only jolts, before the repair and after it.
+  var jolts = List<(Joint, Int)>()
+  for bump in bumps.sorted_by(bump => Int(bump.joint)) {
+    jolts.append([(bump.joint, bump.frame), (bump.joint, bump.frame + 1)])
+  }
+
+  expect model.jolts(made.knocked, limit) == jolts
+  expect model.jolts(made.known_repair, limit) == jolts
   expect made.known_repair.poses[..open] == made.knocked.poses[..open]
   expect model_gap(made.known_repair.poses[last_frame], end) < 0.001
 
@@ -62,11 +74,17 @@ fn check_shot(number: ShotNumber) {
   expect model_set.hits(made.plan, end.hand()) == []
   expect model_set.hits(made.known_repair, end.hand()) == []
 
-  expect model_detective(made.knocked.poses[..open]) == (bump.joint, bump.frame)
+  expect model_detective(made.knocked.poses[..open], model.knock_count(number))
+    == bumps.map(bump => (bump.joint, Int(bump.frame)))
 
-  // It's large enough to see, both as it happens and at the teacup. A dot on the smallest screen
-  // is about 6 mm.
-  expect model_gap(made.knocked.poses[bump.frame], made.plan.poses[bump.frame]) >= 12.0
+  // Each is large enough to see as it happens, and so is the miss at the teacup. A dot on the
+  // smallest screen is about 6 mm.
+  var unknocked = made.plan
+  for bump in bumps {
+    expect model_gap(made.knocked.poses[bump.frame], unknocked.poses[bump.frame]) >= 12.0
+    unknocked = unknocked.turned_from(bump.frame, bump.joint, bump.steps)
+  }
+
   expect model_gap(made.knocked.poses[last_frame], end) >= 12.0
   expect model_drift(made.knocked.poses[open - 1], made.plan) >= 9.5
 }
@@ -79,9 +97,12 @@ test "so is any other" (number: ShotNumber) { check_shot(number) }
 
 test "a knock isn't hidden by a hand that's close to the joint" { check_shot(5115381907478227591) }
 
+// The shot that a number gave before there were twists.
+fn plain_shot(number: ShotNumber) -> Shot { make_up(number, Twists {}) }
+
 // The gesture, and the knock's joint, frame and steps. Frames count from 0.
 fn answer(number: ShotNumber) -> (Gesture, Joint, Int, Int) {
-  shot = Shot.new(number)
+  shot = plain_shot(number)
   bump = shot.puzzle.bumps[0]
   (shot.gesture, bump.joint, bump.frame, bump.steps)
 }
@@ -106,10 +127,9 @@ test answer {
   9223372036854775807 => (:lap, :waist, 8, -9)
 }
 
-fn checksum(numbers: [Int]) -> Text {
+fn checksum(shots: [Shot]) -> Text {
   var hash = sha256.Sha256.new()
-  for number in numbers {
-    shot = Shot.new(number)
+  for shot in shots {
     made = shot.puzzle
     hash.add("{shot.gesture.title} {made.goal.teacup.x} {made.goal.teacup.y}\n")
     for film in [made.plan, made.knocked, made.known_repair] {
@@ -129,10 +149,51 @@ const passed_over: List<Int> = [
   702, 742, 750, 783, 789, 803, 805, 819, 831, 837, 868, 877, 910, 927, 942, 991,
 ]
 
-test "no angle, teacup or known repair in the first 1,000 shots has changed" {
+test "no angle, teacup or known repair in the first 1,000 plain shots has changed" {
   others = List.filled_by(1000, at => at + 1).filter(number => not passed_over.has(number))
-  expect checksum(others) == "dbb7b672037d2038160f3f8c0523b45e1734ba7f94d532b7235805e187900aaa"
-  expect checksum(passed_over) == "3d02dbdd19ae0d937ac8c828fa842ef36320dbfd0713c9856781943d2b45f420"
+  expect checksum(others.map(number => plain_shot(number)))
+    == "dbb7b672037d2038160f3f8c0523b45e1734ba7f94d532b7235805e187900aaa"
+  expect checksum(passed_over.map(number => plain_shot(number)))
+    == "3d02dbdd19ae0d937ac8c828fa842ef36320dbfd0713c9856781943d2b45f420"
+}
+
+const first_thousand = List.filled_by(1000, at => at + 1)
+
+test "a shot that has no twist is the plain one" {
+  for number in first_thousand + [4294967296, Int.max_value() - 3] {
+    if model.knock_count(number) == 1 { expect Shot.new(number) == plain_shot(number) }
+  }
+}
+
+test "nor has any shot with two knocks changed" {
+  numbers = first_thousand.filter(number => model.knock_count(number) == 2 and number % 2 == 0)
+  expect checksum(numbers.map(number => Shot.new(number)))
+    == "ca11ea13f665e6586fbc5c10eecfa7347bdd42dc883b04981cf7e87294bbb78b"
+}
+
+// These numbers have other puzzles now, but the poses hit what they did.
+test "the poses of plain shots 93 and 273 hit the table and the cup, or clear them" {
+  (number, nudges, marked, flaw) = each<(ShotNumber, [Int; 7], List<Int>, Flaw?)>(
+    (93, [0, 1, 2, 2, 3, 2, 1], [17, 18], :hit(Hit { solid: :table, frame: 16 })),
+    (93, [1, 1, 2, 2, 2, 2, 1], [], none),
+    (273, [0, 0, 1, 2, 2, 2, 1], [16, 17], :hit(Hit { solid: :cup, frame: 15 })),
+  )
+
+  made = plain_shot(number).puzzle
+  var nudged = made.knocked
+  for at, steps in nudges {
+    nudged = nudged.turned_from(13 + at, made.bumps[0].joint, steps)
+  }
+
+  expect made.goal.flaw(nudged) == flaw
+  expect first_thousand[..frame_count].filter(at => made.goal.hit_in(nudged, at - 1) is not none)
+    == marked
+}
+
+test "any two suspects can be knocked, in either order" {
+  pairs =
+    Set.of(List.filled_by(300, at => Shot.new(12 + 3 * at).puzzle.bumps.map(bump => bump.joint)))
+  expect pairs.size == 5 * 4
 }
 
 test "a number always gives the same puzzle" {

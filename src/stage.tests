@@ -61,9 +61,11 @@ fn App.go_to(edit self, joint: Joint, frame: Int) {
 
 fn solved_mystery(number: ShotNumber) -> App {
   var state = App.new(number)
-  bump = state.round.puzzle.bumps[0]
-  state.go_to(bump.joint, bump.frame)
-  state.accuse()
+  while state.round.next_bump() is some(bump) {
+    state.go_to(bump.joint, bump.frame)
+    state.accuse()
+  }
+
   state
 }
 
@@ -404,10 +406,14 @@ test "an earlier ghost is an unbroken line, in the wide view and the close-up" {
 
 test "nudges that stay in view move neither camera" {
   var state = solved_mystery(each(1..=12))
-  (wide, close) = (wide_camera(state.round, blank()), close_camera(state, blank()))
+  var unnudged = copy state
   while state.notice != :hint(:needless) {
     state.ask_for_hint()
-    expect wide_camera(state.round, blank()) == wide and close_camera(state, blank()) == close
+
+    // A hint may choose another joint, which has a close-up of its own.
+    unnudged.go_to(state.joint, state.frame)
+    expect wide_camera(state.round, blank()) == wide_camera(unnudged.round, blank())
+    expect close_camera(state, blank()) == close_camera(unnudged, blank())
   }
 }
 

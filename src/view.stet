@@ -97,7 +97,7 @@ fn screen(state: App) {
     header(state)
     ui.row(height: :fill, gap: 1, () => {
       ui.canvas((edit frame) => stage.draw(edit frame, state))
-      ui.column(width: :fixed(sidebar_width), () => sidebar(state))
+      ui.with_size(width: :fixed(sidebar_width), (_, rows) => sidebar(state, rows))
     })
 
     ui.canvas(height: :fixed(sheet.height(state)), (edit frame) => sheet.draw(edit frame, state))
@@ -124,12 +124,23 @@ table branch(joint: Joint) -> Str {
   :wrist    => "      └ "
 }
 
-fn sidebar(state: App) {
-  for joint in Joint.all { joint_row(state, joint) }
-  ui.label("")
-  gauge(state)
-  ghost_legend(state)
-  if state.round.phase is not :finding { repair_status(state.round) }
+// What the sidebar takes in the repair of two knocks, with a blank row between its parts.
+const tallest_sidebar = 18
+
+fn sidebar(state: App, rows: Size) {
+  is_crowded = state.round.puzzle.bumps.size > 1 and rows < tallest_sidebar
+  ui.column(gap: if is_crowded { 0 } else { 1 }, () => {
+    ui.column(() => for joint in Joint.all { joint_row(state, joint) })
+    ui.column(() => {
+      gauge(state)
+      ghost_legend(state)
+    })
+
+    ui.column(() => {
+      findings(state.round)
+      if state.round.phase is not :finding { repair_status(state.round) }
+    })
+  })
 }
 
 fn joint_row(state: App, joint: Joint) {
@@ -163,10 +174,17 @@ fn ghost_legend(state: App) {
   })
 }
 
+fn findings(round: Round) {
+  count = round.puzzle.bumps.size
+  if count > 1 {
+    ui.label("{round.found.size} of {count} knocks found", style: palette.heading)
+  }
+
+  for bump in round.found { ui.label("{bump.joint.name} knocked {signed(bump.steps)}") }
+}
+
 fn repair_status(round: Round) {
   goal = round.puzzle.goal
-  ui.label("")
-  for bump in round.found { ui.label("{bump.joint.name} knocked {signed(bump.steps)}") }
   requirement(goal.is_reached_by(round.film), "{round.gap_mm()} mm from the cup")
   ui.label("  {messages.direction(round.miss_mm())}")
   if round.film.first_jolt(goal.first_open, goal.jerk_limit) is some(jolt) {

@@ -2,6 +2,7 @@
 import extra/tui { Frame, Style }
 import ./film { FrameIndex }
 import ./ink
+import ./model
 import ./model_game { ModelGame }
 import ./model_set
 import ./shots { ShotNumber }
@@ -29,6 +30,11 @@ fn Player.press(edit self, keys: Str) -> Text {
   _ = @look()
   @session.send_keys(keys)
   @look().text()
+}
+
+// The two rows under the sheet, as one line.
+fn message(screen: Str) -> Text {
+  screen.lines()[21..23].map(row => Text(row.trim())).join(" ")
 }
 
 test "a shot opens on the last frame that was shot" {
@@ -137,10 +143,14 @@ fn Player.go_to(edit self, joint: Joint, frame: Int) {
   while @state.joint != joint { _ = @press(down) }
 }
 
-fn Player.find_the_bump(edit self) -> Text {
-  bump = @state.round.puzzle.bumps[0]
-  @go_to(bump.joint, bump.frame)
+fn Player.accuse(edit self, joint: Joint, frame: Int) -> Text {
+  @go_to(joint, frame)
   @press("\r")
+}
+
+fn Player.find_the_bumps(edit self) -> Text {
+  while @state.round.next_bump() is some(bump) { _ = @accuse(bump.joint, bump.frame) }
+  @press("")
 }
 
 test "each wrong guess is explained, and the right one opens the rest of the shot" {
@@ -150,28 +160,28 @@ test "each wrong guess is explained, and the right one opens the rest of the sho
   player.go_to(:shoulder, 0)
   expect player.press("\r").contains("It was the shoulder, but not in frame 1.")
 
-  screen = player.find_the_bump()
+  screen = player.find_the_bumps()
   expect screen.contains("Found it! The shoulder was knocked by +10 steps in frame 7.")
   expect screen.contains("19  20") and player.state.frame == 10
 }
 
 test "a frame that's already shot refuses a nudge" {
   var player = Player.new(1)
-  _ = player.find_the_bump()
+  _ = player.find_the_bumps()
   expect player.press(left + each("+", "-")).contains("Frame 10 is already shot")
   expect player.state.round.film == player.state.round.puzzle.knocked
 }
 
 test "a nudge during playback only pauses it" {
   var player = Player.new(1)
-  _ = player.find_the_bump()
+  _ = player.find_the_bumps()
   _ = player.press(" +")
   expect not player.state.is_playing and player.state.round.total_nudge(:shoulder) == 0
 }
 
 test "a miss or a jerk is refused, and the cursor goes to it" {
   var player = Player.new(1)
-  _ = player.find_the_bump()
+  _ = player.find_the_bumps()
   expect player.press("\r").contains("Not yet: the hand ends") and player.state.frame == 19
 
   screen = player.press(left.repeat(5) + "-".repeat(10) + up + home + "\r")
@@ -192,7 +202,7 @@ fn direction_shown(screen: Str) -> Text {
 
 test "the sidebar says which way the fingertips miss in the last frame, until they don't" {
   var player = Player.new(1)
-  expect direction_shown(player.find_the_bump()) == "2 left, 53 high"
+  expect direction_shown(player.find_the_bumps()) == "2 left, 53 high"
   expect direction_shown(player.press(home)) == "2 left, 53 high"
   screen = player.press(right.repeat(10) + ("-" + right).repeat(10))
   expect direction_shown(screen) == "" and screen.count("✓") == 3
@@ -200,7 +210,7 @@ test "the sidebar says which way the fingertips miss in the last frame, until th
 
 test "the sheet shows a joint's nudges, turns and jerks under their frames" {
   var player = Player.new(1)
-  _ = player.find_the_bump()
+  _ = player.find_the_bumps()
   rows = player.press("---" + right + "=").lines()
   expect rows[17..21].map(row => Text(row.trim())) == [
     "frame 1  2  3  4  5  6   7  8  9 10  11  12  13  14  15  16  17  18  19  20 stop",
@@ -212,7 +222,7 @@ test "the sheet shows a joint's nudges, turns and jerks under their frames" {
 
 test "the sheet's columns stay apart when every open frame is as wide as can be" {
   var player = Player.new(each(1, 2, 6, 10))
-  _ = player.find_the_bump()
+  _ = player.find_the_bumps()
   open = player.state.round.puzzle.goal.first_open
   rows = player.press(("-".repeat(20) + right).repeat(frame_count - open)).lines()[17..21]
   expect rows.map(row => row.words().count()) == [22, 1 + frame_count - open, 22, 22]
@@ -221,12 +231,14 @@ test "the sheet's columns stay apart when every open frame is as wide as can be"
 
 test "the known repair of each of the first shots can be typed in and shot" {
   var player = Player.new(each(1..=12))
-  _ = player.find_the_bump()
+  _ = player.find_the_bumps()
   puzzle = player.state.round.puzzle
-  joint = puzzle.bumps[0].joint
-  for frame in puzzle.goal.first_open..frame_count {
-    steps = puzzle.known_repair.turn(joint, frame) - puzzle.knocked.turn(joint, frame)
-    _ = player.press((if steps > 0 { "+" } else { "-" }).repeat(steps.abs()) + right)
+  for joint in Joint.all {
+    player.go_to(joint, puzzle.goal.first_open)
+    for frame in puzzle.goal.first_open..frame_count {
+      steps = puzzle.known_repair.turn(joint, frame) - puzzle.knocked.turn(joint, frame)
+      _ = player.press((if steps > 0 { "+" } else { "-" }).repeat(steps.abs()) + right)
+    }
   }
 
   expect player.press("").contains("Press Enter to shoot it.")
@@ -234,7 +246,7 @@ test "the known repair of each of the first shots can be typed in and shot" {
 }
 
 fn Player.finish_by_hints(edit self) -> Text {
-  _ = @press("hh\r")
+  _ = @press("hh\r".repeat(@state.round.puzzle.bumps.size))
   @press("h".repeat(frame_count) + "\r")
 }
 
@@ -278,13 +290,13 @@ fn marked_frames(screen: Str) -> List<Int> {
 
 test "a smooth repair that ends at the teacup is refused if it goes through the set" {
   (number, nudges, marked, solid) = each(
-    (93, [0, 1, 2, 2, 3, 2, 1], [17, 18], "table"),
+    (4600, [0, 1, 2, 2, 3, 2, 1], [17, 18], "table"),
     (442, [-1, 0, 1, 1, 2, 3, 1], [17], "table"),
-    (273, [0, 0, 1, 2, 2, 2, 1], [16, 17], "cup"),
+    (2014, [0, 0, 1, 2, 2, 2, 1], [16, 17], "cup"),
   )
 
   var player = Player.new(number)
-  _ = player.find_the_bump()
+  _ = player.find_the_bumps()
   screen = player.nudge_the_last_frames(nudges)
   expect screen.contains("✓ 0 mm from the cup") and screen.contains("✓ no jerk over 1")
   first = marked[0]
@@ -297,9 +309,9 @@ test "a smooth repair that ends at the teacup is refused if it goes through the 
   expect player.state.round.phase is :repairing and player.state.frame + 1 == first
 }
 
-test "a hand that clears the table by 4 mm is a wrap, and a refusal before it costs nothing" {
-  var player = Player.new(93)
-  expect player.find_the_bump().contains("The shoulder was knocked by -11 steps in frame 11.")
+test "a hand that clears the table is a wrap, and a refusal before it costs nothing" {
+  var player = Player.new(4600)
+  expect player.find_the_bumps().contains("The waist was knocked by -11 steps in frame 4.")
   _ = player.nudge_the_last_frames([0, 1, 2, 2, 3, 2, 1])
   expect player.press("\r").contains("Not yet")
   _ = player.press("x")
@@ -309,8 +321,8 @@ test "a hand that clears the table by 4 mm is a wrap, and a refusal before it co
 }
 
 test "a hint isn't free while a frame hits" {
-  var player = Player.new(273)
-  _ = player.find_the_bump()
+  var player = Player.new(2014)
+  _ = player.find_the_bumps()
   _ = player.nudge_the_last_frames([0, 0, 1, 2, 2, 2, 1])
   expect player.press("\rh").contains("Hint: the waist's nudge in frame 14 is now +1")
   expect player.press("h".repeat(frame_count) + "\r").contains("still warm! ★★☆")
@@ -318,12 +330,55 @@ test "a hint isn't free while a frame hits" {
 
 test "a jerk or a miss is told of before a hit" {
   var player = Player.new(3)
-  expect player.find_the_bump().contains("The elbow was knocked by -12 steps in frame 7.")
+  expect player.find_the_bumps().contains("The elbow was knocked by -12 steps in frame 7.")
   missed = player.press("\r")
   expect missed.contains("Not yet: the hand ends 41 mm from the teacup")
   jerked = player.press("--\r")
   expect jerked.contains("Not yet: the elbow has a jerk")
   expect missed.contains("hits table") and jerked.contains("hits table")
+}
+
+test "shot 14 has one knock, which is turned back" {
+  var player = Player.new(14)
+  expect not player.press("").contains("knocks")
+    and player.accuse(:elbow, 4).contains("turn it back")
+  _ = player.nudge_the_last_frames([-1, -3, -2, -3, -2, -1, -1])
+  expect player.press("\r").contains("still warm! ★★★")
+}
+
+// In shot 12, the chest is knocked by +11 in frame 6, and the wrist by -12 in frame 10.
+test "two knocks are announced, found one at a time and both turned back" {
+  var player = Player.new(12)
+  opening = player.press("")
+  expect opening.contains("There were two knocks.") and opening.contains("0 of 2 knocks found")
+  expect player.accuse(:wrist, 9).contains("-12 steps in frame 10. That's one of two.")
+  one_found = player.press(end)
+  expect one_found.contains("1 of 2 knocks found") and one_found.contains("wrist knocked -12")
+  expect player.state.frame == 12 and one_found.contains("13  ·") and not one_found.contains("jerk")
+  expect player.accuse(:wrist, 9).contains("in frame 10 is already found")
+
+  both = player.accuse(:chest, 5)
+  expect message(both).contains("Now turn both joints back")
+    and both.contains("2 of 2 knocks found")
+  expect both.contains("wrist knocked -12") and both.contains("chest knocked +11")
+  expect both.contains("no jerk over 1") and both.lines()[16].contains("hit")
+  _ = player.nudge_the_last_frames([-1, -1, -2, -2, -2, -2, -1])
+  player.go_to(:wrist, 13)
+  _ = player.nudge_the_last_frames([1, 2, 2, 2, 2, 2, 1])
+  expect player.press("\r").contains("still warm! ★★★")
+}
+
+test "the later knock's joint isn't called innocent, and hints take the knocks in turn" {
+  var player = Player.new(12)
+  wrong = player.accuse(:wrist, 5)
+  expect wrong.contains("It was the wrist, but not in frame 6.") and not wrong.contains("innocent")
+  expect not wrong.contains("first frame") and player.state.round.wrong_guesses == 1
+
+  player.go_to(:neck, 0)
+  expect player.press("h").contains("just before frame 6.") and player.state.joint == :neck
+  expect player.press("h").contains("it was the chest, in frame 6.")
+  expect player.press("\rh").contains("just before frame 10.") and player.state.joint == :chest
+  expect player.press("h").contains("it was the wrist, in frame 10.")
 }
 
 test "the second hint names the joint and the frame as the sheet numbers it" {
@@ -369,7 +424,7 @@ test "the key line offers t and Space in every phase" {
   var player = Player.new(1)
   expect player.key_line()
     == "←→↑↓ move Space play t pin z zoom g ghosts h hint Enter accuse ? help q quit"
-  _ = player.find_the_bump()
+  _ = player.find_the_bumps()
   expect player.key_line()
     == "←→↑↓ move Space play t pin + - nudge x clear h hint Enter shoot ? help q quit"
   _ = player.press("h".repeat(frame_count) + "\r")
@@ -413,7 +468,7 @@ test "no keys change a shot frame, or overflow the screen" (
 ) {
   set_time_limit(120s)
   var player = Player.new(number)
-  if skips_ahead { _ = player.press("hh\r") }
+  if skips_ahead { _ = player.find_the_bumps() }
   for choice in choices {
     before = player.state
     player.session.advance(50ms)
@@ -439,7 +494,7 @@ test "a joint that's nudged absurdly far is still drawn" {
   expect screen.contains("###") and screen.contains("shoulder +130") and not screen.contains("…")
 }
 
-// The last three are runs of keys, which get a random player through the mystery and the repair.
+// The last four are runs of keys, which get a random player through the mystery and the repair.
 type Move =
   | go_to(Joint, FrameIndex)
   | flip_back
@@ -454,6 +509,7 @@ type Move =
   | next_shot
   | look_closer
   | go_to_the_bump
+  | accuse_the_last_bump
   | hint_until_repaired
   | shoot_by_hints
 
@@ -511,6 +567,9 @@ fn Player.make(edit self, edit game: ModelGame, move: Move) {
     :look_closer => _ = @press("zgt")
     :go_to_the_bump =>
       @make(edit game, :go_to(game.puzzle.bumps[0].joint, game.puzzle.bumps[0].frame))
+    :accuse_the_last_bump => if game.unnamed().last() is some(bump) {
+      for part in [Move.go_to(bump.joint, bump.frame), :enter] { @make(edit game, part) }
+    }
     :hint_until_repaired => while game.phase is :repairing and not game.is_repaired() {
       @make(edit game, :hint)
     }
@@ -593,16 +652,20 @@ fn check_readouts(screen: Str, game: ModelGame) {
     (poses[game.frame].limb(game.joint), poses[max(game.frame - 1, 0)].limb(game.joint))
   expect screen.contains("trail moved {model_game.whole_mm(now.tip, before.tip)} mm")
   expect screen.contains("★ {game.stars}")
+  named = game.puzzle.bumps.filter(bump => game.is_named[Int(bump.joint)])
+  expect screen.contains("{named.size} of 2 knocks found") == (model.knock_count(game.number) == 2)
+  expect named.all(bump => screen.contains("{bump.joint.name} knocked {with_sign(bump.steps)}"))
   if game.phase is :finding {
-    for giveaway in ["knocked", "from the cup", "jerk", "nudge", "hits", "✗"] {
+    expect game.unnamed().all(bump => not screen.contains("{bump.joint.name} knocked"))
+    expect not named.is_empty() or not screen.contains("knocked")
+    for giveaway in ["from the cup", "jerk", "nudge", "hits", "✗"] {
       expect not screen.contains(giveaway)
     }
 
     return
   }
 
-  (bump, gap) = (game.puzzle.bumps[0], game.gap_mm())
-  expect screen.contains("{bump.joint.name} knocked {with_sign(bump.steps)}")
+  gap = game.gap_mm()
   expect screen.contains("{if gap <= 3 { "✓" } else { "✗" }} {gap} mm from the cup")
   expect direction_shown(screen) == game.direction()
   verdict = if game.jolts().first() is some((joint, _)) { "✗ {joint.name}" } else { "✓ no" }
@@ -617,7 +680,12 @@ fn check_readouts(screen: Str, game: ModelGame) {
 
 test "the keys do what the model says" (number: ShotNumber, skips_ahead: Bool, moves: Moves) {
   set_time_limit(120s)
-  opening: List<Move> = if skips_ahead { [:go_to_the_bump, :enter] } else { [] }
+  opening: List<Move> = if skips_ahead {
+    [:accuse_the_last_bump, :accuse_the_last_bump]
+  } else {
+    []
+  }
+
   check_moves(number, opening + moves)
 }
 
@@ -641,7 +709,7 @@ test "the marks follow a hit as it's made, refused and mended" {
       + List.filled([0, 0, 1, 2, 2, 2, 1][at], Move.nudge(true))
   })
 
-  check_moves(273, [:go_to_the_bump, :enter] + nudges + [:play, :enter, :hint, :shoot_by_hints])
+  check_moves(2014, [:go_to_the_bump, :enter] + nudges + [:play, :enter, :hint, :shoot_by_hints])
 }
 
 test "the hits that the open frames start with are hidden until the bump is found" {
@@ -679,4 +747,13 @@ test "a whole game with mistakes, playback and a second shot follows the model" 
     :enter,
     :shoot_by_hints,
   ])
+}
+
+test "a game with two knocks follows the model, whichever is found first" {
+  finding: List<Move> = each(
+    [:hint, :accuse_the_last_bump, :enter, :go_to(:neck, 19), :enter, :hint, :enter],
+    [:hint, :hint, :hint, :enter, :enter, :hint, :play, :wait, :hint, :enter],
+  )
+
+  check_moves(each(12, 15, 18, 21), finding + [:nudge(true), :enter, :shoot_by_hints, :next_shot])
 }

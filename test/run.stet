@@ -61,9 +61,9 @@ fn play_the_first_shot(columns: tui.Dimension, rows: tui.Dimension) {
   ])
 }
 
-// The first repair takes the fingertips through the table, and the second clears it by 4 mm.
+// The first repair takes the fingertips through the table, and the second clears it.
 fn mind_the_table() {
-  play("{program()} 93", 93, 80, 24, [
+  play("{program()} 4600", 4600, 80, 24, [
     ("hh\r", "Found it!"),
     (raise([0, 1, 2, 2, 3, 2, 1]) + "\r", "Not yet: frame 17 hits the table."),
     ("x" + left.repeat(3) + raise([1, 1, 2, 2, 2, 2, 1]), "Press Enter to shoot it."),
@@ -82,12 +82,20 @@ fn check_answer(shot: Int, knock: Str, gap_mm: Int) {
   ])
 }
 
+fn find_two_knocks() {
+  play("{program()} 12", 12, 80, 24, [
+    ("hh\r", "The chest was knocked by +11 steps in frame 6. That's one of two."),
+    ("hh\r", "The wrist was knocked by -12 steps in frame 10."),
+    ("h".repeat(14) + "\r", "That's a wrap"),
+  ])
+}
+
 fn main() {
   play_the_first_shot(80, 24)
   play_the_first_shot(400, 120)
   mind_the_table()
   check_answer(2, "The chest was knocked by +7 steps in frame 7", 40)
   check_answer(6, "The elbow was knocked by +11 steps in frame 10", 37)
-  check_answer(12, "The chest was knocked by +9 steps in frame 10", 52)
+  find_two_knocks()
   check_answer(Int.max_value(), "The waist was knocked by -9 steps in frame 9", 58)
 }
