@@ -12,6 +12,7 @@ pub type GhostDepth = Int where 0 <= it <= 2
 pub type Notice =
   | verdict(Verdict, Joint, FrameIndex)
   | already_shot(FrameIndex)
+  | jammed(Joint)
   | refused(Flaw)
   | hint(Hint)
 
@@ -21,6 +22,7 @@ spec fn Notice.is_true_of(self, round: Round) -> Bool {
     :verdict(verdict, joint, frame) => verdict.is_true_of(round.puzzle.bumps, joint, frame)
       and (verdict is :found | :already_found) == round.has_found(joint, frame)
     :already_shot(frame) => frame < goal.first_open
+    :jammed(joint) => round.phase is not :finding and round.puzzle.jammed == joint
     :refused(:miss) => not goal.ends_at_the_teacup(round.film)
     :refused(:jolt(jolt)) =>
       jolt.beat >= goal.first_open and round.film.is_jolt(jolt.joint, jolt.beat, goal.jerk_limit)
@@ -28,7 +30,7 @@ spec fn Notice.is_true_of(self, round: Round) -> Bool {
     :hint(:the_frame(frame)) => round.next_bump() is some(bump) and frame == bump.frame
     :hint(:the_joint(joint, frame)) =>
       round.next_bump() is some(bump) and joint == bump.joint and frame == bump.frame
-    :hint(:nudged(_, frame)) => frame >= goal.first_open
+    :hint(:nudged(joint, frame)) => frame >= goal.first_open and round.puzzle.jammed != joint
     :hint(:needless) => goal.is_met_by(round.film)
   }
 }
@@ -175,13 +177,23 @@ pub fn App.accuse(edit self) {
 pub fn App.nudge(edit self, steps: Int) {
   require @round.phase is :repairing
   claim @round.film
-    == if old @is_playing or old @frame < @round.puzzle.goal.first_open {
-      old @round.film
-    } else {
-      (old @round.film).turned_from(old @frame, old @joint, steps)
-    }
+    == if old @is_playing
+        or old @frame < @round.puzzle.goal.first_open
+        or @round.puzzle.jammed == old @joint {
+          old @round.film
+        } else {
+          (old @round.film).turned_from(old @frame, old @joint, steps)
+        }
 
-  if replace(edit @is_playing, false) { return }
+  claim if @round.puzzle.jammed == old @joint { @notice == :jammed(old @joint) }
+
+  was_playing = replace(edit @is_playing, false)
+  if @round.known_jam() == @joint {
+    @notice = :jammed(@joint)
+    return
+  }
+
+  if was_playing { return }
   @notice = if @round.nudge(@joint, @frame, steps) { none } else { :already_shot(@frame) }
 }
 

@@ -29,6 +29,19 @@ pub fn Film.jerk(self, joint: Joint, beat: Beat) -> Int {
   (@turn(joint, beat) - @turn(joint, beat - 1)).abs()
 }
 
+// Whether the joint has the same angle in both films, in every frame.
+pub fn Film.moves_like(self, other: Film, joint: Joint) -> Bool {
+  claim result == every frame in 0..frame_count {
+    @poses[frame].angles[Int(joint)] == other.poses[frame].angles[Int(joint)]
+  }
+
+  for frame in 0..frame_count {
+    if @angle(joint, frame) != other.angle(joint, frame) { return false }
+  }
+
+  true
+}
+
 // A joint stays where it's put, so turning it in one frame turns it in all the later ones too.
 pub fn Film.turned_from(self, first: FrameIndex, joint: Joint, steps: Int) -> Film {
   claim every frame in 0..frame_count {

@@ -44,6 +44,8 @@ pub fn current(state: App) -> Run {
   match notice {
     :verdict(verdict, joint, frame) => about_verdict(verdict, joint, frame, round)
     :already_shot(frame) => bad("Frame {frame + 1} is already shot, so it can't be changed.")
+    :jammed(joint) =>
+      bad("The {joint.name} is jammed, so it takes no nudge. Choose another joint with ↑ and ↓.")
     :refused(flaw) => about_flaw(flaw, round)
     :hint(hint) => about_hint(hint, round)
   }

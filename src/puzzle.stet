@@ -1,6 +1,7 @@
 // A shot that was knocked partway through, and what counts as repairing it.
+import ./detour
 import ./film { Film, FrameIndex, Jolt, frame_count, last_frame }
-import ./puppet { Joint, Point, micrometers_per_mm }
+import ./puppet { Joint, Point, Pose, micrometers_per_mm }
 import ./solids { Solid }
 
 // The hand has reached the teacup if its fingertips end this close to the handle.
@@ -32,8 +33,12 @@ pub type Flaw = jolt(Jolt) | miss | hit(Hit)
 pub fn Goal.is_reached_by(self, film: Film) -> Bool {
   claim result == @ends_at_the_teacup(film)
 
+  @is_reached_in(film.poses[last_frame])
+}
+
+pub fn Goal.is_reached_in(self, pose: Pose) -> Bool {
   reach = reach_mm * micrometers_per_mm
-  film.poses[last_frame].hand().distance_squared(@teacup) <= reach * reach
+  pose.hand().distance_squared(@teacup) <= reach * reach
 }
 
 // What this frame hits. If it hits both, that's the cup.
@@ -120,6 +125,8 @@ pub type Puzzle {
   pub readonly knocked: Film,
   pub readonly goal: Goal,
   pub readonly known_repair: Film,
+  // This joint takes no nudge.
+  pub readonly jammed: Joint? = none,
 }
   // The known repair leaves the shot frames alone, is smooth, reaches the teacup and hits nothing.
   claim every frame in 0..@goal.first_open { @known_repair.poses[frame] == @knocked.poses[frame] }
@@ -150,6 +157,14 @@ pub type Puzzle {
     1 <= bump.frame < @goal.first_open - 1 and bump.steps != 0 and bump.joint is not :neck
   }
 
+  // It's the earlier knock that jams its joint. The known repair leaves that one alone, and nudges
+  // at most three others.
+  claim if @jammed is some(joint) {
+    joint == @bumps[0].joint
+      and @known_repair.moves_like(@knocked, joint)
+      and Joint.all.count(other => not @known_repair.moves_like(@knocked, other)) <= 3
+  }
+
 // A joint that's told "its trail never jumps" is just where the plan has it, in every frame. So is
 // every joint until a knock reaches it.
 pub proof fn the_knocks_leave_the_rest_alone(puzzle: Puzzle, joint: Joint, frame: FrameIndex) {
@@ -166,6 +181,7 @@ pub fn Puzzle.of(plan: Film, bumps: [Bump], first_open: FrameIndex, jerk_limit: 
   claim if result is some(made) {
     made.plan == plan
       and made.bumps == bumps
+      and made.jammed is none
       and made.goal.first_open == first_open
       and made.goal.jerk_limit == jerk_limit
   }
@@ -190,6 +206,22 @@ pub fn Puzzle.of(plan: Film, bumps: [Bump], first_open: FrameIndex, jerk_limit: 
   Puzzle { plan, bumps, knocked, goal, known_repair }
 }
 
+// The same puzzle, with the joint of its earlier knock jammed. Returns none if no repair is found
+// that does without it.
+pub fn Puzzle.with_jam(self) -> Puzzle? {
+  claim if result is some(made) {
+    made.jammed is not none and made.plan == @plan and made.bumps == @bumps and made.goal == @goal
+  }
+
+  (joint, open) = (@bumps[0].joint, @goal.first_open)
+  repair = try detour.find(@goal, @knocked, joint)
+  is_fair = repair.poses[..open] == @knocked.poses[..open]
+    and repair.moves_like(@knocked, joint)
+    and Joint.all.count(other => not repair.moves_like(@knocked, other)) <= detour.max_joints
+    and @goal.flaw(repair) is none
+  if is_fair { Puzzle { ..self, known_repair: repair, jammed: joint } } else { none }
+}
+
 fn are_fair(bumps: [Bump], first_open: FrameIndex) -> Bool {
   are_distinct = match bumps {
     [_] => true
@@ -206,7 +238,7 @@ fn are_fair(bumps: [Bump], first_open: FrameIndex) -> Bool {
 // Turns a joint by `steps` in all, a step at a time. Each step goes in an open frame that stays
 // smooth, and of those, in the one that has had the fewest. Returns none if they can't all be
 // hidden.
-fn Goal.spread(self, film: Film, joint: Joint, steps: Int) -> Film? {
+pub fn Goal.spread(self, film: Film, joint: Joint, steps: Int) -> Film? {
   claim if result is some(repair) {
     every frame in 0..@first_open { repair.poses[frame] == film.poses[frame] }
   }

@@ -55,6 +55,20 @@ test "two knocks that leave the hand at the teacup aren't a puzzle" {
   expect Puzzle.of(still, bumps, 15, 1) is none
 }
 
+test "a jammed joint is the earlier knock's, and the known repair does without it" {
+  free = each(knock(:shoulder, 5, 4), knock_twice(:elbow, 8)) else panic("there's no puzzle")
+  puzzle = free.with_jam() else panic("there's no repair")
+  expect free.jammed is none and puzzle.jammed == :shoulder and puzzle.knocked == free.knocked
+  expect puzzle.known_repair.poses[5..].all(pose => pose.angle(:shoulder) == -76)
+  expect puzzle.goal.flaw(puzzle.known_repair) is none
+}
+
+// The waist leans back, the arm is already straight, and the chest has only five frames to bend in.
+test "a jam that the other joints can't make up for isn't a puzzle" {
+  free = knock(:waist, 5, 9) else panic("there's no puzzle")
+  expect free.with_jam() is none
+}
+
 test "a plan that jerks isn't a puzzle" {
   plan = still.turned_from(2, :neck, 2)
   expect Puzzle.of(plan, [Bump { joint: :elbow, frame: 5, steps: 6 }], 15, 1) is none

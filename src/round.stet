@@ -25,6 +25,13 @@ pub type Round {
       and if old @phase is :wrapped { @phase is :wrapped and @film == old @film }
   }
 
+  // A jammed joint stays where the knock left it, apart from its planned turns.
+  claim if @puzzle.jammed is some(joint) {
+    every frame in 0..frame_count {
+      @film.poses[frame].angles[Int(joint)] == @puzzle.knocked.poses[frame].angles[Int(joint)]
+    }
+  }
+
   // Only a film that's smooth, reaches the teacup and hits nothing is ever wrapped.
   claim if @phase is :wrapped { @puzzle.goal.is_met_by(@film) }
 
@@ -120,6 +127,18 @@ pub fn Round.accuse(edit self, joint: Joint, frame: FrameIndex) -> Verdict {
   }
 }
 
+// The jammed joint, once the player may know of it.
+pub fn Round.known_jam(self) -> Joint? {
+  claim result == if @phase is :finding { none } else { @puzzle.jammed }
+
+  if @phase is :finding { none } else { @puzzle.jammed }
+}
+
+pub proof fn a_jammed_joint_turns_as_planned(round: Round, joint: Joint, frame: FrameIndex) {
+  require round.puzzle.jammed == joint, frame >= round.puzzle.goal.first_open
+  claim round.film.turn(joint, frame) == round.puzzle.plan.turn(joint, frame)
+}
+
 // The player's correction to this joint in this frame.
 pub fn Round.nudge_at(self, joint: Joint, frame: FrameIndex) -> Int {
   @film.turn(joint, frame) - @puzzle.knocked.turn(joint, frame)
@@ -163,12 +182,14 @@ pub proof fn the_marks_agree_with_the_verdict(round: Round, joint: Joint, beat: 
   }
 }
 
-// Turns a joint in this frame and those after it. Returns false if the frame can't be changed.
+// Turns a joint in this frame and those after it. Returns false if the frame can't be changed, or
+// the joint is jammed.
 pub fn Round.nudge(edit self, joint: Joint, frame: FrameIndex, steps: Int) -> Bool {
-  claim result == (@phase is :repairing and frame >= @puzzle.goal.first_open)
+  claim result
+    == (@phase is :repairing and frame >= @puzzle.goal.first_open and @puzzle.jammed != joint)
   claim @film == if result { (old @film).turned_from(frame, joint, steps) } else { old @film }
 
-  if @phase is not :repairing or @is_shot(frame) { return false }
+  if @phase is not :repairing or @is_shot(frame) or @puzzle.jammed == joint { return false }
   @film = @film.turned_from(frame, joint, steps)
   true
 }
@@ -209,7 +230,8 @@ pub fn Round.hint(edit self) -> Hint {
       and old @hinted == bump
       and joint == bump.joint
       and frame == bump.frame
-    :nudged(joint, frame) => @phase is :repairing and @has_mended(old @film, joint, frame)
+    :nudged(joint, frame) =>
+      @phase is :repairing and @puzzle.jammed != joint and @has_mended(old @film, joint, frame)
     :needless => @film == old @film
   }
 

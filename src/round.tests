@@ -74,6 +74,20 @@ test "only the open frames can be nudged" {
   expect round.nudge_at(:shoulder, frame) == if frame >= 12 { -1 } else { 0 }
 }
 
+fn jammed_round() -> Round {
+  var round = Round.new(new_round().puzzle.with_jam() else panic("there's no repair"))
+  expect round.known_jam() is none
+  expect round.accuse(:shoulder, 5) == :found and round.known_jam() == :shoulder
+  round
+}
+
+test "a jammed joint takes no nudge, and the others do" {
+  var round = jammed_round()
+  joint = each(Joint.all)
+  expect round.nudge(joint, each(12..frame_count), -1) == (joint is not :shoulder)
+  expect (round.film == round.puzzle.knocked) == (joint is :shoulder)
+}
+
 test "a correction made all at once is refused, and one that's spread out is shot" {
   var round = solved_mystery()
   expect round.shoot() == :miss
@@ -128,8 +142,9 @@ test "hints stay with the earlier knock when the later one is found" {
 
 test "hints finish the repair, whatever mess the player has made" (
   mess: List<(Joint, FrameIndex, i8)>,
+  is_jammed: Bool,
 ) {
-  var round = solved_mystery()
+  var round = if is_jammed { jammed_round() } else { solved_mystery() }
   for (joint, frame, steps) in mess { _ = round.nudge(joint, frame, Int(steps)) }
   while round.hint() is not :needless { expect round.hints <= joint_count * 8 }
   expect round.shoot() is none and round.film.poses[..12] == round.puzzle.knocked.poses[..12]
