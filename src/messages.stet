@@ -68,6 +68,10 @@ fn task(round: Round) -> Run {
       "It's smooth, and the hand reaches the teacup, but frame {hit.frame + 1} hits the "
         + "{hit.solid.name}. Move some nudges to other frames, until none is marked ✗."
     )
+    :repairing if round.known_jam() is some(joint) => plain(
+      "The {joint.name} is jammed. Nudge other joints in frames {goal.first_open + 1} to {frame_count} "
+        + "until the hand reaches the teacup. A turn may differ from the one before by {goal.jerk_limit} at most."
+    )
     :repairing => plain(
       "Spread nudges over frames {goal.first_open + 1} to {frame_count} until the hand reaches "
         + "the teacup. A joint's turn may differ from its turn in the frame before by {goal.jerk_limit} at most."
@@ -150,6 +154,10 @@ fn about_verdict(verdict: Verdict, joint: Joint, frame: FrameIndex, round: Round
 // What to do once a knock is found.
 fn next_step(round: Round) -> Text {
   if round.phase is :finding { return "That's one of two. The other is on another joint." }
+  if round.known_jam() is some(joint) {
+    return "The {joint.name} is jammed, so make up the miss with + and - on the other joints."
+  }
+
   which = if round.puzzle.bumps.size > 1 { "both joints" } else { "it" }
   "Now turn {which} back with + and -, a little in each of the frames still to be shot."
 }

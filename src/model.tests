@@ -59,6 +59,8 @@ pub fn knock_count(number: Int) -> Int {
   if number > 10 and number % 3 == 0 { 2 } else { 1 }
 }
 
+pub fn has_a_jam(number: Int) -> Bool { number > 10 and number % 2 != 0 }
+
 // The places where a joint's speed changes by more than `limit`. Frame 20 is the stop at the end.
 pub fn jolts(film: Film, limit: Int) -> List<(Joint, Int)> {
   var found = List<(Joint, Int)>()

@@ -102,9 +102,16 @@ pub fn ModelGame.tick(edit self) {
   if @is_playing { @frame = (@frame + 1) % (@last_frame() + 1) }
 }
 
+pub fn ModelGame.is_jammed(self, joint: Joint) -> Bool {
+  model.has_a_jam(@number) and @puzzle.bumps.min_by(bump => bump.frame)?.joint == joint
+}
+
 pub fn ModelGame.nudge(edit self, steps: Int) {
   if @phase is not :repairing { return }
-  if not @is_playing and @frame >= @open { @nudges[Int(@joint)][@frame] += steps }
+  if not @is_playing and @frame >= @open and not @is_jammed(@joint) {
+    @nudges[Int(@joint)][@frame] += steps
+  }
+
   @is_playing = false
 }
 

@@ -150,6 +150,26 @@ test "hints finish the repair, whatever mess the player has made" (
   expect round.shoot() is none and round.film.poses[..12] == round.puzzle.knocked.poses[..12]
 }
 
+test "in any shot, hints lead to a wrap from any mess, and a jammed joint turns as planned" (
+  number: ShotNumber,
+  mess: List<(Joint, FrameIndex, i8)>,
+) {
+  var round = Round.new(Shot.new(number).puzzle)
+  while round.next_bump() is some(bump) { _ = round.accuse(bump.joint, bump.frame) }
+  for (joint, frame, steps) in mess { _ = round.nudge(joint, frame, Int(steps)) }
+  (joint, plan) = (round.puzzle.bumps[0].joint, round.puzzle.plan)
+  loop {
+    for frame in 13..frame_count {
+      expect not model.has_a_jam(number) or round.film.turn(joint, frame) == plan.turn(joint, frame)
+    }
+
+    if round.hint() is :needless { break }
+    expect round.hints <= joint_count * 10
+  }
+
+  expect round.shoot() is none
+}
+
 // Moving a step from one open frame to another leaves the hand's end where it was. So this wanders
 // among the repairs that are smooth and reach the teacup, which differ only in what they hit. It
 // returns whether each was accepted.

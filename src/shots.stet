@@ -46,12 +46,13 @@ table difficulty(number: ShotNumber) -> Difficulty {
 }
 
 // What a shot has on top of its difficulty.
-data Twists { has_two_knocks: Bool = false }
+data Twists { has_two_knocks: Bool = false, has_a_jam: Bool = false }
 
 const first_hard_shot = 11
 
 fn twists_of(number: ShotNumber) -> Twists {
-  if number < first_hard_shot { Twists {} } else { Twists { has_two_knocks: number % 3 == 0 } }
+  if number < first_hard_shot { return Twists {} }
+  Twists { has_two_knocks: number % 3 == 0, has_a_jam: number % 2 == 1 }
 }
 
 // Before this frame the puppet has hardly moved, so there's no trail to break.
@@ -81,6 +82,7 @@ pub spec fn is_set_for(made: Puzzle, number: Int) -> Bool {
     and made.goal.first_open == already_shot
     and made.goal.jerk_limit == if number <= 2 { 2 } else { 1 }
     and made.bumps.size == if number >= 11 and number % 3 == 0 { 2 } else { 1 }
+    and (made.jammed is not none) == (number >= 11 and number % 2 == 1)
 }
 
 pub fn Shot.new(number: ShotNumber) -> Shot {
@@ -106,9 +108,11 @@ fn make_up(number: ShotNumber, twists: Twists) -> Shot {
     plan = choreograph(edit rng, gesture)
     bumps = knocks(edit rng, joint, later_joint, level.first_open - 2)
     made = Puzzle.of(plan, bumps, level.first_open, level.jerk_limit) else continue
-    if moves_the_hand(made) and has_left_its_arc(made) and is_conspicuous(made) {
-      return Shot { gesture, puzzle: made }
-    }
+    if not (moves_the_hand(made) and has_left_its_arc(made) and is_conspicuous(made)) { continue }
+    if not twists.has_a_jam { return Shot { gesture, puzzle: made } }
+
+    // The jam comes last, so that a number keeps the plan and the knock that it would have had.
+    if made.with_jam() is some(jammed) { return Shot { gesture, puzzle: jammed } }
   }
 }
 

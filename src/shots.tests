@@ -45,6 +45,8 @@ fn model_detective(shot: [Pose], count: Int) -> List<(Joint, Int)> {
   found.sorted_by(((_, frame)) => frame)
 }
 
+fn angles(film: Film, joint: Joint) -> List<Int> { film.poses.map(pose => pose.angles[Int(joint)]) }
+
 fn check_shot(number: ShotNumber) {
   made = Shot.new(number).puzzle
   bumps = made.bumps
@@ -63,7 +65,18 @@ fn check_shot(number: ShotNumber) {
   expect model.jolts(made.knocked, limit) == jolts
   expect model.jolts(made.known_repair, limit) == jolts
   expect made.known_repair.poses[..open] == made.knocked.poses[..open]
-  expect model_gap(made.known_repair.poses[last_frame], end) < 0.001
+  gap = model_gap(made.known_repair.poses[last_frame], end)
+  if model.has_a_jam(number) {
+    nudged =
+      Joint.all.filter(joint => angles(made.known_repair, joint) != angles(made.knocked, joint))
+    expect made.jammed == bumps[0].joint and not nudged.has(bumps[0].joint) and nudged.size <= 3
+
+    // The game's sines are rounded, so its hand may be up to half a millimeter from the model's.
+    expect made.known_repair.poses[last_frame].hand().distance_squared(end.hand()) <= 3000 * 3000
+    expect gap <= 3.5
+  } else {
+    expect made.jammed is none and gap < 0.001
+  }
 
   // The sheet has room for one digit in a turn that's already shot, unless it's a knock's.
   for frame in 0..open {
@@ -159,9 +172,11 @@ test "no angle, teacup or known repair in the first 1,000 plain shots has change
 
 const first_thousand = List.filled_by(1000, at => at + 1)
 
+fn has_a_twist(number: Int) -> Bool { model.knock_count(number) == 2 or model.has_a_jam(number) }
+
 test "a shot that has no twist is the plain one" {
   for number in first_thousand + [4294967296, Int.max_value() - 3] {
-    if model.knock_count(number) == 1 { expect Shot.new(number) == plain_shot(number) }
+    if not has_a_twist(number) { expect Shot.new(number) == plain_shot(number) }
   }
 }
 
@@ -169,6 +184,29 @@ test "nor has any shot with two knocks changed" {
   numbers = first_thousand.filter(number => model.knock_count(number) == 2 and number % 2 == 0)
   expect checksum(numbers.map(number => Shot.new(number)))
     == "ca11ea13f665e6586fbc5c10eecfa7347bdd42dc883b04981cf7e87294bbb78b"
+}
+
+test "nor has any shot with a jam" {
+  numbers = first_thousand.filter(number => model.has_a_jam(number))
+  expect checksum(numbers.map(number => Shot.new(number)))
+    == "2ba75264b15571717282b5a71b205aae49c9c17bf68d306759c15f0cac368cae"
+}
+
+test "a jammed shot with one knock keeps its plan and its knock, if a repair is found for them" {
+  for number in 11..1000 by 2 {
+    if model.knock_count(number) == 2 { continue }
+    (jammed, plain) = (Shot.new(number).puzzle, plain_shot(number).puzzle)
+    is_kept = jammed.plan == plain.plan and jammed.bumps == plain.bumps
+    expect is_kept == (plain.with_jam() is not none)
+    expect is_kept or number > 25
+  }
+}
+
+test "any joint but the neck can be jammed, with one knock or two" {
+  (first, count) = each((11, 1), (15, 2))
+  puzzles = List.filled_by(60, at => Shot.new(first + 6 * at).puzzle)
+  expect puzzles.all(made => made.bumps.size == count)
+  expect Joint.all.filter(joint => not puzzles.any(made => made.jammed == joint)) == [:neck]
 }
 
 // These numbers have other puzzles now, but the poses hit what they did.

@@ -153,6 +153,10 @@ fn joint_row(state: App, joint: Joint) {
       Run { text: branch(joint), style: palette.muted },
       Run { text: joint.name, style: name_style },
       Run { text: if state.pinned.has(joint) { " ∴" } else { "" }, style: palette.pinned_trail },
+      Run {
+        text: if state.round.known_jam() == joint { " jammed" } else { "" },
+        style: palette.bad,
+      },
       Run { text: if nudged == 0 { "" } else { " {signed(nudged)}" }, style: palette.chosen },
     ],
     wraps: false,

@@ -34,7 +34,7 @@ fn Player.press(edit self, keys: Str) -> Text {
 
 // The two rows under the sheet, as one line.
 fn message(screen: Str) -> Text {
-  screen.lines()[21..23].map(row => Text(row.trim())).join(" ")
+  Text(screen.lines()[21..23].map(row => Text(row.trim())).join(" ").trim())
 }
 
 test "a shot opens on the last frame that was shot" {
@@ -247,7 +247,7 @@ test "the known repair of each of the first shots can be typed in and shot" {
 
 fn Player.finish_by_hints(edit self) -> Text {
   _ = @press("hh\r".repeat(@state.round.puzzle.bumps.size))
-  @press("h".repeat(frame_count) + "\r")
+  @press("h".repeat(3 * frame_count) + "\r")
 }
 
 test "hints lead through a whole shot, and its stars are kept for the next" {
@@ -264,7 +264,7 @@ test "hints lead through a whole shot, and its stars are kept for the next" {
 }
 
 test "hints don't lead the hand through the table or into the cup" {
-  var player = Player.new(each(45, 60, 115, 130))
+  var player = Player.new(each(45, 60, 115, 122, 130, 172))
   expect player.finish_by_hints().contains("That's a wrap")
   round = player.state.round
   expect model_set.hits(round.film, round.puzzle.goal.teacup) == []
@@ -379,6 +379,101 @@ test "the later knock's joint isn't called innocent, and hints take the knocks i
   expect player.press("h").contains("it was the chest, in frame 6.")
   expect player.press("\rh").contains("just before frame 10.") and player.state.joint == :chest
   expect player.press("h").contains("it was the wrist, in frame 10.")
+}
+
+fn Player.nudge_joint(edit self, joint: Joint, nudges: [Int; 7]) -> Text {
+  @go_to(joint, 13)
+  @nudge_the_last_frames(nudges)
+}
+
+test "shot 11's chest is jammed once it's found, and the miss is made up with the arm" {
+  var player = Player.new(11)
+  expect not player.press("+").contains("jam")
+  found = player.accuse(:chest, 5)
+  expect message(found).contains("The chest is jammed") and not found.contains("back")
+  expect found.contains("└ chest jammed") and found.contains("✗ 50 mm from the cup")
+  expect direction_shown(found) == "3 left, 50 low" and player.state.frame == 13
+
+  // Only the message changes.
+  pressed = player.press(each("+", "-"))
+  expect message(pressed).contains("The chest is jammed, so it takes no nudge.")
+  expect pressed.lines()[..21] == found.lines()[..21]
+
+  _ = player.nudge_joint(:elbow, [0, 1, 1, 1, 2, 2, 2])
+  close = player.nudge_joint(:shoulder, [0, 0, 0, 1, 1, 1, 1])
+  expect close.contains("✓ 1 mm from the cup") and direction_shown(close) == ""
+  expect player.press("\r").contains("Not yet: frame 16 hits the table.")
+  _ = player.nudge_joint(:shoulder, [1, 1, 1, 0, -1, -1, -1])
+  expect player.press("\r").contains("still warm! ★★★")
+}
+
+test "a jammed joint says so in a shot frame too, and during playback" {
+  var player = Player.new(11)
+  _ = player.find_the_bumps()
+  expect player.press(each(home, " ") + "+").contains("The chest is jammed, so it takes no nudge.")
+  expect not player.state.is_playing
+    and player.state.round.film == player.state.round.puzzle.knocked
+}
+
+test "shot 19's jammed elbow is made up for by the waist alone" {
+  var player = Player.new(19)
+  found = player.accuse(:elbow, 8)
+  expect found.contains("└ elbow jammed") and direction_shown(found) == "21 left, 38 high"
+  screen = player.nudge_joint(:waist, [-1; 7])
+  expect direction_shown(screen) == "2 right, 2 low" and screen.count("✓") == 3
+  expect player.press("\r").contains("That's a wrap")
+}
+
+test "hints undo other nudges in shot 23, and leave its jammed shoulder alone" {
+  var player = Player.new(23)
+  _ = player.accuse(:shoulder, 3)
+  _ = player.nudge_joint(:neck, [0, 2, 0, 0, 0, 0, 0])
+  _ = player.nudge_joint(:wrist, [0, 0, 0, 0, 0, 0, -3])
+  while not player.press("h").contains("Press Enter to shoot it.") {
+    expect player.state.joint != :shoulder and player.state.round.hints <= 7 * 5
+  }
+
+  expect player.press("\r").contains("That's a wrap")
+}
+
+test "shot 23 takes the player's own repair too" {
+  var player = Player.new(23)
+  _ = player.accuse(:shoulder, 3)
+  _ = player.nudge_joint(:waist, [-1; 7])
+  _ = player.nudge_joint(:chest, [1, 2, 3, 3, 3, 2, 1])
+  expect player.press("\r").contains("still warm! ★★★")
+}
+
+test "in shot 15 the earlier knock's joint is jammed, which shows only when both are found" {
+  var player = Player.new(15)
+  [earlier, later] = player.state.round.puzzle.bumps else panic("there are two knocks")
+  expect not player.accuse(earlier.joint, earlier.frame).contains("jam")
+  screen = player.accuse(later.joint, later.frame)
+  expect message(screen).contains("The {earlier.joint.name} is jammed")
+  expect screen.count("jammed") == 2 and screen.contains("{earlier.joint.name} jammed")
+  expect player.press("+").contains("{later.joint.name} +1")
+
+  expect player.press("h".repeat(7 * 4) + "\r").contains("That's a wrap")
+  round = player.state.round
+  expect Joint.all.count(joint => not round.film.moves_like(round.puzzle.knocked, joint)) <= 3
+}
+
+test "the longest messages and the fullest sidebar fit, with the jammed joint's trail pinned" {
+  for number in 11..100 by 2 {
+    var player = Player.new(number), screens = List<Text>()
+    for bump in player.state.round.puzzle.bumps.reversed() {
+      screens.push(player.accuse(bump.joint, 0))
+      screens.push(player.accuse(bump.joint, bump.frame))
+    }
+
+    if not player.state.pinned.has(player.state.joint) { _ = player.press("t") }
+    for keys in ["+", end] { screens.push(player.press(keys)) }
+    for screen in screens {
+      expect message(screen).ends_with(".") and not screen.contains("…")
+    }
+
+    expect player.press("").contains("{player.state.joint.name} ∴ jammed")
+  }
 }
 
 test "the second hint names the joint and the frame as the sheet numbers it" {
@@ -658,13 +753,18 @@ fn check_readouts(screen: Str, game: ModelGame) {
   if game.phase is :finding {
     expect game.unnamed().all(bump => not screen.contains("{bump.joint.name} knocked"))
     expect not named.is_empty() or not screen.contains("knocked")
-    for giveaway in ["from the cup", "jerk", "nudge", "hits", "✗"] {
+    for giveaway in ["from the cup", "jerk", "nudge", "hits", "✗", "jam"] {
       expect not screen.contains(giveaway)
     }
 
     return
   }
 
+  for at, joint in Joint.all {
+    expect screen.lines()[1 + at].contains("jammed") == game.is_jammed(joint)
+  }
+
+  expect not (model.has_a_jam(game.number) and message(screen).contains(" back"))
   gap = game.gap_mm()
   expect screen.contains("{if gap <= 3 { "✓" } else { "✗" }} {gap} mm from the cup")
   expect direction_shown(screen) == game.direction()
@@ -717,7 +817,7 @@ test "the hits that the open frames start with are hidden until the bump is foun
 }
 
 test "a whole game with mistakes, playback and a second shot follows the model" {
-  check_moves(each(1, 2, 5, 9, Int.max_value()), [
+  check_moves(each(1, 2, 5, 9, 11, 25, Int.max_value()), [
     :enter,
     :hint,
     :hint,

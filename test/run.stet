@@ -90,12 +90,29 @@ fn find_two_knocks() {
   ])
 }
 
+// Of the first 300,000 shots, this one took the longest to make up.
+fn open_the_slowest_shot() {
+  start = Clock.monotonic()
+  play("{program()} 2367", 2367, 80, 24, [])
+  if Clock.monotonic() - start > 1s { panic("it took over a second to open") }
+}
+
+fn work_around_a_jam() {
+  play("{program()} 19", 19, 80, 24, [
+    ("hh\r+", "The elbow is jammed, so it takes no nudge."),
+    (up.repeat(4) + ("-" + right).repeat(7), "2 right, 2 low"),
+    ("\r", "That's a wrap"),
+  ])
+}
+
 fn main() {
   play_the_first_shot(80, 24)
   play_the_first_shot(400, 120)
   mind_the_table()
+  find_two_knocks()
+  work_around_a_jam()
+  open_the_slowest_shot()
   check_answer(2, "The chest was knocked by +7 steps in frame 7", 40)
   check_answer(6, "The elbow was knocked by +11 steps in frame 10", 37)
-  find_two_knocks()
   check_answer(Int.max_value(), "The waist was knocked by -9 steps in frame 9", 58)
 }
