@@ -8,6 +8,8 @@ import ./shots { Gesture, Shot, ShotNumber }
 // How many frames on each side of the current one show as ghosts.
 pub type GhostDepth = Int where 0 <= it <= 2
 
+pub type HelpPage = basics | harder_days
+
 // What came of the player's last move.
 pub type Notice =
   | verdict(Verdict, Joint, FrameIndex)
@@ -47,7 +49,7 @@ pub type App {
   pub readonly pinned: Set<Joint> = Set(),
   pub readonly is_close_up: Bool = false,
   pub readonly notice: Notice? = none,
-  pub readonly is_help_open: Bool = false,
+  pub readonly help: HelpPage? = none,
   earlier_stars: Int = 0,
 }
   // The puzzle is the one that its number gives, and the player is never at a frame that's hidden.
@@ -147,7 +149,9 @@ pub fn App.toggle_pin(edit self) {
   if @pinned.has(@joint) { _ = @pinned.swap_remove(@joint) } else { @pinned.add(@joint) }
 }
 
-pub fn App.toggle_help(edit self) { @is_help_open = not @is_help_open }
+pub fn App.open_help(edit self, page: HelpPage) { @help = page }
+
+pub fn App.close_help(edit self) { @help = none }
 
 pub fn App.toggle_close_up(edit self) { @is_close_up = not @is_close_up }
 

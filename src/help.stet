@@ -1,5 +1,6 @@
-// The page that explains the game.
+// The pages that explain the game.
 import extra/term_ui as ui
+import ./app { HelpPage }
 import ./palette
 
 const find = "Somebody knocked one joint between two frames. A knock carries everything beyond it, "
@@ -13,6 +14,22 @@ const hide = "Then nudge the frames still to be shot, until the hand ends at the
   + "table's top and stem and the cup's bowl are solid: the arm mustn't touch them, nor the "
   + "fingertips on their straight way between frames. ✗ marks a frame that hits."
 
+const aiming =
+  "Aiming. Under the distance to the cup, the sidebar says which way the fingertips miss "
+    + "the handle in the last frame, to the nearest millimeter, as in \"3 left, 50 low\"."
+
+const jams =
+  "A jammed joint. From shot 11 on, in each odd-numbered shot, the knock jams its joint. If "
+    + "there are two knocks, the earlier one does. You're told which joint when the repair opens. It "
+    + "still makes its planned turns, but takes no nudge, so make up the miss with other joints. Three "
+    + "of them are always enough."
+
+const two_knocks =
+  "Two knocks. From shot 11 on, each multiple of three has two, on different joints and "
+    + "at least three frames apart. In its own frame, each is on the joint nearest the waist whose "
+    + "trail jumps. Accuse them one at a time, in either order, and the repair opens when both are "
+    + "found. Hints give the frame and then the joint of the earliest one that isn't found."
+
 const key_rows: List<[Text; 4]> = [
   ["← →", "flip frames (also Home, End)", "Enter", "accuse, or shoot"],
   ["↑ ↓", "choose a joint", "+ -", "nudge (+ is counterclockwise)"],
@@ -22,22 +39,36 @@ const key_rows: List<[Text; 4]> = [
   ["z", "zoom in on the trail", "q", "quit"],
 ]
 
-pub fn show() {
-  ui.column(height: :fill, gap: 1, padding: (2, 1), style: palette.plain, () => {
-    ui.label("How to play", style: palette.heading)
-    ui.text(find)
-    ui.text(hide)
-    ui.column(
-      () => for [key, action, other_key, other_action] in key_rows {
-        ui.row(() => {
-          ui.label(key, style: palette.chosen, width: :fixed(7))
-          ui.label(action, width: :fixed(32))
-          ui.label(other_key, style: palette.chosen, width: :fixed(7))
-          ui.label(other_action)
-        })
-      }
-    )
-
-    ui.label("Press ?, Esc or Enter to go back.", style: palette.muted)
+pub fn show(page: HelpPage) {
+  ui.column(height: :fill, gap: 1, padding: (2, 1), style: palette.plain, () => match page {
+    :basics => basics()
+    :harder_days => harder_days()
   })
+}
+
+fn basics() {
+  ui.label("How to play", style: palette.heading)
+  ui.text(find)
+  ui.text(hide)
+  ui.column(
+    () => for [key, action, other_key, other_action] in key_rows {
+      ui.row(() => {
+        ui.label(key, style: palette.chosen, width: :fixed(7))
+        ui.label(action, width: :fixed(32))
+        ui.label(other_key, style: palette.chosen, width: :fixed(7))
+        ui.label(other_action)
+      })
+    }
+  )
+
+  ui.label(
+    "Press → for aiming and harder days, or ?, Esc or Enter to go back.",
+    style: palette.muted,
+  )
+}
+
+fn harder_days() {
+  ui.label("Aiming, and harder days", style: palette.heading)
+  for paragraph in [aiming, jams, two_knocks] { ui.text(paragraph) }
+  ui.label("Press ← for the first page, or ?, Esc or Enter to go back.", style: palette.muted)
 }

@@ -23,10 +23,12 @@ pub fn show(edit state: App) {
       ui.text(
         "The stage needs a terminal of {min_columns} by {min_rows}. Make this one larger, or press q to quit."
       )
-    } else if state.is_help_open {
-      help.show()
+    } else if state.help is some(page) {
+      help.show(page)
+      if ui.is_pressed(:left) { state.open_help(:basics) }
+      if ui.is_pressed(:right) { state.open_help(:harder_days) }
       if ui.is_pressed(:char('?')) or ui.is_pressed(:escape) or ui.is_pressed(:enter) {
-        state.toggle_help()
+        state.close_help()
       }
     } else {
       screen(state)
@@ -48,7 +50,7 @@ fn handle_keys(edit state: App) {
   if ui.is_pressed(:char('g')) { state.cycle_ghosts() }
   if ui.is_pressed(:char('t')) { state.toggle_pin() }
   if ui.is_pressed(:char('z')) { state.toggle_close_up() }
-  if ui.is_pressed(:char('?')) { state.toggle_help() }
+  if ui.is_pressed(:char('?')) { state.open_help(:basics) }
   if state.is_playing and ui.every("playback", frame_time) { state.play_next_frame() }
 
   match state.round.phase {

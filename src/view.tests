@@ -535,6 +535,18 @@ test "the help fits the smallest screen, and keeps keys from the game" {
   expect player.press(each("?", "\r", "\x1b")) == game
 }
 
+test "the help's second page has aiming, jams and two knocks, and fits too" {
+  var player = Player.new(1)
+  game = player.press(home)
+  first = player.press("?")
+  page = player.press(right)
+  expect ["3 left, 50 low", "A jammed joint.", "Two knocks.", "to go back."].all(
+    text => page.contains(text)
+  )
+  expect first.contains("Press →") and not page.contains("…") and player.press(left) == first
+  expect player.press(right + each("?", "\r", "\x1b")) == game and player.press("?") == first
+}
+
 const every_key: List<Text> = [
   up,
   down,
