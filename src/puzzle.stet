@@ -173,6 +173,13 @@ pub proof fn the_knocks_leave_the_rest_alone(puzzle: Puzzle, joint: Joint, frame
   }
 
   claim puzzle.knocked.poses[frame].limb(joint) == puzzle.plan.poses[frame].limb(joint)
+
+  // None of the joints that place this limb has been knocked.
+  prove every other: Joint {
+    if other == joint or joint.is_beyond(other) {
+      puzzle.knocked.poses[frame].angles[Int(other)] == puzzle.plan.poses[frame].angles[Int(other)]
+    }
+  }
 }
 
 // Puts the teacup where the plan ends, and knocks the puppet. Returns none if that doesn't make a
