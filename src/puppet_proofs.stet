@@ -21,6 +21,8 @@ proof fn pivot_swings(pose: Pose, turned: Joint, steps: Int, joint: Joint) {
     prove joint.depth() >= 0
   } else if joint.parent is some(parent) {
     pivot_swings(pose, turned, steps, parent)
+
+    // The parent's limb, which this joint is mounted on, turns by the same steps.
     a_turn_moves_only_what_is_beyond(pose, turned, steps, parent)
     is_mounted(pose, joint)
     is_mounted(after, joint)
