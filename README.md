@@ -1,18 +1,18 @@
 # Somebody Bumped the Puppet
 A game for the terminal. Halfway through a stop-motion shot, somebody knocked one of the puppet's joints. Flip through the frames to find which joint and when. Then hide the mistake in the frames still to be shot, so that the hand reaches its teacup after all.
 
-    Somebody Bumped the Puppet  Shot 1: Up from the lap                        ★ 0
-         ⣀⣀⣤⣤⣤
-         ⣿⣿⣿⣿⣿⡄                                               waist
-        ⢀⣹⣿⣿⣿⣿⣇⠤⠤                                             └ chest
-       ⠉⢡⠊    ⠘⡆                                                ├ neck
-        ⢸    ⠈ ⡜⠒⠒⠂              ⡄ ⣀⡰⠆                          └ shoulder
-         ⠳⢄⣀⣀⣀⠔⠁                ⢀⣧⡾⠛⣁                             └ elbow
-           ⣾⣿⣷                ⢀⣴⡿⠟  ⡁  ⢀                    ▸       └ wrist
-           ⣿⣿⣿⡇             ⢀⣴⣿⠏    ⠁ ⡔⠁⠉⠑⠲⢄
-           ⣿⣿⣿⣷⣤⣀          ⣠⣿⠟⠁     ⢀⠏      ⠳⡀  ⡤⠤⠤⠤⠤⠤⢤     trail moved 8 mm
-           ⢸⣿⣿⣿⠙⠻⢿⣶⣤⣀    ⣠⣾⡿⠃       ⡸        ⠱⡎⠉⡇     ⡎     ─── 1 before
-           ⢸⣿⣿⣿   ⠈⠙⠻⢿⣶⣤⣴⡿⠋        ⢠⠃         ⠙⠢⠧⡀   ⡠⠇     ··· 1 after
+    Somebody Bumped the Puppet  Shot 1: Up from the lap                          ★ 0
+         ⣀⣀⣤⣤⣤                                                waist
+         ⣿⣿⣿⣿⣿⡄                                               └ chest
+        ⢀⣹⣿⣿⣿⣿⣇⠤⠤                                               ├ neck
+       ⠉⢡⠊    ⠘⡆                                                └ shoulder
+        ⢸    ⠈ ⡜⠒⠒⠂              ⡄ ⣀⣴⠆                            └ elbow
+         ⠳⢄⣀⣀⣀⠔⠁                ⢀⣧⡾⠛⣁                       ▸       └ wrist
+           ⣾⣿⣷                ⢀⣴⡿⠟  ⡁  ⢀
+           ⣿⣿⣿⡇             ⢀⣴⣿⠏    ⠁ ⡔⠁⠉⠑⠲⢄                trail moved 8 mm
+           ⣿⣿⣿⣷⣤⣀          ⣠⣿⠟⠁     ⢀⠏      ⠳⡀  ⡤⠤⠤⠤⠤⠤⢤     ─── 1 before
+           ⢸⣿⣿⣿⠙⠻⢿⣶⣤⣀    ⣠⣾⡿⠃       ⡸        ⠱⡎⠉⡇     ⡎     ··· 1 after
+           ⢸⣿⣿⣿   ⠈⠙⠻⢿⣶⣤⣴⡿⠋        ⢠⠃         ⠙⠢⠧⡀   ⡠⠇
            ⠈⣿⣿⣿⡀     ⠈⠈⠙⠛⠁         ⠶        ⠤⠤⠤⠤⠤⠵⠶⡶⠶⠥⠤⠤⠤⠤⠄
             ⣿⣿⣿⡇                  ⠐                ⡇
             ⣿⣿⣿⡇                 ⠠⠄                ⡇
@@ -21,10 +21,10 @@ A game for the terminal. Halfway through a stop-motion shot, somebody knocked on
             ⠻⠿⠿⠿⠿⠿⠿⠿⠿⢿⣿⣿⣿⡂                         ⡇
          ⠉⡝⠉⠉⠉⠉⠉⠙⡍⠁    ⢸⣿⡇                         ⡇
           ⡇      ⡇      ⣿⣿                         ⡇
-    frame    1  2  3  4  5  6  7  8  9 10  ·  ·  ·  ·  ·  ·  ·  ·  ·  ·
-    The hand has left its chalk arc. Find the frame where its trail jumps, then
-    the joint nearest the waist whose own trail jumps too, and press Enter.
-    ←→ frame  ↑↓ joint  z zoom  g ghosts  h hint  Enter accuse  ? help  q quit
+    frame 1  2  3  4  5  6  7  8  9 10  ·  ·  ·  ·  ·  ·  ·  ·  ·  ·
+    The hand has left its chalk arc. Find the frame where its trail jumps, then the
+    joint nearest the waist whose own trail jumps too, and press Enter.
+    ←→↑↓ move Space play t pin z zoom g ghosts h hint Enter accuse ? help q quit
 
 ## Running it
 It needs a terminal of at least 80 by 24 whose font has braille. A larger one gives a finer picture.
@@ -33,14 +33,20 @@ It needs a terminal of at least 80 by 24 whose font has braille. A larger one gi
     tmp/main       # starts at shot 1
     tmp/main 12    # starts at shot 12
 
-A number always gives the same puzzle. They get harder up to shot 10. Nothing is saved.
+A number always gives the same puzzle. They get harder up to shot 10, and after that some have a jammed joint or two knocks. Nothing is saved.
 
 ## Playing
 **Find it.** A knock carries everything beyond it, so the hand always looks guilty. Each joint's trail follows the far end of its limb, and the culprit is the joint nearest the waist whose trail jumps. The ghost of an earlier frame is a dim line, and that of a later one is dotted. Choose the culprit, go to the first frame that's out of place, and press Enter.
 
 **Hide it.** A nudge turns a joint by one step of 1.5°, in that frame and every later one. The sheet under the stage shows the joint's *turn*, which is how far it moves in each frame, and its *jerk*, which is how much the turn changes. Bring the fingertips within 3 mm of the cup's handle with no jerk over the limit and no frame that hits, and press Enter to shoot.
 
+**Aim.** Under the distance to the cup, the sidebar says which way the fingertips miss the handle in the last frame, such as "3 left, 50 low". Each part is rounded to the nearest millimeter, and left out if it's 0.
+
 **Mind the set.** The table's top, its stem and the cup's bowl, with its inside, are solid. The handle, the table's foot and the steam aren't. A frame *hits* one if the center line of the upper arm, forearm or hand touches or crosses it, or if the fingertips do on their straight way from the frame before. The sheet puts a ✗ before the number of each frame that hits, and the sidebar names the first.
+
+**A jammed joint.** From shot 11 on, in each odd-numbered shot, the knock jams its joint. If there are two knocks, the earlier one does. The message and the list of joints say which joint when the repair opens. It still makes its planned turns, and you can see its trail and its sheet, but it takes no nudge. Make up the miss with other joints. Three of them are always enough.
+
+**Two knocks.** From shot 11 on, each multiple of three has two, so shot 15 has both twists. They're on different joints, at least three frames apart, and in its own frame each is on the joint nearest the waist whose trail jumps. Accuse them one at a time, in either order. The sidebar counts the ones that are found, and the repair opens when both are. Hints give the frame and then the joint of the earliest one that isn't found.
 
 A finished shot earns one star, another if no guess was wrong, and another if it took no hints.
 
@@ -51,7 +57,7 @@ A finished shot earns one star, another if no guess was wrong, and another if it
 | Space | play or pause | x | clear every nudge |
 | g | one, two or no ghosts | h | hint |
 | t | pin the joint's trail | n | next shot, after a wrap |
-| z | zoom in on the trail | ? q | help, quit |
+| z | zoom in on the trail | ? q | help (→ for its second page), quit |
 
 ## What's proved
 **The puppet**
@@ -59,19 +65,22 @@ A finished shot earns one star, another if no guess was wrong, and another if it
 - Turning a joint swings its own limb and those beyond it about its pivot as one piece, to within a millimeter, and moves no other limb.
 
 **The mystery**
-- Each shot has as many frames already shot, and the limit on jerkiness, that NOTES.md gives for its number. The next shot has the next number, and starts unsolved.
-- A puzzle is a smooth plan that ends at the teacup, with one joint knocked in one shot frame. That joint is never the neck.
-- An accusation succeeds only for that joint and frame, and always for those. Nothing else opens the repair. A wrong guess is called carried just when it's beyond the culprit, and unmoved only when its limb never leaves the plan.
-- Until the bump is found, the player can't flip or play to an open frame, and no ghost shows one.
+- Each shot has as many frames already shot, and the limit on jerkiness, that NOTES.md gives for its number. It has two knocks, or a jam, just when its number calls for that. The next shot has the next number, and starts with nothing found.
+- A puzzle is a smooth plan that ends at the teacup, with one joint knocked in one shot frame, or two different joints at least three frames apart. None is the neck.
+- An accusation finds a knock only for its joint and frame, and always for those. The repair opens when every knock is found, and only then. Accusing a found knock again isn't a wrong guess.
+- A wrong guess is told that the frame is wrong just when its joint was knocked in another. Any other joint is called carried just when it's beyond a knock, and unmoved only when its limb never leaves the plan.
+- Until every knock is found, the player can't flip or play to an open frame, and no ghost shows one.
 - The frames chosen as ghosts are just the visible ones on each side, as many as the player asked for. A trail is worked out from just the visible frames. That the stage draws those same ghosts and trails is only tested.
-- A hint about the bump shows only while the player is at the frame and the joint that it names.
+- A hint about a knock is about the earliest one that isn't found, and the first for each gives only its frame. It shows only while the player is at the frame and the joint that it names.
 
 **The repair**
 - No nudge, hint or clearing changes a frame that's already shot. Once the shot is wrapped, no frame changes.
-- A nudge in an open frame turns just the chosen joint, from that frame on, unless the film is playing. Clearing undoes every nudge.
+- A nudge in an open frame turns just the chosen joint, from that frame on, unless the film is playing or the joint is jammed. Clearing undoes every nudge.
+- A jammed joint is the earlier knock's. It turns just as planned in every open frame, whatever the player does, and no hint nudges it.
 - A repair is accepted if every jerk in the open frames and at the final stop is within the limit, the hand ends within 3 mm of the teacup and no frame is found to hit, and never otherwise. The reason that's given for refusing one is true, and is a jerk before a miss, and a miss before a hit.
 - A refusal for a hit names the first frame that's found to hit, names the cup if that frame hits both, and takes the player there.
 - A jerk counts as too large just when it's one of those and is over the limit. The distance to the cup comes to 3 mm or less just when the hand has reached it.
+- The two numbers for the miss's direction are each within half a millimeter of the truth. The words that go with them are only tested.
 - A hint gives the real frame or joint, or sets one turn to the known repair's and leaves the others alone. It's free just when the repair would be accepted.
 
 **The set**
@@ -87,19 +96,21 @@ A finished shot earns one star, another if no guess was wrong, and another if it
 - They end at the poses and numbers that are handed over to be drawn, and say nothing of the dots and text that come out.
 
 ## What's checked as it runs
-Each puzzle is checked before it's offered: the knock makes the hand miss, the plan and the shot frames hit nothing, and a known repair in whole steps leaves the shot frames alone, stays within the limit, reaches the teacup and hits nothing. It's proved that no puzzle can skip those checks.
+Each puzzle is checked before it's offered: the knocks make the hand miss, the plan and the shot frames hit nothing, and a known repair in whole steps leaves the shot frames alone, stays within the limit, reaches the teacup and hits nothing. In a jammed shot, it also leaves the jammed joint alone and nudges at most three others. It's proved that no puzzle can skip those checks.
 
 The build checks that the table of sines and cosines has the right lengths and obeys the angle sum formulas, which the proofs about the puppet rely on.
 
 ## What's only tested
-- That a puzzle is found for every number. The first 1,000 and random others are tried against a separate model, which also checks that the hand has left its arc and that the culprit can be named from the trails alone.
-- That a number's puzzle stays the same between runs, builds and versions. Fifteen answers are written down, the first 1,000 puzzles have checksums, and the built program is asked for five answers.
+- That a puzzle is found for every number. The first 1,000 and random others are tried against a separate model, which also checks that the hand has left its arc and that each culprit can be named from the trails alone.
+- That a number's puzzle stays the same between runs, builds and versions. The first 1,000 puzzles have checksums, with their twists and without, and the built program is asked for some answers.
+- That a jammed shot with one knock keeps the plan and the knock that it would have had, wherever a repair is found for them. The search doesn't try every repair.
+- That a shot opens within a second. The built program is timed on the slowest of the first 300,000.
 - That every limb is where trigonometry puts it, at each step of a full turn and in random poses.
 - Which frames hit. Lines that graze or just miss each edge, every puzzle above and thousands of smooth repairs are compared with a separate model of the set.
 - The picture. Tests read its dots back, and measure the puppet, the ghosts, the trails, the arc, the table and the cup. Those last two are measured against the same model as the hits. The stool and the steam aren't measured.
-- That earlier and later ghosts differ without color.
+- That earlier and later ghosts differ without color, and that no trail cuts a hole in the puppet.
 - That no nudge takes a limb off the stage or the current frame out of a close-up, and that each number in a close-up is on its own frame.
-- The keys, the stars, the sheet and the sidebar. Random play is compared with a plain model of the game after every move.
+- The keys, the stars, the sheet and the sidebar. That includes keeping the jam secret until the repair opens. Random play is compared with a plain model of the game after every move.
 - That hints finish any repair, and the wording of the messages.
 
 ## The code
@@ -107,7 +118,7 @@ The build checks that the table of sines and cosines has the right lengths and o
 |-|-|
 | puppet, film, solids, puzzle, round | The rules: the skeleton, jerkiness, what can be hit, what a repair is, and what the player may do |
 | puppet_proofs, solids_proofs | Why a turn swings the parts beyond it as one piece, and why no touch is missed |
-| shots | Making up a puzzle from its number |
+| shots, detour | Making up a puzzle from its number, and finding a repair that does without a jammed joint |
 | app | What the player is looking at |
 | view, help, messages, sheet, palette | The screen and its keys |
 | stage, scenery, camera, dots | The picture |

@@ -35,7 +35,7 @@ fn put_cell(edit frame: Frame, round: Round, beat: Beat, row: Int, text: Str, st
   frame.put(column_start(round, beat), row, shown.pad_start(column_width(round, beat)), style)
 }
 
-// The numbers would give the bump away, so they show only once it's found.
+// The numbers would give a bump away, so they show only once every one is found.
 pub fn height(state: App) -> Size {
   if state.round.phase is :finding { 1 } else { 4 }
 }
