@@ -1,7 +1,10 @@
 # Notes
 
 ## Open questions about the spec
-None.
+- What should [ do with a nudge in the first open frame? The ticket slides all of a joint's nudges
+  earlier, but that one would land in a frame that's already shot, against rule 3. For now it stays
+  where it is and the next frame's is added to it, as ] does at frame 20. The other choice is to
+  refuse the whole slide.
 
 ## Rules that must always hold
 1. The puppet's limbs never stretch or shrink.
@@ -18,6 +21,8 @@ None.
 8. A jammed joint turns just as planned in every open frame, whatever I do.
 9. The repair opens when I've named every knock, and only then. Nothing I'm told about a guess is
    false.
+10. A slide never changes the joint's total nudge, or where the hand ends.
+11. A slide changes no other joint's turns.
 
 ## Other rules that a player would notice
 - A shot has 20 frames. Shot 1 has 10 of them already shot, shots 2 to 5 have 11, shots 6 to 9 have
@@ -47,13 +52,19 @@ None.
   give the joint, even if the other knock was found in between. In the repair, each hint sets one
   nudge to the known repair's, even over the player's own. If the repair would be accepted, a hint
   is free and changes nothing.
-- A nudge during playback only pauses it. On a jammed joint, + and - say that it's jammed, even
-  during playback or in a frame that's already shot.
+- A nudge or a slide during playback only pauses it, even if there's nothing to slide. On a jammed
+  joint, +, -, [ and ] say that it's jammed, even during playback or in a frame that's already shot.
+  Before the repair opens and after a wrap, those keys do nothing.
+- A slide leaves the player at the same frame and joint. It costs nothing, and may make a jerk or a
+  hit.
+- The game says that there's nothing to slide only if the joint has no nudge in any frame. Nudges
+  that add up to 0 still slide.
 - Each part of the miss's direction is rounded to the nearest millimeter, with a half going away
   from 0. The distance to the cup is rounded up, so it can read 1 mm with no direction.
 - A trail never removes a dot of the puppet. Where they share a cell, it has the trail's color.
 - A hint, a verdict or a refusal goes away when the player leaves its frame or joint, even by
-  playback.
-- A nudge moves the camera only if the puppet, or a close-up's trail, would be out of its usual view.
+  playback, and when she slides.
+- A nudge or a slide moves the camera only if the puppet, or a close-up's trail, would be out of its
+  usual view.
 - In a terminal that's too small, the game waits and takes only q.
 - The highest shot number, 2^63 - 1, is followed by shot 1.
