@@ -194,6 +194,61 @@ pub fn Round.nudge(edit self, joint: Joint, frame: FrameIndex, steps: Int) -> Bo
   true
 }
 
+// Nudges that add up to 0 still count.
+pub fn Round.has_nudges(self, joint: Joint) -> Bool {
+  claim result == any frame in 0..frame_count { @nudge_at(joint, frame) != 0 }
+
+  not @film.moves_like(@puzzle.knocked, joint)
+}
+
+pub type Slide = earlier | later
+
+// Whether each open frame has the nudge that its neighbor had in `before`, along with its own if
+// that had nowhere to go.
+pub spec fn Round.has_slid(self, before: Round, joint: Joint, slide: Slide) -> Bool {
+  open = @puzzle.goal.first_open
+  every frame in open..frame_count {
+    own = before.nudge_at(joint, frame)
+    previous = if frame > open { before.nudge_at(joint, frame - 1) } else { 0 }
+    next = if frame < 19 { before.nudge_at(joint, frame + 1) } else { 0 }
+    @nudge_at(joint, frame) == match slide {
+      :earlier => next + if frame == open { own } else { 0 }
+      :later => previous + if frame == 19 { own } else { 0 }
+    }
+  }
+}
+
+// Moves each of a joint's nudges by one frame. One that would leave the open frames stays, and its
+// neighbor is added to it. Returns false if the repair isn't open, or the joint has no nudges.
+pub fn Round.slide(edit self, joint: Joint, slide: Slide) -> Bool {
+  claim result == (@phase is :repairing and (old self).has_nudges(joint))
+  claim if result { @has_slid(old self, joint, slide) } else { @film == old @film }
+  claim @total_nudge(joint) == (old self).total_nudge(joint)
+  claim @film.poses[19].hand() == (old @film).poses[19].hand()
+  claim every other: Joint {
+    every beat: Beat {
+      other == joint or @film.turn(other, beat) == (old @film).turn(other, beat)
+    }
+  }
+
+  if @phase is not :repairing or not @has_nudges(joint) { return false }
+
+  // A pose holds every nudge up to its frame, so it gains the next frame's or loses its own. The
+  // last pose holds them all either way.
+  var poses = @film.poses
+  for frame in @puzzle.goal.first_open..last_frame {
+    steps = match slide {
+      :earlier => @nudge_at(joint, frame + 1)
+      :later => -@nudge_at(joint, frame)
+    }
+
+    poses[frame] = poses[frame].turned(joint, steps)
+  }
+
+  @film = Film { poses }
+  true
+}
+
 pub fn Round.clear_nudges(edit self) {
   claim @film == if @phase is :repairing { @puzzle.knocked } else { old @film }
 

@@ -121,6 +121,57 @@ test "the repair may use a joint that wasn't knocked" {
   expect round.shoot() is none
 }
 
+// The nudges are for the eight open frames.
+fn with_nudges(joint: Joint, nudges: [Int]) -> Round {
+  var round = solved_mystery()
+  for at, steps in nudges { expect round.nudge(joint, 12 + at, steps) }
+  round
+}
+
+fn slid(nudges: [Int; 8], slide: Slide) -> List<Int> {
+  var round = with_nudges(:shoulder, nudges)
+  expect round.slide(:shoulder, slide)
+  List.filled_by(8, at => round.nudge_at(:shoulder, 12 + at))
+}
+
+test "a slide moves each nudge by one frame" {
+  expect slid([0, 1, -2, 0, 3, 0, 0, 4], :earlier) == [1, -2, 0, 3, 0, 0, 4, 0]
+  expect slid([1, -2, 0, 3, 0, 0, 4, 0], :later) == [0, 1, -2, 0, 3, 0, 0, 4]
+}
+
+test "nudges add up in the last frame, and in the first open one" {
+  expect slid([1, 2, 0, 0, 0, 0, 3, 4], :later) == [0, 1, 2, 0, 0, 0, 0, 7]
+  expect slid([1, 2, 0, 0, 0, 0, 3, 4], :earlier) == [3, 0, 0, 0, 0, 3, 4, 0]
+  expect slid([2, -2, 0, 0, 0, 0, 0, 0], :earlier) == [0, 0, 0, 0, 0, 0, 0, 0]
+}
+
+test "a knock doesn't slide, and nor does a wrapped shot's repair" {
+  var wrapped = with_nudges(:shoulder, [0, -1, -1, -1, -1])
+  expect wrapped.shoot() is none
+  var round = each(new_round(), solved_mystery(), jammed_round(), wrapped)
+  before = round.film
+  expect not round.slide(:shoulder, each(Slide.all)) and round.film == before
+}
+
+test "slides leave the shot frames and the last pose alone, and hints still finish the repair" (
+  number: ShotNumber,
+  mess: List<(Joint, FrameIndex, i8, Slide)>,
+) {
+  var round = Round.new(Shot.new(number).puzzle)
+  while round.next_bump() is some(bump) { _ = round.accuse(bump.joint, bump.frame) }
+  (open, _) = model.level(number)
+  for (joint, frame, steps, slide) in mess {
+    _ = round.nudge(joint, frame, Int(steps))
+    before = round.film
+    _ = round.slide(joint, slide)
+    expect round.film.poses[..open] == before.poses[..open]
+    expect round.film.poses[19] == before.poses[19]
+  }
+
+  while round.hint() is not :needless { expect round.hints <= joint_count * 10 }
+  expect round.shoot() is none
+}
+
 test "hints give away the frame, and then the joint" {
   var round = new_round()
   expect round.hint() == :the_frame(5) and round.hint() == :the_joint(:shoulder, 5)
