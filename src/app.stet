@@ -2,7 +2,7 @@
 import ./film { FrameIndex, frame_count, last_frame }
 import ./puppet { Joint, Point, Pose, joint_count }
 import ./puzzle { Flaw }
-import ./round { Hint, Round, Verdict }
+import ./round { Hint, Round, Slide, Verdict }
 import ./shots { Gesture, Shot, ShotNumber }
 
 // How many frames on each side of the current one show as ghosts.
@@ -15,6 +15,7 @@ pub type Notice =
   | verdict(Verdict, Joint, FrameIndex)
   | already_shot(FrameIndex)
   | jammed(Joint)
+  | nothing_to_slide(Joint)
   | refused(Flaw)
   | hint(Hint)
 
@@ -25,6 +26,7 @@ spec fn Notice.is_true_of(self, round: Round) -> Bool {
       and (verdict is :found | :already_found) == round.has_found(joint, frame)
     :already_shot(frame) => frame < goal.first_open
     :jammed(joint) => round.phase is not :finding and round.puzzle.jammed == joint
+    :nothing_to_slide(joint) => not round.has_nudges(joint)
     :refused(:miss) => not goal.ends_at_the_teacup(round.film)
     :refused(:jolt(jolt)) =>
       jolt.beat >= goal.first_open and round.film.is_jolt(jolt.joint, jolt.beat, goal.jerk_limit)
@@ -80,7 +82,7 @@ pub type App {
   claim every method except [accuse, shoot, next_shot] { @round.phase == old @round.phase }
 
   // Looking at the shot never changes it.
-  claim every method except [accuse, nudge, clear_nudges, shoot, ask_for_hint, next_shot] {
+  claim every method except [accuse, nudge, slide, clear_nudges, shoot, ask_for_hint, next_shot] {
     identical(@round, old @round)
   }
 
@@ -177,7 +179,18 @@ pub fn App.accuse(edit self) {
   }
 }
 
-// During playback this only pauses, since the player can't know which frame she'd change.
+// Pauses the film, and returns whether the chosen joint's nudges may change. They may not if it's
+// jammed, or if the film was playing, since the player can't see what she'd change.
+fn App.pause_to_edit(edit self) -> Bool {
+  was_playing = replace(edit @is_playing, false)
+  if @round.known_jam() == @joint {
+    @notice = :jammed(@joint)
+    return false
+  }
+
+  not was_playing
+}
+
 pub fn App.nudge(edit self, steps: Int) {
   require @round.phase is :repairing
   claim @round.film
@@ -191,14 +204,31 @@ pub fn App.nudge(edit self, steps: Int) {
 
   claim if @round.puzzle.jammed == old @joint { @notice == :jammed(old @joint) }
 
-  was_playing = replace(edit @is_playing, false)
-  if @round.known_jam() == @joint {
-    @notice = :jammed(@joint)
-    return
+  if not @pause_to_edit() { return }
+  @notice = if @round.nudge(@joint, @frame, steps) { none } else { :already_shot(@frame) }
+}
+
+pub fn App.slide(edit self, slide: Slide) {
+  require @round.phase is :repairing
+  claim @frame == old @frame and @joint == old @joint and not @is_playing
+  claim @round.hints == old @round.hints and @round.wrong_guesses == old @round.wrong_guesses
+  claim if @round.puzzle.jammed == @joint {
+    @round.film == old @round.film and @notice == :jammed(@joint)
+  } else if old @is_playing {
+    @round.film == old @round.film and @notice == old @notice
+  } else if (old @round).has_nudges(@joint) {
+    @round.has_slid(old @round, @joint, slide) and @notice is none
+  } else {
+    @round.film == old @round.film and @notice == :nothing_to_slide(@joint)
   }
 
-  if was_playing { return }
-  @notice = if @round.nudge(@joint, @frame, steps) { none } else { :already_shot(@frame) }
+  claim @round.film.poses[19] == (old @round.film).poses[19]
+  claim every other: Joint {
+    other == @joint or @round.film.moves_like(old @round.film, other)
+  }
+
+  if not @pause_to_edit() { return }
+  @notice = if @round.slide(@joint, slide) { none } else { :nothing_to_slide(@joint) }
 }
 
 pub fn App.clear_nudges(edit self) {

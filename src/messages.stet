@@ -46,6 +46,7 @@ pub fn current(state: App) -> Run {
     :already_shot(frame) => bad("Frame {frame + 1} is already shot, so it can't be changed.")
     :jammed(joint) =>
       bad("The {joint.name} is jammed, so it takes no nudge. Choose another joint with ↑ and ↓.")
+    :nothing_to_slide(joint) => bad("The {joint.name} has no nudges, so there's nothing to slide.")
     :refused(flaw) => about_flaw(flaw, round)
     :hint(hint) => about_hint(hint, round)
   }

@@ -62,6 +62,8 @@ fn handle_keys(edit state: App) {
       // + shares its key with =, and - with _, so Shift doesn't matter.
       if ui.is_pressed(:char('+')) or ui.is_pressed(:char('=')) { state.nudge(1) }
       if ui.is_pressed(:char('-')) or ui.is_pressed(:char('_')) { state.nudge(-1) }
+      if ui.is_pressed(:char('[')) { state.slide(:earlier) }
+      if ui.is_pressed(:char(']')) { state.slide(:later) }
       if ui.is_pressed(:char('x')) { state.clear_nudges() }
       if ui.is_pressed(:char('h')) { state.ask_for_hint() }
       if ui.is_pressed(:enter) { state.shoot() }
