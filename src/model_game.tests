@@ -115,6 +115,18 @@ pub fn ModelGame.nudge(edit self, steps: Int) {
   @is_playing = false
 }
 
+// Each nudge goes `frames` on, or as near to there as the open frames allow.
+pub fn ModelGame.slide(edit self, frames: Int) {
+  if @phase is not :repairing { return }
+  if not @is_playing and not @is_jammed(@joint) {
+    var slid = [0; 20]
+    for frame, steps in @nudges[Int(@joint)] { slid[(frame + frames).clamp(@open, 19)] += steps }
+    @nudges[Int(@joint)] = slid
+  }
+
+  @is_playing = false
+}
+
 pub fn ModelGame.clear(edit self) {
   if @phase is :repairing { @nudges = [[0; 20]; 6] }
 }

@@ -671,6 +671,8 @@ const every_key: List<Text> = [
   "z",
   "+",
   "-",
+  "[",
+  "]",
   "x",
   "h",
   "n",
@@ -719,6 +721,7 @@ type Move =
   | wait
   | nudge(Bool)
   | shifted_nudge(Bool)
+  | slide(Bool)
   | clear
   | hint
   | enter
@@ -763,6 +766,10 @@ fn Player.make(edit self, edit game: ModelGame, move: Move) {
     :shifted_nudge(is_up) => {
       _ = @press(if is_up { "+" } else { "_" })
       game.nudge(if is_up { 1 } else { -1 })
+    }
+    :slide(is_later) => {
+      _ = @press(if is_later { "]" } else { "[" })
+      game.slide(if is_later { 1 } else { -1 })
     }
     :clear => {
       _ = @press("x")
@@ -931,6 +938,14 @@ test "the marks follow a hit as it's made, refused and mended" {
   })
 
   check_moves(2014, [:go_to_the_bump, :enter] + nudges + [:play, :enter, :hint, :shoot_by_hints])
+}
+
+test "slides follow the model to each end of the open frames, however many there are" {
+  (number, is_later) = (each(1, 2, 6, 15), each(false, true))
+  opening: List<Move> = [:accuse_the_last_bump, :accuse_the_last_bump, :hint_until_repaired]
+  slides = List.filled(10, Move.slide(is_later)) + [:slide(not is_later)]
+  playing: List<Move> = [:play, :wait, :slide(is_later)]
+  check_moves(number, playing + opening + playing + slides + [:shoot_by_hints] + playing)
 }
 
 test "the hits that the open frames start with are hidden until the bump is found" {
