@@ -33,14 +33,16 @@ const two_knocks =
 const key_rows: List<[Text; 4]> = [
   ["← →", "flip frames (also Home, End)", "Enter", "accuse, or shoot"],
   ["↑ ↓", "choose a joint", "+ -", "nudge (+ is counterclockwise)"],
-  ["Space", "play or pause", "x", "clear every nudge"],
-  ["g", "one, two or no ghosts", "h", "hint, which costs a star"],
-  ["t", "pin the joint's trail", "n", "next shot, after a wrap"],
-  ["z", "zoom in on the trail", "q", "quit"],
+  ["Space", "play or pause", "[", "slide a joint's nudges earlier"],
+  ["g", "one, two or no ghosts", "]", "slide a joint's nudges later"],
+  ["t", "pin the joint's trail", "x", "clear every nudge"],
+  ["z", "zoom in on the trail", "h", "hint, which costs a star"],
+  ["q", "quit", "n", "next shot, after a wrap"],
 ]
 
+// The first page takes 23 rows, which leaves no room for a margin above and below it.
 pub fn show(page: HelpPage) {
-  ui.column(height: :fill, gap: 1, padding: (2, 1), style: palette.plain, () => match page {
+  ui.column(height: :fill, gap: 1, padding: (2, 0), style: palette.plain, () => match page {
     :basics => basics()
     :harder_days => harder_days()
   })

@@ -67,7 +67,7 @@ fn task(round: Round) -> Run {
       good("It's smooth, and the hand reaches the teacup. Press Enter to shoot it.")
     :repairing if goal.flaw(round.film) is some(:hit(hit)) => plain(
       "It's smooth, and the hand reaches the teacup, but frame {hit.frame + 1} hits the "
-        + "{hit.solid.name}. Move some nudges to other frames, until none is marked ✗."
+        + "{hit.solid.name}. Move some nudges to other frames with [ and ], until none is marked ✗."
     )
     :repairing if round.known_jam() is some(joint) => plain(
       "The {joint.name} is jammed. Nudge other joints in frames {goal.first_open + 1} to {frame_count} "

@@ -493,6 +493,7 @@ test "sliding the shoulder's nudges earlier clears the table, and costs nothing"
   var player = late_shoulder()
   late = player.press("")
   expect marked_frames(late) == [16, 18] and late.contains("✗ frame 16 hits table")
+  expect message(late).ends_with("to other frames with [ and ], until none is marked ✗.")
 
   once = player.press("[")
   expect nudges_shown(once) == "· · +1 +1 +1 +1 ·" and marked_frames(once) == []
@@ -641,6 +642,8 @@ test "the help fits the smallest screen, and keeps keys from the game" {
   page = player.press("?" + left + "h")
   expect page.contains("How to play") and page.contains("to go back.") and not page.contains("…")
   expect page.contains("solid: the arm") and page.contains("a frame that hits.")
+  expect page.contains("[      slide a joint's nudges earlier")
+  expect page.contains("]      slide a joint's nudges later") and page.contains("q      quit")
   expect player.press(each("?", "\r", "\x1b")) == game
 }
 

@@ -105,12 +105,23 @@ fn work_around_a_jam() {
   ])
 }
 
+// The shoulder's nudges start two frames too late.
+fn slide_clear_of_the_table() {
+  play("{program()} 11", 11, 80, 24, [
+    ("hh\r" + up.repeat(3) + raise([0, 1, 1, 1, 2, 2, 2]), "elbow +9"),
+    (up + left.repeat(3) + raise([1, 1, 1, 1]), "with [ and ]"),
+    ("[[", "✓ nothing is hit"),
+    ("\r", "That's a wrap"),
+  ])
+}
+
 fn main() {
   play_the_first_shot(80, 24)
   play_the_first_shot(400, 120)
   mind_the_table()
   find_two_knocks()
   work_around_a_jam()
+  slide_clear_of_the_table()
   open_the_slowest_shot()
   check_answer(2, "The chest was knocked by +7 steps in frame 7", 40)
   check_answer(6, "The elbow was knocked by +11 steps in frame 10", 37)
