@@ -40,6 +40,8 @@ A number always gives the same puzzle. They get harder up to shot 10, and after 
 
 **Hide it.** A nudge turns a joint by one step of 1.5°, in that frame and every later one. The sheet under the stage shows the joint's *turn*, which is how far it moves in each frame, and its *jerk*, which is how much the turn changes. Bring the fingertips within 3 mm of the cup's handle with no jerk over the limit and no frame that hits, and press Enter to shoot.
 
+**Slide.** If a joint has the right nudges at the wrong time, [ slides them all one frame earlier and ] one frame later, whichever frame you're at. Those that a hint set slide too, and the planned turns don't. A nudge never leaves the frames still to be shot: at either end it stays, and its neighbor is added to it. So the hand ends where it did, but sliding back doesn't part two nudges that were added.
+
 **Aim.** Under the distance to the cup, the sidebar says which way the fingertips miss the handle in the last frame, such as "3 left, 50 low". Each part is rounded to the nearest millimeter, and left out if it's 0.
 
 **Mind the set.** The table's top, its stem and the cup's bowl, with its inside, are solid. The handle, the table's foot and the steam aren't. A frame *hits* one if the center line of the upper arm, forearm or hand touches or crosses it, or if the fingertips do on their straight way from the frame before. The sheet puts a ✗ before the number of each frame that hits, and the sidebar names the first.
@@ -54,10 +56,11 @@ A finished shot earns one star, another if no guess was wrong, and another if it
 |-|-|-|-|
 | ← → Home End | flip frames | Enter | accuse, or shoot |
 | ↑ ↓ | choose a joint | + - | nudge (+ is counterclockwise) |
-| Space | play or pause | x | clear every nudge |
-| g | one, two or no ghosts | h | hint |
-| t | pin the joint's trail | n | next shot, after a wrap |
-| z | zoom in on the trail | ? q | help (→ for its second page), quit |
+| Space | play or pause | [ ] | slide the joint's nudges earlier, later |
+| g | one, two or no ghosts | x | clear every nudge |
+| t | pin the joint's trail | h | hint |
+| z | zoom in on the trail | n | next shot, after a wrap |
+| ? | help (→ for its second page) | q | quit |
 
 ## What's proved
 **The puppet**
@@ -74,8 +77,10 @@ A finished shot earns one star, another if no guess was wrong, and another if it
 - A hint about a knock is about the earliest one that isn't found, and the first for each gives only its frame. It shows only while the player is at the frame and the joint that it names.
 
 **The repair**
-- No nudge, hint or clearing changes a frame that's already shot. Once the shot is wrapped, no frame changes.
+- No nudge, slide, hint or clearing changes a frame that's already shot. Once the shot is wrapped, no frame changes.
 - A nudge in an open frame turns just the chosen joint, from that frame on, unless the film is playing or the joint is jammed. Clearing undoes every nudge.
+- Unless the film is playing or the chosen joint is jammed, a slide moves each of its nudges by one frame, or says that it has none, and takes any hint or refusal away. A nudge that would leave the open frames stays, and its neighbor is added to it.
+- A slide never changes the joint's total nudge, where the hand ends or any other joint's turns. It leaves the player at the same frame and joint, and counts as neither a hint nor a wrong guess.
 - A jammed joint is the earlier knock's. It turns just as planned in every open frame, whatever the player does, and no hint nudges it.
 - A repair is accepted if every jerk in the open frames and at the final stop is within the limit, the hand ends within 3 mm of the teacup and no frame is found to hit, and never otherwise. The reason that's given for refusing one is true, and is a jerk before a miss, and a miss before a hit.
 - A refusal for a hit names the first frame that's found to hit, names the cup if that frame hits both, and takes the player there.
