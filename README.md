@@ -63,45 +63,53 @@ A finished shot earns one star, another if no guess was wrong, and another if it
 | ? | help (→ for its second page) | q | quit |
 
 ## What's proved
+The *plan* is how the puppet would have moved with no knock. The *open* frames are those still to be shot, and the *final stop* is the puppet coming to rest after the last one. The *known repair* is one that the game works out when it makes the puzzle.
+
 **The puppet**
 - Every limb keeps its length to one part in a thousand, in any pose. Each joint stays at its own place on the limb that carries it, so the shoulder never leaves the chest, and the arm never comes apart.
 - Turning a joint swings its own limb and those beyond it about its pivot as one piece, to within a millimeter, and moves no other limb.
 
 **The mystery**
-- Each shot has as many frames already shot, and the limit on jerkiness, that NOTES.md gives for its number. It has two knocks, or a jam, just when its number calls for that. The next shot has the next number, and starts with nothing found.
-- A puzzle is a smooth plan that ends at the teacup, with one joint knocked in one shot frame, or two different joints at least three frames apart. None is the neck.
+- A shot's number sets how many frames are already shot and the limit on jerkiness, as NOTES.md lists them, and whether it has two knocks or a jam. The next shot has the next number, and starts with nothing found.
 - An accusation finds a knock only for its joint and frame, and always for those. The repair opens when every knock is found, and only then. Accusing a found knock again isn't a wrong guess.
-- A wrong guess is told that the frame is wrong just when its joint was knocked in another. Any other joint is called carried just when it's beyond a knock, and unmoved only when its limb never leaves the plan.
+- A wrong guess is told that the frame is wrong just when its joint was knocked in another. Any other joint is said to be carried along just when it's beyond a knock. "Its trail never jumps" is said only of a limb that never leaves the plan.
 - Until every knock is found, the player can't flip or play to an open frame, and no ghost shows one.
-- The frames chosen as ghosts are just the visible ones on each side, as many as the player asked for. A trail is worked out from just the visible frames. That the stage draws those same ghosts and trails is only tested.
-- A hint about a knock is about the earliest one that isn't found, and the first for each gives only its frame. It shows only while the player is at the frame and the joint that it names.
+- The frames chosen as ghosts are the nearest visible ones on each side, as many as the player asked for. A trail is worked out from just the visible frames. That the stage draws those same ghosts and trails is only tested.
+- A hint gives the real frame or joint of the earliest knock that isn't found, and shows only while the player is where it points. That the first hint for a knock doesn't give its joint away is only tested.
 
 **The repair**
 - No nudge, slide, hint or clearing changes a frame that's already shot. Once the shot is wrapped, no frame changes.
-- A nudge in an open frame turns just the chosen joint, from that frame on, unless the film is playing or the joint is jammed. Clearing undoes every nudge.
-- Unless the film is playing or the chosen joint is jammed, a slide moves each of its nudges by one frame, or says that it has none, and takes any hint or refusal away. A nudge that would leave the open frames stays, and its neighbor is added to it.
+- A nudge or a slide changes no frame if the film is playing or the chosen joint is jammed. Otherwise:
+  - A nudge in an open frame turns just that joint, from that frame on.
+  - A slide moves each of the joint's nudges by one frame, or says that it has none. A nudge that would leave the open frames stays, and its neighbor is added to it. The message of an earlier hint or refusal goes away.
+- Clearing undoes every nudge.
 - A slide never changes the joint's total nudge, where the hand ends or any other joint's turns. It leaves the player at the same frame and joint, and counts as neither a hint nor a wrong guess.
 - A jammed joint is the earlier knock's. It turns just as planned in every open frame, whatever the player does, and no hint nudges it.
-- A repair is accepted if every jerk in the open frames and at the final stop is within the limit, the hand ends within 3 mm of the teacup and no frame is found to hit, and never otherwise. The reason that's given for refusing one is true, and is a jerk before a miss, and a miss before a hit.
+- A repair is accepted if every jerk in the open frames and at the final stop is within the limit, the hand ends within 3 mm of the teacup and no frame is found to hit, and never otherwise.
+- The reason for a refusal is true. It's a jerk if there is one, then a miss, and only then a hit.
 - A refusal for a hit names the first frame that's found to hit, names the cup if that frame hits both, and takes the player there.
-- A jerk counts as too large just when it's one of those and is over the limit. The distance to the cup comes to 3 mm or less just when the hand has reached it.
+- A jerk counts as too large just when it's over the limit, in an open frame or at the final stop. Rounding the distance to the cup never takes it to the other side of 3 mm.
 - The two numbers for the miss's direction are each within half a millimeter of the truth. The words that go with them are only tested.
-- A hint gives the real frame or joint, or sets one turn to the known repair's and leaves the others alone. It's free just when the repair would be accepted.
+- A hint sets one turn to the known repair's, and leaves the others alone. It goes uncounted just when the repair would already be accepted, and then it changes no turn.
 
 **The set**
 - A line that has any point in common with the table's top, its stem, or the bowl or its inside is found to touch it. That no other line is, and that the lines tried are those of the arm and the fingertips, is only tested.
 
 **The stage**
-- The puppet is drawn from the very pose that the rules judge, the ghosts from frames of the same film, and the cup at the point that the hand has to reach.
+- The code that draws is given the very pose that the rules judge, ghosts from the same film, and the point that the hand has to reach as the cup's place.
 
 ### Where the proofs stop
-- They're about calls that return. They don't rule out a panic, such as from an angle that overflows 64 bits.
+- They're about calls that return. They don't rule out a panic, such as from an angle that overflows 64 bits, or a search for a puzzle that never ends.
 - They use the game's own limb lengths and table of sines and cosines. Those are only tested.
-- They cover the moves in src/round.stet and src/app.stet, and not which key makes which move.
-- They end at the poses and numbers that are handed over to be drawn, and say nothing of the dots and text that come out.
+- They cover the moves in src/round.stet and src/app.stet, and not which key makes which move, or how many stars a shot earns.
+- They end at the poses and numbers that are handed over to be drawn, and say nothing of the dots and text that come out. That includes a message's advice: moving nudges to other frames doesn't always mend a hit (see REVIEWS.md).
 
 ## What's checked as it runs
-Each puzzle is checked before it's offered: the knocks make the hand miss, the plan and the shot frames hit nothing, and a known repair in whole steps leaves the shot frames alone, stays within the limit, reaches the teacup and hits nothing. In a jammed shot, it also leaves the jammed joint alone and nudges at most three others. It's proved that no puzzle can skip those checks.
+Each puzzle is checked before it's offered, and the game makes up another if it fails. It's proved that no puzzle can skip these checks:
+- The plan is smooth, and neither it nor a frame that's already shot hits anything. The teacup is put where the plan ends.
+- One joint is knocked, or two different ones at least three frames apart, in frames that are already shot. None is the neck, and the knocks make the hand miss.
+- The known repair, in whole steps, leaves the shot frames alone, stays within the limit, reaches the teacup and hits nothing.
+- In a jammed shot, that repair also leaves the jammed joint alone, and nudges at most three others.
 
 The build checks that the table of sines and cosines has the right lengths and obeys the angle sum formulas, which the proofs about the puppet rely on.
 
