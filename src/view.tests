@@ -586,6 +586,40 @@ test "the screen after a slide is the one that the same nudges give when they're
   expect slid.press(looking + "[") == typed.press(looking)
 }
 
+// Whether the message says what's hit, and gives both ways out, down to its last word.
+fn gives_both_ways_out(screen: Str, frame_number: Int, solid: Str) -> Bool {
+  said = message(screen)
+  said.contains("frame {frame_number} hits the {solid}.")
+    and ["[ and ]", "totals", "other joints"].all(way => said.contains(way))
+    and said.ends_with(".")
+}
+
+// No smooth timing of these totals is clear of the table.
+test "the advice about shot 21's hit offers other joints, and they make a wrap" {
+  var player = Player.new(21)
+  _ = player.accuse(:waist, 7)
+  _ = player.accuse(:wrist, 11)
+  _ = player.nudge_joint(:elbow, [0, 1, 1, 2, 2, 2, 1])
+  expect gives_both_ways_out(player.nudge_joint(:wrist, [0, 1, 2, 2, 3, 2, 1]), 14, "table")
+
+  _ = player.press("xx")
+  _ = player.nudge_joint(:chest, [1, 2, 3, 3, 3, 3, 1])
+  _ = player.nudge_joint(:shoulder, [0, -1, -1, -2, -2, -2, -1])
+  expect player.press("\r").contains("still warm! ★★★")
+}
+
+test "the same advice shows in shots 546 and 941, where timing isn't enough either" {
+  var player = Player.new(546)
+  _ = player.accuse(:elbow, 3)
+  _ = player.accuse(:chest, 10)
+  expect gives_both_ways_out(player.nudge_joint(:chest, [1, 2, 3, 4, 3, 2, 1]), 16, "table")
+
+  player = Player.new(941)
+  _ = player.accuse(:chest, 6)
+  _ = player.nudge_joint(:waist, [0, 1, 1, 1, 1, 1, 0])
+  expect gives_both_ways_out(player.nudge_joint(:shoulder, [1, 1, 1, 1, 1, 1, 0]), 14, "cup")
+}
+
 test "the second hint names the joint and the frame as the sheet numbers it" {
   var player = Player.new(1)
   expect player.press("hh").contains("it was the shoulder, in frame 7.")
