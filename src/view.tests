@@ -1,4 +1,5 @@
 // A Session runs the view with no terminal.
+import random
 import extra/tui { Frame, Style }
 import ./film { FrameIndex }
 import ./ink
@@ -618,6 +619,49 @@ test "the same advice shows in shots 546 and 941, where timing isn't enough eith
   _ = player.accuse(:chest, 6)
   _ = player.nudge_joint(:waist, [0, 1, 1, 1, 1, 1, 0])
   expect gives_both_ways_out(player.nudge_joint(:shoulder, [1, 1, 1, 1, 1, 1, 0]), 14, "cup")
+}
+
+// Wanders from the known repair by moving a step from one open frame to another, which leaves the
+// hand at the teacup. Returns how many of the smooth repairs on the way hit something.
+fn check_advice(number: ShotNumber, seed: Int) -> Int {
+  var player = Player.new(number), rng = random.new(seed), hit_count = 0
+  _ = player.find_the_bumps()
+  while player.state.notice != :hint(:needless) { player.state.ask_for_hint() }
+  (open, limit) = model.level(number)
+  for _ in 0..200 {
+    var tried = copy player.state
+    tried.choose_joint(rng.below(Joint.all.size))
+    if tried.round.known_jam() == tried.joint { continue }
+    for steps in [1, -1] {
+      tried.flip(rng.between(open, 19) - tried.frame)
+      tried.nudge(steps)
+    }
+
+    (film, teacup) = (tried.round.film, tried.round.puzzle.goal.teacup)
+    if model.jolts(film, limit).any(((_, at)) => at >= open) { continue }
+    player.state = tried
+    (frame, solid) = model_set.hits(film, teacup).first() else {
+      expect messages.current(player.state).text.ends_with("Press Enter to shoot it.")
+      continue
+    }
+
+    for keys in [left, "\r"] {
+      expect gives_both_ways_out(player.press(keys), frame + 1, solid)
+    }
+
+    hit_count += 1
+  }
+
+  hit_count
+}
+
+test "a repair whose only flaw is a hit is given both ways out, before it's refused and after" {
+  expect List.filled_by(30, at => check_advice(at + 1, at)).sum() >= 50
+}
+
+test "so is one in any other shot" (number: ShotNumber, seed: Int) {
+  set_time_limit(120s)
+  _ = check_advice(number, seed)
 }
 
 test "the second hint names the joint and the frame as the sheet numbers it" {
