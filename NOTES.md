@@ -39,8 +39,8 @@
   waist whose trail jumps.
 - A nudge that makes a hit is allowed, and the open frames may start with hits.
 - A repair is refused for a jerk if there is one, then for a miss, and only then for a hit. That
-  refusal names the first frame that hits, and takes the player there. A frame that hits both the
-  cup and the table is said to hit the cup.
+  refusal names the first frame that hits, takes the player there and gives both ways out of a hit.
+  A frame that hits both the cup and the table is said to hit the cup.
 - The neck can be chosen, nudged and accused, but is never the culprit, since it can't move the hand.
 - The open frames, the sheet's numbers and the jam are hidden until every knock is found.
 - Guesses are unlimited, and a wrong one is told why it's wrong. A knocked joint is told that the

@@ -44,7 +44,7 @@ A number always gives the same puzzle. They get harder up to shot 10, and after 
 
 **Aim.** Under the distance to the cup, the sidebar says which way the fingertips miss the handle in the last frame, such as "3 left, 50 low". Each part is rounded to the nearest millimeter, and left out if it's 0.
 
-**Mind the set.** The table's top, its stem and the cup's bowl, with its inside, are solid. The handle, the table's foot and the steam aren't. A frame *hits* one if the center line of the upper arm, forearm or hand touches or crosses it, or if the fingertips do on their straight way from the frame before. The sheet puts a ✗ before the number of each frame that hits, and the sidebar names the first.
+**Mind the set.** The table's top, its stem and the cup's bowl, with its inside, are solid. The handle, the table's foot and the steam aren't. A frame *hits* one if the center line of the upper arm, forearm or hand touches or crosses it, or if the fingertips do on their straight way from the frame before. The sheet puts a ✗ before the number of each frame that hits, and the sidebar names the first. There are two ways out of a hit: move nudges to other frames with [ and ], or change the joints' totals or use other joints. Timing alone isn't always enough, and the game doesn't work out which will do.
 
 **A jammed joint.** From shot 11 on, in each odd-numbered shot, the knock jams its joint. If there are two knocks, the earlier one does. The message and the list of joints say which joint when the repair opens. It still makes its planned turns, and you can see its trail and its sheet, but it takes no nudge. Make up the miss with other joints. Three of them are always enough.
 
@@ -102,7 +102,7 @@ The *plan* is how the puppet would have moved with no knock. The *open* frames a
 - They're about calls that return. They don't rule out a panic, such as from an angle that overflows 64 bits, or a search for a puzzle that never ends.
 - They use the game's own limb lengths and table of sines and cosines. Those are only tested.
 - They cover the moves in src/round.stet and src/app.stet, and not which key makes which move, or how many stars a shot earns.
-- They end at the poses and numbers that are handed over to be drawn, and say nothing of the dots and text that come out. That includes a message's advice: moving nudges to other frames doesn't always mend a hit (see REVIEWS.md).
+- They end at the poses and numbers that are handed over to be drawn, and say nothing of the dots and text that come out. That includes a message's advice.
 
 ## What's checked as it runs
 Each puzzle is checked before it's offered, and the game makes up another if it fails. It's proved that no puzzle can skip these checks:
@@ -124,7 +124,7 @@ The build checks that the table of sines and cosines has the right lengths and o
 - That earlier and later ghosts differ without color, and that no trail cuts a hole in the puppet.
 - That no nudge takes a limb off the stage or the current frame out of a close-up, and that each number in a close-up is on its own frame.
 - The keys, the stars, the sheet and the sidebar. That includes keeping the jam secret until the repair opens. Random play is compared with a plain model of the game after every move.
-- That hints finish any repair, and the wording of the messages.
+- That hints finish any repair, and the wording of the messages. Drawn repairs whose only flaw is a hit are each given both ways out.
 
 ## The code
 | In src/ | What it has |

@@ -11,6 +11,10 @@ fn plain(take text: Text) -> Run { Run { text, style: palette.plain } }
 fn good(take text: Text) -> Run { Run { text, style: palette.good } }
 fn bad(take text: Text) -> Run { Run { text, style: palette.bad } }
 
+// Both are always offered, since some totals hit however they're timed.
+const ways_out_of_a_hit =
+  "move nudges with [ and ], or change the joints' totals or use other joints."
+
 pub fn signed(steps: Int) -> Text {
   if steps > 0 { "+{steps}" } else { "{steps}" }
 }
@@ -67,7 +71,7 @@ fn task(round: Round) -> Run {
       good("It's smooth, and the hand reaches the teacup. Press Enter to shoot it.")
     :repairing if goal.flaw(round.film) is some(:hit(hit)) => plain(
       "It's smooth, and the hand reaches the teacup, but frame {hit.frame + 1} hits the "
-        + "{hit.solid.name}. Move some nudges to other frames with [ and ], until none is marked ✗."
+        + "{hit.solid.name}. You can {ways_out_of_a_hit}"
     )
     :repairing if round.known_jam() is some(joint) => plain(
       "The {joint.name} is jammed. Nudge other joints in frames {goal.first_open + 1} to {frame_count} "
@@ -120,8 +124,8 @@ fn about_flaw(flaw: Flaw, round: Round) -> Run {
       )
     }
     :hit(hit) => bad(
-      "Not yet: frame {hit.frame + 1} hits the {hit.solid.name}. Keep the arm clear of it, and the "
-        + "fingertips on their way from one frame to the next."
+      "Not yet: frame {hit.frame + 1} hits the {hit.solid.name}. Keep the arm and the "
+        + "fingertips' path clear: {ways_out_of_a_hit}"
     )
   }
 }

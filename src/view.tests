@@ -306,7 +306,8 @@ test "a smooth repair that ends at the teacup is refused if it goes through the 
 
   refused = player.press("\r")
   expect refused.contains("Not yet: frame {first} hits the {solid}.")
-  expect refused.contains("to the next.") and marked_frames(refused) == marked
+  expect refused.contains("Keep the arm and the fingertips' path clear:")
+  expect gives_both_ways_out(refused, first, solid) and marked_frames(refused) == marked
   expect player.state.round.phase is :repairing and player.state.frame + 1 == first
 }
 
@@ -494,7 +495,8 @@ test "sliding the shoulder's nudges earlier clears the table, and costs nothing"
   var player = late_shoulder()
   late = player.press("")
   expect marked_frames(late) == [16, 18] and late.contains("✗ frame 16 hits table")
-  expect message(late).ends_with("to other frames with [ and ], until none is marked ✗.")
+  expect message(late)
+    .ends_with("move nudges with [ and ], or change the joints' totals or use other joints.")
 
   once = player.press("[")
   expect nudges_shown(once) == "· · +1 +1 +1 +1 ·" and marked_frames(once) == []
