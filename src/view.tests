@@ -666,6 +666,46 @@ test "so is one in any other shot" (number: ShotNumber, seed: Int) {
   _ = check_advice(number, seed)
 }
 
+fn asks_to_clear(screen: Str) -> Bool {
+  message(screen).contains("Press x again to clear them all")
+}
+
+// This repair is ready to shoot.
+fn repaired_shot_14() -> Player {
+  var player = Player.new(14)
+  _ = player.accuse(:elbow, 4)
+  _ = player.nudge_the_last_frames([-1, -3, -2, -3, -2, -1, -1])
+  player
+}
+
+test "x asks before it clears a repair, and asks afresh after another key" {
+  var player = repaired_shot_14()
+  asked = player.press("x")
+  expect nudges_shown(asked) == "-1 -3 -2 -3 -2 -1 -1" and asks_to_clear(asked)
+  expect not asks_to_clear(player.press("z")) and player.state.is_close_up
+  expect asks_to_clear(player.press("x"))
+
+  _ = player.press("?")
+  _ = player.press("\x1b")
+  again = player.press("x")
+  expect nudges_shown(again) == "-1 -3 -2 -3 -2 -1 -1" and asks_to_clear(again)
+  expect player.press("\r").contains("still warm! ★★★")
+}
+
+test "x pauses the film to ask, and a second x clears every nudge" {
+  var player = repaired_shot_14()
+  expect asks_to_clear(player.press(" x")) and not player.state.is_playing
+  player.session.advance(1s)
+  expect not asks_to_clear(player.press("x"))
+  expect player.state.round.film == player.state.round.puzzle.knocked
+}
+
+test "with no nudges, x asks nothing" {
+  var player = Player.new(14)
+  _ = player.accuse(:elbow, 4)
+  expect not asks_to_clear(player.press(each("", "+-") + "x"))
+}
+
 test "the second hint names the joint and the frame as the sheet numbers it" {
   var player = Player.new(1)
   expect player.press("hh").contains("it was the shoulder, in frame 7.")
