@@ -16,6 +16,7 @@ pub type Notice =
   | already_shot(FrameIndex)
   | jammed(Joint)
   | nothing_to_slide(Joint)
+  | asking_to_clear
   | refused(Flaw)
   | hint(Hint)
 
@@ -27,6 +28,7 @@ spec fn Notice.is_true_of(self, round: Round) -> Bool {
     :already_shot(frame) => frame < goal.first_open
     :jammed(joint) => round.phase is not :finding and round.puzzle.jammed == joint
     :nothing_to_slide(joint) => not round.has_nudges(joint)
+    :asking_to_clear => round.phase is :repairing and round.film != round.puzzle.knocked
     :refused(:miss) => not goal.ends_at_the_teacup(round.film)
     :refused(:jolt(jolt)) =>
       jolt.beat >= goal.first_open and round.film.is_jolt(jolt.joint, jolt.beat, goal.jerk_limit)
@@ -80,6 +82,14 @@ pub type App {
   // No other move accuses or shoots for the player.
   claim every method except [accuse, next_shot] { @round.found == old @round.found }
   claim every method except [accuse, shoot, next_shot] { @round.phase == old @round.phase }
+
+  // The player loses no nudge to a clearing that she wasn't just asked about. The question
+  // pauses the film, and any other move withdraws it.
+  claim every method except [nudge, slide, ask_for_hint, next_shot] {
+    @round.film == old @round.film or old @notice == :asking_to_clear
+  }
+  claim if @notice == :asking_to_clear { not @is_playing }
+  claim every method except [clear_nudges] { @notice != :asking_to_clear }
 
   // Looking at the shot never changes it.
   claim every method except [accuse, nudge, slide, clear_nudges, shoot, ask_for_hint, next_shot] {

@@ -18,6 +18,7 @@ pub data ModelGame {
   joint: Joint = :wrist,
   phase: Phase = :finding,
   is_playing: Bool = false,
+  is_asking_to_clear: Bool = false,
   nudges: [[Int; 20]; 6] = [[0; 20]; 6],
   // Whether each joint's knock has been named, and how many hints there have been about it.
   is_named: [Bool; 6] = [false; 6],
@@ -93,7 +94,11 @@ pub fn ModelGame.last_frame(self) -> Int {
   if @phase is :finding { @open - 1 } else { 19 }
 }
 
+// Each of the game's keys but x does this, whatever else it does.
+pub fn ModelGame.withdraw(edit self) { @is_asking_to_clear = false }
+
 pub fn ModelGame.flip_to(edit self, frame: Int) {
+  @withdraw()
   (@frame, @is_playing) = (frame.clamp(0, @last_frame()), false)
 }
 
@@ -107,6 +112,7 @@ pub fn ModelGame.is_jammed(self, joint: Joint) -> Bool {
 }
 
 pub fn ModelGame.nudge(edit self, steps: Int) {
+  @withdraw()
   if @phase is not :repairing { return }
   if not @is_playing and @frame >= @open and not @is_jammed(@joint) {
     @nudges[Int(@joint)][@frame] += steps
@@ -117,6 +123,7 @@ pub fn ModelGame.nudge(edit self, steps: Int) {
 
 // Each nudge goes `frames` on, or as near to there as the open frames allow.
 pub fn ModelGame.slide(edit self, frames: Int) {
+  @withdraw()
   if @phase is not :repairing { return }
   if not @is_playing and not @is_jammed(@joint) {
     var slid = [0; 20]
@@ -128,10 +135,13 @@ pub fn ModelGame.slide(edit self, frames: Int) {
 }
 
 pub fn ModelGame.clear(edit self) {
-  if @phase is :repairing { @nudges = [[0; 20]; 6] }
+  if @phase is not :repairing or @nudges == [[0; 20]; 6] { return }
+  if @is_asking_to_clear { @nudges = [[0; 20]; 6] }
+  (@is_asking_to_clear, @is_playing) = (not @is_asking_to_clear, false)
 }
 
 pub fn ModelGame.enter(edit self) {
+  @withdraw()
   match @phase {
     :finding => @accuse()
     :repairing => @shoot()
@@ -170,6 +180,7 @@ fn ModelGame.shoot(edit self) {
 }
 
 pub fn ModelGame.hint(edit self) {
+  @withdraw()
   if @phase is :wrapped { return }
   @is_playing = false
   if @phase is :finding {
@@ -197,6 +208,7 @@ fn ModelGame.mend_first_nudge(edit self) {
 }
 
 pub fn ModelGame.next_shot(edit self) {
+  @withdraw()
   if @phase is not :wrapped { return }
   number = if @number == Int.max_value() { 1 } else { @number + 1 }
   self = ModelGame { ..ModelGame(number), stars: @stars }

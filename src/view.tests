@@ -802,6 +802,30 @@ const every_key: List<Text> = [
   "?",
 ]
 
+test "any other of the game's keys withdraws x's question, and does its usual job" {
+  var asked = repaired_shot_14(), unasked = repaired_shot_14()
+  key = each(every_key.filter(key => key != "x") + ["=", "_", "\x1b"])
+  expect asks_to_clear(asked.press("x")) and asked.press(key) == unasked.press(key)
+  expect asked.press("x") == unasked.press("x")
+}
+
+test "x asks about any nudge, on any joint, even one that a hint set or another cancels" {
+  var player = Player.new(14)
+  _ = player.find_the_bumps()
+  _ = player.press(each("h", "+" + right + "-", "+" + up, end + "-" + home))
+  nudged = player.state.round.film
+  expect asks_to_clear(player.press("x")) and player.state.round.film == nudged
+}
+
+test "x clears nothing while the terminal is too small to show its question" {
+  var player = repaired_shot_14()
+  asked = player.press("x")
+  player.session.resize((60, 20))
+  _ = player.press("x")
+  player.session.resize((80, 24))
+  expect asks_to_clear(asked) and player.press("") == asked
+}
+
 test "no keys change a shot frame, or overflow the screen" (
   number: ShotNumber,
   skips_ahead: Bool,
@@ -876,6 +900,7 @@ fn Player.make(edit self, edit game: ModelGame, move: Move) {
     :play => {
       _ = @press(" ")
       game.is_playing = not game.is_playing
+      game.withdraw()
     }
     :wait => {
       @session.advance(125ms)
@@ -910,7 +935,10 @@ fn Player.make(edit self, edit game: ModelGame, move: Move) {
       _ = @press("n")
       game.next_shot()
     }
-    :look_closer => _ = @press("zgt")
+    :look_closer => {
+      _ = @press("zgt")
+      game.withdraw()
+    }
     :go_to_the_bump =>
       @make(edit game, :go_to(game.puzzle.bumps[0].joint, game.puzzle.bumps[0].frame))
     :accuse_the_last_bump => if game.unnamed().last() is some(bump) {
@@ -998,6 +1026,7 @@ fn check_readouts(screen: Str, game: ModelGame) {
     (poses[game.frame].limb(game.joint), poses[max(game.frame - 1, 0)].limb(game.joint))
   expect screen.contains("trail moved {model_game.whole_mm(now.tip, before.tip)} mm")
   expect screen.contains("★ {game.stars}")
+  expect asks_to_clear(screen) == game.is_asking_to_clear
   named = game.puzzle.bumps.filter(bump => game.is_named[Int(bump.joint)])
   expect screen.contains("{named.size} of 2 knocks found") == (model.knock_count(game.number) == 2)
   expect named.all(bump => screen.contains("{bump.joint.name} knocked {with_sign(bump.steps)}"))
@@ -1094,6 +1123,9 @@ test "a whole game with mistakes, playback and a second shot follows the model" 
     :wait,
     :wait,
     :nudge(false),
+    :clear,
+    :look_closer,
+    :clear,
     :clear,
     :nudge(false),
     :shoot_by_hints,
