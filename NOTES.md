@@ -23,6 +23,7 @@
    false.
 10. A slide never changes the joint's total nudge, or where the hand ends.
 11. A slide changes no other joint's turns.
+12. No single press of x removes a nudge, unless the game has just asked me.
 
 ## Other rules that a player would notice
 - A shot has 20 frames. Shot 1 has 10 of them already shot, shots 2 to 5 have 11, shots 6 to 9 have
@@ -59,6 +60,10 @@
   hit.
 - The game says that there's nothing to slide only if the joint has no nudge in any frame. Nudges
   that add up to 0 still slide.
+- x asks about any joint's nudges, even those that a hint set or that add up to 0. With no nudges,
+  it only takes away the last move's message, and the film plays on.
+- n and Esc withdraw x's question, though they do nothing else in the repair. A key that the game
+  never uses leaves it showing.
 - Each part of the miss's direction is rounded to the nearest millimeter, with a half going away
   from 0. The distance to the cup is rounded up, so it can read 1 mm with no direction.
 - A trail never removes a dot of the puppet. Where they share a cell, it has the trail's color.

@@ -42,6 +42,8 @@ A number always gives the same puzzle. They get harder up to shot 10, and after 
 
 **Slide.** If a joint has the right nudges at the wrong time, [ slides them all one frame earlier and ] one frame later, whichever frame you're at. Those that a hint set slide too, and the planned turns don't. A nudge never leaves the frames still to be shot: at either end it stays, and its neighbor is added to it. So the hand ends where it did, but sliding back doesn't part two nudges that were added.
 
+**Start over.** If there are any nudges, x pauses the film and asks. Press x again while the question shows to clear every joint's nudges. Any other of the game's keys withdraws the question, and does its usual job.
+
 **Aim.** Under the distance to the cup, the sidebar says which way the fingertips miss the handle in the last frame, such as "3 left, 50 low". Each part is rounded to the nearest millimeter, and left out if it's 0.
 
 **Mind the set.** The table's top, its stem and the cup's bowl, with its inside, are solid. The handle, the table's foot and the steam aren't. A frame *hits* one if the center line of the upper arm, forearm or hand touches or crosses it, or if the fingertips do on their straight way from the frame before. The sheet puts a ✗ before the number of each frame that hits, and the sidebar names the first. There are two ways out of a hit: move nudges to other frames with [ and ], or change the joints' totals or use other joints. Timing alone isn't always enough, and the game doesn't work out which will do.
@@ -57,7 +59,7 @@ A finished shot earns one star, another if no guess was wrong, and another if it
 | ← → Home End | flip frames | Enter | accuse, or shoot |
 | ↑ ↓ | choose a joint | + - | nudge (+ is counterclockwise) |
 | Space | play or pause | [ ] | slide the joint's nudges earlier, later |
-| g | one, two or no ghosts | x | clear every nudge |
+| g | one, two or no ghosts | x | clear every nudge (asks first) |
 | t | pin the joint's trail | h | hint |
 | z | zoom in on the trail | n | next shot, after a wrap |
 | ? | help (→ for its second page) | q | quit |
@@ -82,7 +84,7 @@ The *plan* is how the puppet would have moved with no knock. The *open* frames a
 - A nudge or a slide changes no frame if the film is playing or the chosen joint is jammed. Otherwise:
   - A nudge in an open frame turns just that joint, from that frame on.
   - A slide moves each of the joint's nudges by one frame, or says that it has none. A nudge that would leave the open frames stays, and its neighbor is added to it. The message of an earlier hint or refusal goes away.
-- Clearing undoes every nudge.
+- If there are nudges, clearing first pauses the film and asks, and changes none of them. Clearing again while the question stands undoes every nudge, and any other move withdraws the question. With no nudges, nothing is asked.
 - A slide never changes the joint's total nudge, where the hand ends or any other joint's turns. It leaves the player at the same frame and joint, and counts as neither a hint nor a wrong guess.
 - A jammed joint is the earlier knock's. It turns just as planned in every open frame, whatever the player does, and no hint nudges it.
 - A repair is accepted if every jerk in the open frames and at the final stop is within the limit, the hand ends within 3 mm of the teacup and no frame is found to hit, and never otherwise.

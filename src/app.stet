@@ -106,6 +106,11 @@ pub fn App.new(number: ShotNumber) -> App {
 
 pub fn App.pose(self) -> Pose { @round.film.poses[@frame] }
 
+// Unlike the other notices, the question about clearing doesn't outlast a change of view.
+pub fn App.withdraw_question(edit self) {
+  if @notice == :asking_to_clear { @notice = none }
+}
+
 // Flipping stops at the first frame and at the last one that there is to see.
 pub fn App.flip(edit self, frames: Int) {
   (@is_playing, @notice) = (false, none)
@@ -117,14 +122,20 @@ pub fn App.choose_joint(edit self, offset: Int) {
   @joint = Joint.all[(Int(@joint) + offset).floor_mod(joint_count)]
 }
 
-pub fn App.toggle_playback(edit self) { @is_playing = not @is_playing }
+pub fn App.toggle_playback(edit self) {
+  @withdraw_question()
+  @is_playing = not @is_playing
+}
 
 pub fn App.play_next_frame(edit self) {
   @notice = none
   @frame = if @frame == @round.last_visible() { 0 } else { @frame + 1 }
 }
 
-pub fn App.cycle_ghosts(edit self) { @ghost_depth = (@ghost_depth + 1) % 3 }
+pub fn App.cycle_ghosts(edit self) {
+  @withdraw_question()
+  @ghost_depth = (@ghost_depth + 1) % 3
+}
 
 // The neighboring frames that show as ghosts, with the furthest first.
 pub fn App.ghosts(self) -> List<FrameIndex> {
@@ -158,14 +169,24 @@ pub fn App.trail(self, joint: Joint) -> List<Point> {
 }
 
 pub fn App.toggle_pin(edit self) {
+  @withdraw_question()
   if @pinned.has(@joint) { _ = @pinned.swap_remove(@joint) } else { @pinned.add(@joint) }
 }
 
-pub fn App.open_help(edit self, page: HelpPage) { @help = page }
+pub fn App.open_help(edit self, page: HelpPage) {
+  @withdraw_question()
+  @help = page
+}
 
-pub fn App.close_help(edit self) { @help = none }
+pub fn App.close_help(edit self) {
+  @withdraw_question()
+  @help = none
+}
 
-pub fn App.toggle_close_up(edit self) { @is_close_up = not @is_close_up }
+pub fn App.toggle_close_up(edit self) {
+  @withdraw_question()
+  @is_close_up = not @is_close_up
+}
 
 // Blames the chosen joint in the current frame. If that was the last knock to be found, it goes to
 // the first open frame.
@@ -241,8 +262,19 @@ pub fn App.slide(edit self, slide: Slide) {
   @notice = if @round.slide(@joint, slide) { none } else { :nothing_to_slide(@joint) }
 }
 
+// If there are nudges to lose, the first call only asks.
 pub fn App.clear_nudges(edit self) {
-  claim if @round.phase is :repairing { @round.film == @round.puzzle.knocked }
+  require @round.phase is :repairing
+  claim if old @notice == :asking_to_clear or old @round.film == @round.puzzle.knocked {
+    @round.film == @round.puzzle.knocked and @notice is none
+  } else {
+    @round.film == old @round.film and @notice == :asking_to_clear
+  }
+
+  if @notice != :asking_to_clear and @round.film != @round.puzzle.knocked {
+    (@is_playing, @notice) = (false, :asking_to_clear)
+    return
+  }
 
   @round.clear_nudges()
   @notice = none

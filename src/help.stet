@@ -30,12 +30,14 @@ const two_knocks =
     + "trail jumps. Accuse them one at a time, in either order, and the repair opens when both are "
     + "found. Hints give the frame and then the joint of the earliest one that isn't found."
 
+const slips = "Slips. If there are nudges, x pauses and asks, and only a second x clears them."
+
 const key_rows: List<[Text; 4]> = [
   ["← →", "flip frames (also Home, End)", "Enter", "accuse, or shoot"],
   ["↑ ↓", "choose a joint", "+ -", "nudge (+ is counterclockwise)"],
   ["Space", "play or pause", "[", "slide a joint's nudges earlier"],
   ["g", "one, two or no ghosts", "]", "slide a joint's nudges later"],
-  ["t", "pin the joint's trail", "x", "clear every nudge"],
+  ["t", "pin the joint's trail", "x", "clear every nudge (asks first)"],
   ["z", "zoom in on the trail", "h", "hint, which costs a star"],
   ["q", "quit", "n", "next shot, after a wrap"],
 ]
@@ -64,13 +66,13 @@ fn basics() {
   )
 
   ui.label(
-    "Press → for aiming and harder days, or ?, Esc or Enter to go back.",
+    "Press → for aiming, harder days and slips, or ?, Esc or Enter to go back.",
     style: palette.muted,
   )
 }
 
 fn harder_days() {
-  ui.label("Aiming, and harder days", style: palette.heading)
-  for paragraph in [aiming, jams, two_knocks] { ui.text(paragraph) }
+  ui.label("Aiming, harder days and slips", style: palette.heading)
+  for paragraph in [aiming, jams, two_knocks, slips] { ui.text(paragraph) }
   ui.label("Press ← for the first page, or ?, Esc or Enter to go back.", style: palette.muted)
 }

@@ -67,6 +67,9 @@ fn handle_keys(edit state: App) {
       if ui.is_pressed(:char('x')) { state.clear_nudges() }
       if ui.is_pressed(:char('h')) { state.ask_for_hint() }
       if ui.is_pressed(:enter) { state.shoot() }
+
+      // These two of the game's keys have no other job in the repair.
+      if ui.is_pressed(:char('n')) or ui.is_pressed(:escape) { state.withdraw_question() }
     }
     :wrapped => if ui.is_pressed(:char('n')) { state.next_shot() }
   }

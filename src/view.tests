@@ -190,7 +190,7 @@ test "a miss or a jerk is refused, and the cursor goes to it" {
   expect screen.contains("in frame 15, and the limit is 2.") and screen.contains("shoulder -10")
   expect player.state.frame == 14 and player.state.joint == :shoulder
 
-  expect player.press("x").contains("✓ no jerk over 2")
+  expect player.press("xx").contains("✓ no jerk over 2")
   expect player.press(end + "+++\r").contains("has a jerk of 3 as it stops")
 }
 
@@ -316,7 +316,7 @@ test "a hand that clears the table is a wrap, and a refusal before it costs noth
   expect player.find_the_bumps().contains("The waist was knocked by -11 steps in frame 4.")
   _ = player.nudge_the_last_frames([0, 1, 2, 2, 3, 2, 1])
   expect player.press("\r").contains("Not yet")
-  _ = player.press("x")
+  _ = player.press("xx")
   screen = player.nudge_the_last_frames([1, 1, 2, 2, 2, 2, 1])
   expect screen.count("✓") == 3 and not screen.contains("✗")
   expect player.press("\r").contains("still warm! ★★★")
@@ -563,7 +563,7 @@ test "a slide during playback only pauses it, and x clears nudges that have slid
   var player = late_shoulder()
   expect nudges_shown(player.press(" ]")) == "· · · +1 +1 +1 +1" and not player.state.is_playing
   expect nudges_shown(player.press("]")) == "· · · · +1 +1 +2"
-  expect nudges_shown(player.press("x")) == "· · · · · · ·"
+  expect nudges_shown(player.press("xx")) == "· · · · · · ·"
   expect player.state.round.film == player.state.round.puzzle.knocked
 }
 
@@ -764,6 +764,7 @@ test "the help fits the smallest screen, and keeps keys from the game" {
   expect page.contains("solid: the arm") and page.contains("a frame that hits.")
   expect page.contains("[      slide a joint's nudges earlier")
   expect page.contains("]      slide a joint's nudges later") and page.contains("q      quit")
+  expect page.contains("x      clear every nudge (asks first)")
   expect player.press(each("?", "\r", "\x1b")) == game
 }
 
@@ -772,7 +773,7 @@ test "the help's second page has aiming, jams and two knocks, and fits too" {
   game = player.press(home)
   first = player.press("?")
   page = player.press(right)
-  expect ["3 left, 50 low", "A jammed joint.", "Two knocks.", "to go back."].all(
+  expect ["3 left, 50 low", "A jammed joint.", "Two knocks.", "a second x", "to go back."].all(
     text => page.contains(text)
   )
   expect first.contains("Press →") and not page.contains("…") and player.press(left) == first

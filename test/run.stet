@@ -66,6 +66,7 @@ fn mind_the_table() {
   play("{program()} 4600", 4600, 80, 24, [
     ("hh\r", "Found it!"),
     (raise([0, 1, 2, 2, 3, 2, 1]) + "\r", "Not yet: frame 17 hits the table."),
+    ("x", "Press x again"),
     ("x" + left.repeat(3) + raise([1, 1, 2, 2, 2, 2, 1]), "Press Enter to shoot it."),
     ("\r", "That's a wrap"),
   ])
