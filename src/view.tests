@@ -706,6 +706,24 @@ test "with no nudges, x asks nothing" {
   expect not asks_to_clear(player.press(each("", "+-") + "x"))
 }
 
+// The wrist's trail moves 15, 2 and 18 mm in frames 4 to 6.
+test "shot 497's knock is a stall, which its opening message allows for just as shot 1's does" {
+  var player = Player.new(497), first = Player.new(1)
+  opening = message(player.press(""))
+  expect opening.contains("jumps or stalls") and opening == message(first.press(""))
+  expect player.accuse(:wrist, 5).contains("It was the wrist, but not in frame 6.")
+  player.go_to(:wrist, 4)
+  expect player.press("").contains("trail moved 2 mm") and player.press("\r").contains("Found it!")
+}
+
+test "with shot 78's two knocks, the opening message and a wrong frame's verdict allow for a stall" {
+  var player = Player.new(78)
+  expect message(player.press("")).contains("jumps or stalls")
+  wrong = message(player.accuse(:wrist, 7))
+  expect wrong.contains("but not in frame 8.") and wrong.ends_with("jumps or stalls.")
+  expect player.accuse(:wrist, 6).contains("Found it!")
+}
+
 test "the second hint names the joint and the frame as the sheet numbers it" {
   var player = Player.new(1)
   expect player.press("hh").contains("it was the shoulder, in frame 7.")
