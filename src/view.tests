@@ -724,6 +724,37 @@ test "with shot 78's two knocks, the opening message and a wrong frame's verdict
   expect player.accuse(:wrist, 6).contains("Found it!")
 }
 
+// "Its trail never jumps" isn't advice. It can't add "or stalls", since a trail may stop as
+// planned.
+fn allows_for_stalls(text: Str) -> Bool {
+  text.count("jump") == text.count("jumps or stalls") + text.count("never jumps.")
+}
+
+test "in any shot, whatever says to look for a jump says that a stall counts too" (
+  number: ShotNumber,
+  guesses: List<(Joint, FrameIndex)>,
+) {
+  set_time_limit(120s)
+  var player = Player.new(number)
+  var usual = Player.new(if model.knock_count(number) == 1 { 1 } else { 12 })
+  opening = message(player.press(""))
+  expect allows_for_stalls(opening) and opening.ends_with("press Enter.")
+  expect opening == message(usual.press(""))
+
+  for (joint, frame) in guesses {
+    for said in [message(player.accuse(joint, frame)), message(player.press("h"))] {
+      expect allows_for_stalls(said)
+    }
+  }
+}
+
+test "the help allows for stalls on both pages, and says where they come from" {
+  var player = Player.new(1)
+  pages = ["?", right].map(key => player.press(key).words().list().join(" "))
+  expect pages.all(page => allows_for_stalls(page))
+  expect pages[0].contains("A knock against the motion can make a trail stall.")
+}
+
 test "the second hint names the joint and the frame as the sheet numbers it" {
   var player = Player.new(1)
   expect player.press("hh").contains("it was the shoulder, in frame 7.")
