@@ -37,7 +37,9 @@
 - A jammed shot's known repair nudges at most three joints. The shot has the plan and the knocks
   that it would have had without the jam, unless the game finds no such repair for those.
 - Two knocks are at least three frames apart. In its own frame, each is on the joint nearest the
-  waist whose trail jumps.
+  waist whose trail jumps or stalls.
+- Whatever says to look for a jump says that a stall counts too, in the same words whether or not
+  the shot has one.
 - A nudge that makes a hit is allowed, and the open frames may start with hits.
 - A repair is refused for a jerk if there is one, then for a miss, and only then for a hit. That
   refusal names the first frame that hits, takes the player there and gives both ways out of a hit.

@@ -22,8 +22,8 @@ A game for the terminal. Halfway through a stop-motion shot, somebody knocked on
          ⠉⡝⠉⠉⠉⠉⠉⠙⡍⠁    ⢸⣿⡇                         ⡇
           ⡇      ⡇      ⣿⣿                         ⡇
     frame 1  2  3  4  5  6  7  8  9 10  ·  ·  ·  ·  ·  ·  ·  ·  ·  ·
-    The hand has left its chalk arc. Find the frame where its trail jumps, then the
-    joint nearest the waist whose own trail jumps too, and press Enter.
+    The hand has left its chalk arc. Find the frame where its trail jumps or stalls,
+    then the joint nearest the waist whose own trail does either, and press Enter.
     ←→↑↓ move Space play t pin z zoom g ghosts h hint Enter accuse ? help q quit
 
 ## Running it
@@ -36,7 +36,7 @@ It needs a terminal of at least 80 by 24 whose font has braille. A larger one gi
 A number always gives the same puzzle. They get harder up to shot 10, and after that some have a jammed joint or two knocks. Nothing is saved.
 
 ## Playing
-**Find it.** A knock carries everything beyond it, so the hand always looks guilty. Each joint's trail follows the far end of its limb, and the culprit is the joint nearest the waist whose trail jumps. The ghost of an earlier frame is a dim line, and that of a later one is dotted. Choose the culprit, go to the first frame that's out of place, and press Enter.
+**Find it.** A knock carries everything beyond it, so the hand always looks guilty. Each joint's trail follows the far end of its limb, and the culprit is the joint nearest the waist whose trail jumps or stalls. A knock against the motion can cancel it, so that the trail stalls in the knock's frame and takes off again in the next. The ghost of an earlier frame is a dim line, and that of a later one is dotted. Choose the culprit, go to the first frame that's out of place, and press Enter.
 
 **Hide it.** A nudge turns a joint by one step of 1.5°, in that frame and every later one. The sheet under the stage shows the joint's *turn*, which is how far it moves in each frame, and its *jerk*, which is how much the turn changes. Bring the fingertips within 3 mm of the cup's handle with no jerk over the limit and no frame that hits, and press Enter to shoot.
 
@@ -50,7 +50,7 @@ A number always gives the same puzzle. They get harder up to shot 10, and after 
 
 **A jammed joint.** From shot 11 on, in each odd-numbered shot, the knock jams its joint. If there are two knocks, the earlier one does. The message and the list of joints say which joint when the repair opens. It still makes its planned turns, and you can see its trail and its sheet, but it takes no nudge. Make up the miss with other joints. Three of them are always enough.
 
-**Two knocks.** From shot 11 on, each multiple of three has two, so shot 15 has both twists. They're on different joints, at least three frames apart, and in its own frame each is on the joint nearest the waist whose trail jumps. Accuse them one at a time, in either order. The sidebar counts the ones that are found, and the repair opens when both are. Hints give the frame and then the joint of the earliest one that isn't found.
+**Two knocks.** From shot 11 on, each multiple of three has two, so shot 15 has both twists. They're on different joints, at least three frames apart, and in its own frame each is on the joint nearest the waist whose trail jumps or stalls. Accuse them one at a time, in either order. The sidebar counts the ones that are found, and the repair opens when both are. Hints give the frame and then the joint of the earliest one that isn't found.
 
 A finished shot earns one star, another if no guess was wrong, and another if it took no hints.
 
@@ -126,7 +126,7 @@ The build checks that the table of sines and cosines has the right lengths and o
 - That earlier and later ghosts differ without color, and that no trail cuts a hole in the puppet.
 - That no nudge takes a limb off the stage or the current frame out of a close-up, and that each number in a close-up is on its own frame.
 - The keys, the stars, the sheet and the sidebar. That includes keeping the jam secret until the repair opens. Random play is compared with a plain model of the game after every move.
-- That hints finish any repair, and the wording of the messages. Drawn repairs whose only flaw is a hit are each given both ways out.
+- That hints finish any repair, and the wording of the messages. Drawn repairs whose only flaw is a hit are each given both ways out, and in drawn shots, all advice to look for a jump allows for a stall.
 
 ## The code
 | In src/ | What it has |

@@ -5,8 +5,8 @@ import ./palette
 
 const find = "Somebody knocked one joint between two frames. A knock carries everything beyond it, "
   + "so the hand always looks guilty. A joint's trail follows the far end of its limb, and the "
-  + "culprit is the joint nearest the waist whose trail jumps. Accuse it in the first frame that's "
-  + "out of place."
+  + "culprit is the joint nearest the waist whose trail jumps or stalls. A knock against the "
+  + "motion can make a trail stall. Accuse the culprit in the first frame that's out of place."
 
 const hide = "Then nudge the frames still to be shot, until the hand ends at the teacup. A nudge "
   + "is one step of 1.5°, and stays in every later frame. A joint's turn is how far it moves in a "
@@ -27,8 +27,8 @@ const jams =
 const two_knocks =
   "Two knocks. From shot 11 on, each multiple of three has two, on different joints and "
     + "at least three frames apart. In its own frame, each is on the joint nearest the waist whose "
-    + "trail jumps. Accuse them one at a time, in either order, and the repair opens when both are "
-    + "found. Hints give the frame and then the joint of the earliest one that isn't found."
+    + "trail jumps or stalls. Accuse them one at a time, in either order, and the repair opens when "
+    + "both are found. Hints give the frame and then the joint of the earliest one that isn't found."
 
 const slips = "Slips. If there are nudges, x pauses and asks, and only a second x clears them."
 
@@ -42,7 +42,7 @@ const key_rows: List<[Text; 4]> = [
   ["q", "quit", "n", "next shot, after a wrap"],
 ]
 
-// The first page takes 23 rows, which leaves no room for a margin above and below it.
+// The first page takes all 24 rows, which leaves no room for a margin above and below it.
 pub fn show(page: HelpPage) {
   ui.column(height: :fill, gap: 1, padding: (2, 0), style: palette.plain, () => match page {
     :basics => basics()

@@ -62,12 +62,12 @@ fn task(round: Round) -> Run {
   goal = round.puzzle.goal
   match round.phase {
     :finding if round.puzzle.bumps.size > 1 => plain(
-      "There were two knocks. For each, find a frame where the hand's trail jumps, then the joint "
-        + "nearest the waist whose own trail jumps there, and press Enter."
+      "There were two knocks. For each, find where the hand's trail jumps or stalls, then the "
+        + "joint nearest the waist whose trail does either there, and press Enter."
     )
     :finding => plain(
-      "The hand has left its chalk arc. Find the frame where its trail jumps, then the joint "
-        + "nearest the waist whose own trail jumps too, and press Enter."
+      "The hand has left its chalk arc. Find the frame where its trail jumps or stalls, then the "
+        + "joint nearest the waist whose own trail does either, and press Enter."
     )
     :repairing if goal.flaw(round.film) is none =>
       good("It's smooth, and the hand reaches the teacup. Press Enter to shoot it.")
@@ -147,7 +147,7 @@ fn about_verdict(verdict: Verdict, joint: Joint, frame: FrameIndex, round: Round
     // With two knocks, the first frame that's out of place may be the other's.
     :wrong_frame if round.puzzle.bumps.size > 1 => bad(
       "It was the {joint.name}, but not in frame {frame + 1}. Its knock is in the frame where it's "
-        + "the joint nearest the waist whose trail jumps."
+        + "the joint nearest the waist whose trail jumps or stalls."
     )
     :wrong_frame => bad(
       "It was the {joint.name}, but not in frame {frame + 1}. Look for the first frame that's out of place."
