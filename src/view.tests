@@ -755,6 +755,26 @@ test "the help allows for stalls on both pages, and says where they come from" {
   expect pages[0].contains("A knock against the motion can make a trail stall.")
 }
 
+test "Enter during playback only pauses the film, whichever frame is showing" {
+  var player = Player.new(1)
+  frame = each(0..10)
+  player.go_to(:shoulder, 9)
+  opening = message(player.press(" "))
+  for _ in 0..=frame {
+    player.session.advance(frame_time)
+    _ = player.look()
+  }
+
+  expect message(player.press("\r")) == opening
+  expect not player.state.is_playing and player.state.frame == frame
+  expect player.accuse(:shoulder, 6).contains("Found it!") and player.state.round.wrong_guesses == 0
+}
+
+test "in the repair, Enter shoots during playback too" {
+  var player = repaired_shot_14()
+  expect player.press(" \r").contains("still warm! ★★★")
+}
+
 test "the second hint names the joint and the frame as the sheet numbers it" {
   var player = Player.new(1)
   expect player.press("hh").contains("it was the shoulder, in frame 7.")
