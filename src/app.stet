@@ -83,6 +83,13 @@ pub type App {
   claim every method except [accuse, next_shot] { @round.found == old @round.found }
   claim every method except [accuse, shoot, next_shot] { @round.phase == old @round.phase }
 
+  // Nothing that the player does during playback counts as a guess, right or wrong.
+  claim every method except [next_shot] {
+    if old @is_playing {
+      @round.found == old @round.found and @round.wrong_guesses == old @round.wrong_guesses
+    }
+  }
+
   // The player loses no nudge to a clearing that she wasn't just asked about. The question
   // pauses the film, and any other move withdraws it.
   claim every method except [nudge, slide, ask_for_hint, next_shot] {

@@ -143,6 +143,7 @@ pub fn ModelGame.clear(edit self) {
 pub fn ModelGame.enter(edit self) {
   @withdraw()
   match @phase {
+    :finding if @is_playing => @is_playing = false
     :finding => @accuse()
     :repairing => @shoot()
     :wrapped => {}
@@ -155,7 +156,6 @@ pub fn ModelGame.unnamed(self) -> List<Bump> {
 }
 
 fn ModelGame.accuse(edit self) {
-  @is_playing = false
   if @puzzle.bumps.any(bump => bump.joint == @joint and bump.frame == @frame) {
     @is_named[Int(@joint)] = true
   } else {

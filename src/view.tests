@@ -896,6 +896,14 @@ test "x clears nothing while the terminal is too small to show its question" {
   expect asks_to_clear(asked) and player.press("") == asked
 }
 
+test "no key during playback counts as a guess, on a knock or off it" {
+  var player = Player.new(each(1, 12))
+  bump = player.state.round.puzzle.bumps[0]
+  player.go_to(bump.joint, bump.frame + each(0, 1))
+  _ = player.press(" " + each(every_key))
+  expect player.state.round.found.is_empty() and player.state.round.wrong_guesses == 0
+}
+
 test "no keys change a shot frame, or overflow the screen" (
   number: ShotNumber,
   skips_ahead: Bool,
@@ -1139,8 +1147,9 @@ test "the keys do what the model says" (number: ShotNumber, skips_ahead: Bool, m
   check_moves(number, opening + moves)
 }
 
-test "an accusation during playback is of the frame that's showing" {
-  check_moves(1, [:go_to(:shoulder, 4), :play, :wait, :enter, :play, :wait, :enter, :nudge(true)])
+test "it takes a second Enter to accuse the frame that playback has reached" {
+  stop_and_accuse: List<Move> = [:play, :wait, :enter, :enter]
+  check_moves(1, [:go_to(:shoulder, 4)] + stop_and_accuse + stop_and_accuse + [:nudge(true)])
 }
 
 test "the screen shows a jerk at the limit as fine, and one that's over it as too large" {
