@@ -24,6 +24,7 @@
 10. A slide never changes the joint's total nudge, or where the hand ends.
 11. A slide changes no other joint's turns.
 12. No single press of x removes a nudge, unless the game has just asked me.
+13. A key pressed during playback never counts as a guess.
 
 ## Other rules that a player would notice
 - A shot has 20 frames. Shot 1 has 10 of them already shot, shots 2 to 5 have 11, shots 6 to 9 have

@@ -36,9 +36,9 @@ It needs a terminal of at least 80 by 24 whose font has braille. A larger one gi
 A number always gives the same puzzle. They get harder up to shot 10, and after that some have a jammed joint or two knocks. Nothing is saved.
 
 ## Playing
-**Find it.** A knock carries everything beyond it, so the hand always looks guilty. Each joint's trail follows the far end of its limb, and the culprit is the joint nearest the waist whose trail jumps or stalls. A knock against the motion can cancel it, so that the trail stalls in the knock's frame and takes off again in the next. The ghost of an earlier frame is a dim line, and that of a later one is dotted. Choose the culprit, go to the first frame that's out of place, and press Enter.
+**Find it.** A knock carries everything beyond it, so the hand always looks guilty. Each joint's trail follows the far end of its limb, and the culprit is the joint nearest the waist whose trail jumps or stalls. A knock against the motion can cancel it, so that the trail stalls in the knock's frame and takes off again in the next. The ghost of an earlier frame is a dim line, and that of a later one is dotted. Choose the culprit, go to the first frame that's out of place, and press Enter. If the film is playing, Enter only pauses it, and costs nothing.
 
-**Hide it.** A nudge turns a joint by one step of 1.5°, in that frame and every later one. The sheet under the stage shows the joint's *turn*, which is how far it moves in each frame, and its *jerk*, which is how much the turn changes. Bring the fingertips within 3 mm of the cup's handle with no jerk over the limit and no frame that hits, and press Enter to shoot.
+**Hide it.** A nudge turns a joint by one step of 1.5°, in that frame and every later one. The sheet under the stage shows the joint's *turn*, which is how far it moves in each frame, and its *jerk*, which is how much the turn changes. Bring the fingertips within 3 mm of the cup's handle with no jerk over the limit and no frame that hits, and press Enter to shoot, whether or not the film is playing.
 
 **Slide.** If a joint has the right nudges at the wrong time, [ slides them all one frame earlier and ] one frame later, whichever frame you're at. Those that a hint set slide too, and the planned turns don't. A nudge never leaves the frames still to be shot: at either end it stays, and its neighbor is added to it. So the hand ends where it did, but sliding back doesn't part two nudges that were added.
 
@@ -56,7 +56,7 @@ A finished shot earns one star, another if no guess was wrong, and another if it
 
 | Key | What it does | Key | What it does |
 |-|-|-|-|
-| ← → Home End | flip frames | Enter | accuse, or shoot |
+| ← → Home End | flip frames | Enter | accuse when paused, or shoot |
 | ↑ ↓ | choose a joint | + - | nudge (+ is counterclockwise) |
 | Space | play or pause | [ ] | slide the joint's nudges earlier, later |
 | g | one, two or no ghosts | x | clear every nudge (asks first) |
@@ -73,7 +73,8 @@ The *plan* is how the puppet would have moved with no knock. The *open* frames a
 
 **The mystery**
 - A shot's number sets how many frames are already shot and the limit on jerkiness, as NOTES.md lists them, and whether it has two knocks or a jam. The next shot has the next number, and starts with nothing found.
-- An accusation finds a knock only for its joint and frame, and always for those. The repair opens when every knock is found, and only then. Accusing a found knock again isn't a wrong guess.
+- No move during playback finds a knock or counts as a wrong guess. An accusation then pauses the film, and changes nothing else.
+- With the film paused, an accusation finds a knock only for its joint and frame, and always for those. The repair opens when every knock is found, and only then. Accusing a found knock again isn't a wrong guess.
 - A wrong guess is told that the frame is wrong just when its joint was knocked in another. Any other joint is said to be carried along just when it's beyond a knock. "Its trail never jumps" is said only of a limb that never leaves the plan.
 - Until every knock is found, the player can't flip or play to an open frame, and no ghost shows one.
 - The frames chosen as ghosts are the nearest visible ones on each side, as many as the player asked for. A trail is worked out from just the visible frames. That the stage draws those same ghosts and trails is only tested.

@@ -196,21 +196,30 @@ pub fn App.toggle_close_up(edit self) {
 }
 
 // Blames the chosen joint in the current frame. If that was the last knock to be found, it goes to
-// the first open frame.
+// the first open frame. During playback it only pauses, since the frame that she meant has gone by.
 pub fn App.accuse(edit self) {
   require @round.phase is :finding
   claim every bump in @round.puzzle.bumps {
     @round.found.has(bump)
-      == ((old @round.found).has(bump) or (bump.joint == old @joint and bump.frame == old @frame))
+      == ((old @round.found).has(bump)
+        or (not old @is_playing and bump.joint == old @joint and bump.frame == old @frame))
   }
 
   claim @round.phase is not :wrapped
   claim @round.film == old @round.film
-  claim @notice is some(:verdict(_, joint, frame)) and joint == old @joint and frame == old @frame
+  claim if old @is_playing {
+    identical(self, App { ..old self, is_playing: false })
+  } else {
+    @notice is some(:verdict(_, joint, frame)) and joint == old @joint and frame == old @frame
+  }
+
+  if @is_playing {
+    @is_playing = false
+    return
+  }
 
   verdict = @round.accuse(@joint, @frame)
   @notice = :verdict(verdict, @joint, @frame)
-  @is_playing = false
   if @round.phase is :repairing {
     (@frame, @is_close_up) = (@round.puzzle.goal.first_open, false)
     @pinned.add(:wrist)  // The repair is all about where the hand's trail ends.

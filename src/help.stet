@@ -30,10 +30,12 @@ const two_knocks =
     + "trail jumps or stalls. Accuse them one at a time, in either order, and the repair opens when "
     + "both are found. Hints give the frame and then the joint of the earliest one that isn't found."
 
-const slips = "Slips. If there are nudges, x pauses and asks, and only a second x clears them."
+const slips = "Slips. If there are nudges, x pauses and asks, and only a second x clears them. "
+  + "Until the repair opens, Enter during playback only pauses the film, and costs nothing. In the "
+  + "repair it shoots, playing or not."
 
 const key_rows: List<[Text; 4]> = [
-  ["← →", "flip frames (also Home, End)", "Enter", "accuse, or shoot"],
+  ["← →", "flip frames (also Home, End)", "Enter", "accuse when paused, or shoot"],
   ["↑ ↓", "choose a joint", "+ -", "nudge (+ is counterclockwise)"],
   ["Space", "play or pause", "[", "slide a joint's nudges earlier"],
   ["g", "one, two or no ghosts", "]", "slide a joint's nudges later"],

@@ -834,6 +834,7 @@ test "the help fits the smallest screen, and keeps keys from the game" {
   expect page.contains("[      slide a joint's nudges earlier")
   expect page.contains("]      slide a joint's nudges later") and page.contains("q      quit")
   expect page.contains("x      clear every nudge (asks first)")
+  expect page.contains("Enter  accuse when paused, or shoot")
   expect player.press(each("?", "\r", "\x1b")) == game
 }
 
@@ -842,9 +843,9 @@ test "the help's second page has aiming, jams and two knocks, and fits too" {
   game = player.press(home)
   first = player.press("?")
   page = player.press(right)
-  expect ["3 left, 50 low", "A jammed joint.", "Two knocks.", "a second x", "to go back."].all(
-    text => page.contains(text)
-  )
+  expect [
+    "3 left, 50 low", "A jammed joint.", "Two knocks.", "a second x", "only pauses", "to go back.",
+  ].all(text => page.contains(text))
   expect first.contains("Press →") and not page.contains("…") and player.press(left) == first
   expect player.press(right + each("?", "\r", "\x1b")) == game and player.press("?") == first
 }
