@@ -775,6 +775,40 @@ test "in the repair, Enter shoots during playback too" {
   expect player.press(" \r").contains("still warm! ★★★")
 }
 
+// The frame's number, if the message says that a slide added two nudges there.
+fn added_in(screen: Str) -> Int? {
+  (_, rest) = message(screen).cut_text("nudges were added together in frame ")
+  (number, warning) = (try rest).cut('.')
+  expect warning == " Sliding back won't part them."
+  number.to_int()
+}
+
+test "a slide that adds two nudges says so, at either end, until the next move" {
+  var player = repaired_shot_14()
+  earlier = player.press("[")
+  expect nudges_shown(earlier) == "-4 -2 -3 -2 -1 -1 ·" and added_in(earlier) == 14
+  back = player.press("]")
+  expect nudges_shown(back) == "· -4 -2 -3 -2 -1 -1" and added_in(back) is none
+  later = player.press("]")
+  expect nudges_shown(later) == "· · -4 -2 -3 -2 -2" and added_in(later) == 20
+  expect added_in(player.press(left)) is none
+}
+
+test "two nudges that cancel are said to be added" {
+  var player = Player.new(19)
+  _ = player.accuse(:elbow, 8)
+  _ = player.nudge_joint(:wrist, [0, 0, 0, 0, 0, 2, -2])
+  screen = player.press("]")
+  expect nudges_shown(screen) == "· · · · · · ·" and added_in(screen) == 20
+}
+
+test "a nudge that stays in the first open frame alone isn't said to be added" {
+  var player = Player.new(1)
+  _ = player.accuse(:shoulder, 6)
+  (before, after) = (player.press("-"), player.press("["))
+  expect nudges_shown(after) == "-1 · · · · · · · · ·" and after == before
+}
+
 test "the second hint names the joint and the frame as the sheet numbers it" {
   var player = Player.new(1)
   expect player.press("hh").contains("it was the shoulder, in frame 7.")
