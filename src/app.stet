@@ -16,6 +16,7 @@ pub type Notice =
   | already_shot(FrameIndex)
   | jammed(Joint)
   | nothing_to_slide(Joint)
+  | added(Joint, FrameIndex)
   | asking_to_clear
   | refused(Flaw)
   | hint(Hint)
@@ -28,6 +29,7 @@ spec fn Notice.is_true_of(self, round: Round) -> Bool {
     :already_shot(frame) => frame < goal.first_open
     :jammed(joint) => round.phase is not :finding and round.puzzle.jammed == joint
     :nothing_to_slide(joint) => not round.has_nudges(joint)
+    :added(_, frame) => frame == goal.first_open or frame == 19
     :asking_to_clear => round.phase is :repairing and round.film != round.puzzle.knocked
     :refused(:miss) => not goal.ends_at_the_teacup(round.film)
     :refused(:jolt(jolt)) =>
@@ -264,7 +266,11 @@ pub fn App.slide(edit self, slide: Slide) {
   } else if old @is_playing {
     @round.film == old @round.film and @notice == old @notice
   } else if (old @round).has_nudges(@joint) {
-    @round.has_slid(old @round, @joint, slide) and @notice is none
+    @round.has_slid(old @round, @joint, slide)
+      and (@notice is none or (@notice is some(:added(joint, _)) and joint == @joint))
+      and every frame: FrameIndex {
+        (@notice == :added(@joint, frame)) == (old @round).two_land_in(frame, @joint, slide)
+      }
   } else {
     @round.film == old @round.film and @notice == :nothing_to_slide(@joint)
   }

@@ -51,6 +51,10 @@ pub fn current(state: App) -> Run {
     :jammed(joint) =>
       bad("The {joint.name} is jammed, so it takes no nudge. Choose another joint with ↑ and ↓.")
     :nothing_to_slide(joint) => bad("The {joint.name} has no nudges, so there's nothing to slide.")
+    :added(joint, frame) => plain(
+      "Two of the {joint.name}'s nudges were added together in frame {frame + 1}. "
+        + "Sliding back won't part them."
+    )
     :asking_to_clear =>
       bad("Clear every joint's nudges? Press x again to clear them all, or carry on to keep them.")
     :refused(flaw) => about_flaw(flaw, round)

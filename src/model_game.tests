@@ -19,6 +19,8 @@ pub data ModelGame {
   phase: Phase = :finding,
   is_playing: Bool = false,
   is_asking_to_clear: Bool = false,
+  // The frame where a slide added two nudges, for as long as the player is told so.
+  added_in: Int? = none,
   nudges: [[Int; 20]; 6] = [[0; 20]; 6],
   // Whether each joint's knock has been named, and how many hints there have been about it.
   is_named: [Bool; 6] = [false; 6],
@@ -99,12 +101,14 @@ pub fn ModelGame.withdraw(edit self) { @is_asking_to_clear = false }
 
 pub fn ModelGame.flip_to(edit self, frame: Int) {
   @withdraw()
-  (@frame, @is_playing) = (frame.clamp(0, @last_frame()), false)
+  (@frame, @is_playing, @added_in) = (frame.clamp(0, @last_frame()), false, none)
 }
 
 // An eighth of a second goes by.
 pub fn ModelGame.tick(edit self) {
-  if @is_playing { @frame = (@frame + 1) % (@last_frame() + 1) }
+  if @is_playing {
+    (@frame, @added_in) = ((@frame + 1) % (@last_frame() + 1), none)
+  }
 }
 
 pub fn ModelGame.is_jammed(self, joint: Joint) -> Bool {
@@ -114,6 +118,7 @@ pub fn ModelGame.is_jammed(self, joint: Joint) -> Bool {
 pub fn ModelGame.nudge(edit self, steps: Int) {
   @withdraw()
   if @phase is not :repairing { return }
+  if not @is_playing { @added_in = none }
   if not @is_playing and @frame >= @open and not @is_jammed(@joint) {
     @nudges[Int(@joint)][@frame] += steps
   }
@@ -127,7 +132,13 @@ pub fn ModelGame.slide(edit self, frames: Int) {
   if @phase is not :repairing { return }
   if not @is_playing and not @is_jammed(@joint) {
     var slid = [0; 20]
-    for frame, steps in @nudges[Int(@joint)] { slid[(frame + frames).clamp(@open, 19)] += steps }
+    @added_in = none
+    for frame, steps in @nudges[Int(@joint)] {
+      to = (frame + frames).clamp(@open, 19)
+      if steps != 0 and slid[to] != 0 { @added_in = to }
+      slid[to] += steps
+    }
+
     @nudges[Int(@joint)] = slid
   }
 
@@ -135,6 +146,7 @@ pub fn ModelGame.slide(edit self, frames: Int) {
 }
 
 pub fn ModelGame.clear(edit self) {
+  @added_in = none
   if @phase is not :repairing or @nudges == [[0; 20]; 6] { return }
   if @is_asking_to_clear { @nudges = [[0; 20]; 6] }
   (@is_asking_to_clear, @is_playing) = (not @is_asking_to_clear, false)
@@ -166,6 +178,7 @@ fn ModelGame.accuse(edit self) {
 }
 
 fn ModelGame.shoot(edit self) {
+  @added_in = none
   if @is_repaired() {
     (@phase, @frame, @is_playing) = (:wrapped, 0, true)
     @stars += 3 - min(@wrong_guesses, 1) - min(@hints, 1)
@@ -182,7 +195,7 @@ fn ModelGame.shoot(edit self) {
 pub fn ModelGame.hint(edit self) {
   @withdraw()
   if @phase is :wrapped { return }
-  @is_playing = false
+  (@is_playing, @added_in) = (false, none)
   if @phase is :finding {
     @hints += 1
     bump = @unnamed()[0]

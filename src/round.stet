@@ -218,6 +218,16 @@ pub spec fn Round.has_slid(self, before: Round, joint: Joint, slide: Slide) -> B
   }
 }
 
+// Whether this slide would take two of the joint's nudges, neither of them 0, to this frame.
+pub spec fn Round.two_land_in(self, frame: FrameIndex, joint: Joint, slide: Slide) -> Bool {
+  (open, step) = (@puzzle.goal.first_open, if slide is :earlier { -1 } else { 1 })
+  any first in open..19 {
+    every from in first..first + 2 {
+      @nudge_at(joint, from) != 0 and (from + step).clamp(open, 19) == frame
+    }
+  }
+}
+
 // Moves each of a joint's nudges by one frame. One that would leave the open frames stays, and its
 // neighbor is added to it. Returns false if the repair isn't open, or the joint has no nudges.
 pub fn Round.slide(edit self, joint: Joint, slide: Slide) -> Bool {

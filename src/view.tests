@@ -939,6 +939,13 @@ test "no key during playback counts as a guess, on a knock or off it" {
   expect player.state.round.found.is_empty() and player.state.round.wrong_guesses == 0
 }
 
+test "the message about added nudges stays and goes just as a hint's does" {
+  var slid = repaired_shot_14(), hinted = repaired_shot_14()
+  expect added_in(slid.press("]")) == 20 and hinted.press("+h").contains("Hint:")
+  keys = each("", " ") + each(every_key.filter(key => not ["h", "[", "]"].has(key)))
+  expect (added_in(slid.press(keys)) == 20) == hinted.press(keys).contains("Hint:")
+}
+
 test "no keys change a shot frame, or overflow the screen" (
   number: ShotNumber,
   skips_ahead: Bool,
@@ -1140,6 +1147,7 @@ fn check_readouts(screen: Str, game: ModelGame) {
   expect screen.contains("trail moved {model_game.whole_mm(now.tip, before.tip)} mm")
   expect screen.contains("★ {game.stars}")
   expect asks_to_clear(screen) == game.is_asking_to_clear
+  expect added_in(screen) == game.added_in.map(frame => frame + 1)
   named = game.puzzle.bumps.filter(bump => game.is_named[Int(bump.joint)])
   expect screen.contains("{named.size} of 2 knocks found") == (model.knock_count(game.number) == 2)
   expect named.all(bump => screen.contains("{bump.joint.name} knocked {with_sign(bump.steps)}"))
