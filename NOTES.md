@@ -1,10 +1,7 @@
 # Notes
 
 ## Open questions about the spec
-- What should [ do with a nudge in the first open frame? The ticket slides all of a joint's nudges
-  earlier, but that one would land in a frame that's already shot, against rule 3. For now it stays
-  where it is and the next frame's is added to it, as ] does at frame 20. The other choice is to
-  refuse the whole slide.
+None.
 
 ## Rules that must always hold
 1. The puppet's limbs never stretch or shrink.
@@ -70,8 +67,9 @@
 - Each part of the miss's direction is rounded to the nearest millimeter, with a half going away
   from 0. The distance to the cup is rounded up, so it can read 1 mm with no direction.
 - A trail never removes a dot of the puppet. Where they share a cell, it has the trail's color.
-- A hint, a verdict or a refusal goes away when the player leaves its frame or joint, even by
-  playback, and when she slides.
+- A hint, a verdict, a refusal or the message that two nudges were added goes away when the player
+  leaves the frame or joint that she's at, even by playback, and when she slides. Until then it
+  shows in place of the usual advice, even that about a hit.
 - A nudge or a slide moves the camera only if the puppet, or a close-up's trail, would be out of its
   usual view.
 - In a terminal that's too small, the game waits and takes only q.

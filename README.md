@@ -40,7 +40,7 @@ A number always gives the same puzzle. They get harder up to shot 10, and after 
 
 **Hide it.** A nudge turns a joint by one step of 1.5°, in that frame and every later one. The sheet under the stage shows the joint's *turn*, which is how far it moves in each frame, and its *jerk*, which is how much the turn changes. Bring the fingertips within 3 mm of the cup's handle with no jerk over the limit and no frame that hits, and press Enter to shoot, whether or not the film is playing.
 
-**Slide.** If a joint has the right nudges at the wrong time, [ slides them all one frame earlier and ] one frame later, whichever frame you're at. Those that a hint set slide too, and the planned turns don't. A nudge never leaves the frames still to be shot: at either end it stays, and its neighbor is added to it. So the hand ends where it did, but sliding back doesn't part two nudges that were added.
+**Slide.** If a joint has the right nudges at the wrong time, [ slides them all one frame earlier and ] one frame later, whichever frame you're at. Those that a hint set slide too, and the planned turns don't. A nudge never leaves the frames still to be shot: at either end it stays, and its neighbor is added to it. So the hand ends where it did, but sliding back doesn't part two nudges that were added. When a slide adds two, neither of them 0, the game says so and names the frame.
 
 **Start over.** If there are any nudges, x pauses the film and asks. Press x again while the question shows to clear every joint's nudges. Any other of the game's keys withdraws the question, and does its usual job.
 
@@ -84,7 +84,7 @@ The *plan* is how the puppet would have moved with no knock. The *open* frames a
 - No nudge, slide, hint or clearing changes a frame that's already shot. Once the shot is wrapped, no frame changes.
 - A nudge or a slide changes no frame if the film is playing or the chosen joint is jammed. Otherwise:
   - A nudge in an open frame turns just that joint, from that frame on.
-  - A slide moves each of the joint's nudges by one frame, or says that it has none. A nudge that would leave the open frames stays, and its neighbor is added to it. The message of an earlier hint or refusal goes away.
+  - A slide moves each of the joint's nudges by one frame, or says that it has none. A nudge that would leave the open frames stays, and its neighbor is added to it. The player is told that two were added, and in which frame, just when neither was 0. The message of an earlier hint or refusal goes away.
 - If there are nudges, clearing first pauses the film and asks, and changes none of them. Clearing again while the question stands undoes every nudge, and any other move withdraws the question. With no nudges, nothing is asked.
 - A slide never changes the joint's total nudge, where the hand ends or any other joint's turns. It leaves the player at the same frame and joint, and counts as neither a hint nor a wrong guess.
 - A jammed joint is the earlier knock's. It turns just as planned in every open frame, whatever the player does, and no hint nudges it.

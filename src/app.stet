@@ -281,7 +281,14 @@ pub fn App.slide(edit self, slide: Slide) {
   }
 
   if not @pause_to_edit() { return }
-  @notice = if @round.slide(@joint, slide) { none } else { :nothing_to_slide(@joint) }
+  added_in = @round.adding_frame(@joint, slide)
+  @notice = if not @round.slide(@joint, slide) {
+    :nothing_to_slide(@joint)
+  } else if added_in is some(frame) {
+    :added(@joint, frame)
+  } else {
+    none
+  }
 }
 
 // If there are nudges to lose, the first call only asks.

@@ -228,6 +228,18 @@ pub spec fn Round.two_land_in(self, frame: FrameIndex, joint: Joint, slide: Slid
   }
 }
 
+// The frame in which this slide would add two nudges together, if there's one.
+pub fn Round.adding_frame(self, joint: Joint, slide: Slide) -> FrameIndex? {
+  claim every frame: FrameIndex { (result == frame) == @two_land_in(frame, joint, slide) }
+
+  (end, neighbor) = match slide {
+    :earlier => (@puzzle.goal.first_open, @puzzle.goal.first_open + 1)
+    :later => (last_frame, last_frame - 1)
+  }
+
+  if @nudge_at(joint, end) != 0 and @nudge_at(joint, neighbor) != 0 { end } else { none }
+}
+
 // Moves each of a joint's nudges by one frame. One that would leave the open frames stays, and its
 // neighbor is added to it. Returns false if the repair isn't open, or the joint has no nudges.
 pub fn Round.slide(edit self, joint: Joint, slide: Slide) -> Bool {

@@ -1165,7 +1165,9 @@ fn check_readouts(screen: Str, game: ModelGame) {
     expect screen.lines()[1 + at].contains("jammed") == game.is_jammed(joint)
   }
 
-  expect not (model.has_a_jam(game.number) and message(screen).contains(" back"))
+  // Nudges may be slid back, but a jammed knock can't be turned back.
+  said = message(screen).replace("Sliding back", "")
+  expect not (model.has_a_jam(game.number) and said.contains(" back"))
   gap = game.gap_mm()
   expect screen.contains("{if gap <= 3 { "✓" } else { "✗" }} {gap} mm from the cup")
   expect direction_shown(screen) == game.direction()
