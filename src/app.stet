@@ -231,6 +231,7 @@ pub fn App.accuse(edit self) {
 // Pauses the film, and returns whether the chosen joint's nudges may change. They may not if it's
 // jammed, or if the film was playing, since the player can't see what she'd change.
 fn App.pause_to_edit(edit self) -> Bool {
+  @withdraw_question()
   was_playing = replace(edit @is_playing, false)
   if @round.known_jam() == @joint {
     @notice = :jammed(@joint)
