@@ -72,5 +72,6 @@ None.
   shows in place of the usual advice, even that about a hit.
 - A nudge or a slide moves the camera only if the puppet, or a close-up's trail, would be out of its
   usual view.
+- q quits at once, even in the help.
 - In a terminal that's too small, the game waits and takes only q.
 - The highest shot number, 2^63 - 1, is followed by shot 1.

@@ -52,6 +52,8 @@ A number always gives the same puzzle. They get harder up to shot 10, and after 
 
 **Two knocks.** From shot 11 on, each multiple of three has two, so shot 15 has both twists. They're on different joints, at least three frames apart, and in its own frame each is on the joint nearest the waist whose trail jumps or stalls. Accuse them one at a time, in either order. The sidebar counts the ones that are found, and the repair opens when both are. Hints give the frame and then the joint of the earliest one that isn't found.
 
+**Hints.** In the repair, each hint sets one nudge to that of a repair that the game knows will work. They lead to that repair and don't build on yours, so they may replace your own nudges, even when you're nearly done.
+
 A finished shot earns one star, another if no guess was wrong, and another if it took no hints.
 
 | Key | What it does | Key | What it does |

@@ -1,5 +1,7 @@
 # Reviews
 
+The ticket "Five ways the game misleads me or loses my work" has since fixed the bug and settled every question in the reviews at 7c388a6 and 17dbb49.
+
 ## 2027-01-08, at 7c388a6
 One bug, in a message's advice. No wrong verdict, changed shot frame, puzzle without a repair or panic was found. Lists of nudges are for frames 14 to 20.
 

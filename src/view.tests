@@ -884,6 +884,12 @@ test "the help's second page has aiming, jams and two knocks, and fits too" {
   expect player.press(right + each("?", "\r", "\x1b")) == game and player.press("?") == first
 }
 
+test "q quits from the help too" {
+  var player = Player.new(1)
+  _ = player.press("?" + each("", right) + "q")
+  expect player.session.has_quit()
+}
+
 const every_key: List<Text> = [
   up,
   down,
