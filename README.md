@@ -128,7 +128,7 @@ The build checks that the table of sines and cosines has the right lengths and o
 - The picture. Tests read its dots back, and measure the puppet, the ghosts, the trails, the arc, the table and the cup. Those last two are measured against the same model as the hits. The stool and the steam aren't measured.
 - That earlier and later ghosts differ without color, and that no trail cuts a hole in the puppet.
 - That no nudge takes a limb off the stage or the current frame out of a close-up, and that each number in a close-up is on its own frame.
-- The keys, the stars, the sheet and the sidebar. That includes keeping the jam secret until the repair opens. Random play is compared with a plain model of the game after every move.
+- The keys, the stars, the sheet and the sidebar. That includes keeping the jam secret until the repair opens, that x's question is on the screen while it stands, and that each other key withdraws it. Random play is compared with a plain model of the game after every move.
 - That hints finish any repair, and the wording of the messages. Drawn repairs whose only flaw is a hit are each given both ways out, and in drawn shots, all advice to look for a jump allows for a stall.
 
 ## The code

@@ -9,6 +9,7 @@ import extra/tui
 const up = "\x1b[A"
 const right = "\x1b[C"
 const left = "\x1b[D"
+const home = "\x1b[H"
 
 // Plays the program's output on `screen`, which is a terminal emulator, until that shows `text`.
 fn wait_for(terminal: net.Conn, edit screen: tui.Pane, text: Str) {
@@ -116,6 +117,20 @@ fn slide_clear_of_the_table() {
   ])
 }
 
+// Enter during playback, a slip on x and a slide that adds all leave three stars to be had.
+fn recover_from_slips() {
+  play("{program()} 14", 14, 80, 24, [
+    (up + " \r" + home + right.repeat(4) + "\r", "Found it!"),
+    ([1, 3, 2, 3, 2, 1, 1].map(steps => "-".repeat(steps) + right).join(""), "to shoot it."),
+    ("x", "Press x again"),
+    ("z", "to shoot it."),
+    ("x", "Press x again"),
+    ("[", "added together in frame 14."),
+    ("]" + left.repeat(6) + "-" + right + "+", "to shoot it."),
+    ("\r", "★★★"),
+  ])
+}
+
 fn main() {
   play_the_first_shot(80, 24)
   play_the_first_shot(400, 120)
@@ -123,6 +138,7 @@ fn main() {
   find_two_knocks()
   work_around_a_jam()
   slide_clear_of_the_table()
+  recover_from_slips()
   open_the_slowest_shot()
   check_answer(2, "The chest was knocked by +7 steps in frame 7", 40)
   check_answer(6, "The elbow was knocked by +11 steps in frame 10", 37)
