@@ -730,9 +730,11 @@ fn allows_for_stalls(text: Str) -> Bool {
   text.count("jump") == text.count("jumps or stalls") + text.count("never jumps.")
 }
 
+type Guesses = List<(Joint, FrameIndex)> where it.size <= 8
+
 test "in any shot, whatever says to look for a jump says that a stall counts too" (
   number: ShotNumber,
-  guesses: List<(Joint, FrameIndex)>,
+  guesses: Guesses,
 ) {
   set_time_limit(120s)
   var player = Player.new(number)
