@@ -64,7 +64,7 @@ A finished shot earns one star, another if no guess was wrong, and another if it
 | g | one, two or no ghosts | x | clear every nudge (asks first) |
 | t | pin the joint's trail | h | hint |
 | z | zoom in on the trail | n | next shot, after a wrap |
-| ? | help (→ for its second page) | q | quit |
+| ? | help (→ for its second page) | q | quit at once, even in the help |
 
 ## What's proved
 The *plan* is how the puppet would have moved with no knock. The *open* frames are those still to be shot, and the *final stop* is the puppet coming to rest after the last one. The *known repair* is one that the game works out when it makes the puzzle.
