@@ -24,7 +24,7 @@ pub type Notice =
 spec fn Notice.is_true_of(self, round: Round) -> Bool {
   goal = round.puzzle.goal
   match self {
-    :verdict(verdict, joint, frame) => verdict.is_true_of(round.puzzle.bumps, joint, frame)
+    :verdict(verdict, joint, frame) => verdict.is_true_of(round.puzzle.knocks, joint, frame)
       and (verdict is :found | :already_found) == round.has_found(joint, frame)
     :already_shot(frame) => frame < goal.first_open
     :jammed(joint) => round.phase is not :finding and round.puzzle.jammed == joint
@@ -35,9 +35,9 @@ spec fn Notice.is_true_of(self, round: Round) -> Bool {
     :refused(:jolt(jolt)) =>
       jolt.beat >= goal.first_open and round.film.is_jolt(jolt.joint, jolt.beat, goal.jerk_limit)
     :refused(:hit(hit)) => goal.is_first_hit(round.film, hit)
-    :hint(:the_frame(frame)) => round.next_bump() is some(bump) and frame == bump.frame
+    :hint(:the_frame(frame)) => round.next_knock() is some(knock) and frame == knock.frame
     :hint(:the_joint(joint, frame)) =>
-      round.next_bump() is some(bump) and joint == bump.joint and frame == bump.frame
+      round.next_knock() is some(knock) and joint == knock.joint and frame == knock.frame
     :hint(:nudged(joint, frame)) => frame >= goal.first_open and round.puzzle.jammed != joint
     :hint(:needless) => goal.is_met_by(round.film)
   }
@@ -201,10 +201,10 @@ pub fn App.toggle_close_up(edit self) {
 // the first open frame. During playback it only pauses, since the frame that she meant has gone by.
 pub fn App.accuse(edit self) {
   require @round.phase is :finding
-  claim every bump in @round.puzzle.bumps {
-    @round.found.has(bump)
-      == ((old @round.found).has(bump)
-        or (not old @is_playing and bump.joint == old @joint and bump.frame == old @frame))
+  claim every knock in @round.puzzle.knocks {
+    @round.found.has(knock)
+      == ((old @round.found).has(knock)
+        or (not old @is_playing and knock.joint == old @joint and knock.frame == old @frame))
   }
 
   claim @round.phase is not :wrapped

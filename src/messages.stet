@@ -65,7 +65,7 @@ pub fn current(state: App) -> Run {
 fn task(round: Round) -> Run {
   goal = round.puzzle.goal
   match round.phase {
-    :finding if round.puzzle.bumps.size > 1 => plain(
+    :finding if round.puzzle.knocks.size > 1 => plain(
       "There were two knocks. For each, find where the hand's trail jumps or stalls, then the "
         + "joint nearest the waist whose trail does either there, and press Enter."
     )
@@ -139,9 +139,9 @@ fn about_flaw(flaw: Flaw, round: Round) -> Run {
 fn about_verdict(verdict: Verdict, joint: Joint, frame: FrameIndex, round: Round) -> Run {
   match verdict {
     :found => {
-      bump = round.found.last() else panic("a knock has just been found")
+      knock = round.found.last() else panic("a knock has just been found")
       good(
-        "Found it! The {joint.name} was knocked by {signed(bump.steps)} steps in frame {frame + 1}. "
+        "Found it! The {joint.name} was knocked by {signed(knock.steps)} steps in frame {frame + 1}. "
           + next_step(round)
       )
     }
@@ -149,7 +149,7 @@ fn about_verdict(verdict: Verdict, joint: Joint, frame: FrameIndex, round: Round
       "The {joint.name}'s knock in frame {frame + 1} is already found. Look for the other one."
     )
     // With two knocks, the first frame that's out of place may be the other's.
-    :wrong_frame if round.puzzle.bumps.size > 1 => bad(
+    :wrong_frame if round.puzzle.knocks.size > 1 => bad(
       "It was the {joint.name}, but not in frame {frame + 1}. Its knock is in the frame where it's "
         + "the joint nearest the waist whose trail jumps or stalls."
     )
@@ -169,6 +169,6 @@ fn next_step(round: Round) -> Text {
     return "The {joint.name} is jammed, so make up the miss with + and - on the other joints."
   }
 
-  which = if round.puzzle.bumps.size > 1 { "both joints" } else { "it" }
+  which = if round.puzzle.knocks.size > 1 { "both joints" } else { "it" }
   "Now turn {which} back with + and -, a little in each of the frames still to be shot."
 }

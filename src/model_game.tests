@@ -5,7 +5,7 @@ import ./film { Film }
 import ./model
 import ./model_set
 import ./puppet { Joint, Point }
-import ./puzzle { Bump, Puzzle }
+import ./puzzle { Knock, Puzzle }
 import ./round { Phase }
 import ./shots { Shot, ShotNumber }
 
@@ -112,7 +112,7 @@ pub fn ModelGame.tick(edit self) {
 }
 
 pub fn ModelGame.is_jammed(self, joint: Joint) -> Bool {
-  model.has_a_jam(@number) and @puzzle.bumps.min_by(bump => bump.frame)?.joint == joint
+  model.has_a_jam(@number) and @puzzle.knocks.min_by(knock => knock.frame)?.joint == joint
 }
 
 pub fn ModelGame.nudge(edit self, steps: Int) {
@@ -163,12 +163,12 @@ pub fn ModelGame.enter(edit self) {
 }
 
 // The earlier one is first.
-pub fn ModelGame.unnamed(self) -> List<Bump> {
-  @puzzle.bumps.filter(bump => not @is_named[Int(bump.joint)]).sorted_by(bump => bump.frame)
+pub fn ModelGame.unnamed(self) -> List<Knock> {
+  @puzzle.knocks.filter(knock => not @is_named[Int(knock.joint)]).sorted_by(knock => knock.frame)
 }
 
 fn ModelGame.accuse(edit self) {
-  if @puzzle.bumps.any(bump => bump.joint == @joint and bump.frame == @frame) {
+  if @puzzle.knocks.any(knock => knock.joint == @joint and knock.frame == @frame) {
     @is_named[Int(@joint)] = true
   } else {
     @wrong_guesses += 1
@@ -198,10 +198,10 @@ pub fn ModelGame.hint(edit self) {
   (@is_playing, @added_in) = (false, none)
   if @phase is :finding {
     @hints += 1
-    bump = @unnamed()[0]
-    @hints_about[Int(bump.joint)] += 1
-    @frame = bump.frame
-    if @hints_about[Int(bump.joint)] > 1 { @joint = bump.joint }
+    knock = @unnamed()[0]
+    @hints_about[Int(knock.joint)] += 1
+    @frame = knock.frame
+    if @hints_about[Int(knock.joint)] > 1 { @joint = knock.joint }
   } else if not @is_repaired() {
     @hints += 1
     @mend_first_nudge()

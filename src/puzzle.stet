@@ -8,13 +8,13 @@ import ./solids { Solid }
 pub const reach_mm = 3
 
 // The knock first shows in `frame`.
-pub data Bump { joint: Joint, frame: FrameIndex, steps: Int }
+pub data Knock { joint: Joint, frame: FrameIndex, steps: Int }
 
 // Two knocks are at least this many frames apart, so that a trail is back on course between them.
-pub const bump_spacing = 3
+pub const knock_spacing = 3
 
 // How far this knock has put a joint from its planned angle.
-spec fn Bump.steps_in(self, joint: Joint, frame: FrameIndex) -> Int {
+spec fn Knock.steps_in(self, joint: Joint, frame: FrameIndex) -> Int {
   if joint == @joint and frame >= @frame { @steps } else { 0 }
 }
 
@@ -120,7 +120,7 @@ pub type Puzzle {
   // The animator's intent, whose hand follows the graceful arc.
   pub readonly plan: Film,
   // The earlier one is first.
-  pub readonly bumps: List<Bump>,
+  pub readonly knocks: List<Knock>,
   // What's been shot, followed by what will be if nobody repairs it.
   pub readonly knocked: Film,
   pub readonly goal: Goal,
@@ -142,25 +142,26 @@ pub type Puzzle {
   claim every frame in 0..frame_count {
     every joint: Joint {
       @knocked.poses[frame].angles[Int(joint)]
-        == @plan.poses[frame].angles[Int(joint)] + @bumps.sum(bump => bump.steps_in(joint, frame))
+        == @plan.poses[frame].angles[Int(joint)]
+          + @knocks.sum(knock => knock.steps_in(joint, frame))
     }
   }
 
   // There's one knock, or two on different joints and at least three frames apart.
-  claim @bumps.size == 1
-    or (@bumps.size == 2
-      and @bumps[0].joint != @bumps[1].joint
-      and @bumps[0].frame + 3 <= @bumps[1].frame)
+  claim @knocks.size == 1
+    or (@knocks.size == 2
+      and @knocks[0].joint != @knocks[1].joint
+      and @knocks[0].frame + 3 <= @knocks[1].frame)
 
   // Each has a shot frame on both sides, and isn't one that couldn't move the hand.
-  claim every bump in @bumps {
-    1 <= bump.frame < @goal.first_open - 1 and bump.steps != 0 and bump.joint is not :neck
+  claim every knock in @knocks {
+    1 <= knock.frame < @goal.first_open - 1 and knock.steps != 0 and knock.joint is not :neck
   }
 
   // It's the earlier knock that jams its joint. The known repair leaves that one alone, and nudges
   // at most three others.
   claim if @jammed is some(joint) {
-    joint == @bumps[0].joint
+    joint == @knocks[0].joint
       and @known_repair.moves_like(@knocked, joint)
       and Joint.all.count(other => not @known_repair.moves_like(@knocked, other)) <= 3
   }
@@ -168,8 +169,8 @@ pub type Puzzle {
 // A joint that's told "its trail never jumps" is just where the plan has it, in every frame. So is
 // every joint until a knock reaches it.
 pub proof fn the_knocks_leave_the_rest_alone(puzzle: Puzzle, joint: Joint, frame: FrameIndex) {
-  require every bump in puzzle.bumps {
-    frame < bump.frame or not (joint == bump.joint or joint.is_beyond(bump.joint))
+  require every knock in puzzle.knocks {
+    frame < knock.frame or not (joint == knock.joint or joint.is_beyond(knock.joint))
   }
 
   claim puzzle.knocked.poses[frame].limb(joint) == puzzle.plan.poses[frame].limb(joint)
@@ -184,43 +185,43 @@ pub proof fn the_knocks_leave_the_rest_alone(puzzle: Puzzle, joint: Joint, frame
 
 // Puts the teacup where the plan ends, and knocks the puppet. Returns none if that doesn't make a
 // fair puzzle.
-pub fn Puzzle.of(plan: Film, bumps: [Bump], first_open: FrameIndex, jerk_limit: Int) -> Puzzle? {
+pub fn Puzzle.of(plan: Film, knocks: [Knock], first_open: FrameIndex, jerk_limit: Int) -> Puzzle? {
   claim if result is some(made) {
     made.plan == plan
-      and made.bumps == bumps
+      and made.knocks == knocks
       and made.jammed is none
       and made.goal.first_open == first_open
       and made.goal.jerk_limit == jerk_limit
   }
 
-  if not are_fair(bumps, first_open) { return none }
+  if not are_fair(knocks, first_open) { return none }
   if plan.first_jolt(0, jerk_limit) is not none { return none }
 
   goal = Goal { first_open, jerk_limit, teacup: plan.poses[last_frame].hand() }
   var knocked = plan
-  for bump in bumps {
-    knocked = knocked.turned_from(bump.frame, bump.joint, bump.steps)
+  for knock in knocks {
+    knocked = knocked.turned_from(knock.frame, knock.joint, knock.steps)
   }
 
   if goal.is_reached_by(knocked) { return none }
 
   var known_repair = knocked
-  for bump in bumps {
-    known_repair = try goal.spread(known_repair, bump.joint, -bump.steps)
+  for knock in knocks {
+    known_repair = try goal.spread(known_repair, knock.joint, -knock.steps)
   }
 
   if goal.flaw(known_repair) is not none or goal.first_hit(plan) is not none { return none }
-  Puzzle { plan, bumps, knocked, goal, known_repair }
+  Puzzle { plan, knocks, knocked, goal, known_repair }
 }
 
 // The same puzzle, with the joint of its earlier knock jammed. Returns none if no repair is found
 // that does without it.
 pub fn Puzzle.with_jam(self) -> Puzzle? {
   claim if result is some(made) {
-    made.jammed is not none and made.plan == @plan and made.bumps == @bumps and made.goal == @goal
+    made.jammed is not none and made.plan == @plan and made.knocks == @knocks and made.goal == @goal
   }
 
-  (joint, open) = (@bumps[0].joint, @goal.first_open)
+  (joint, open) = (@knocks[0].joint, @goal.first_open)
   repair = try detour.find(@goal, @knocked, joint)
   is_fair = repair.poses[..open] == @knocked.poses[..open]
     and repair.moves_like(@knocked, joint)
@@ -229,16 +230,17 @@ pub fn Puzzle.with_jam(self) -> Puzzle? {
   if is_fair { Puzzle { ..self, known_repair: repair, jammed: joint } } else { none }
 }
 
-fn are_fair(bumps: [Bump], first_open: FrameIndex) -> Bool {
-  are_distinct = match bumps {
+fn are_fair(knocks: [Knock], first_open: FrameIndex) -> Bool {
+  are_distinct = match knocks {
     [_] => true
-    [earlier, later] => earlier.joint != later.joint and earlier.frame + bump_spacing <= later.frame
+    [earlier, later] =>
+      earlier.joint != later.joint and earlier.frame + knock_spacing <= later.frame
     else => false
   }
 
   are_distinct
-    and bumps.all(
-      bump => 1 <= bump.frame < first_open - 1 and bump.steps != 0 and bump.joint is not :neck
+    and knocks.all(
+      knock => 1 <= knock.frame < first_open - 1 and knock.steps != 0 and knock.joint is not :neck
     )
 }
 

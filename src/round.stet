@@ -1,7 +1,7 @@
-// One puzzle as it's played: find the bumps, repair the open frames, and shoot them.
+// One puzzle as it's played: find the knocks, repair the open frames, and shoot them.
 import ./film { Beat, Film, FrameIndex, frame_count, last_frame }
 import ./puppet { Joint, nearest_mm }
-import ./puzzle { Bump, Flaw, Puzzle }
+import ./puzzle { Knock, Flaw, Puzzle }
 
 pub type Phase = finding | repairing | wrapped
 
@@ -10,9 +10,9 @@ pub type Round {
   pub readonly film: Film,
   pub readonly phase: Phase = :finding,
   // The knocks that the player has named, in the order that she did.
-  pub readonly found: List<Bump> = [],
+  pub readonly found: List<Knock> = [],
   // The latest knock whose frame a hint has given.
-  pub readonly hinted: Bump? = none,
+  pub readonly hinted: Knock? = none,
   pub readonly wrong_guesses: Int = 0,
   pub readonly hints: Int = 0,
 }
@@ -36,9 +36,9 @@ pub type Round {
   claim if @phase is :wrapped { @puzzle.goal.is_met_by(@film) }
 
   // The repair is open just when every knock has been named, and none is counted twice.
-  claim (@phase is not :finding) == every bump in @puzzle.bumps { @found.has(bump) }
-  claim every bump in @found {
-    @puzzle.bumps.has(bump) and @found.count(other => other == bump) == 1
+  claim (@phase is not :finding) == every knock in @puzzle.knocks { @found.has(knock) }
+  claim every knock in @found {
+    @puzzle.knocks.has(knock) and @found.count(other => other == knock) == 1
   }
 
   // The mystery stays as it was set until accusations solve it, and only shooting wraps a round.
@@ -67,25 +67,25 @@ pub fn Round.last_visible(self) -> FrameIndex {
 }
 
 // The earliest knock that the player hasn't named.
-pub fn Round.next_bump(self) -> Bump? {
+pub fn Round.next_knock(self) -> Knock? {
   claim (result is none) == (@phase is not :finding)
   claim if result is some(next) {
-    @puzzle.bumps.has(next)
+    @puzzle.knocks.has(next)
       and not @found.has(next)
-      and every bump in @puzzle.bumps { @found.has(bump) or next.frame <= bump.frame }
+      and every knock in @puzzle.knocks { @found.has(knock) or next.frame <= knock.frame }
   }
 
-  @puzzle.bumps.first_where(bump => not @found.has(bump))
+  @puzzle.knocks.first_where(knock => not @found.has(knock))
 }
 
 // A joint that was `carried` is beyond one that was knocked. An `unmoved` one wasn't disturbed.
 pub type Verdict = found | already_found | wrong_frame | carried | unmoved
 
 // Whether this is so of a guess. Only one kind of verdict is, apart from the two for a right guess.
-pub spec fn Verdict.is_true_of(self, bumps: [Bump], joint: Joint, frame: FrameIndex) -> Bool {
-  is_right = any bump in bumps { bump.joint == joint and bump.frame == frame }
-  was_knocked = any bump in bumps { bump.joint == joint }
-  was_carried = any bump in bumps { joint.is_beyond(bump.joint) }
+pub spec fn Verdict.is_true_of(self, knocks: [Knock], joint: Joint, frame: FrameIndex) -> Bool {
+  is_right = any knock in knocks { knock.joint == joint and knock.frame == frame }
+  was_knocked = any knock in knocks { knock.joint == joint }
+  was_carried = any knock in knocks { joint.is_beyond(knock.joint) }
   match self {
     :found | :already_found => is_right
     :wrong_frame => was_knocked and not is_right
@@ -95,32 +95,33 @@ pub spec fn Verdict.is_true_of(self, bumps: [Bump], joint: Joint, frame: FrameIn
 }
 
 pub spec fn Round.has_found(self, joint: Joint, frame: FrameIndex) -> Bool {
-  any bump in @found { bump.joint == joint and bump.frame == frame }
+  any knock in @found { knock.joint == joint and knock.frame == frame }
 }
 
 pub fn Round.accuse(edit self, joint: Joint, frame: FrameIndex) -> Verdict {
   require @phase is :finding
-  claim result.is_true_of(@puzzle.bumps, joint, frame)
+  claim result.is_true_of(@puzzle.knocks, joint, frame)
   claim (result is :already_found) == (old self).has_found(joint, frame)
-  claim every bump in @puzzle.bumps {
-    @found.has(bump) == ((old @found).has(bump) or (bump.joint == joint and bump.frame == frame))
+  claim every knock in @puzzle.knocks {
+    @found.has(knock)
+      == ((old @found).has(knock) or (knock.joint == joint and knock.frame == frame))
   }
 
   claim @phase is not :wrapped and @film == old @film
   claim @wrong_guesses == old @wrong_guesses + if result is :found | :already_found { 0 } else { 1 }
 
-  own = @puzzle.bumps.first_where(bump => bump.joint == joint)
-  if own is some(bump) and bump.frame == frame {
-    if @found.has(bump) { return :already_found }
-    @found.push(bump)
-    if @puzzle.bumps.all(other => @found.has(other)) { @phase = :repairing }
+  own = @puzzle.knocks.first_where(knock => knock.joint == joint)
+  if own is some(knock) and knock.frame == frame {
+    if @found.has(knock) { return :already_found }
+    @found.push(knock)
+    if @puzzle.knocks.all(other => @found.has(other)) { @phase = :repairing }
     return :found
   }
 
   @wrong_guesses += 1
   if own is not none {
     :wrong_frame
-  } else if @puzzle.bumps.any(bump => joint.is_beyond(bump.joint)) {
+  } else if @puzzle.knocks.any(knock => joint.is_beyond(knock.joint)) {
     :carried
   } else {
     :unmoved
@@ -148,7 +149,7 @@ pub fn Round.total_nudge(self, joint: Joint) -> Int {
   @film.angle(joint, last_frame) - @puzzle.knocked.angle(joint, last_frame)
 }
 
-// A bump's own jerk doesn't count, since it's already shot.
+// A knock's own jerk doesn't count, since it's already shot.
 pub fn Round.is_too_jerky(self, joint: Joint, beat: Beat) -> Bool {
   claim result
     == (beat >= @puzzle.goal.first_open and @film.is_jolt(joint, beat, @puzzle.goal.jerk_limit))
@@ -296,29 +297,30 @@ pub type Hint =
   | nudged(Joint, FrameIndex)
   | needless
 
-// While a bump is being looked for, this gives away the earliest one's frame and then its joint.
+// While a knock is being looked for, this gives away the earliest one's frame and then its joint.
 // After that, it sets the first nudge that differs from the known repair's.
 pub fn Round.hint(edit self) -> Hint {
   claim @hints == old @hints + if result is :needless { 0 } else { 1 }
   claim (result is :needless) == (@phase is not :finding and @puzzle.goal.is_met_by(old @film))
   claim match result {
-    :the_frame(frame) => @next_bump() is some(bump) and old @hinted != bump and frame == bump.frame
-    :the_joint(joint, frame) => @next_bump() is some(bump)
-      and old @hinted == bump
-      and joint == bump.joint
-      and frame == bump.frame
+    :the_frame(frame) =>
+      @next_knock() is some(knock) and old @hinted != knock and frame == knock.frame
+    :the_joint(joint, frame) => @next_knock() is some(knock)
+      and old @hinted == knock
+      and joint == knock.joint
+      and frame == knock.frame
     :nudged(joint, frame) =>
       @phase is :repairing and @puzzle.jammed != joint and @has_mended(old @film, joint, frame)
     :needless => @film == old @film
   }
 
-  claim if @phase is :finding { @hinted == @next_bump() }
+  claim if @phase is :finding { @hinted == @next_knock() }
 
-  if @next_bump() is some(bump) {
+  if @next_knock() is some(knock) {
     @hints += 1
-    if @hinted == bump { return :the_joint(bump.joint, bump.frame) }
-    @hinted = bump
-    return :the_frame(bump.frame)
+    if @hinted == knock { return :the_joint(knock.joint, knock.frame) }
+    @hinted = knock
+    return :the_frame(knock.frame)
   }
 
   if @phase is :wrapped or @puzzle.goal.flaw(@film) is none { return :needless }

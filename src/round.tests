@@ -6,17 +6,17 @@ import ./puppet { Pose, joint_count }
 import ./shots { Shot, ShotNumber }
 
 // The puppet is holding still at the teacup when it's knocked.
-fn round_with(bumps: [Bump]) -> Round {
+fn round_with(knocks: [Knock]) -> Round {
   still = Film { poses: [Pose { angles: [0, 0, 0, -80, 0, 0] }; frame_count] }
-  Round.new(Puzzle.of(still, bumps, 12, 1) else panic("there's no puzzle"))
+  Round.new(Puzzle.of(still, knocks, 12, 1) else panic("there's no puzzle"))
 }
 
-const shoulder_bump = Bump { joint: :shoulder, frame: 5, steps: 4 }
+const shoulder_knock = Knock { joint: :shoulder, frame: 5, steps: 4 }
 
-fn new_round() -> Round { round_with([shoulder_bump]) }
+fn new_round() -> Round { round_with([shoulder_knock]) }
 
 fn twice_knocked(later: Joint) -> Round {
-  round_with([shoulder_bump, Bump { joint: later, frame: 8, steps: 3 }])
+  round_with([shoulder_knock, Knock { joint: later, frame: 8, steps: 3 }])
 }
 
 fn solved_mystery() -> Round {
@@ -62,7 +62,7 @@ test "with two knocks, a wrong guess is told the truth about both, whatever has 
   expect round.phase is :finding and round.wrong_guesses == 6
 }
 
-test "nothing can be nudged until the bump is found" {
+test "nothing can be nudged until the knock is found" {
   var round = new_round()
   expect not round.nudge(:shoulder, 15, -1) and round.film == round.puzzle.knocked
 }
@@ -158,7 +158,7 @@ test "slides leave the shot frames and the last pose alone, and hints still fini
   mess: List<(Joint, FrameIndex, i8, Slide)>,
 ) {
   var round = Round.new(Shot.new(number).puzzle)
-  while round.next_bump() is some(bump) { _ = round.accuse(bump.joint, bump.frame) }
+  while round.next_knock() is some(knock) { _ = round.accuse(knock.joint, knock.frame) }
   (open, _) = model.level(number)
   for (joint, frame, steps, slide) in mess {
     _ = round.nudge(joint, frame, Int(steps))
@@ -206,9 +206,9 @@ test "in any shot, hints lead to a wrap from any mess, and a jammed joint turns 
   mess: List<(Joint, FrameIndex, i8)>,
 ) {
   var round = Round.new(Shot.new(number).puzzle)
-  while round.next_bump() is some(bump) { _ = round.accuse(bump.joint, bump.frame) }
+  while round.next_knock() is some(knock) { _ = round.accuse(knock.joint, knock.frame) }
   for (joint, frame, steps) in mess { _ = round.nudge(joint, frame, Int(steps)) }
-  (joint, plan) = (round.puzzle.bumps[0].joint, round.puzzle.plan)
+  (joint, plan) = (round.puzzle.knocks[0].joint, round.puzzle.plan)
   loop {
     for frame in 13..frame_count {
       expect not model.has_a_jam(number) or round.film.turn(joint, frame) == plan.turn(joint, frame)
@@ -227,7 +227,7 @@ test "in any shot, hints lead to a wrap from any mess, and a jammed joint turns 
 fn check_repairs(number: ShotNumber, seed: Int) -> List<Bool> {
   var round = Round.new(Shot.new(number).puzzle), rng = random.new(seed), verdicts = List<Bool>()
   goal = round.puzzle.goal
-  while round.next_bump() is some(bump) { _ = round.accuse(bump.joint, bump.frame) }
+  while round.next_knock() is some(knock) { _ = round.accuse(knock.joint, knock.frame) }
   while round.hint() is not :needless {}
   for _ in 0..300 {
     var tried = copy round

@@ -17,10 +17,10 @@ fn column_width(round: Round, beat: Beat) -> Size {
   if beat == 0 { return 2 }
   if beat == frame_count { return stop_heading.size }
 
-  // A wider column would give the bump away.
+  // A wider column would give the knock away.
   if round.phase is :finding { return 3 }
-  has_a_bump = round.puzzle.bumps.any(bump => bump.frame == beat)
-  if has_a_bump or beat >= round.puzzle.goal.first_open { 4 } else { 3 }
+  has_a_knock = round.puzzle.knocks.any(knock => knock.frame == beat)
+  if has_a_knock or beat >= round.puzzle.goal.first_open { 4 } else { 3 }
 }
 
 fn column_start(round: Round, beat: Beat) -> Int {
@@ -35,7 +35,7 @@ fn put_cell(edit frame: Frame, round: Round, beat: Beat, row: Int, text: Str, st
   frame.put(column_start(round, beat), row, shown.pad_start(column_width(round, beat)), style)
 }
 
-// The numbers would give a bump away, so they show only once every one is found.
+// The numbers would give a knock away, so they show only once every one is found.
 pub fn height(state: App) -> Size {
   if state.round.phase is :finding { 1 } else { 4 }
 }

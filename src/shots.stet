@@ -3,7 +3,7 @@ import math { tau }
 import random { Rng }
 import ./film { Film, FrameIndex, frame_count, last_frame }
 import ./puppet { Joint, Point, Pose, joint_count }
-import ./puzzle { Bump, Puzzle, bump_spacing }
+import ./puzzle { Knock, Puzzle, knock_spacing }
 
 pub type ShotNumber = Int where it >= 1, "shots are numbered from 1"
 
@@ -56,7 +56,7 @@ fn twists_of(number: ShotNumber) -> Twists {
 }
 
 // Before this frame the puppet has hardly moved, so there's no trail to break.
-const earliest_bump = 3
+const earliest_knock = 3
 
 // A knock can slide the hand along its arc, but the story is that it has drifted off, by at least
 // this much in the last frame that was shot.
@@ -81,7 +81,7 @@ pub spec fn is_set_for(made: Puzzle, number: Int) -> Bool {
   frame_count == 20
     and made.goal.first_open == already_shot
     and made.goal.jerk_limit == if number <= 2 { 2 } else { 1 }
-    and made.bumps.size == if number >= 11 and number % 3 == 0 { 2 } else { 1 }
+    and made.knocks.size == if number >= 11 and number % 3 == 0 { 2 } else { 1 }
     and (made.jammed is not none) == (number >= 11 and number % 2 == 1)
 }
 
@@ -106,8 +106,8 @@ fn make_up(number: ShotNumber, twists: Twists) -> Shot {
   loop {
     gesture = Gesture.all[rng.below(Gesture.all.size)]
     plan = choreograph(edit rng, gesture)
-    bumps = knocks(edit rng, joint, later_joint, level.first_open - 2)
-    made = Puzzle.of(plan, bumps, level.first_open, level.jerk_limit) else continue
+    knocks = random_knocks(edit rng, joint, later_joint, level.first_open - 2)
+    made = Puzzle.of(plan, knocks, level.first_open, level.jerk_limit) else continue
     if not (moves_the_hand(made) and has_left_its_arc(made) and is_conspicuous(made)) { continue }
     if not twists.has_a_jam { return Shot { gesture, puzzle: made } }
 
@@ -116,15 +116,15 @@ fn make_up(number: ShotNumber, twists: Twists) -> Shot {
   }
 }
 
-fn knocks(edit rng: Rng, joint: Joint, later_joint: Joint?, latest: Int) -> List<Bump> {
-  other = later_joint else return [knock(edit rng, joint, earliest_bump, latest)]
-  earlier = knock(edit rng, joint, earliest_bump, latest - bump_spacing)
-  [earlier, knock(edit rng, other, earlier.frame + bump_spacing, latest)]
+fn random_knocks(edit rng: Rng, joint: Joint, later_joint: Joint?, latest: Int) -> List<Knock> {
+  other = later_joint else return [random_knock(edit rng, joint, earliest_knock, latest)]
+  earlier = random_knock(edit rng, joint, earliest_knock, latest - knock_spacing)
+  [earlier, random_knock(edit rng, other, earlier.frame + knock_spacing, latest)]
 }
 
-fn knock(edit rng: Rng, joint: Joint, earliest: Int, latest: Int) -> Bump {
+fn random_knock(edit rng: Rng, joint: Joint, earliest: Int, latest: Int) -> Knock {
   size = leeway(joint).1 + rng.between(0, knock_spread)
-  Bump {
+  Knock {
     joint,
     frame: rng.between(earliest, latest),
     steps: if rng.chance(0.5) { size } else { -size },
@@ -133,9 +133,9 @@ fn knock(edit rng: Rng, joint: Joint, earliest: Int, latest: Int) -> Bump {
 
 fn moves_the_hand(made: Puzzle) -> Bool {
   made.knocked.poses[last_frame].hand().mm_to(made.goal.teacup) > min_jump_mm
-    and made.bumps.all(bump => {
-      pose = made.knocked.poses[bump.frame]
-      pose.hand().mm_to(pose.turned(bump.joint, -bump.steps).hand()) > min_jump_mm
+    and made.knocks.all(knock => {
+      pose = made.knocked.poses[knock.frame]
+      pose.hand().mm_to(pose.turned(knock.joint, -knock.steps).hand()) > min_jump_mm
     })
 }
 
@@ -154,12 +154,12 @@ fn has_left_its_arc(made: Puzzle) -> Bool {
 // where the other knock does break it.
 fn is_conspicuous(made: Puzzle) -> Bool {
   shot = made.knocked.poses[..made.goal.first_open]
-  for bump in made.bumps {
-    jump = min(swerve(shot, bump.joint, bump.frame), swerve(shot, bump.joint, bump.frame + 1))
+  for knock in made.knocks {
+    jump = min(swerve(shot, knock.joint, knock.frame), swerve(shot, knock.joint, knock.frame + 1))
     for joint in Joint.all {
-      if joint.is_beyond(bump.joint) { continue }
+      if joint.is_beyond(knock.joint) { continue }
       for frame in 2..shot.size {
-        is_a_knock = made.bumps.any(either => breaks_trail(either, joint, frame))
+        is_a_knock = made.knocks.any(either => breaks_trail(either, joint, frame))
         if not is_a_knock and 4 * swerve(shot, joint, frame) > jump { return false }
       }
     }
@@ -169,8 +169,8 @@ fn is_conspicuous(made: Puzzle) -> Bool {
 }
 
 // A trail swerves as it jumps, and again as it takes up its course.
-fn breaks_trail(bump: Bump, joint: Joint, frame: Int) -> Bool {
-  (joint == bump.joint or joint.is_beyond(bump.joint)) and bump.frame <= frame <= bump.frame + 1
+fn breaks_trail(knock: Knock, joint: Joint, frame: Int) -> Bool {
+  (joint == knock.joint or joint.is_beyond(knock.joint)) and knock.frame <= frame <= knock.frame + 1
 }
 
 // The squared distance between a joint's trail and where it would be if it had kept its course.

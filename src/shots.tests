@@ -49,17 +49,17 @@ fn angles(film: Film, joint: Joint) -> List<Int> { film.poses.map(pose => pose.a
 
 fn check_shot(number: ShotNumber) {
   made = Shot.new(number).puzzle
-  bumps = made.bumps
+  knocks = made.knocks
   (open, limit) = model.level(number)
   expect made.goal.first_open == open and made.goal.jerk_limit == limit
-  expect bumps.size == model.knock_count(number)
-  expect bumps.size == 1 or bumps[1].frame - bumps[0].frame >= 3
+  expect knocks.size == model.knock_count(number)
+  expect knocks.size == 1 or knocks[1].frame - knocks[0].frame >= 3
   end = made.plan.poses[last_frame]
 
   // The knocks are the only jolts, before the repair and after it.
   var jolts = List<(Joint, Int)>()
-  for bump in bumps.sorted_by(bump => Int(bump.joint)) {
-    jolts.append([(bump.joint, bump.frame), (bump.joint, bump.frame + 1)])
+  for knock in knocks.sorted_by(knock => Int(knock.joint)) {
+    jolts.append([(knock.joint, knock.frame), (knock.joint, knock.frame + 1)])
   }
 
   expect model.jolts(made.knocked, limit) == jolts
@@ -69,7 +69,7 @@ fn check_shot(number: ShotNumber) {
   if model.has_a_jam(number) {
     nudged =
       Joint.all.filter(joint => angles(made.known_repair, joint) != angles(made.knocked, joint))
-    expect made.jammed == bumps[0].joint and not nudged.has(bumps[0].joint) and nudged.size <= 3
+    expect made.jammed == knocks[0].joint and not nudged.has(knocks[0].joint) and nudged.size <= 3
 
     // The game's sines are rounded, so its hand may be up to half a millimeter from the model's.
     expect made.known_repair.poses[last_frame].hand().distance_squared(end.hand()) <= 3000 * 3000
@@ -88,14 +88,14 @@ fn check_shot(number: ShotNumber) {
   expect model_set.hits(made.known_repair, end.hand()) == []
 
   expect model_detective(made.knocked.poses[..open], model.knock_count(number))
-    == bumps.map(bump => (bump.joint, Int(bump.frame)))
+    == knocks.map(knock => (knock.joint, Int(knock.frame)))
 
   // Each is large enough to see as it happens, and so is the miss at the teacup. A dot on the
   // smallest screen is about 6 mm.
   var unknocked = made.plan
-  for bump in bumps {
-    expect model_gap(made.knocked.poses[bump.frame], unknocked.poses[bump.frame]) >= 12.0
-    unknocked = unknocked.turned_from(bump.frame, bump.joint, bump.steps)
+  for knock in knocks {
+    expect model_gap(made.knocked.poses[knock.frame], unknocked.poses[knock.frame]) >= 12.0
+    unknocked = unknocked.turned_from(knock.frame, knock.joint, knock.steps)
   }
 
   expect model_gap(made.knocked.poses[last_frame], end) >= 12.0
@@ -116,8 +116,8 @@ fn plain_shot(number: ShotNumber) -> Shot { make_up(number, Twists {}) }
 // The gesture, and the knock's joint, frame and steps. Frames count from 0.
 fn answer(number: ShotNumber) -> (Gesture, Joint, Int, Int) {
   shot = plain_shot(number)
-  bump = shot.puzzle.bumps[0]
-  (shot.gesture, bump.joint, bump.frame, bump.steps)
+  knock = shot.puzzle.knocks[0]
+  (shot.gesture, knock.joint, knock.frame, knock.steps)
 }
 
 // A number has to give the same puzzle in every run and every version. If this test or the next one
@@ -196,7 +196,7 @@ test "a jammed shot with one knock keeps its plan and its knock, if a repair is 
   for number in 11..1000 by 2 {
     if model.knock_count(number) == 2 { continue }
     (jammed, plain) = (Shot.new(number).puzzle, plain_shot(number).puzzle)
-    is_kept = jammed.plan == plain.plan and jammed.bumps == plain.bumps
+    is_kept = jammed.plan == plain.plan and jammed.knocks == plain.knocks
     expect is_kept == (plain.with_jam() is not none)
     expect is_kept or number > 25
   }
@@ -205,7 +205,7 @@ test "a jammed shot with one knock keeps its plan and its knock, if a repair is 
 test "any joint but the neck can be jammed, with one knock or two" {
   (first, count) = each((11, 1), (15, 2))
   puzzles = List.filled_by(60, at => Shot.new(first + 6 * at).puzzle)
-  expect puzzles.all(made => made.bumps.size == count)
+  expect puzzles.all(made => made.knocks.size == count)
   expect Joint.all.filter(joint => not puzzles.any(made => made.jammed == joint)) == [:neck]
 }
 
@@ -220,7 +220,7 @@ test "the poses of plain shots 93 and 273 hit the table and the cup, or clear th
   made = plain_shot(number).puzzle
   var nudged = made.knocked
   for at, steps in nudges {
-    nudged = nudged.turned_from(13 + at, made.bumps[0].joint, steps)
+    nudged = nudged.turned_from(13 + at, made.knocks[0].joint, steps)
   }
 
   expect made.goal.flaw(nudged) == flaw
@@ -230,7 +230,7 @@ test "the poses of plain shots 93 and 273 hit the table and the cup, or clear th
 
 test "any two suspects can be knocked, in either order" {
   pairs =
-    Set.of(List.filled_by(300, at => Shot.new(12 + 3 * at).puzzle.bumps.map(bump => bump.joint)))
+    Set.of(List.filled_by(300, at => Shot.new(12 + 3 * at).puzzle.knocks.map(knock => knock.joint)))
   expect pairs.size == 5 * 4
 }
 
@@ -240,7 +240,7 @@ test "a number always gives the same puzzle" {
 }
 
 test "every suspect is the culprit about as often as the others" {
-  culprits = List.filled_by(500, at => Shot.new(at + 10).puzzle.bumps[0].joint)
+  culprits = List.filled_by(500, at => Shot.new(at + 10).puzzle.knocks[0].joint)
   for joint in every_suspect {
     expect 70 <= culprits.count(culprit => culprit == joint) <= 130
   }

@@ -61,8 +61,8 @@ fn App.go_to(edit self, joint: Joint, frame: Int) {
 
 fn solved_mystery(number: ShotNumber) -> App {
   var state = App.new(number)
-  while state.round.next_bump() is some(bump) {
-    state.go_to(bump.joint, bump.frame)
+  while state.round.next_knock() is some(knock) {
+    state.go_to(knock.joint, knock.frame)
     state.accuse()
   }
 

@@ -135,7 +135,7 @@ table branch(joint: Joint) -> Str {
 const tallest_sidebar = 18
 
 fn sidebar(state: App, rows: Size) {
-  is_crowded = state.round.puzzle.bumps.size > 1 and rows < tallest_sidebar
+  is_crowded = state.round.puzzle.knocks.size > 1 and rows < tallest_sidebar
   ui.column(gap: if is_crowded { 0 } else { 1 }, () => {
     ui.column(() => for joint in Joint.all { joint_row(state, joint) })
     ui.column(() => {
@@ -186,12 +186,12 @@ fn ghost_legend(state: App) {
 }
 
 fn findings(round: Round) {
-  count = round.puzzle.bumps.size
+  count = round.puzzle.knocks.size
   if count > 1 {
     ui.label("{round.found.size} of {count} knocks found", style: palette.heading)
   }
 
-  for bump in round.found { ui.label("{bump.joint.name} knocked {signed(bump.steps)}") }
+  for knock in round.found { ui.label("{knock.joint.name} knocked {signed(knock.steps)}") }
 }
 
 fn repair_status(round: Round) {

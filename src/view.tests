@@ -149,8 +149,8 @@ fn Player.accuse(edit self, joint: Joint, frame: Int) -> Text {
   @press("\r")
 }
 
-fn Player.find_the_bumps(edit self) -> Text {
-  while @state.round.next_bump() is some(bump) { _ = @accuse(bump.joint, bump.frame) }
+fn Player.find_the_knocks(edit self) -> Text {
+  while @state.round.next_knock() is some(knock) { _ = @accuse(knock.joint, knock.frame) }
   @press("")
 }
 
@@ -161,28 +161,28 @@ test "each wrong guess is explained, and the right one opens the rest of the sho
   player.go_to(:shoulder, 0)
   expect player.press("\r").contains("It was the shoulder, but not in frame 1.")
 
-  screen = player.find_the_bumps()
+  screen = player.find_the_knocks()
   expect screen.contains("Found it! The shoulder was knocked by +10 steps in frame 7.")
   expect screen.contains("19  20") and player.state.frame == 10
 }
 
 test "a frame that's already shot refuses a nudge" {
   var player = Player.new(1)
-  _ = player.find_the_bumps()
+  _ = player.find_the_knocks()
   expect player.press(left + each("+", "-")).contains("Frame 10 is already shot")
   expect player.state.round.film == player.state.round.puzzle.knocked
 }
 
 test "a nudge during playback only pauses it" {
   var player = Player.new(1)
-  _ = player.find_the_bumps()
+  _ = player.find_the_knocks()
   _ = player.press(" +")
   expect not player.state.is_playing and player.state.round.total_nudge(:shoulder) == 0
 }
 
 test "a miss or a jerk is refused, and the cursor goes to it" {
   var player = Player.new(1)
-  _ = player.find_the_bumps()
+  _ = player.find_the_knocks()
   expect player.press("\r").contains("Not yet: the hand ends") and player.state.frame == 19
 
   screen = player.press(left.repeat(5) + "-".repeat(10) + up + home + "\r")
@@ -203,7 +203,7 @@ fn direction_shown(screen: Str) -> Text {
 
 test "the sidebar says which way the fingertips miss in the last frame, until they don't" {
   var player = Player.new(1)
-  expect direction_shown(player.find_the_bumps()) == "2 left, 53 high"
+  expect direction_shown(player.find_the_knocks()) == "2 left, 53 high"
   expect direction_shown(player.press(home)) == "2 left, 53 high"
   screen = player.press(right.repeat(10) + ("-" + right).repeat(10))
   expect direction_shown(screen) == "" and screen.count("✓") == 3
@@ -211,7 +211,7 @@ test "the sidebar says which way the fingertips miss in the last frame, until th
 
 test "the sheet shows a joint's nudges, turns and jerks under their frames" {
   var player = Player.new(1)
-  _ = player.find_the_bumps()
+  _ = player.find_the_knocks()
   rows = player.press("---" + right + "=").lines()
   expect rows[17..21].map(row => Text(row.trim())) == [
     "frame 1  2  3  4  5  6   7  8  9 10  11  12  13  14  15  16  17  18  19  20 stop",
@@ -223,7 +223,7 @@ test "the sheet shows a joint's nudges, turns and jerks under their frames" {
 
 test "the sheet's columns stay apart when every open frame is as wide as can be" {
   var player = Player.new(each(1, 2, 6, 10))
-  _ = player.find_the_bumps()
+  _ = player.find_the_knocks()
   open = player.state.round.puzzle.goal.first_open
   rows = player.press(("-".repeat(20) + right).repeat(frame_count - open)).lines()[17..21]
   expect rows.map(row => row.words().count()) == [22, 1 + frame_count - open, 22, 22]
@@ -232,7 +232,7 @@ test "the sheet's columns stay apart when every open frame is as wide as can be"
 
 test "the known repair of each of the first shots can be typed in and shot" {
   var player = Player.new(each(1..=12))
-  _ = player.find_the_bumps()
+  _ = player.find_the_knocks()
   puzzle = player.state.round.puzzle
   for joint in Joint.all {
     player.go_to(joint, puzzle.goal.first_open)
@@ -247,7 +247,7 @@ test "the known repair of each of the first shots can be typed in and shot" {
 }
 
 fn Player.finish_by_hints(edit self) -> Text {
-  _ = @press("hh\r".repeat(@state.round.puzzle.bumps.size))
+  _ = @press("hh\r".repeat(@state.round.puzzle.knocks.size))
   @press("h".repeat(3 * frame_count) + "\r")
 }
 
@@ -297,7 +297,7 @@ test "a smooth repair that ends at the teacup is refused if it goes through the 
   )
 
   var player = Player.new(number)
-  _ = player.find_the_bumps()
+  _ = player.find_the_knocks()
   screen = player.nudge_the_last_frames(nudges)
   expect screen.contains("✓ 0 mm from the cup") and screen.contains("✓ no jerk over 1")
   first = marked[0]
@@ -313,7 +313,7 @@ test "a smooth repair that ends at the teacup is refused if it goes through the 
 
 test "a hand that clears the table is a wrap, and a refusal before it costs nothing" {
   var player = Player.new(4600)
-  expect player.find_the_bumps().contains("The waist was knocked by -11 steps in frame 4.")
+  expect player.find_the_knocks().contains("The waist was knocked by -11 steps in frame 4.")
   _ = player.nudge_the_last_frames([0, 1, 2, 2, 3, 2, 1])
   expect player.press("\r").contains("Not yet")
   _ = player.press("xx")
@@ -324,7 +324,7 @@ test "a hand that clears the table is a wrap, and a refusal before it costs noth
 
 test "a hint isn't free while a frame hits" {
   var player = Player.new(2014)
-  _ = player.find_the_bumps()
+  _ = player.find_the_knocks()
   _ = player.nudge_the_last_frames([0, 0, 1, 2, 2, 2, 1])
   expect player.press("\rh").contains("Hint: the waist's nudge in frame 14 is now +1")
   expect player.press("h".repeat(frame_count) + "\r").contains("still warm! ★★☆")
@@ -332,7 +332,7 @@ test "a hint isn't free while a frame hits" {
 
 test "a jerk or a miss is told of before a hit" {
   var player = Player.new(3)
-  expect player.find_the_bumps().contains("The elbow was knocked by -12 steps in frame 7.")
+  expect player.find_the_knocks().contains("The elbow was knocked by -12 steps in frame 7.")
   missed = player.press("\r")
   expect missed.contains("Not yet: the hand ends 41 mm from the teacup")
   jerked = player.press("--\r")
@@ -411,7 +411,7 @@ test "shot 11's chest is jammed once it's found, and the miss is made up with th
 
 test "a jammed joint says so in a shot frame too, and during playback" {
   var player = Player.new(11)
-  _ = player.find_the_bumps()
+  _ = player.find_the_knocks()
   expect player.press(each(home, " ") + each("+", "[", "]"))
     .contains("The chest is jammed, so it takes no nudge.")
   expect not player.state.is_playing
@@ -449,7 +449,7 @@ test "shot 23 takes the player's own repair too" {
 
 test "in shot 15 the earlier knock's joint is jammed, which shows only when both are found" {
   var player = Player.new(15)
-  [earlier, later] = player.state.round.puzzle.bumps else panic("there are two knocks")
+  [earlier, later] = player.state.round.puzzle.knocks else panic("there are two knocks")
   expect not player.accuse(earlier.joint, earlier.frame).contains("jam")
   screen = player.accuse(later.joint, later.frame)
   expect message(screen).contains("The {earlier.joint.name} is jammed")
@@ -464,9 +464,9 @@ test "in shot 15 the earlier knock's joint is jammed, which shows only when both
 test "the longest messages and the fullest sidebar fit, with the jammed joint's trail pinned" {
   for number in 11..100 by 2 {
     var player = Player.new(number), screens = List<Text>()
-    for bump in player.state.round.puzzle.bumps.reversed() {
-      screens.push(player.accuse(bump.joint, 0))
-      screens.push(player.accuse(bump.joint, bump.frame))
+    for knock in player.state.round.puzzle.knocks.reversed() {
+      screens.push(player.accuse(knock.joint, 0))
+      screens.push(player.accuse(knock.joint, knock.frame))
     }
 
     if not player.state.pinned.has(player.state.joint) { _ = player.press("t") }
@@ -576,7 +576,7 @@ test "nudges slide no earlier than the first open frame" {
 
 test "a nudge that a hint set slides too, and the hint goes away" {
   var player = Player.new(14)
-  _ = player.find_the_bumps()
+  _ = player.find_the_knocks()
   (hinted, slid) = (player.press("h"), player.press("]"))
   expect nudges_shown(hinted) == "-1 · · · · · ·" and hinted.contains("Hint:")
   expect nudges_shown(slid) == "· -1 · · · · ·" and not slid.contains("Hint:")
@@ -627,7 +627,7 @@ test "the same advice shows in shots 546 and 941, where timing isn't enough eith
 // hand at the teacup. Returns how many of the smooth repairs on the way hit something.
 fn check_advice(number: ShotNumber, seed: Int) -> Int {
   var player = Player.new(number), rng = random.new(seed), hit_count = 0
-  _ = player.find_the_bumps()
+  _ = player.find_the_knocks()
   while player.state.notice != :hint(:needless) { player.state.ask_for_hint() }
   (open, limit) = model.level(number)
   for _ in 0..200 {
@@ -854,7 +854,7 @@ test "the key line offers t and Space in every phase" {
   var player = Player.new(1)
   expect player.key_line()
     == "←→↑↓ move Space play t pin z zoom g ghosts h hint Enter accuse ? help q quit"
-  _ = player.find_the_bumps()
+  _ = player.find_the_knocks()
   expect player.key_line()
     == "←→↑↓ move Space play t pin + - nudge x clear h hint Enter shoot ? help q quit"
   _ = player.press("h".repeat(frame_count) + "\r")
@@ -924,7 +924,7 @@ test "any other of the game's keys withdraws x's question, and does its usual jo
 
 test "x asks about any nudge, on any joint, even one that a hint set or another cancels" {
   var player = Player.new(14)
-  _ = player.find_the_bumps()
+  _ = player.find_the_knocks()
   _ = player.press(each("h", "+" + right + "-", "+" + up, end + "-" + home))
   nudged = player.state.round.film
   expect asks_to_clear(player.press("x")) and player.state.round.film == nudged
@@ -941,8 +941,8 @@ test "x clears nothing while the terminal is too small to show its question" {
 
 test "no key during playback counts as a guess, on a knock or off it" {
   var player = Player.new(each(1, 12))
-  bump = player.state.round.puzzle.bumps[0]
-  player.go_to(bump.joint, bump.frame + each(0, 1))
+  knock = player.state.round.puzzle.knocks[0]
+  player.go_to(knock.joint, knock.frame + each(0, 1))
   _ = player.press(" " + each(every_key))
   expect player.state.round.found.is_empty() and player.state.round.wrong_guesses == 0
 }
@@ -961,7 +961,7 @@ test "no keys change a shot frame, or overflow the screen" (
 ) {
   set_time_limit(120s)
   var player = Player.new(number)
-  if skips_ahead { _ = player.find_the_bumps() }
+  if skips_ahead { _ = player.find_the_knocks() }
   for choice in choices {
     before = player.state
     player.session.advance(50ms)
@@ -1002,8 +1002,8 @@ type Move =
   | enter
   | next_shot
   | look_closer
-  | go_to_the_bump
-  | accuse_the_last_bump
+  | go_to_the_knock
+  | accuse_the_last_knock
   | hint_until_repaired
   | shoot_by_hints
 
@@ -1067,10 +1067,10 @@ fn Player.make(edit self, edit game: ModelGame, move: Move) {
       _ = @press("zgt")
       game.withdraw()
     }
-    :go_to_the_bump =>
-      @make(edit game, :go_to(game.puzzle.bumps[0].joint, game.puzzle.bumps[0].frame))
-    :accuse_the_last_bump => if game.unnamed().last() is some(bump) {
-      for part in [Move.go_to(bump.joint, bump.frame), :enter] { @make(edit game, part) }
+    :go_to_the_knock =>
+      @make(edit game, :go_to(game.puzzle.knocks[0].joint, game.puzzle.knocks[0].frame))
+    :accuse_the_last_knock => if game.unnamed().last() is some(knock) {
+      for part in [Move.go_to(knock.joint, knock.frame), :enter] { @make(edit game, part) }
     }
     :hint_until_repaired => while game.phase is :repairing and not game.is_repaired() {
       @make(edit game, :hint)
@@ -1156,11 +1156,11 @@ fn check_readouts(screen: Str, game: ModelGame) {
   expect screen.contains("★ {game.stars}")
   expect asks_to_clear(screen) == game.is_asking_to_clear
   expect added_in(screen) == game.added_in.map(frame => frame + 1)
-  named = game.puzzle.bumps.filter(bump => game.is_named[Int(bump.joint)])
+  named = game.puzzle.knocks.filter(knock => game.is_named[Int(knock.joint)])
   expect screen.contains("{named.size} of 2 knocks found") == (model.knock_count(game.number) == 2)
-  expect named.all(bump => screen.contains("{bump.joint.name} knocked {with_sign(bump.steps)}"))
+  expect named.all(knock => screen.contains("{knock.joint.name} knocked {with_sign(knock.steps)}"))
   if game.phase is :finding {
-    expect game.unnamed().all(bump => not screen.contains("{bump.joint.name} knocked"))
+    expect game.unnamed().all(knock => not screen.contains("{knock.joint.name} knocked"))
     expect not named.is_empty() or not screen.contains("knocked")
     for giveaway in ["from the cup", "jerk", "nudge", "hits", "✗", "jam"] {
       expect not screen.contains(giveaway)
@@ -1192,7 +1192,7 @@ fn check_readouts(screen: Str, game: ModelGame) {
 test "the keys do what the model says" (number: ShotNumber, skips_ahead: Bool, moves: Moves) {
   set_time_limit(120s)
   opening: List<Move> = if skips_ahead {
-    [:accuse_the_last_bump, :accuse_the_last_bump]
+    [:accuse_the_last_knock, :accuse_the_last_knock]
   } else {
     []
   }
@@ -1208,11 +1208,11 @@ test "it takes a second Enter to accuse the frame that playback has reached" {
 test "the screen shows a jerk at the limit as fine, and one that's over it as too large" {
   (number, frame, is_up) = (each(1, 3), each(11, 15, 19), each(false, true))
   nudges = List.filled(4, Move.nudge(is_up))
-  check_moves(number, [:go_to_the_bump, :enter, :go_to(:neck, frame)] + nudges)
+  check_moves(number, [:go_to_the_knock, :enter, :go_to(:neck, frame)] + nudges)
 }
 
 test "a hand that's at the cup isn't enough, and nor is one that's a step short of it" {
-  check_moves(1, [:go_to_the_bump, :enter] + List.filled(11, Move.nudge(false)))
+  check_moves(1, [:go_to_the_knock, :enter] + List.filled(11, Move.nudge(false)))
 }
 
 test "the marks follow a hit as it's made, refused and mended" {
@@ -1221,19 +1221,19 @@ test "the marks follow a hit as it's made, refused and mended" {
       + List.filled([0, 0, 1, 2, 2, 2, 1][at], Move.nudge(true))
   })
 
-  check_moves(2014, [:go_to_the_bump, :enter] + nudges + [:play, :enter, :hint, :shoot_by_hints])
+  check_moves(2014, [:go_to_the_knock, :enter] + nudges + [:play, :enter, :hint, :shoot_by_hints])
 }
 
 test "slides follow the model to each end of the open frames, however many there are" {
   (number, is_later) = (each(1, 2, 6, 15), each(false, true))
-  opening: List<Move> = [:accuse_the_last_bump, :accuse_the_last_bump, :hint_until_repaired]
+  opening: List<Move> = [:accuse_the_last_knock, :accuse_the_last_knock, :hint_until_repaired]
   slides = List.filled(10, Move.slide(is_later)) + [:slide(not is_later)]
   playing: List<Move> = [:play, :wait, :slide(is_later)]
   check_moves(number, playing + opening + playing + slides + [:shoot_by_hints] + playing)
 }
 
-test "the hits that the open frames start with are hidden until the bump is found" {
-  check_moves(3, [:flip_on, :go_to_the_bump, :enter, :enter])
+test "the hits that the open frames start with are hidden until the knock is found" {
+  check_moves(3, [:flip_on, :go_to_the_knock, :enter, :enter])
 }
 
 test "a whole game with mistakes, playback and a second shot follows the model" {
@@ -1266,7 +1266,7 @@ test "a whole game with mistakes, playback and a second shot follows the model" 
     :hint,
     :enter,
     :next_shot,
-    :go_to_the_bump,
+    :go_to_the_knock,
     :enter,
     :shoot_by_hints,
   ])
@@ -1274,7 +1274,7 @@ test "a whole game with mistakes, playback and a second shot follows the model" 
 
 test "a game with two knocks follows the model, whichever is found first" {
   finding: List<Move> = each(
-    [:hint, :accuse_the_last_bump, :enter, :go_to(:neck, 19), :enter, :hint, :enter],
+    [:hint, :accuse_the_last_knock, :enter, :go_to(:neck, 19), :enter, :hint, :enter],
     [:hint, :hint, :hint, :enter, :enter, :hint, :play, :wait, :hint, :enter],
   )
 
