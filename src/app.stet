@@ -1,4 +1,7 @@
 // What the player is looking at, and what she can do. This module knows nothing about the screen.
+//
+// Claims here write the last frame as 19 on purpose. If they read `last_frame`, as the code does, a
+// slip in that constant would change both.
 import ./film { FrameIndex, frame_count, last_frame }
 import ./puppet { Joint, Point, Pose, joint_count }
 import ./puzzle { Flaw }
@@ -8,7 +11,7 @@ import ./shots { Gesture, Shot, ShotNumber }
 // How many frames on each side of the current one show as ghosts.
 pub type GhostDepth = Int where 0 <= it <= 2
 
-pub type HelpPage = basics | harder_days
+pub type HelpPage = basics | details
 
 // What came of the player's last move.
 pub type Notice =

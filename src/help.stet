@@ -48,7 +48,7 @@ const key_rows: List<[Text; 4]> = [
 pub fn show(page: HelpPage) {
   ui.column(height: :fill, gap: 1, padding: (2, 0), style: palette.plain, () => match page {
     :basics => basics()
-    :harder_days => harder_days()
+    :details => details()
   })
 }
 
@@ -73,7 +73,7 @@ fn basics() {
   )
 }
 
-fn harder_days() {
+fn details() {
   ui.label("Aiming, harder days and slips", style: palette.heading)
   for paragraph in [aiming, jams, two_knocks, slips] { ui.text(paragraph) }
   ui.label("Press ← for the first page, or ?, Esc or Enter to go back.", style: palette.muted)

@@ -1,4 +1,7 @@
 // One puzzle as it's played: find the knocks, repair the open frames, and shoot them.
+//
+// Claims here write the last frame as 19 on purpose. If they read `last_frame`, as the code does, a
+// slip in that constant would change both.
 import ./film { Beat, Film, FrameIndex, frame_count, last_frame }
 import ./puppet { Joint, nearest_mm }
 import ./puzzle { Knock, Flaw, Puzzle }

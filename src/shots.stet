@@ -19,17 +19,24 @@ pub table Gesture | title: Str               | start: [Int; joint_count] | swing
 
 const at_the_teacup = Pose { angles: [-6, -6, -2, -71, 30, -10] }
 
-// How far a joint's part in a gesture may vary, and the least that it's knocked by. Joints near the
-// hand have less leverage, so they get more of both.
-table leeway(joint: Joint) -> (Int, Int) {
-  :waist    => (2, 7)
-  :chest    => (2, 7)
-  :neck     => (4, 0)
-  :shoulder => (4, 8)
-  :elbow    => (6, 9)
-  :wrist    => (6, 12)
+// How many steps a joint's part in a gesture may vary by, either way. Joints near the hand have
+// less leverage, so they get more.
+table leeway(joint: Joint) -> Int {
+  :waist or :chest   => 2
+  :neck or :shoulder => 4
+  :elbow or :wrist   => 6
 }
 
+// The fewest steps that a joint is knocked by. Nearer the hand, it takes more to make it miss.
+table least_knock(joint: Joint) -> Int {
+  :waist or :chest => 7
+  :neck            => 0
+  :shoulder        => 8
+  :elbow           => 9
+  :wrist           => 12
+}
+
+// A knock is up to this many steps larger than the least.
 const knock_spread = 4
 
 data Difficulty { suspects: List<Joint>, first_open: FrameIndex, jerk_limit: Int }
@@ -65,6 +72,9 @@ const min_drift_mm = 10
 // A knock hardly moves a hand that's close to the knocked joint. It has to move it further than
 // this, both when it happens and at the teacup.
 const min_jump_mm = 13
+
+// A knock's swerve has to be this many times as large as any waver.
+const min_contrast = 2
 
 pub data Shot { gesture: Gesture, puzzle: Puzzle }
 
@@ -123,7 +133,7 @@ fn random_knocks(edit rng: Rng, joint: Joint, later_joint: Joint?, latest: Int) 
 }
 
 fn random_knock(edit rng: Rng, joint: Joint, earliest: Int, latest: Int) -> Knock {
-  size = leeway(joint).1 + rng.between(0, knock_spread)
+  size = least_knock(joint) + rng.between(0, knock_spread)
   Knock {
     joint,
     frame: rng.between(earliest, latest),
@@ -149,18 +159,22 @@ fn has_left_its_arc(made: Puzzle) -> Bool {
   true
 }
 
-// Every trail wavers a little, since the joints move in whole steps. A culprit's has to break
-// twice as sharply as it wavers, and no trail that its knock missed may look as if it broke, except
-// where the other knock does break it.
+// Every trail wavers a little, since the joints move in whole steps. A culprit's has to swerve
+// `min_contrast` times as far at its knock as it wavers anywhere else. Nor may a trail that the
+// knock missed look as if it broke, except where the other knock does break it.
 fn is_conspicuous(made: Puzzle) -> Bool {
   shot = made.knocked.poses[..made.goal.first_open]
   for knock in made.knocks {
-    jump = min(swerve(shot, knock.joint, knock.frame), swerve(shot, knock.joint, knock.frame + 1))
+    jump_squared = min(
+      swerve_squared(shot, knock.joint, knock.frame),
+      swerve_squared(shot, knock.joint, knock.frame + 1),
+    )
+
     for joint in Joint.all {
       if joint.is_beyond(knock.joint) { continue }
       for frame in 2..shot.size {
-        is_a_knock = made.knocks.any(either => breaks_trail(either, joint, frame))
-        if not is_a_knock and 4 * swerve(shot, joint, frame) > jump { return false }
+        if made.knocks.any(either => breaks_trail(either, joint, frame)) { continue }
+        if min_contrast.pow(2) * swerve_squared(shot, joint, frame) > jump_squared { return false }
       }
     }
   }
@@ -174,7 +188,7 @@ fn breaks_trail(knock: Knock, joint: Joint, frame: Int) -> Bool {
 }
 
 // The squared distance between a joint's trail and where it would be if it had kept its course.
-fn swerve(poses: [Pose], joint: Joint, frame: Int) -> Int {
+fn swerve_squared(poses: [Pose], joint: Joint, frame: Int) -> Int {
   (older, last) = (poses[frame - 2].limb(joint).tip, poses[frame - 1].limb(joint).tip)
   on_course = Point { x: 2 * last.x - older.x, y: 2 * last.y - older.y }
   poses[frame].limb(joint).tip.distance_squared(on_course)
@@ -183,7 +197,7 @@ fn swerve(poses: [Pose], joint: Joint, frame: Int) -> Int {
 fn choreograph(edit rng: Rng, chosen: Gesture) -> Film {
   var plan = Film { poses: [Pose { angles: chosen.start }; frame_count] }
   for at, joint in Joint.all {
-    play = leeway(joint).0
+    play = leeway(joint)
     plan = plan.turned_from(0, joint, rng.between(-play, play))
     travel = at_the_teacup.angle(joint) + rng.between(-play, play) - plan.angle(joint, 0)
     swing = chosen.swing[at] + rng.between(-play, play)

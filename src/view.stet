@@ -26,7 +26,7 @@ pub fn show(edit state: App) {
     } else if state.help is some(page) {
       help.show(page)
       if ui.is_pressed(:left) { state.open_help(:basics) }
-      if ui.is_pressed(:right) { state.open_help(:harder_days) }
+      if ui.is_pressed(:right) { state.open_help(:details) }
       if ui.is_pressed(:char('?')) or ui.is_pressed(:escape) or ui.is_pressed(:enter) {
         state.close_help()
       }
