@@ -1,4 +1,3 @@
-// A Session runs the view with no terminal.
 import random
 import extra/tui { Frame, Style }
 import ./film { FrameIndex }
@@ -6,37 +5,12 @@ import ./ink
 import ./model
 import ./model_game { ModelGame }
 import ./model_set
+import ./play/player { Player, down, end, every_key, home, left, repaired_shot_14, right, up }
+import ./play/readers {
+  added_in, asks_to_clear, direction_shown, gives_both_ways_out, marked_frames, message,
+  nudges_shown, sheet_cell,
+}
 import ./shots { ShotNumber }
-
-const up = "\x1b[A"
-const down = "\x1b[B"
-const right = "\x1b[C"
-const left = "\x1b[D"
-const home = "\x1b[H"
-const end = "\x1b[F"
-
-type Player { state: App, session: ui.Session }
-
-fn Player.new(number: ShotNumber) -> Player {
-  Player { state: App.new(number), session: ui.Session.new((80, 24)) }
-}
-
-fn Player.look(edit self) -> Frame {
-  edit state = @state
-  @session.render((edit provider) => with ui.View = edit provider { show(edit state) })
-}
-
-// Types the keys, and returns the text on the screen.
-fn Player.press(edit self, keys: Str) -> Text {
-  _ = @look()
-  @session.send_keys(keys)
-  @look().text()
-}
-
-// The two rows under the sheet, as one line.
-fn message(screen: Str) -> Text {
-  Text(screen.lines()[21..23].map(row => Text(row.trim())).join(" ").trim())
-}
 
 test "a shot opens on the last frame that was shot" {
   var player = Player.new(1)
@@ -63,8 +37,7 @@ test "Space plays the shot in a loop, until a frame is flipped" {
   var player = Player.new(1)
   _ = player.press(" ")
   for frame in [0, 1, 2] {
-    player.session.advance(frame_time)
-    _ = player.look()
+    player.wait_a_frame()
     expect player.state.frame == frame
   }
 
@@ -87,13 +60,6 @@ test "playback waits while the terminal is too small" {
   _ = player.look()
   player.session.advance(1s)
   expect player.press("").contains("80 by 24") and player.state.frame == 0
-}
-
-// Whether anything on the stage is drawn in this style.
-fn Player.sees(edit self, style: Style) -> Bool {
-  @look()
-    .runs()
-    .any(row => row.any(run => run.style == style and run.text.chars.any(c => c is '⠁'..='⣿')))
 }
 
 test "g goes through one ghost on each side, two and none" {
@@ -138,22 +104,6 @@ test "a close-up of any trail numbers the current frame" {
   expect stage_rows.any(row => row.any(run => run.style == palette.cursor and run.text == "7"))
 }
 
-// Moves to the joint and the frame, with the keys that a player would use.
-fn Player.go_to(edit self, joint: Joint, frame: Int) {
-  _ = @press(home + right.repeat(frame))
-  while @state.joint != joint { _ = @press(down) }
-}
-
-fn Player.accuse(edit self, joint: Joint, frame: Int) -> Text {
-  @go_to(joint, frame)
-  @press("\r")
-}
-
-fn Player.find_the_knocks(edit self) -> Text {
-  while @state.round.next_knock() is some(knock) { _ = @accuse(knock.joint, knock.frame) }
-  @press("")
-}
-
 test "each wrong guess is explained, and the right one opens the rest of the shot" {
   var player = Player.new(1)
   expect player.press("\r").contains("The wrist is innocent. It was only carried")
@@ -194,13 +144,6 @@ test "a miss or a jerk is refused, and the cursor goes to it" {
   expect player.press(end + "+++\r").contains("has a jerk of 3 as it stops")
 }
 
-// The sidebar's line under the distance to the cup.
-fn direction_shown(screen: Str) -> Text {
-  lines = screen.lines()
-  at = lines.find_where(line => line.contains("mm from the cup")) else panic("there's no distance")
-  Text(lines[at + 1].pad_end(80).char_list()[56..].map(c => "{c}").join("").trim())
-}
-
 test "the sidebar says which way the fingertips miss in the last frame, until they don't" {
   var player = Player.new(1)
   expect direction_shown(player.find_the_knocks()) == "2 left, 53 high"
@@ -235,20 +178,16 @@ test "the known repair of each of the first shots can be typed in and shot" {
   _ = player.find_the_knocks()
   puzzle = player.state.round.puzzle
   for joint in Joint.all {
-    player.go_to(joint, puzzle.goal.first_open)
+    var nudges = List<Int>()
     for frame in puzzle.goal.first_open..frame_count {
-      steps = puzzle.known_repair.turn(joint, frame) - puzzle.knocked.turn(joint, frame)
-      _ = player.press((if steps > 0 { "+" } else { "-" }).repeat(steps.abs()) + right)
+      nudges.push(puzzle.known_repair.turn(joint, frame) - puzzle.knocked.turn(joint, frame))
     }
+
+    _ = player.nudge_joint(joint, nudges)
   }
 
   expect player.press("").contains("Press Enter to shoot it.")
   expect player.press("\r").contains("still warm! ★★★") and player.state.is_playing
-}
-
-fn Player.finish_by_hints(edit self) -> Text {
-  _ = @press("hh\r".repeat(@state.round.puzzle.knocks.size))
-  @press("h".repeat(3 * frame_count) + "\r")
 }
 
 test "hints lead through a whole shot, and its stars are kept for the next" {
@@ -271,24 +210,6 @@ test "hints don't lead the hand through the table or into the cup" {
   expect model_set.hits(round.film, round.puzzle.goal.teacup) == []
 }
 
-// Nudges the chosen joint in each frame from 14 to 20, and returns the text on the screen.
-fn Player.nudge_the_last_frames(edit self, nudges: [Int; 7]) -> Text {
-  _ = @press(home + right.repeat(13))
-  for steps in nudges {
-    _ = @press((if steps > 0 { "+" } else { "-" }).repeat(steps.abs()) + right)
-  }
-
-  @press("")
-}
-
-// The numbers that follow a ✗ in the sheet's first row.
-fn marked_frames(screen: Str) -> List<Int> {
-  screen.lines()[17]
-    .split_text("✗")
-    .list()[1..]
-    .map(rest => rest[..2].to_int() else panic("a frame"))
-}
-
 test "a smooth repair that ends at the teacup is refused if it goes through the set" {
   (number, nudges, marked, solid) = each(
     (4600, [0, 1, 2, 2, 3, 2, 1], [17, 18], "table"),
@@ -298,7 +219,7 @@ test "a smooth repair that ends at the teacup is refused if it goes through the 
 
   var player = Player.new(number)
   _ = player.find_the_knocks()
-  screen = player.nudge_the_last_frames(nudges)
+  screen = player.nudge_joint(player.state.joint, nudges)
   expect screen.contains("✓ 0 mm from the cup") and screen.contains("✓ no jerk over 1")
   first = marked[0]
   expect screen.contains("✗ frame {first} hits {solid}") and marked_frames(screen) == marked
@@ -314,10 +235,10 @@ test "a smooth repair that ends at the teacup is refused if it goes through the 
 test "a hand that clears the table is a wrap, and a refusal before it costs nothing" {
   var player = Player.new(4600)
   expect player.find_the_knocks().contains("The waist was knocked by -11 steps in frame 4.")
-  _ = player.nudge_the_last_frames([0, 1, 2, 2, 3, 2, 1])
+  _ = player.nudge_joint(:waist, [0, 1, 2, 2, 3, 2, 1])
   expect player.press("\r").contains("Not yet")
   _ = player.press("xx")
-  screen = player.nudge_the_last_frames([1, 1, 2, 2, 2, 2, 1])
+  screen = player.nudge_joint(:waist, [1, 1, 2, 2, 2, 2, 1])
   expect screen.count("✓") == 3 and not screen.contains("✗")
   expect player.press("\r").contains("still warm! ★★★")
 }
@@ -325,7 +246,7 @@ test "a hand that clears the table is a wrap, and a refusal before it costs noth
 test "a hint isn't free while a frame hits" {
   var player = Player.new(2014)
   _ = player.find_the_knocks()
-  _ = player.nudge_the_last_frames([0, 0, 1, 2, 2, 2, 1])
+  _ = player.nudge_joint(:waist, [0, 0, 1, 2, 2, 2, 1])
   expect player.press("\rh").contains("Hint: the waist's nudge in frame 14 is now +1")
   expect player.press("h".repeat(frame_count) + "\r").contains("still warm! ★★☆")
 }
@@ -344,7 +265,8 @@ test "shot 14 has one knock, which is turned back" {
   var player = Player.new(14)
   expect not player.press("").contains("knocks")
     and player.accuse(:elbow, 4).contains("turn it back")
-  _ = player.nudge_the_last_frames([-1, -3, -2, -3, -2, -1, -1])
+
+  player = repaired_shot_14()
   expect player.press("\r").contains("still warm! ★★★")
 }
 
@@ -364,9 +286,8 @@ test "two knocks are announced, found one at a time and both turned back" {
     and both.contains("2 of 2 knocks found")
   expect both.contains("wrist knocked -12") and both.contains("chest knocked +11")
   expect both.contains("no jerk over 1") and both.lines()[16].contains("hit")
-  _ = player.nudge_the_last_frames([-1, -1, -2, -2, -2, -2, -1])
-  player.go_to(:wrist, 13)
-  _ = player.nudge_the_last_frames([1, 2, 2, 2, 2, 2, 1])
+  _ = player.nudge_joint(:chest, [-1, -1, -2, -2, -2, -2, -1])
+  _ = player.nudge_joint(:wrist, [1, 2, 2, 2, 2, 2, 1])
   expect player.press("\r").contains("still warm! ★★★")
 }
 
@@ -381,11 +302,6 @@ test "the later knock's joint isn't called innocent, and hints take the knocks i
   expect player.press("h").contains("it was the chest, in frame 6.")
   expect player.press("\rh").contains("just before frame 10.") and player.state.joint == :chest
   expect player.press("h").contains("it was the wrist, in frame 10.")
-}
-
-fn Player.nudge_joint(edit self, joint: Joint, nudges: [Int; 7]) -> Text {
-  @go_to(joint, 13)
-  @nudge_the_last_frames(nudges)
 }
 
 test "shot 11's chest is jammed once it's found, and the miss is made up with the arm" {
@@ -479,9 +395,6 @@ test "the longest messages and the fullest sidebar fit, with the jammed joint's 
   }
 }
 
-// The chosen joint's nudges in the open frames, as the sheet shows them.
-fn nudges_shown(screen: Str) -> Text { screen.lines()[18].words().list()[1..].join(" ") }
-
 // This repair of shot 11 is smooth and reaches the teacup, but the shoulder's nudges come too late.
 fn late_shoulder() -> Player {
   var player = Player.new(11)
@@ -513,9 +426,7 @@ test "sliding the shoulder's nudges earlier clears the table, and costs nothing"
 }
 
 test "a slide adds to frame 20's nudge, may make a jerk, and takes a refusal away" {
-  var player = Player.new(14)
-  _ = player.accuse(:elbow, 4)
-  _ = player.nudge_the_last_frames([-1, -3, -2, -3, -2, -1, -1])
+  var player = repaired_shot_14()
   later = player.press("]")
   expect nudges_shown(later) == "· -1 -3 -2 -3 -2 -2" and later.contains("✓ 0 mm from the cup")
   expect player.press("\r").contains("Not yet: the elbow has a jerk of 2 in frame 16,")
@@ -584,17 +495,9 @@ test "a nudge that a hint set slides too, and the hint goes away" {
 
 test "the screen after a slide is the one that the same nudges give when they're typed" {
   var slid = late_shoulder(), typed = late_shoulder()
-  _ = typed.nudge_the_last_frames([0, 0, 1, 0, 0, 0, -1])
+  _ = typed.nudge_joint(:shoulder, [0, 0, 1, 0, 0, 0, -1])
   looking = left.repeat(3) + each("", "z")
   expect slid.press(looking + "[") == typed.press(looking)
-}
-
-// Whether the message says what's hit, and gives both ways out, down to its last word.
-fn gives_both_ways_out(screen: Str, frame_number: Int, solid: Str) -> Bool {
-  said = message(screen)
-  said.contains("frame {frame_number} hits the {solid}.")
-    and ["[ and ]", "totals", "other joints"].all(way => said.contains(way))
-    and said.ends_with(".")
 }
 
 // No smooth timing of these totals is clear of the table.
@@ -664,18 +567,6 @@ test "a repair whose only flaw is a hit is given both ways out, before it's refu
 test "so is one in any other shot" (number: ShotNumber, seed: Int) {
   set_time_limit(120s)
   _ = check_advice(number, seed)
-}
-
-fn asks_to_clear(screen: Str) -> Bool {
-  message(screen).contains("Press x again to clear them all")
-}
-
-// This repair is ready to shoot.
-fn repaired_shot_14() -> Player {
-  var player = Player.new(14)
-  _ = player.accuse(:elbow, 4)
-  _ = player.nudge_the_last_frames([-1, -3, -2, -3, -2, -1, -1])
-  player
 }
 
 test "x asks before it clears a repair, and asks afresh after another key" {
@@ -762,10 +653,7 @@ test "Enter during playback only pauses the film, whichever frame is showing" {
   frame = each(0..10)
   player.go_to(:shoulder, 9)
   opening = message(player.press(" "))
-  for _ in 0..=frame {
-    player.session.advance(frame_time)
-    _ = player.look()
-  }
+  for _ in 0..=frame { player.wait_a_frame() }
 
   expect message(player.press("\r")) == opening
   expect not player.state.is_playing and player.state.frame == frame
@@ -775,14 +663,6 @@ test "Enter during playback only pauses the film, whichever frame is showing" {
 test "in the repair, Enter shoots during playback too" {
   var player = repaired_shot_14()
   expect player.press(" \r").contains("still warm! ★★★")
-}
-
-// The frame's number, if the message says that a slide added two nudges there.
-fn added_in(screen: Str) -> Int? {
-  (_, rest) = message(screen).cut_text("nudges were added together in frame ")
-  (number, warning) = (try rest).cut('.')
-  expect warning == " Sliding back won't part them."
-  number.to_int()
 }
 
 test "a slide that adds two nudges says so, at either end, until the next move" {
@@ -891,29 +771,6 @@ test "q quits from the help too" {
   _ = player.press("?" + each("", right) + "q")
   expect player.session.has_quit()
 }
-
-const every_key: List<Text> = [
-  up,
-  down,
-  left,
-  right,
-  right,
-  home,
-  end,
-  "\r",
-  " ",
-  "g",
-  "t",
-  "z",
-  "+",
-  "-",
-  "[",
-  "]",
-  "x",
-  "h",
-  "n",
-  "?",
-]
 
 test "any other of the game's keys withdraws x's question, and does its usual job" {
   var asked = repaired_shot_14(), unasked = repaired_shot_14()
@@ -1031,8 +888,7 @@ fn Player.make(edit self, edit game: ModelGame, move: Move) {
       game.withdraw()
     }
     :wait => {
-      @session.advance(125ms)
-      _ = @look()
+      @wait_a_frame()
       game.tick()
     }
     :nudge(is_up) => {
@@ -1093,20 +949,6 @@ fn check_moves(number: ShotNumber, moves: [Move]) {
     check_sheet(screen, game)
     check_readouts(screen.text(), game)
   }
-}
-
-// The text and the style of the sheet's cell for a frame. Frame 20 is the stop. A cell ends where
-// its heading does, and has to start with a blank.
-fn sheet_cell(screen: Frame, top: Int, row: Int, frame: Int) -> (Text, Style) {
-  headings = "{screen.text().lines()[top]} ".char_list()
-  ends = List
-    .filled_by(headings.size - 1, at => at + 1)
-    .filter(at => headings[at - 1] != ' ' and headings[at] == ' ')
-  cells =
-    screen.runs()[top + row].flat_map(run => run.text.char_list().map(c => ("{c}", run.style)))
-  own = cells[ends[frame]..ends[frame + 1]]
-  expect own[0].0 == " "
-  (Text(own.map(cell => cell.0).join("").trim()), own[own.size - 1].1)
 }
 
 fn with_sign(steps: Int) -> Text {
