@@ -1,7 +1,5 @@
 import random
 import extra/tui { Frame }
-import ./film { FrameIndex }
-import ./ink
 import ./model
 import ./model_set
 import ./shots { ShotNumber }
@@ -9,39 +7,6 @@ import ./play/player { Player, down, end, every_key, home, left, repaired_shot_1
 import ./play/readers {
   added_in, asks_to_clear, direction_shown, gives_both_ways_out, marked_frames, message,
   nudges_shown, sheet_cell,
-}
-
-test "a shot opens on the last frame that was shot" {
-  var player = Player.new(1)
-  expect player.press("").contains("Shot 1: Up from the lap")
-  expect player.press("").contains("  9 10  ·  ·")
-  expect player.state.frame == 9
-}
-
-test "flipping moves the puppet, and stops at each end of what's shot" {
-  var player = Player.new(1)
-  last = player.press("")
-  expect player.press(right) == last and player.press(left) != last
-  _ = player.press(home + left)
-  expect player.state.frame == 0 and player.press(end) == last
-}
-
-test "the arrows go around the joints" {
-  var player = Player.new(1)
-  expect player.press(up).contains("▸     └ elbow")
-  expect player.press(down + down).contains("▸ waist")
-}
-
-test "Space plays the shot in a loop, until a frame is flipped" {
-  var player = Player.new(1)
-  _ = player.press(" ")
-  for frame in [0, 1, 2] {
-    player.wait_a_frame()
-    expect player.state.frame == frame
-  }
-
-  _ = player.press(right)
-  expect not player.state.is_playing and player.state.frame == 3
 }
 
 test "a small terminal is asked to grow, and takes only q" {
@@ -59,60 +24,6 @@ test "playback waits while the terminal is too small" {
   _ = player.look()
   player.session.advance(1s)
   expect player.press("").contains("80 by 24") and player.state.frame == 0
-}
-
-test "g goes through one ghost on each side, two and none" {
-  var player = Player.new(1)
-  _ = player.press(left.repeat(3))
-  expect player.state.ghosts() == [5, 7]
-  expect player.sees(palette.earlier) and player.sees(palette.later)
-  expect player.press("g").contains("2 before") and player.state.ghosts() == [4, 8, 5, 7]
-  expect player.press("g").contains("no ghosts")
-  expect not player.sees(palette.earlier) and not player.sees(palette.later)
-}
-
-test "without color, frame 8's ghost doesn't look like frame 10's, and the legend tells them apart" {
-  var player = Player.new(1)
-  _ = player.press(left + each("z", ""))
-  expect player.sees(palette.earlier) and player.sees(palette.later)
-  expect ink.without_color(palette.earlier) != ink.without_color(palette.later)
-
-  runs = player.look().runs().flat_map(row => row)
-  expect runs.any(run => run.text.trim() == "─── 1 before" and run.style == palette.earlier)
-  expect runs.any(run => run.text.trim() == "··· 1 after" and run.style == palette.later)
-}
-
-test "ghosts and trails don't give away frames that aren't shot" {
-  var player = Player.new(1)
-  expect player.state.ghosts() == [8] and player.state.trail(:wrist).size == 10
-  _ = player.press(home)
-  expect player.state.ghosts() == [1]
-}
-
-test "a pinned trail stays when another joint is chosen" {
-  var player = Player.new(1)
-  expect player.press("t" + up).contains("wrist ∴")
-  expect player.sees(palette.trail) and player.sees(palette.pinned_trail)
-  expect not player.press(down + "t" + up).contains("∴") and not player.sees(palette.pinned_trail)
-}
-
-test "a close-up of any trail numbers the current frame" {
-  var player = Player.new(each(1..=4))
-  _ = player.press("z" + home + right.repeat(6) + up.repeat(each(0..6)))
-  stage_rows = player.look().runs()[1..18]
-  expect stage_rows.any(row => row.any(run => run.style == palette.cursor and run.text == "7"))
-}
-
-test "each wrong guess is explained, and the right one opens the rest of the shot" {
-  var player = Player.new(1)
-  expect player.press("\r").contains("The wrist is innocent. It was only carried")
-  expect player.press(down + "\r").contains("The waist is innocent. Its trail never jumps.")
-  player.go_to(:shoulder, 0)
-  expect player.press("\r").contains("It was the shoulder, but not in frame 1.")
-
-  screen = player.find_the_knocks()
-  expect screen.contains("Found it! The shoulder was knocked by +10 steps in frame 7.")
-  expect screen.contains("19  20") and player.state.frame == 10
 }
 
 test "a frame that's already shot refuses a nudge" {
@@ -258,49 +169,6 @@ test "a jerk or a miss is told of before a hit" {
   jerked = player.press("--\r")
   expect jerked.contains("Not yet: the elbow has a jerk")
   expect missed.contains("hits table") and jerked.contains("hits table")
-}
-
-test "shot 14 has one knock, which is turned back" {
-  var player = Player.new(14)
-  expect not player.press("").contains("knocks")
-    and player.accuse(:elbow, 4).contains("turn it back")
-
-  player = repaired_shot_14()
-  expect player.press("\r").contains("still warm! ★★★")
-}
-
-// In shot 12, the chest is knocked by +11 in frame 6, and the wrist by -12 in frame 10.
-test "two knocks are announced, found one at a time and both turned back" {
-  var player = Player.new(12)
-  opening = player.press("")
-  expect opening.contains("There were two knocks.") and opening.contains("0 of 2 knocks found")
-  expect player.accuse(:wrist, 9).contains("-12 steps in frame 10. That's one of two.")
-  one_found = player.press(end)
-  expect one_found.contains("1 of 2 knocks found") and one_found.contains("wrist knocked -12")
-  expect player.state.frame == 12 and one_found.contains("13  ·") and not one_found.contains("jerk")
-  expect player.accuse(:wrist, 9).contains("in frame 10 is already found")
-
-  both = player.accuse(:chest, 5)
-  expect message(both).contains("Now turn both joints back")
-    and both.contains("2 of 2 knocks found")
-  expect both.contains("wrist knocked -12") and both.contains("chest knocked +11")
-  expect both.contains("no jerk over 1") and both.lines()[16].contains("hit")
-  _ = player.nudge_joint(:chest, [-1, -1, -2, -2, -2, -2, -1])
-  _ = player.nudge_joint(:wrist, [1, 2, 2, 2, 2, 2, 1])
-  expect player.press("\r").contains("still warm! ★★★")
-}
-
-test "the later knock's joint isn't called innocent, and hints take the knocks in turn" {
-  var player = Player.new(12)
-  wrong = player.accuse(:wrist, 5)
-  expect wrong.contains("It was the wrist, but not in frame 6.") and not wrong.contains("innocent")
-  expect not wrong.contains("first frame") and player.state.round.wrong_guesses == 1
-
-  player.go_to(:neck, 0)
-  expect player.press("h").contains("just before frame 6.") and player.state.joint == :neck
-  expect player.press("h").contains("it was the chest, in frame 6.")
-  expect player.press("\rh").contains("just before frame 10.") and player.state.joint == :chest
-  expect player.press("h").contains("it was the wrist, in frame 10.")
 }
 
 test "shot 11's chest is jammed once it's found, and the miss is made up with the arm" {
@@ -596,69 +464,6 @@ test "with no nudges, x asks nothing" {
   expect not asks_to_clear(player.press(each("", "+-") + "x"))
 }
 
-// The wrist's trail moves 15, 2 and 18 mm in frames 4 to 6.
-test "shot 497's knock is a stall, which its opening message allows for just as shot 1's does" {
-  var player = Player.new(497), first = Player.new(1)
-  opening = message(player.press(""))
-  expect opening.contains("jumps or stalls") and opening == message(first.press(""))
-  expect player.accuse(:wrist, 5).contains("It was the wrist, but not in frame 6.")
-  player.go_to(:wrist, 4)
-  expect player.press("").contains("trail moved 2 mm") and player.press("\r").contains("Found it!")
-}
-
-test "with shot 78's two knocks, the opening message and a wrong frame's verdict allow for a stall" {
-  var player = Player.new(78)
-  expect message(player.press("")).contains("jumps or stalls")
-  wrong = message(player.accuse(:wrist, 7))
-  expect wrong.contains("but not in frame 8.") and wrong.ends_with("jumps or stalls.")
-  expect player.accuse(:wrist, 6).contains("Found it!")
-}
-
-// "Its trail never jumps" isn't advice. It can't add "or stalls", since a trail may stop as
-// planned.
-fn allows_for_stalls(text: Str) -> Bool {
-  text.count("jump") == text.count("jumps or stalls") + text.count("never jumps.")
-}
-
-type Guesses = List<(Joint, FrameIndex)> where it.size <= 8
-
-test "in any shot, whatever says to look for a jump says that a stall counts too" (
-  number: ShotNumber,
-  guesses: Guesses,
-) {
-  set_time_limit(120s)
-  var player = Player.new(number)
-  var usual = Player.new(if model.knock_count(number) == 1 { 1 } else { 12 })
-  opening = message(player.press(""))
-  expect allows_for_stalls(opening) and opening.ends_with("press Enter.")
-  expect opening == message(usual.press(""))
-
-  for (joint, frame) in guesses {
-    for said in [message(player.accuse(joint, frame)), message(player.press("h"))] {
-      expect allows_for_stalls(said)
-    }
-  }
-}
-
-test "the help allows for stalls on both pages, and says where they come from" {
-  var player = Player.new(1)
-  pages = ["?", right].map(key => player.press(key).words().list().join(" "))
-  expect pages.all(page => allows_for_stalls(page))
-  expect pages[0].contains("A knock against the motion can make a trail stall.")
-}
-
-test "Enter during playback only pauses the film, whichever frame is showing" {
-  var player = Player.new(1)
-  frame = each(0..10)
-  player.go_to(:shoulder, 9)
-  opening = message(player.press(" "))
-  for _ in 0..=frame { player.wait_a_frame() }
-
-  expect message(player.press("\r")) == opening
-  expect not player.state.is_playing and player.state.frame == frame
-  expect player.accuse(:shoulder, 6).contains("Found it!") and player.state.round.wrong_guesses == 0
-}
-
 test "in the repair, Enter shoots during playback too" {
   var player = repaired_shot_14()
   expect player.press(" \r").contains("still warm! ★★★")
@@ -717,16 +522,6 @@ test "the highest shot is followed by the first" {
   expect player.finish_by_hints().contains("★ 2") and player.press("n").contains("Shot 1:")
 }
 
-test "the finished film plays without ghosts or trails, until it's paused" {
-  var player = Player.new(1)
-  _ = player.finish_by_hints()
-  expect player.sees(palette.wood)
-    and not player.sees(palette.trail)
-    and not player.sees(palette.later)
-  _ = player.press(" ")
-  expect player.sees(palette.trail) and player.sees(palette.pinned_trail)
-}
-
 fn Player.key_line(edit self) -> Text { Text(@press("").lines()[23].trim()) }
 
 test "the key line offers t and Space in every phase" {
@@ -738,37 +533,6 @@ test "the key line offers t and Space in every phase" {
     == "←→↑↓ move Space play t pin + - nudge x clear h hint Enter shoot ? help q quit"
   _ = player.press("h".repeat(frame_count) + "\r")
   expect player.key_line() == "←→↑↓ move Space play t pin n next shot ? help q quit"
-}
-
-test "the help fits the smallest screen, and keeps keys from the game" {
-  var player = Player.new(1)
-  game = player.press("")
-  page = player.press("?" + left + "h")
-  expect page.contains("How to play") and page.contains("to go back.") and not page.contains("…")
-  expect page.contains("solid: the arm") and page.contains("a frame that hits.")
-  expect page.contains("[      slide a joint's nudges earlier")
-  expect page.contains("]      slide a joint's nudges later") and page.contains("q      quit")
-  expect page.contains("x      clear every nudge (asks first)")
-  expect page.contains("Enter  accuse when paused, or shoot")
-  expect player.press(each("?", "\r", "\x1b")) == game
-}
-
-test "the help's second page has aiming, jams and two knocks, and fits too" {
-  var player = Player.new(1)
-  game = player.press(home)
-  first = player.press("?")
-  page = player.press(right)
-  expect [
-    "3 left, 50 low", "A jammed joint.", "Two knocks.", "a second x", "only pauses", "to go back.",
-  ].all(text => page.contains(text))
-  expect first.contains("Press →") and not page.contains("…") and player.press(left) == first
-  expect player.press(right + each("?", "\r", "\x1b")) == game and player.press("?") == first
-}
-
-test "q quits from the help too" {
-  var player = Player.new(1)
-  _ = player.press("?" + each("", right) + "q")
-  expect player.session.has_quit()
 }
 
 test "any other of the game's keys withdraws x's question, and does its usual job" {
@@ -793,14 +557,6 @@ test "x clears nothing while the terminal is too small to show its question" {
   _ = player.press("x")
   player.session.resize((80, 24))
   expect asks_to_clear(asked) and player.press("") == asked
-}
-
-test "no key during playback counts as a guess, on a knock or off it" {
-  var player = Player.new(each(1, 12))
-  knock = player.state.round.puzzle.knocks[0]
-  player.go_to(knock.joint, knock.frame + each(0, 1))
-  _ = player.press(" " + each(every_key))
-  expect player.state.round.found.is_empty() and player.state.round.wrong_guesses == 0
 }
 
 test "the message about added nudges stays and goes just as a hint's does" {

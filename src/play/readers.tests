@@ -26,6 +26,12 @@ pub fn gives_both_ways_out(screen: Str, frame_number: Int, solid: Str) -> Bool {
     and said.ends_with(".")
 }
 
+// "Its trail never jumps" isn't advice. It can't add "or stalls", since a trail may stop as
+// planned.
+pub fn allows_for_stalls(text: Str) -> Bool {
+  text.count("jump") == text.count("jumps or stalls") + text.count("never jumps.")
+}
+
 // The sidebar's line under the distance to the cup.
 pub fn direction_shown(screen: Str) -> Text {
   lines = screen.lines()

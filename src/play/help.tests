@@ -1,0 +1,41 @@
+// The help's two pages, and the keys that work in them.
+import ./player { Player, home, left, right }
+import ./readers { allows_for_stalls }
+
+test "the help fits the smallest screen, and keeps keys from the game" {
+  var player = Player.new(1)
+  game = player.press("")
+  page = player.press("?" + left + "h")
+  expect page.contains("How to play") and page.contains("to go back.") and not page.contains("…")
+  expect page.contains("solid: the arm") and page.contains("a frame that hits.")
+  expect page.contains("[      slide a joint's nudges earlier")
+  expect page.contains("]      slide a joint's nudges later") and page.contains("q      quit")
+  expect page.contains("x      clear every nudge (asks first)")
+  expect page.contains("Enter  accuse when paused, or shoot")
+  expect player.press(each("?", "\r", "\x1b")) == game
+}
+
+test "the help's second page has aiming, jams and two knocks, and fits too" {
+  var player = Player.new(1)
+  game = player.press(home)
+  first = player.press("?")
+  page = player.press(right)
+  expect [
+    "3 left, 50 low", "A jammed joint.", "Two knocks.", "a second x", "only pauses", "to go back.",
+  ].all(text => page.contains(text))
+  expect first.contains("Press →") and not page.contains("…") and player.press(left) == first
+  expect player.press(right + each("?", "\r", "\x1b")) == game and player.press("?") == first
+}
+
+test "the help allows for stalls on both pages, and says where they come from" {
+  var player = Player.new(1)
+  pages = ["?", right].map(key => player.press(key).words().list().join(" "))
+  expect pages.all(page => allows_for_stalls(page))
+  expect pages[0].contains("A knock against the motion can make a trail stall.")
+}
+
+test "q quits from the help too" {
+  var player = Player.new(1)
+  _ = player.press("?" + each("", right) + "q")
+  expect player.session.has_quit()
+}
