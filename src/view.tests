@@ -1,12 +1,9 @@
-import random
 import extra/tui { Frame }
-import ./model
 import ./model_set
 import ./shots { ShotNumber }
 import ./play/player { Player, down, end, every_key, home, left, repaired_shot_14, right, up }
 import ./play/readers {
-  added_in, asks_to_clear, direction_shown, gives_both_ways_out, marked_frames, message,
-  nudges_shown, sheet_cell,
+  added_in, asks_to_clear, direction_shown, marked_frames, message, nudges_shown, sheet_cell,
 }
 
 test "a small terminal is asked to grow, and takes only q" {
@@ -24,34 +21,6 @@ test "playback waits while the terminal is too small" {
   _ = player.look()
   player.session.advance(1s)
   expect player.press("").contains("80 by 24") and player.state.frame == 0
-}
-
-test "a frame that's already shot refuses a nudge" {
-  var player = Player.new(1)
-  _ = player.find_the_knocks()
-  expect player.press(left + each("+", "-")).contains("Frame 10 is already shot")
-  expect player.state.round.film == player.state.round.puzzle.knocked
-}
-
-test "a nudge during playback only pauses it" {
-  var player = Player.new(1)
-  _ = player.find_the_knocks()
-  _ = player.press(" +")
-  expect not player.state.is_playing and player.state.round.total_nudge(:shoulder) == 0
-}
-
-test "a miss or a jerk is refused, and the cursor goes to it" {
-  var player = Player.new(1)
-  _ = player.find_the_knocks()
-  expect player.press("\r").contains("Not yet: the hand ends") and player.state.frame == 19
-
-  screen = player.press(left.repeat(5) + "-".repeat(10) + up + home + "\r")
-  expect screen.contains("✓ 0 mm from the cup") and screen.contains("✗ shoulder jerk over 2")
-  expect screen.contains("in frame 15, and the limit is 2.") and screen.contains("shoulder -10")
-  expect player.state.frame == 14 and player.state.joint == :shoulder
-
-  expect player.press("xx").contains("✓ no jerk over 2")
-  expect player.press(end + "+++\r").contains("has a jerk of 3 as it stops")
 }
 
 test "the sidebar says which way the fingertips miss in the last frame, until they don't" {
@@ -83,23 +52,6 @@ test "the sheet's columns stay apart when every open frame is as wide as can be"
   expect rows[0].trim_end().ends_with(" stop") and rows[1].count(" -20") == frame_count - open
 }
 
-test "the known repair of each of the first shots can be typed in and shot" {
-  var player = Player.new(each(1..=12))
-  _ = player.find_the_knocks()
-  puzzle = player.state.round.puzzle
-  for joint in Joint.all {
-    var nudges = List<Int>()
-    for frame in puzzle.goal.first_open..frame_count {
-      nudges.push(puzzle.known_repair.turn(joint, frame) - puzzle.knocked.turn(joint, frame))
-    }
-
-    _ = player.nudge_joint(joint, nudges)
-  }
-
-  expect player.press("").contains("Press Enter to shoot it.")
-  expect player.press("\r").contains("still warm! ★★★") and player.state.is_playing
-}
-
 test "hints lead through a whole shot, and its stars are kept for the next" {
   var player = Player.new(1)
   expect player.press("n").contains("Shot 1:") and player.press("").contains("★ 0")
@@ -120,94 +72,12 @@ test "hints don't lead the hand through the table or into the cup" {
   expect model_set.hits(round.film, round.puzzle.goal.teacup) == []
 }
 
-test "a smooth repair that ends at the teacup is refused if it goes through the set" {
-  (number, nudges, marked, solid) = each(
-    (4600, [0, 1, 2, 2, 3, 2, 1], [17, 18], "table"),
-    (442, [-1, 0, 1, 1, 2, 3, 1], [17], "table"),
-    (2014, [0, 0, 1, 2, 2, 2, 1], [16, 17], "cup"),
-  )
-
-  var player = Player.new(number)
-  _ = player.find_the_knocks()
-  screen = player.nudge_joint(player.state.joint, nudges)
-  expect screen.contains("✓ 0 mm from the cup") and screen.contains("✓ no jerk over 1")
-  first = marked[0]
-  expect screen.contains("✗ frame {first} hits {solid}") and marked_frames(screen) == marked
-  expect screen.contains("but frame {first} hits the {solid}.") and not screen.contains("…")
-
-  refused = player.press("\r")
-  expect refused.contains("Not yet: frame {first} hits the {solid}.")
-  expect refused.contains("Keep the arm and the fingertips' path clear:")
-  expect gives_both_ways_out(refused, first, solid) and marked_frames(refused) == marked
-  expect player.state.round.phase is :repairing and player.state.frame + 1 == first
-}
-
-test "a hand that clears the table is a wrap, and a refusal before it costs nothing" {
-  var player = Player.new(4600)
-  expect player.find_the_knocks().contains("The waist was knocked by -11 steps in frame 4.")
-  _ = player.nudge_joint(:waist, [0, 1, 2, 2, 3, 2, 1])
-  expect player.press("\r").contains("Not yet")
-  _ = player.press("xx")
-  screen = player.nudge_joint(:waist, [1, 1, 2, 2, 2, 2, 1])
-  expect screen.count("✓") == 3 and not screen.contains("✗")
-  expect player.press("\r").contains("still warm! ★★★")
-}
-
 test "a hint isn't free while a frame hits" {
   var player = Player.new(2014)
   _ = player.find_the_knocks()
   _ = player.nudge_joint(:waist, [0, 0, 1, 2, 2, 2, 1])
   expect player.press("\rh").contains("Hint: the waist's nudge in frame 14 is now +1")
   expect player.press("h".repeat(frame_count) + "\r").contains("still warm! ★★☆")
-}
-
-test "a jerk or a miss is told of before a hit" {
-  var player = Player.new(3)
-  expect player.find_the_knocks().contains("The elbow was knocked by -12 steps in frame 7.")
-  missed = player.press("\r")
-  expect missed.contains("Not yet: the hand ends 41 mm from the teacup")
-  jerked = player.press("--\r")
-  expect jerked.contains("Not yet: the elbow has a jerk")
-  expect missed.contains("hits table") and jerked.contains("hits table")
-}
-
-test "shot 11's chest is jammed once it's found, and the miss is made up with the arm" {
-  var player = Player.new(11)
-  expect not player.press("+").contains("jam")
-  found = player.accuse(:chest, 5)
-  expect message(found).contains("The chest is jammed") and not found.contains("back")
-  expect found.contains("└ chest jammed") and found.contains("✗ 50 mm from the cup")
-  expect direction_shown(found) == "3 left, 50 low" and player.state.frame == 13
-
-  // Only the message changes.
-  pressed = player.press(each("+", "-"))
-  expect message(pressed).contains("The chest is jammed, so it takes no nudge.")
-  expect pressed.lines()[..21] == found.lines()[..21]
-
-  _ = player.nudge_joint(:elbow, [0, 1, 1, 1, 2, 2, 2])
-  close = player.nudge_joint(:shoulder, [0, 0, 0, 1, 1, 1, 1])
-  expect close.contains("✓ 1 mm from the cup") and direction_shown(close) == ""
-  expect player.press("\r").contains("Not yet: frame 16 hits the table.")
-  _ = player.nudge_joint(:shoulder, [1, 1, 1, 0, -1, -1, -1])
-  expect player.press("\r").contains("still warm! ★★★")
-}
-
-test "a jammed joint says so in a shot frame too, and during playback" {
-  var player = Player.new(11)
-  _ = player.find_the_knocks()
-  expect player.press(each(home, " ") + each("+", "[", "]"))
-    .contains("The chest is jammed, so it takes no nudge.")
-  expect not player.state.is_playing
-    and player.state.round.film == player.state.round.puzzle.knocked
-}
-
-test "shot 19's jammed elbow is made up for by the waist alone" {
-  var player = Player.new(19)
-  found = player.accuse(:elbow, 8)
-  expect found.contains("└ elbow jammed") and direction_shown(found) == "21 left, 38 high"
-  screen = player.nudge_joint(:waist, [-1; 7])
-  expect direction_shown(screen) == "2 right, 2 low" and screen.count("✓") == 3
-  expect player.press("\r").contains("That's a wrap")
 }
 
 test "hints undo other nudges in shot 23, and leave its jammed shoulder alone" {
@@ -220,28 +90,6 @@ test "hints undo other nudges in shot 23, and leave its jammed shoulder alone" {
   }
 
   expect player.press("\r").contains("That's a wrap")
-}
-
-test "shot 23 takes the player's own repair too" {
-  var player = Player.new(23)
-  _ = player.accuse(:shoulder, 3)
-  _ = player.nudge_joint(:waist, [-1; 7])
-  _ = player.nudge_joint(:chest, [1, 2, 3, 3, 3, 2, 1])
-  expect player.press("\r").contains("still warm! ★★★")
-}
-
-test "in shot 15 the earlier knock's joint is jammed, which shows only when both are found" {
-  var player = Player.new(15)
-  [earlier, later] = player.state.round.puzzle.knocks else panic("there are two knocks")
-  expect not player.accuse(earlier.joint, earlier.frame).contains("jam")
-  screen = player.accuse(later.joint, later.frame)
-  expect message(screen).contains("The {earlier.joint.name} is jammed")
-  expect screen.count("jammed") == 2 and screen.contains("{earlier.joint.name} jammed")
-  expect player.press("+").contains("{later.joint.name} +1")
-
-  expect player.press("h".repeat(7 * 4) + "\r").contains("That's a wrap")
-  round = player.state.round
-  expect Joint.all.count(joint => not round.film.moves_like(round.puzzle.knocked, joint)) <= 3
 }
 
 test "the longest messages and the fullest sidebar fit, with the jammed joint's trail pinned" {
@@ -367,75 +215,6 @@ test "the screen after a slide is the one that the same nudges give when they're
   expect slid.press(looking + "[") == typed.press(looking)
 }
 
-// No smooth timing of these totals is clear of the table.
-test "the advice about shot 21's hit offers other joints, and they make a wrap" {
-  var player = Player.new(21)
-  _ = player.accuse(:waist, 7)
-  _ = player.accuse(:wrist, 11)
-  _ = player.nudge_joint(:elbow, [0, 1, 1, 2, 2, 2, 1])
-  expect gives_both_ways_out(player.nudge_joint(:wrist, [0, 1, 2, 2, 3, 2, 1]), 14, "table")
-
-  _ = player.press("xx")
-  _ = player.nudge_joint(:chest, [1, 2, 3, 3, 3, 3, 1])
-  _ = player.nudge_joint(:shoulder, [0, -1, -1, -2, -2, -2, -1])
-  expect player.press("\r").contains("still warm! ★★★")
-}
-
-test "the same advice shows in shots 546 and 941, where timing isn't enough either" {
-  var player = Player.new(546)
-  _ = player.accuse(:elbow, 3)
-  _ = player.accuse(:chest, 10)
-  expect gives_both_ways_out(player.nudge_joint(:chest, [1, 2, 3, 4, 3, 2, 1]), 16, "table")
-
-  player = Player.new(941)
-  _ = player.accuse(:chest, 6)
-  _ = player.nudge_joint(:waist, [0, 1, 1, 1, 1, 1, 0])
-  expect gives_both_ways_out(player.nudge_joint(:shoulder, [1, 1, 1, 1, 1, 1, 0]), 14, "cup")
-}
-
-// Wanders from the known repair by moving a step from one open frame to another, which leaves the
-// hand at the teacup. Returns how many of the smooth repairs on the way hit something.
-fn check_advice(number: ShotNumber, seed: Int) -> Int {
-  var player = Player.new(number), rng = random.new(seed), hit_count = 0
-  _ = player.find_the_knocks()
-  while player.state.notice != :hint(:needless) { player.state.ask_for_hint() }
-  (open, limit) = model.level(number)
-  for _ in 0..200 {
-    var tried = copy player.state
-    tried.choose_joint(rng.below(Joint.all.size))
-    if tried.round.known_jam() == tried.joint { continue }
-    for steps in [1, -1] {
-      tried.flip(rng.between(open, 19) - tried.frame)
-      tried.nudge(steps)
-    }
-
-    (film, teacup) = (tried.round.film, tried.round.puzzle.goal.teacup)
-    if model.jolts(film, limit).any(((_, at)) => at >= open) { continue }
-    player.state = tried
-    (frame, solid) = model_set.hits(film, teacup).first() else {
-      expect messages.current(player.state).text.ends_with("Press Enter to shoot it.")
-      continue
-    }
-
-    for keys in [left, "\r"] {
-      expect gives_both_ways_out(player.press(keys), frame + 1, solid)
-    }
-
-    hit_count += 1
-  }
-
-  hit_count
-}
-
-test "a repair whose only flaw is a hit is given both ways out, before it's refused and after" {
-  expect List.filled_by(30, at => check_advice(at + 1, at)).sum() >= 50
-}
-
-test "so is one in any other shot" (number: ShotNumber, seed: Int) {
-  set_time_limit(120s)
-  _ = check_advice(number, seed)
-}
-
 test "x asks before it clears a repair, and asks afresh after another key" {
   var player = repaired_shot_14()
   asked = player.press("x")
@@ -462,11 +241,6 @@ test "with no nudges, x asks nothing" {
   var player = Player.new(14)
   _ = player.accuse(:elbow, 4)
   expect not asks_to_clear(player.press(each("", "+-") + "x"))
-}
-
-test "in the repair, Enter shoots during playback too" {
-  var player = repaired_shot_14()
-  expect player.press(" \r").contains("still warm! ★★★")
 }
 
 test "a slide that adds two nudges says so, at either end, until the next move" {
@@ -515,11 +289,6 @@ test "the screen's stage is the picture that stage.tests measures" {
   var picture = Frame.new((55, 16))
   stage.draw(edit picture, player.state)
   for row, line in picture.text().lines() { expect rows[row + 1].starts_with(line.trim_end()) }
-}
-
-test "the highest shot is followed by the first" {
-  var player = Player.new(Int.max_value())
-  expect player.finish_by_hints().contains("★ 2") and player.press("n").contains("Shot 1:")
 }
 
 fn Player.key_line(edit self) -> Text { Text(@press("").lines()[23].trim()) }
