@@ -63,3 +63,5 @@ pub fn sheet_cell(screen: Frame, top: Int, row: Int, frame: Int) -> (Text, Style
   expect own[0].0 == " "
   (Text(own.map(cell => cell.0).join("").trim()), own[own.size - 1].1)
 }
+
+pub fn keys_offered(screen: Str) -> Text { Text(screen.lines()[23].trim()) }
