@@ -85,10 +85,13 @@ test "no keys change a shot frame, or overflow the screen" (
   set_time_limit(120s)
   var player = Player.new(number)
   if skips_ahead { _ = player.find_the_knocks() }
+
+  // → comes up twice as often as ←, so that the player tends to stay in the open frames.
+  keys = every_key + [right]
   for choice in choices {
     before = player.state
     player.session.advance(50ms)
-    screen = player.press(every_key[Int(choice) % every_key.size])
+    screen = player.press(keys[Int(choice) % keys.size])
     if player.state.number != before.number { continue }
 
     for frame in 0..frame_count {

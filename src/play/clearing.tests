@@ -1,5 +1,5 @@
 // Clearing the nudges with x, and the question that it asks first.
-import ./player { Player, end, every_key, home, repaired_shot_14, right, up }
+import ./player { Player, end, escape, every_key, home, repaired_shot_14, right, up }
 import ./readers { asks_to_clear, nudges_shown }
 
 test "x pauses the film to ask, and a second x clears every nudge" {
@@ -32,7 +32,7 @@ test "x asks before it clears a repair, and asks afresh after another key" {
   expect asks_to_clear(player.press("x"))
 
   _ = player.press("?")
-  _ = player.press("\x1b")
+  _ = player.press(escape)
   again = player.press("x")
   expect nudges_shown(again) == "-1 -3 -2 -3 -2 -1 -1" and asks_to_clear(again)
   expect player.press("\r").contains("still warm! ★★★")
@@ -40,7 +40,7 @@ test "x asks before it clears a repair, and asks afresh after another key" {
 
 test "any other of the game's keys withdraws x's question, and does its usual job" {
   var asked = repaired_shot_14(), unasked = repaired_shot_14()
-  key = each(every_key.filter(key => key != "x") + ["=", "_", "\x1b"])
+  key = each(every_key.filter(key => key != "x"))
   expect asks_to_clear(asked.press("x")) and asked.press(key) == unasked.press(key)
   expect asked.press("x") == unasked.press("x")
 }

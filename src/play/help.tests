@@ -1,5 +1,5 @@
 // The help's two pages, and the keys that work in them.
-import ./player { Player, home, left, right }
+import ./player { Player, escape, home, left, right }
 import ./readers { allows_for_stalls }
 
 test "the help fits the smallest screen, and keeps keys from the game" {
@@ -12,7 +12,7 @@ test "the help fits the smallest screen, and keeps keys from the game" {
   expect page.contains("]      slide a joint's nudges later") and page.contains("q      quit")
   expect page.contains("x      clear every nudge (asks first)")
   expect page.contains("Enter  accuse when paused, or shoot")
-  expect player.press(each("?", "\r", "\x1b")) == game
+  expect player.press(each("?", "\r", escape)) == game
 }
 
 test "the help's second page has aiming, jams and two knocks, and fits too" {
@@ -24,7 +24,7 @@ test "the help's second page has aiming, jams and two knocks, and fits too" {
     "3 left, 50 low", "A jammed joint.", "Two knocks.", "a second x", "only pauses", "to go back.",
   ].all(text => page.contains(text))
   expect first.contains("Press →") and not page.contains("…") and player.press(left) == first
-  expect player.press(right + each("?", "\r", "\x1b")) == game and player.press("?") == first
+  expect player.press(right + each("?", "\r", escape)) == game and player.press("?") == first
 }
 
 test "the help allows for stalls on both pages, and says where they come from" {

@@ -13,29 +13,11 @@ pub const right = "\x1b[C"
 pub const left = "\x1b[D"
 pub const home = "\x1b[H"
 pub const end = "\x1b[F"
+pub const escape = "\x1b"
 
-pub const every_key: List<Text> = [
-  up,
-  down,
-  left,
-  right,
-  right,
-  home,
-  end,
-  "\r",
-  " ",
-  "g",
-  "t",
-  "z",
-  "+",
-  "-",
-  "[",
-  "]",
-  "x",
-  "h",
-  "n",
-  "?",
-]
+// Each of the game's keys but q, which ends it.
+pub const every_key: List<Text> =
+  [up, down, left, right, home, end, escape] + "\r gtz+=-_[]xhn?".char_list().map(key => "{key}")
 
 pub data Player { state: App, session: ui.Session }
 
