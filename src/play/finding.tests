@@ -61,6 +61,18 @@ test "the later knock's joint isn't called innocent, and hints take the knocks i
   expect player.press("h").contains("it was the wrist, in frame 10.")
 }
 
+test "only finding the last knock ends a close-up and pins the wrist's trail" {
+  var zoomed = Player.new(12), wide = Player.new(12)
+  zoomed.go_to(:chest, 5)
+  expect zoomed.press("z\r").contains("1 of 2 knocks found")
+  expect zoomed.state.is_close_up and zoomed.state.pinned.is_empty()
+
+  both = zoomed.accuse(:wrist, 9)
+  expect not zoomed.state.is_close_up and zoomed.state.frame == 13 and both.contains("wrist ∴")
+  _ = wide.accuse(:chest, 5)
+  expect both == wide.accuse(:wrist, 9)
+}
+
 test "Enter during playback only pauses the film, whichever frame is showing" {
   var player = Player.new(1)
   frame = each(0..10)

@@ -34,6 +34,17 @@ test "the help allows for stalls on both pages, and says where they come from" {
   expect pages[0].contains("A knock against the motion can make a trail stall.")
 }
 
+test "playback waits for the help, and the Enter that closes it isn't a guess" {
+  var player = Player.new(1)
+  player.go_to(:wrist, 2)
+  game = player.press("")
+  _ = player.press(" ?")
+  player.session.advance(1s)
+  expect player.press("\r") == game and player.state.frame == 2
+  player.wait_a_frame()
+  expect player.state.is_playing and player.state.frame == 3
+}
+
 test "q quits from the help too" {
   var player = Player.new(1)
   _ = player.press("?" + each("", right) + "q")

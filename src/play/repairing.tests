@@ -2,6 +2,7 @@
 import ../film { frame_count }
 import ../puppet { Joint }
 import ./player { Player, end, home, left, repaired_shot_14, up }
+import ./readers { message }
 
 test "a frame that's already shot refuses a nudge" {
   var player = Player.new(1)
@@ -51,6 +52,20 @@ test "the known repair of each of the first shots can be typed in and shot" {
 test "in the repair, Enter shoots during playback too" {
   var player = repaired_shot_14()
   expect player.press(" \r").contains("still warm! ★★★")
+}
+
+test "the next shot keeps only the stars and the number of ghosts" {
+  var player = Player.new(1), fresh = Player.new(2)
+  _ = player.press("g\rh")
+  _ = player.accuse(:shoulder, 6)
+  _ = player.nudge_joint(:shoulder, [-1; 10])
+  wrapped = message(player.press("\r"))
+  expect wrapped.contains("★☆☆") and wrapped.ends_with("It took 1 wrong guess and 1 hint.")
+
+  (next, state) = (player.press(" zn"), player.state)
+  expect next.contains("Shot 2:") and not state.is_playing and not state.is_close_up
+  expect state.joint == :wrist and state.pinned.is_empty() and next.contains("2 before")
+  expect next == fresh.press("g").replace("★ 0", "★ 1")
 }
 
 test "the highest shot is followed by the first" {

@@ -1,7 +1,9 @@
 // Sliding a joint's nudges with [ and ], and the message that two were added.
 import ../palette
 import ./player { Player, down, every_key, left, repaired_shot_14, right }
-import ./readers { added_in, direction_shown, marked_frames, message, nudges_shown, sheet_cell }
+import ./readers {
+  added_in, direction_shown, gives_both_ways_out, marked_frames, message, nudges_shown, sheet_cell,
+}
 
 // This repair of shot 11 is smooth and reaches the teacup, but the shoulder's nudges come too late.
 fn late_shoulder() -> Player {
@@ -132,6 +134,17 @@ test "a nudge that stays in the first open frame alone isn't said to be added" {
   _ = player.accuse(:shoulder, 6)
   (before, after) = (player.press("-"), player.press("["))
   expect nudges_shown(after) == "-1 · · · · · · · · ·" and after == before
+}
+
+test "the message about added nudges hides the advice about a hit, until the player flips" {
+  var player = Player.new(11)
+  _ = player.accuse(:chest, 5)
+  _ = player.nudge_joint(:elbow, [0, 1, 1, 1, 2, 2, 2])
+  _ = player.nudge_joint(:shoulder, [0, 0, 1, 1, 1, 2, -1])
+  slid = player.press("]")
+  expect nudges_shown(slid) == "· · · +1 +1 +1 +1" and added_in(slid) == 20
+  expect slid.contains("✗ frame 16 hits table") and message(player.press("g")) == message(slid)
+  expect gives_both_ways_out(player.press(left), 16, "table")
 }
 
 test "the message about added nudges stays and goes just as a hint's does" {
