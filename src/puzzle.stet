@@ -1,7 +1,7 @@
 // A shot that was knocked partway through, and what counts as repairing it.
-import ./detour
 import ./film { Film, FrameIndex, Jolt, frame_count, last_frame }
 import ./puppet { Joint, Point, Pose, micrometers_per_mm }
+import ./repairs
 import ./solids { Solid }
 
 // The hand has reached the teacup if its fingertips end this close to the handle.
@@ -205,11 +205,7 @@ pub fn Puzzle.of(plan: Film, knocks: [Knock], first_open: FrameIndex, jerk_limit
 
   if goal.is_reached_by(knocked) { return none }
 
-  var known_repair = knocked
-  for knock in knocks {
-    known_repair = try goal.spread(known_repair, knock.joint, -knock.steps)
-  }
-
+  known_repair = try repairs.lead_to(plan.poses[last_frame], goal, knocked)
   if goal.flaw(known_repair) is not none or goal.first_hit(plan) is not none { return none }
   Puzzle { plan, knocks, knocked, goal, known_repair }
 }
@@ -222,10 +218,10 @@ pub fn Puzzle.with_jam(self) -> Puzzle? {
   }
 
   (joint, open) = (@knocks[0].joint, @goal.first_open)
-  repair = try detour.find(@goal, @knocked, joint)
+  repair = try repairs.detour(@goal, @knocked, joint)
   is_fair = repair.poses[..open] == @knocked.poses[..open]
     and repair.moves_like(@knocked, joint)
-    and Joint.all.count(other => not repair.moves_like(@knocked, other)) <= detour.max_joints
+    and Joint.all.count(other => not repair.moves_like(@knocked, other)) <= repairs.max_joints
     and @goal.flaw(repair) is none
   if is_fair { Puzzle { ..self, known_repair: repair, jammed: joint } } else { none }
 }
@@ -242,30 +238,4 @@ fn are_fair(knocks: [Knock], first_open: FrameIndex) -> Bool {
     and knocks.all(
       knock => 1 <= knock.frame < first_open - 1 and knock.steps != 0 and knock.joint is not :neck
     )
-}
-
-// Turns a joint by `steps` in all, a step at a time. Each step goes in an open frame that stays
-// smooth, and of those, in the one that has had the fewest. Returns none if they can't all be
-// hidden.
-pub fn Goal.spread(self, film: Film, joint: Joint, steps: Int) -> Film? {
-  claim if result is some(repair) {
-    every frame in 0..@first_open { repair.poses[frame] == film.poses[frame] }
-  }
-
-  step = steps.sign()
-  var repair = film
-  for _ in 0..steps.abs() {
-    var best: (FrameIndex, Int)? = none
-    for frame in @first_open..frame_count {
-      used = (repair.turn(joint, frame) - film.turn(joint, frame)).abs()
-      if best is some((_, fewest)) and fewest <= used { continue }
-      tried = repair.turned_from(frame, joint, step)
-      if tried.first_jolt(@first_open, @jerk_limit) is none { best = (frame, used) }
-    }
-
-    (chosen, _) = try best
-    repair = repair.turned_from(chosen, joint, step)
-  }
-
-  repair
 }
