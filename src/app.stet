@@ -3,8 +3,8 @@
 // Claims here write the last frame as 19 on purpose. If they read `last_frame`, as the code does, a
 // slip in that constant would change both.
 import ./film { FrameIndex, frame_count, last_frame }
+import ./goal { Flaw }
 import ./puppet { Joint, Point, Pose, joint_count }
-import ./puzzle { Flaw }
 import ./round { Hint, Round, Slide, Verdict }
 import ./shots { Gesture, Shot, ShotNumber }
 

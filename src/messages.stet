@@ -2,9 +2,9 @@
 import extra/tui { Run }
 import ./app { App }
 import ./film { FrameIndex, frame_count }
+import ./goal { Flaw, reach_mm }
 import ./palette
 import ./puppet { Joint }
-import ./puzzle { Flaw, reach_mm }
 import ./round { Hint, Round, Verdict, max_stars }
 
 fn plain(take text: Text) -> Run { Run { text, style: palette.plain } }

@@ -2,8 +2,8 @@
 // there over the open frames. That pose is the plan's own, unless a joint is jammed, and then
 // `detour` searches for another. Puzzle checks what this module comes up with.
 import ./film { Film, FrameIndex, frame_count, last_frame }
+import ./goal { Goal }
 import ./puppet { Joint, Pose }
-import ./puzzle { Goal }
 
 // Nudges the open frames smoothly, so that the film ends in this pose. Returns none if it finds no
 // smooth way there. What it returns may still hit something.

@@ -3,8 +3,9 @@
 // Claims here write the last frame as 19 on purpose. If they read `last_frame`, as the code does, a
 // slip in that constant would change both.
 import ./film { Beat, Film, FrameIndex, frame_count, last_frame }
+import ./goal { Flaw }
 import ./puppet { Joint, nearest_mm }
-import ./puzzle { Knock, Flaw, Puzzle }
+import ./puzzle { Knock, Puzzle }
 
 pub type Phase = finding | repairing | wrapped
 

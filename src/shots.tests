@@ -1,8 +1,8 @@
 import codec
 import sha256
+import ./goal { Flaw, Hit }
 import ./model
 import ./model_set
-import ./puzzle { Flaw, Hit }
 
 fn model_gap(a: Pose, b: Pose) -> F64 { model.hand(a).distance(model.hand(b)) }
 
