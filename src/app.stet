@@ -33,7 +33,7 @@ spec fn Notice.is_true_of(self, round: Round) -> Bool {
     :jammed(joint) => round.phase is not :finding and round.puzzle.jammed == joint
     :nothing_to_slide(joint) => not round.has_nudges(joint)
     :added(_, frame) => frame == goal.first_open or frame == 19
-    :asking_to_clear => round.phase is :repairing and round.film != round.puzzle.knocked
+    :asking_to_clear => round.phase is :repairing and round.has_any_nudges()
     :refused(:miss) => not goal.ends_at_the_teacup(round.film)
     :refused(:jolt(jolt)) =>
       jolt.beat >= goal.first_open and round.film.is_jolt(jolt.joint, jolt.beat, goal.jerk_limit)
@@ -151,10 +151,6 @@ pub fn App.cycle_ghosts(edit self) {
 
 // The neighboring frames that show as ghosts, with the furthest first.
 pub fn App.ghosts(self) -> List<FrameIndex> {
-  claim if @round.phase is :finding {
-    every frame in result { frame < @round.puzzle.goal.first_open }
-  }
-
   claim every frame: FrameIndex {
     result.has(frame)
       == (1 <= (frame - @frame).abs() <= @ghost_depth
@@ -285,26 +281,23 @@ pub fn App.slide(edit self, slide: Slide) {
   }
 
   if not @pause_to_edit() { return }
-  added_in = @round.adding_frame(@joint, slide)
-  @notice = if not @round.slide(@joint, slide) {
-    :nothing_to_slide(@joint)
-  } else if added_in is some(frame) {
-    :added(@joint, frame)
-  } else {
-    none
+  @notice = match @round.slide(@joint, slide) {
+    :nothing_slid => :nothing_to_slide(@joint)
+    :slid => none
+    :added(frame) => :added(@joint, frame)
   }
 }
 
 // If there are nudges to lose, the first call only asks.
 pub fn App.clear_nudges(edit self) {
   require @round.phase is :repairing
-  claim if old @notice == :asking_to_clear or old @round.film == @round.puzzle.knocked {
+  claim if old @notice == :asking_to_clear or not (old @round).has_any_nudges() {
     @round.film == @round.puzzle.knocked and @notice is none
   } else {
     @round.film == old @round.film and @notice == :asking_to_clear
   }
 
-  if @notice != :asking_to_clear and @round.film != @round.puzzle.knocked {
+  if @notice != :asking_to_clear and @round.has_any_nudges() {
     (@is_playing, @notice) = (false, :asking_to_clear)
     return
   }

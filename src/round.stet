@@ -206,7 +206,16 @@ pub fn Round.has_nudges(self, joint: Joint) -> Bool {
   not @film.moves_like(@puzzle.knocked, joint)
 }
 
+pub fn Round.has_any_nudges(self) -> Bool {
+  claim result == any joint: Joint { @has_nudges(joint) }
+
+  @film != @puzzle.knocked
+}
+
 pub type Slide = earlier | later
+
+// If a slide `added` two nudges together, this has the frame where it did.
+pub type SlideOutcome = nothing_slid | slid | added(FrameIndex)
 
 // Whether each open frame has the nudge that its neighbor had in `before`, along with its own if
 // that had nowhere to go.
@@ -234,7 +243,7 @@ pub spec fn Round.two_land_in(self, frame: FrameIndex, joint: Joint, slide: Slid
 }
 
 // The frame in which this slide would add two nudges together, if there's one.
-pub fn Round.adding_frame(self, joint: Joint, slide: Slide) -> FrameIndex? {
+fn Round.adding_frame(self, joint: Joint, slide: Slide) -> FrameIndex? {
   claim every frame: FrameIndex { (result == frame) == @two_land_in(frame, joint, slide) }
 
   (end, neighbor) = match slide {
@@ -246,10 +255,17 @@ pub fn Round.adding_frame(self, joint: Joint, slide: Slide) -> FrameIndex? {
 }
 
 // Moves each of a joint's nudges by one frame. One that would leave the open frames stays, and its
-// neighbor is added to it. Returns false if the repair isn't open, or the joint has no nudges.
-pub fn Round.slide(edit self, joint: Joint, slide: Slide) -> Bool {
-  claim result == (@phase is :repairing and (old self).has_nudges(joint))
-  claim if result { @has_slid(old self, joint, slide) } else { @film == old @film }
+// neighbor is added to it. Nothing slides if the repair isn't open, or the joint has no nudges.
+pub fn Round.slide(edit self, joint: Joint, slide: Slide) -> SlideOutcome {
+  claim (result is not :nothing_slid) == (@phase is :repairing and (old self).has_nudges(joint))
+  claim if result is :nothing_slid {
+    @film == old @film
+  } else {
+    @has_slid(old self, joint, slide) and every frame: FrameIndex {
+      (result == :added(frame)) == (old self).two_land_in(frame, joint, slide)
+    }
+  }
+
   claim @total_nudge(joint) == (old self).total_nudge(joint)
   claim @film.poses[19].hand() == (old @film).poses[19].hand()
   claim every other: Joint {
@@ -258,7 +274,10 @@ pub fn Round.slide(edit self, joint: Joint, slide: Slide) -> Bool {
     }
   }
 
-  if @phase is not :repairing or not @has_nudges(joint) { return false }
+  if @phase is not :repairing or not @has_nudges(joint) { return :nothing_slid }
+
+  // This has to come first, since two nudges can't be told from one once they're added.
+  added_in = @adding_frame(joint, slide)
 
   // A pose holds every nudge up to its frame, so it gains the next frame's or loses its own. The
   // last pose holds them all either way.
@@ -273,7 +292,7 @@ pub fn Round.slide(edit self, joint: Joint, slide: Slide) -> Bool {
   }
 
   @film = Film { poses }
-  true
+  if added_in is some(frame) { :added(frame) } else { :slid }
 }
 
 pub fn Round.clear_nudges(edit self) {

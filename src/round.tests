@@ -130,7 +130,7 @@ fn with_nudges(joint: Joint, nudges: [Int]) -> Round {
 
 fn slid(nudges: [Int; 8], slide: Slide) -> List<Int> {
   var round = with_nudges(:shoulder, nudges)
-  expect round.slide(:shoulder, slide)
+  expect round.slide(:shoulder, slide) is not :nothing_slid
   List.filled_by(8, at => round.nudge_at(:shoulder, 12 + at))
 }
 
@@ -150,7 +150,7 @@ test "a knock doesn't slide, and nor does a wrapped shot's repair" {
   expect wrapped.shoot() is none
   var round = each(new_round(), solved_mystery(), jammed_round(), wrapped)
   before = round.film
-  expect not round.slide(:shoulder, each(Slide.all)) and round.film == before
+  expect round.slide(:shoulder, each(Slide.all)) is :nothing_slid and round.film == before
 }
 
 test "slides leave the shot frames and the last pose alone, and hints still finish the repair" (
