@@ -10,7 +10,7 @@ import ./player { Player, left, right }
 import ./readers { added_in, asks_to_clear, direction_shown, message, sheet_cell }
 
 // The last four are runs of keys, which get a random player through the mystery and the repair.
-type Move =
+type Action =
   | go_to(Joint, FrameIndex)
   | flip_back
   | flip_on
@@ -29,11 +29,11 @@ type Move =
   | hint_until_repaired
   | shoot_by_hints
 
-type Moves = List<Move> where it.size <= 24
+type Actions = List<Action> where it.size <= 24
 
-// Makes the move in both games.
-fn Player.make(edit self, edit game: ModelGame, move: Move) {
-  match move {
+// Takes the action in both games.
+fn Player.act(edit self, edit game: ModelGame, action: Action) {
+  match action {
     :go_to(joint, frame) => {
       @go_to(joint, frame)
       game.joint = joint
@@ -89,21 +89,21 @@ fn Player.make(edit self, edit game: ModelGame, move: Move) {
       game.withdraw()
     }
     :go_to_the_knock =>
-      @make(edit game, :go_to(game.puzzle.knocks[0].joint, game.puzzle.knocks[0].frame))
+      @act(edit game, :go_to(game.puzzle.knocks[0].joint, game.puzzle.knocks[0].frame))
     :accuse_the_last_knock => if game.unnamed().last() is some(knock) {
-      for part in [Move.go_to(knock.joint, knock.frame), :enter] { @make(edit game, part) }
+      for part in [Action.go_to(knock.joint, knock.frame), :enter] { @act(edit game, part) }
     }
     :hint_until_repaired => while game.phase is :repairing and not game.is_repaired() {
-      @make(edit game, :hint)
+      @act(edit game, :hint)
     }
-    :shoot_by_hints => for part in [Move.hint_until_repaired, :enter] { @make(edit game, part) }
+    :shoot_by_hints => for part in [Action.hint_until_repaired, :enter] { @act(edit game, part) }
   }
 }
 
-fn check_moves(number: ShotNumber, moves: [Move]) {
+fn check_actions(number: ShotNumber, actions: [Action]) {
   var player = Player.new(number), game = ModelGame(number)
-  for move in moves {
-    player.make(edit game, move)
+  for action in actions {
+    player.act(edit game, action)
     (state, round) = (player.state, player.state.round)
     expect (state.number, state.joint, state.frame) == (game.number, game.joint, game.frame)
     expect (round.phase, state.is_playing) == (game.phase, game.is_playing)
@@ -196,55 +196,55 @@ fn check_readouts(screen: Str, game: ModelGame) {
   expect game.is_repaired() or not screen.contains("Press Enter to shoot it.")
 }
 
-test "the keys do what the model says" (number: ShotNumber, skips_ahead: Bool, moves: Moves) {
+test "the keys do what the model says" (number: ShotNumber, skips_ahead: Bool, actions: Actions) {
   set_time_limit(120s)
-  opening: List<Move> = if skips_ahead {
+  opening: List<Action> = if skips_ahead {
     [:accuse_the_last_knock, :accuse_the_last_knock]
   } else {
     []
   }
 
-  check_moves(number, opening + moves)
+  check_actions(number, opening + actions)
 }
 
 test "it takes a second Enter to accuse the frame that playback has reached" {
-  stop_and_accuse: List<Move> = [:play, :wait, :enter, :enter]
-  check_moves(1, [:go_to(:shoulder, 4)] + stop_and_accuse + stop_and_accuse + [:nudge(true)])
+  stop_and_accuse: List<Action> = [:play, :wait, :enter, :enter]
+  check_actions(1, [:go_to(:shoulder, 4)] + stop_and_accuse + stop_and_accuse + [:nudge(true)])
 }
 
 test "the hits that the open frames start with are hidden until the knock is found" {
-  check_moves(3, [:flip_on, :go_to_the_knock, :enter, :enter])
+  check_actions(3, [:flip_on, :go_to_the_knock, :enter, :enter])
 }
 
 test "the screen shows a jerk at the limit as fine, and one that's over it as too large" {
   (number, frame, is_up) = (each(1, 3), each(11, 15, 19), each(false, true))
-  nudges = List.filled(4, Move.nudge(is_up))
-  check_moves(number, [:go_to_the_knock, :enter, :go_to(:neck, frame)] + nudges)
+  nudges = List.filled(4, Action.nudge(is_up))
+  check_actions(number, [:go_to_the_knock, :enter, :go_to(:neck, frame)] + nudges)
 }
 
 test "a hand that's at the cup isn't enough, and nor is one that's a step short of it" {
-  check_moves(1, [:go_to_the_knock, :enter] + List.filled(11, Move.nudge(false)))
+  check_actions(1, [:go_to_the_knock, :enter] + List.filled(11, Action.nudge(false)))
 }
 
 test "the marks follow a hit as it's made, refused and mended" {
   nudges = List.filled_by(7, at => at).flat_map(at => {
-    List.filled(1, Move.go_to(:waist, 13 + at))
-      + List.filled([0, 0, 1, 2, 2, 2, 1][at], Move.nudge(true))
+    List.filled(1, Action.go_to(:waist, 13 + at))
+      + List.filled([0, 0, 1, 2, 2, 2, 1][at], Action.nudge(true))
   })
 
-  check_moves(2014, [:go_to_the_knock, :enter] + nudges + [:play, :enter, :hint, :shoot_by_hints])
+  check_actions(2014, [:go_to_the_knock, :enter] + nudges + [:play, :enter, :hint, :shoot_by_hints])
 }
 
 test "slides follow the model to each end of the open frames, however many there are" {
   (number, is_later) = (each(1, 2, 6, 15), each(false, true))
-  opening: List<Move> = [:accuse_the_last_knock, :accuse_the_last_knock, :hint_until_repaired]
-  slides = List.filled(10, Move.slide(is_later)) + [:slide(not is_later)]
-  playing: List<Move> = [:play, :wait, :slide(is_later)]
-  check_moves(number, playing + opening + playing + slides + [:shoot_by_hints] + playing)
+  opening: List<Action> = [:accuse_the_last_knock, :accuse_the_last_knock, :hint_until_repaired]
+  slides = List.filled(10, Action.slide(is_later)) + [:slide(not is_later)]
+  playing: List<Action> = [:play, :wait, :slide(is_later)]
+  check_actions(number, playing + opening + playing + slides + [:shoot_by_hints] + playing)
 }
 
 test "a whole game with mistakes, playback and a second shot follows the model" {
-  check_moves(each(1, 2, 5, 9, 11, 25, Int.max_value()), [
+  check_actions(each(1, 2, 5, 9, 11, 25, Int.max_value()), [
     :enter,
     :hint,
     :hint,
@@ -280,10 +280,10 @@ test "a whole game with mistakes, playback and a second shot follows the model" 
 }
 
 test "a game with two knocks follows the model, whichever is found first" {
-  finding: List<Move> = each(
+  finding: List<Action> = each(
     [:hint, :accuse_the_last_knock, :enter, :go_to(:neck, 19), :enter, :hint, :enter],
     [:hint, :hint, :hint, :enter, :enter, :hint, :play, :wait, :hint, :enter],
   )
 
-  check_moves(each(12, 15, 18, 21), finding + [:nudge(true), :enter, :shoot_by_hints, :next_shot])
+  check_actions(each(12, 15, 18, 21), finding + [:nudge(true), :enter, :shoot_by_hints, :next_shot])
 }
