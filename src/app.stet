@@ -5,13 +5,55 @@
 import ./film { FrameIndex, frame_count, last_frame }
 import ./goal { Flaw }
 import ./puppet { Joint, Point, Pose, joint_count }
-import ./round { Hint, Round, Slide, Verdict }
+import ./round { Hint, Phase, Round, Slide, Verdict }
 import ./shots { Gesture, Shot, ShotNumber }
 
 // How many frames on each side of the current one show as ghosts.
 pub type GhostDepth = Int where 0 <= it <= 2
 
 pub type HelpPage = basics | details
+
+// All that can happen to an App. Playback makes `play_next_frame`, and the player makes the rest.
+pub type Move =
+  | flip(frames: Int)
+  | choose_joint(offset: Int)
+  | play_next_frame
+  | toggle_playback
+  | cycle_ghosts
+  | toggle_pin
+  | toggle_close_up
+  | open_help(HelpPage)
+  | close_help
+  | accuse
+  | nudge(steps: Int)
+  | slide(Slide)
+  | clear_nudges
+  | shoot
+  | ask_for_hint
+  | next_shot
+
+fn Move.is_allowed_in(self, phase: Phase) -> Bool {
+  match self {
+    :accuse => phase is :finding
+    :nudge(_) | :slide(_) | :clear_nudges | :shoot => phase is :repairing
+    :ask_for_hint => phase is not :wrapped
+    :next_shot => phase is :wrapped
+    else => true
+  }
+}
+
+// Whether this move takes away the notice that's showing. It may then give one of its own.
+fn Move.ends_notice(self, is_playing: Bool) -> Bool {
+  match self {
+    // A notice is about the frame and the joint that the player is at, however she views them.
+    :flip(_) | :choose_joint(_) | :play_next_frame => true
+    :toggle_playback | :cycle_ghosts | :toggle_pin | :toggle_close_up => false
+    :open_help(_) | :close_help => false
+    // During playback, these only pause the film.
+    :accuse | :nudge(_) | :slide(_) => not is_playing
+    :clear_nudges | :shoot | :ask_for_hint | :next_shot => true
+  }
+}
 
 // What came of the player's last move.
 pub type Notice =
@@ -20,7 +62,6 @@ pub type Notice =
   | jammed(Joint)
   | nothing_to_slide(Joint)
   | added(Joint, FrameIndex)
-  | asking_to_clear
   | refused(Flaw)
   | hint(Hint)
 
@@ -33,7 +74,6 @@ spec fn Notice.is_true_of(self, round: Round) -> Bool {
     :jammed(joint) => round.phase is not :finding and round.puzzle.jammed == joint
     :nothing_to_slide(joint) => not round.has_nudges(joint)
     :added(_, frame) => frame == goal.first_open or frame == 19
-    :asking_to_clear => round.phase is :repairing and round.has_any_nudges()
     :refused(:miss) => not goal.ends_at_the_teacup(round.film)
     :refused(:jolt(jolt)) =>
       jolt.beat >= goal.first_open and round.film.is_jolt(jolt.joint, jolt.beat, goal.jerk_limit)
@@ -58,6 +98,7 @@ pub type App {
   pub readonly pinned: Set<Joint> = Set(),
   pub readonly is_close_up: Bool = false,
   pub readonly notice: Notice? = none,
+  pub readonly is_asking_to_clear: Bool = false,
   pub readonly help: HelpPage? = none,
   earlier_stars: Int = 0,
 }
@@ -75,41 +116,33 @@ pub type App {
     else => true
   }
 
-  // A Round protects its shot frames, and this keeps a move from getting past that with a new
-  // Round.
-  claim every method except [next_shot] {
-    @number == old @number
-      and if old @round.phase is :wrapped {
-        @round.phase is :wrapped and @round.film == old @round.film
-      }
-  }
-
-  // No other move accuses or shoots for the player.
-  claim every method except [accuse, next_shot] { @round.found == old @round.found }
-  claim every method except [accuse, shoot, next_shot] { @round.phase == old @round.phase }
-
-  // Nothing that the player does during playback counts as a guess, right or wrong.
-  claim every method except [next_shot] {
-    if old @is_playing {
-      @round.found == old @round.found and @round.wrong_guesses == old @round.wrong_guesses
+  // The question about clearing never outlasts a move. It's asked only if there are nudges, with
+  // the film paused and no notice showing.
+  claim every pub method {
+    if @is_asking_to_clear {
+      not old @is_asking_to_clear
+        and @round.phase is :repairing
+        and @round.has_any_nudges()
+        and not @is_playing
+        and @notice is none
     }
   }
 
-  // The player loses no nudge to a clearing that she wasn't just asked about. The question
-  // pauses the film, and any other move withdraws it.
-  claim every method except [nudge, slide, ask_for_hint, next_shot] {
-    @round.film == old @round.film or old @notice == :asking_to_clear
-  }
-  claim if @notice == :asking_to_clear { not @is_playing }
-  claim every method except [clear_nudges] { @notice != :asking_to_clear }
-
-  // Looking at the shot never changes it.
-  claim every method except [accuse, nudge, slide, clear_nudges, shoot, ask_for_hint, next_shot] {
-    identical(@round, old @round)
-  }
+  // Only `make` and its moves can change the shot, and its claims say which move changes what.
+  claim every method except [
+    make,
+    accuse,
+    nudge,
+    slide,
+    clear_nudges,
+    shoot,
+    ask_for_hint,
+    next_shot,
+  ] { @number == old @number and identical(@round, old @round) }
 
 pub fn App.new(number: ShotNumber) -> App {
   claim result.number == number and result.round.phase is :finding and result.round.found.is_empty()
+  claim not result.is_asking_to_clear
 
   shot = Shot.new(number)
   round = Round.new(shot.puzzle)
@@ -117,37 +150,6 @@ pub fn App.new(number: ShotNumber) -> App {
 }
 
 pub fn App.pose(self) -> Pose { @round.film.poses[@frame] }
-
-// Unlike the other notices, the question about clearing doesn't outlast a change of view.
-pub fn App.withdraw_question(edit self) {
-  if @notice == :asking_to_clear { @notice = none }
-}
-
-// Flipping stops at the first frame and at the last one that there is to see.
-pub fn App.flip(edit self, frames: Int) {
-  (@is_playing, @notice) = (false, none)
-  @frame = (@frame + frames).clamp(0, @round.last_visible())
-}
-
-pub fn App.choose_joint(edit self, offset: Int) {
-  @notice = none
-  @joint = Joint.all[(Int(@joint) + offset).floor_mod(joint_count)]
-}
-
-pub fn App.toggle_playback(edit self) {
-  @withdraw_question()
-  @is_playing = not @is_playing
-}
-
-pub fn App.play_next_frame(edit self) {
-  @notice = none
-  @frame = if @frame == @round.last_visible() { 0 } else { @frame + 1 }
-}
-
-pub fn App.cycle_ghosts(edit self) {
-  @withdraw_question()
-  @ghost_depth = (@ghost_depth + 1) % 3
-}
 
 // The neighboring frames that show as ghosts, with the furthest first.
 pub fn App.ghosts(self) -> List<FrameIndex> {
@@ -176,29 +178,82 @@ pub fn App.trail(self, joint: Joint) -> List<Point> {
   @round.film.poses[..@round.last_visible() + 1].map(pose => pose.limb(joint).tip)
 }
 
-pub fn App.toggle_pin(edit self) {
-  @withdraw_question()
+pub fn App.stars(self) -> Int { @earlier_stars + @round.stars() }
+
+// This is where a message goes away. The question about clearing lasts until the next move, even
+// one that isn't allowed and does nothing else. A notice lasts until an allowed move `ends_notice`.
+pub fn App.make(edit self, move: Move) {
+  // A Round protects its shot frames, and this keeps a move from getting past that with a new
+  // Round.
+  claim if move is not :next_shot {
+    @number == old @number
+      and if old @round.phase is :wrapped {
+        @round.phase is :wrapped and @round.film == old @round.film
+      }
+  }
+
+  // Looking at the shot never changes it, and no other move accuses or shoots for the player.
+  claim identical(@round, old @round)
+    or move is :accuse | :nudge(_) | :slide(_) | :clear_nudges | :shoot | :ask_for_hint | :next_shot
+  claim @round.found == old @round.found or move is :accuse | :next_shot
+  claim @round.phase == old @round.phase or move is :accuse | :shoot | :next_shot
+
+  // Nothing that the player does during playback counts as a guess, right or wrong.
+  claim if old @is_playing and move is not :next_shot {
+    @round.found == old @round.found and @round.wrong_guesses == old @round.wrong_guesses
+  }
+
+  // A move that only pauses the film leaves the notice showing.
+  claim if old @is_playing and move is :accuse | :nudge(_) | :slide(_) {
+    @notice == old @notice or @round.known_jam() == @joint
+  }
+
+  // The player loses no nudge to a clearing that she wasn't just asked about.
+  claim @round.film == old @round.film
+    or move is :nudge(_) | :slide(_) | :ask_for_hint | :next_shot
+    or (move is :clear_nudges and old @is_asking_to_clear)
+  claim if @is_asking_to_clear { move is :clear_nudges }
+
+  // Clearing asks first if there are nudges, and clears them all if it has just asked.
+  claim if move is :clear_nudges and @round.phase is :repairing {
+    @notice is none
+      and @is_asking_to_clear == ((old @round).has_any_nudges() and not old @is_asking_to_clear)
+      and (@is_asking_to_clear or not @round.has_any_nudges())
+  }
+
+  was_asking = replace(edit @is_asking_to_clear, false)
+  if not move.is_allowed_in(@round.phase) { return }
+  if move.ends_notice(@is_playing) { @notice = none }
+
+  // Flipping stops at the last frame that there is to see, and playback starts again after it.
+  last = @round.last_visible()
+  match move {
+    :flip(frames) => (@frame, @is_playing) = ((@frame + frames).clamp(0, last), false)
+    :choose_joint(offset) => @joint = Joint.all[(Int(@joint) + offset).floor_mod(joint_count)]
+    :play_next_frame => @frame = if @frame == last { 0 } else { @frame + 1 }
+    :toggle_playback => @is_playing = not @is_playing
+    :cycle_ghosts => @ghost_depth = (@ghost_depth + 1) % 3
+    :toggle_pin => @toggle_pin()
+    :toggle_close_up => @is_close_up = not @is_close_up
+    :open_help(page) => @help = page
+    :close_help => @help = none
+    :accuse => @accuse()
+    :nudge(steps) => @nudge(steps)
+    :slide(slide) => @slide(slide)
+    :clear_nudges => @clear_nudges(is_confirmed: was_asking)
+    :shoot => @shoot()
+    :ask_for_hint => @ask_for_hint()
+    :next_shot => @next_shot()
+  }
+}
+
+fn App.toggle_pin(edit self) {
   if @pinned.has(@joint) { _ = @pinned.swap_remove(@joint) } else { @pinned.add(@joint) }
-}
-
-pub fn App.open_help(edit self, page: HelpPage) {
-  @withdraw_question()
-  @help = page
-}
-
-pub fn App.close_help(edit self) {
-  @withdraw_question()
-  @help = none
-}
-
-pub fn App.toggle_close_up(edit self) {
-  @withdraw_question()
-  @is_close_up = not @is_close_up
 }
 
 // Blames the chosen joint in the current frame. If that was the last knock to be found, it goes to
 // the first open frame. During playback it only pauses, since the frame that she meant has gone by.
-pub fn App.accuse(edit self) {
+fn App.accuse(edit self) {
   require @round.phase is :finding
   claim every knock in @round.puzzle.knocks {
     @round.found.has(knock)
@@ -230,7 +285,6 @@ pub fn App.accuse(edit self) {
 // Pauses the film, and returns whether the chosen joint's nudges may change. They may not if it's
 // jammed, or if the film was playing, since the player can't see what she'd change.
 fn App.pause_to_edit(edit self) -> Bool {
-  @withdraw_question()
   was_playing = replace(edit @is_playing, false)
   if @round.known_jam() == @joint {
     @notice = :jammed(@joint)
@@ -240,7 +294,7 @@ fn App.pause_to_edit(edit self) -> Bool {
   not was_playing
 }
 
-pub fn App.nudge(edit self, steps: Int) {
+fn App.nudge(edit self, steps: Int) {
   require @round.phase is :repairing
   claim @round.film
     == if old @is_playing
@@ -257,7 +311,7 @@ pub fn App.nudge(edit self, steps: Int) {
   @notice = if @round.nudge(@joint, @frame, steps) { none } else { :already_shot(@frame) }
 }
 
-pub fn App.slide(edit self, slide: Slide) {
+fn App.slide(edit self, slide: Slide) {
   require @round.phase is :repairing
   claim @frame == old @frame and @joint == old @joint and not @is_playing
   claim @round.hints == old @round.hints and @round.wrong_guesses == old @round.wrong_guesses
@@ -288,27 +342,20 @@ pub fn App.slide(edit self, slide: Slide) {
   }
 }
 
-// If there are nudges to lose, the first call only asks.
-pub fn App.clear_nudges(edit self) {
-  require @round.phase is :repairing
-  claim if old @notice == :asking_to_clear or not (old @round).has_any_nudges() {
-    @round.film == @round.puzzle.knocked and @notice is none
-  } else {
-    @round.film == old @round.film and @notice == :asking_to_clear
-  }
+// Unless the player has confirmed it, this only asks, and only if there are nudges to lose.
+fn App.clear_nudges(edit self, is_confirmed: Bool) {
+  require @round.phase is :repairing, @notice is none
 
-  if @notice != :asking_to_clear and @round.has_any_nudges() {
-    (@is_playing, @notice) = (false, :asking_to_clear)
-    return
+  if is_confirmed {
+    @round.clear_nudges()
+  } else if @round.has_any_nudges() {
+    (@is_playing, @is_asking_to_clear) = (false, true)
   }
-
-  @round.clear_nudges()
-  @notice = none
 }
 
 // Plays the finished film, or goes to what's wrong with it.
-pub fn App.shoot(edit self) {
-  require @round.phase is :repairing
+fn App.shoot(edit self) {
+  require @round.phase is :repairing, @notice is none
   claim (@round.phase is :wrapped) == @round.puzzle.goal.is_met_by(old @round.film)
   claim @round.film == old @round.film
   claim if @round.puzzle.goal.flaw(@round.film) is some(flaw) {
@@ -316,7 +363,7 @@ pub fn App.shoot(edit self) {
   }
 
   flaw = @round.shoot() else {
-    (@frame, @is_playing, @is_close_up, @notice) = (0, true, false, none)
+    (@frame, @is_playing, @is_close_up) = (0, true, false)
     return
   }
 
@@ -328,7 +375,7 @@ pub fn App.shoot(edit self) {
   }
 }
 
-pub fn App.ask_for_hint(edit self) {
+fn App.ask_for_hint(edit self) {
   claim @round.hints
     == old @round.hints + if @round.puzzle.goal.is_met_by(old @round.film) { 0 } else { 1 }
   claim match @notice {
@@ -347,10 +394,8 @@ pub fn App.ask_for_hint(edit self) {
   }
 }
 
-pub fn App.stars(self) -> Int { @earlier_stars + @round.stars() }
-
 // After the highest number that there is, the shots start again from 1.
-pub fn App.next_shot(edit self) {
+fn App.next_shot(edit self) {
   require @round.phase is :wrapped
   claim @round.phase is :finding and @round.found.is_empty()
   claim @number == if old @number == Int.max_value() { 1 } else { old @number + 1 }

@@ -15,6 +15,9 @@ fn bad(take text: Text) -> Run { Run { text, style: palette.bad } }
 const ways_out_of_a_hit =
   "move nudges with [ and ], or change the joints' totals or use other joints."
 
+const question_about_clearing =
+  "Clear every joint's nudges? Press x again to clear them all, or carry on to keep them."
+
 pub fn signed(steps: Int) -> Text {
   if steps > 0 { "+{steps}" } else { "{steps}" }
 }
@@ -43,6 +46,8 @@ test direction {
 }
 
 pub fn current(state: App) -> Run {
+  if state.is_asking_to_clear { return bad(question_about_clearing) }
+
   round = state.round
   notice = state.notice else return task(round)
   match notice {
@@ -55,8 +60,6 @@ pub fn current(state: App) -> Run {
       "Two of the {joint.name}'s nudges were added together in frame {frame + 1}. "
         + "Sliding back won't part them."
     )
-    :asking_to_clear =>
-      bad("Clear every joint's nudges? Press x again to clear them all, or carry on to keep them.")
     :refused(flaw) => about_flaw(flaw, round)
     :hint(hint) => about_hint(hint, round)
   }

@@ -55,15 +55,15 @@ fn camera_of(state: App, size: (Int, Int)) -> Camera {
 }
 
 fn App.go_to(edit self, joint: Joint, frame: Int) {
-  @choose_joint(Int(joint) - Int(@joint))
-  @flip(frame - @frame)
+  @make(:choose_joint(Int(joint) - Int(@joint)))
+  @make(:flip(frame - @frame))
 }
 
 fn solved_mystery(number: ShotNumber) -> App {
   var state = App.new(number)
   while state.round.next_knock() is some(knock) {
     state.go_to(knock.joint, knock.frame)
-    state.accuse()
+    state.make(:accuse)
   }
 
   state
@@ -74,7 +74,7 @@ fn half_repaired(number: ShotNumber) -> App {
   var state = solved_mystery(number)
   for (joint, steps) in [(Joint.waist, -2), (Joint.neck, -12), (Joint.elbow, 25)] {
     state.go_to(joint, state.round.puzzle.goal.first_open)
-    state.nudge(steps)
+    state.make(:nudge(steps))
   }
 
   state
@@ -116,7 +116,7 @@ test "the puppet on the stage follows the player's nudges" {
 test "the ghosts are the frames on each side, in their own colors" {
   var state = half_repaired(each(1, 10))
   state.go_to(:waist, each(5, 14))
-  state.cycle_ghosts()
+  state.make(:cycle_ghosts)
   (ink, poses, at) = (wide_ink(state), state.round.film.poses, state.frame)
   for (style, side) in [(palette.earlier, -1), (palette.later, 1)] {
     ghosts = [poses[at + side], poses[at + 2 * side]]
@@ -129,7 +129,7 @@ test "a trail has a bead for each frame that there is to see, and no others" {
   number = each(1, 10)
   var state = if each(false, true) { half_repaired(number) } else { App.new(number) }
   state.go_to(:wrist, 0)
-  if not state.pinned.has(:wrist) { state.toggle_pin() }
+  if not state.pinned.has(:wrist) { state.make(:toggle_pin) }
   state.go_to(each(Joint.neck, :shoulder), 0)
   ink = wide_ink(state)
   figure = Ink(puppet_alone(state, stage_size), camera_of(state, stage_size))
@@ -158,7 +158,7 @@ test "the table and the cup stand at the plan's end, in the wide view and the cl
   state.go_to(:wrist, 19)
 
   // In shots 1 and 2 the hand ends high, so its close-up needn't take in the table.
-  if number > 2 and each(false, true) { state.toggle_close_up() }
+  if number > 2 and each(false, true) { state.make(:toggle_close_up) }
 
   // The stool ends 182 mm from the left.
   ink = Ink(drawn(state), camera_of(state, stage_size)).right_of(190.0)
@@ -178,7 +178,7 @@ test "the table and the cup stand at the plan's end, in the wide view and the cl
 test "a close-up shows the nudged pose and trail, and puts the frame's number on it" {
   var state = half_repaired(each(1, 10))
   state.go_to(each(Joint.chest, :shoulder), each(4, 16))
-  state.toggle_close_up()
+  state.make(:toggle_close_up)
   camera = close_camera(state, blank())
   (frame, pose) = (drawn(state), state.round.film.poses[state.frame])
   ink = Ink(frame, camera)
@@ -217,7 +217,7 @@ const smallest_stage = (55, 16)
 test "frame 13 isn't numbered 1 at the edge of a close-up" {
   var state = solved_mystery(3)
   state.go_to(:shoulder, 0)
-  state.toggle_close_up()
+  state.make(:toggle_close_up)
   expect labels(drawn(state, smallest_stage)).count(label => label.text == "1") == 1
 }
 
@@ -227,7 +227,7 @@ fn after_nudges(number: ShotNumber, nudges: Nudges) -> App {
   var state = solved_mystery(number)
   for (joint, frame, steps) in nudges {
     state.go_to(joint, max(frame, state.round.puzzle.goal.first_open))
-    state.nudge(Int(steps))
+    state.make(:nudge(Int(steps)))
   }
 
   state
@@ -243,7 +243,7 @@ fn stage_sizes(spare: (Spare, Spare)) -> List<(Int, Int)> {
 // Each joint's close-up, in this frame and at both ends of the shot.
 fn close_ups(take state: App, frame: FrameIndex) -> List<App> {
   var views = List<App>()
-  state.toggle_close_up()
+  state.make(:toggle_close_up)
   for joint in Joint.all {
     for at in [0, frame, frame_count - 1] {
       state.go_to(joint, at)
@@ -278,7 +278,7 @@ test "every number in a close-up is on its own frame's point of the trail" (
 test "a close-up keeps a trail that four smooth nudges have lifted" {
   var state = after_nudges(1, [(:chest, 10, 1), (:chest, 11, 1), (:chest, 12, 1), (:chest, 13, 1)])
   state.go_to(:shoulder, 14)
-  state.toggle_close_up()
+  state.make(:toggle_close_up)
   expect labels(drawn(state, smallest_stage)).any(label => label.text == "15")
 }
 
@@ -286,7 +286,7 @@ test "the stage keeps a hand that smooth nudges have lowered" {
   var state = solved_mystery(4)
   for at, steps in [1, 2, 2, 2, 2, 2, 1] {
     state.go_to(:waist, 11 + at)
-    state.nudge(-steps)
+    state.make(:nudge(-steps))
   }
 
   expect state.round.puzzle.goal.flaw(state.round.film) == :miss
@@ -356,9 +356,9 @@ test "no trail cuts a hole in the puppet, in any view" (
 ) {
   var state = after_nudges(number, nudges)
   state.go_to(pinned, frame)
-  state.toggle_pin()
+  state.make(:toggle_pin)
   state.go_to(chosen, frame)
-  if is_close_up { state.toggle_close_up() }
+  if is_close_up { state.make(:toggle_close_up) }
   for size in stage_sizes(spare) {
     expect has_every_dot(drawn(state, size), puppet_alone(state, size))
   }
@@ -385,8 +385,8 @@ test "a later ghost is dotted, in any view" (
 ) {
   var state = after_nudges(number, nudges)
   state.go_to(joint, frame)
-  if is_close_up { state.toggle_close_up() }
-  if has_two_ghosts { state.cycle_ghosts() }
+  if is_close_up { state.make(:toggle_close_up) }
+  if has_two_ghosts { state.make(:cycle_ghosts) }
   for size in stage_sizes(spare) {
     expect dots_per_cell(drawn(state, size), palette.later).all(dots => dots == 1)
   }
@@ -395,7 +395,7 @@ test "a later ghost is dotted, in any view" (
 test "an earlier ghost is an unbroken line, in the wide view and the close-up" {
   var state = App.new(1)
   state.go_to(:wrist, 6)
-  if each(false, true) { state.toggle_close_up() }
+  if each(false, true) { state.make(:toggle_close_up) }
   frame = drawn(state, each(smallest_stage, stage_size))
   earlier = dots_per_cell(frame, palette.earlier)
 
@@ -408,7 +408,7 @@ test "nudges that stay in view move neither camera" {
   var state = solved_mystery(each(1..=12))
   var unnudged = copy state
   while state.notice != :hint(:needless) {
-    state.ask_for_hint()
+    state.make(:ask_for_hint)
 
     // A hint may choose another joint, which has a close-up of its own.
     unnudged.go_to(state.joint, state.frame)
@@ -420,8 +420,8 @@ test "nudges that stay in view move neither camera" {
 test "in the finished film, the puppet goes through every frame and ends at the cup's handle" {
   var state = solved_mystery(each(1..=12))
   handle = spot_of(state.round.puzzle.goal.teacup)
-  while state.notice != :hint(:needless) { state.ask_for_hint() }
-  state.shoot()
+  while state.notice != :hint(:needless) { state.make(:ask_for_hint) }
+  state.make(:shoot)
   for frame in 0..frame_count {
     expect state.is_playing and state.frame == frame
     ink = wide_ink(state)
@@ -431,7 +431,7 @@ test "in the finished film, the puppet goes through every frame and ends at the 
         and ink.only(palette.china).touches(handle, 12.0)
     }
 
-    state.play_next_frame()
+    state.make(:play_next_frame)
   }
 
   expect state.frame == 0

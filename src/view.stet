@@ -1,7 +1,7 @@
 // What the screen shows, and what each key does.
 import extra/term_ui as ui
-import extra/tui { Run }
-import ./app { App }
+import extra/tui { Key, Run }
+import ./app { App, Move }
 import ./film { frame_count }
 import ./help
 import ./messages { signed }
@@ -25,10 +25,10 @@ pub fn show(edit state: App) {
       )
     } else if state.help is some(page) {
       help.show(page)
-      if ui.is_pressed(:left) { state.open_help(:basics) }
-      if ui.is_pressed(:right) { state.open_help(:details) }
+      if ui.is_pressed(:left) { state.make(:open_help(:basics)) }
+      if ui.is_pressed(:right) { state.make(:open_help(:details)) }
       if ui.is_pressed(:char('?')) or ui.is_pressed(:escape) or ui.is_pressed(:enter) {
-        state.close_help()
+        state.make(:close_help)
       }
     } else {
       screen(state)
@@ -39,40 +39,41 @@ pub fn show(edit state: App) {
   if ui.is_pressed(:char('q')) { ui.quit() }
 }
 
+// + shares its key with =, and - with _, so Shift doesn't matter.
+const key_moves: List<(Key, Move)> = [
+  (:left, :flip(-1)),
+  (:right, :flip(1)),
+  (:home, :flip(-frame_count)),
+  (:end, :flip(frame_count)),
+  (:up, :choose_joint(-1)),
+  (:down, :choose_joint(1)),
+  (:char(' '), :toggle_playback),
+  (:char('g'), :cycle_ghosts),
+  (:char('t'), :toggle_pin),
+  (:char('z'), :toggle_close_up),
+  (:char('?'), :open_help(:basics)),
+  (:escape, :close_help),
+  (:char('+'), :nudge(1)),
+  (:char('='), :nudge(1)),
+  (:char('-'), :nudge(-1)),
+  (:char('_'), :nudge(-1)),
+  (:char('['), :slide(:earlier)),
+  (:char(']'), :slide(:later)),
+  (:char('x'), :clear_nudges),
+  (:char('h'), :ask_for_hint),
+  (:char('n'), :next_shot),
+]
+
 fn handle_keys(edit state: App) {
-  if ui.is_pressed(:left) { state.flip(-1) }
-  if ui.is_pressed(:right) { state.flip(1) }
-  if ui.is_pressed(:home) { state.flip(-frame_count) }
-  if ui.is_pressed(:end) { state.flip(frame_count) }
-  if ui.is_pressed(:up) { state.choose_joint(-1) }
-  if ui.is_pressed(:down) { state.choose_joint(1) }
-  if ui.is_pressed(:char(' ')) { state.toggle_playback() }
-  if ui.is_pressed(:char('g')) { state.cycle_ghosts() }
-  if ui.is_pressed(:char('t')) { state.toggle_pin() }
-  if ui.is_pressed(:char('z')) { state.toggle_close_up() }
-  if ui.is_pressed(:char('?')) { state.open_help(:basics) }
-  if state.is_playing and ui.every("playback", frame_time) { state.play_next_frame() }
-
-  match state.round.phase {
-    :finding => {
-      if ui.is_pressed(:char('h')) { state.ask_for_hint() }
-      if ui.is_pressed(:enter) { state.accuse() }
-    }
-    :repairing => {
-      // + shares its key with =, and - with _, so Shift doesn't matter.
-      if ui.is_pressed(:char('+')) or ui.is_pressed(:char('=')) { state.nudge(1) }
-      if ui.is_pressed(:char('-')) or ui.is_pressed(:char('_')) { state.nudge(-1) }
-      if ui.is_pressed(:char('[')) { state.slide(:earlier) }
-      if ui.is_pressed(:char(']')) { state.slide(:later) }
-      if ui.is_pressed(:char('x')) { state.clear_nudges() }
-      if ui.is_pressed(:char('h')) { state.ask_for_hint() }
-      if ui.is_pressed(:enter) { state.shoot() }
-
-      // These two of the game's keys have no other job in the repair.
-      if ui.is_pressed(:char('n')) or ui.is_pressed(:escape) { state.withdraw_question() }
-    }
-    :wrapped => if ui.is_pressed(:char('n')) { state.next_shot() }
+  for (key, move) in key_moves {
+    if ui.is_pressed(key) { state.make(move) }
   }
+
+  if ui.is_pressed(:enter) {
+    state.make(if state.round.phase is :finding { :accuse } else { :shoot })
+  }
+
+  if state.is_playing and ui.every("playback", frame_time) { state.make(:play_next_frame) }
 }
 
 // Each key, and what it does in this phase.

@@ -82,15 +82,15 @@ test "the same advice shows in shots 546 and 941, where timing isn't enough eith
 fn check_advice(number: ShotNumber, seed: Int) -> Int {
   var player = Player.new(number), rng = random.new(seed), hit_count = 0
   _ = player.find_the_knocks()
-  while player.state.notice != :hint(:needless) { player.state.ask_for_hint() }
+  while player.state.notice != :hint(:needless) { player.state.make(:ask_for_hint) }
   (open, limit) = model.level(number)
   for _ in 0..200 {
     var tried = copy player.state
-    tried.choose_joint(rng.below(Joint.all.size))
+    tried.make(:choose_joint(rng.below(Joint.all.size)))
     if tried.round.known_jam() == tried.joint { continue }
     for steps in [1, -1] {
-      tried.flip(rng.between(open, 19) - tried.frame)
-      tried.nudge(steps)
+      tried.make(:flip(rng.between(open, 19) - tried.frame))
+      tried.make(:nudge(steps))
     }
 
     (film, teacup) = (tried.round.film, tried.round.puzzle.goal.teacup)
