@@ -153,25 +153,6 @@ test "a knock doesn't slide, and nor does a wrapped shot's repair" {
   expect round.slide(:shoulder, each(Slide.all)) is :nothing_slid and round.film == before
 }
 
-test "slides leave the shot frames and the last pose alone, and hints still finish the repair" (
-  number: ShotNumber,
-  mess: List<(Joint, FrameIndex, i8, Slide)>,
-) {
-  var round = Round.new(Shot.new(number).puzzle)
-  while round.next_knock() is some(knock) { _ = round.accuse(knock.joint, knock.frame) }
-  (open, _) = model.level(number)
-  for (joint, frame, steps, slide) in mess {
-    _ = round.nudge(joint, frame, Int(steps))
-    before = round.film
-    _ = round.slide(joint, slide)
-    expect round.film.poses[..open] == before.poses[..open]
-    expect round.film.poses[19] == before.poses[19]
-  }
-
-  while round.hint() is not :needless { expect round.hints <= joint_count * 10 }
-  expect round.shoot() is none
-}
-
 test "hints give away the frame, and then the joint" {
   var round = new_round()
   expect round.hint() == :the_frame(5) and round.hint() == :the_joint(:shoulder, 5)
@@ -191,43 +172,60 @@ test "hints stay with the earlier knock when the later one is found" {
   expect round.hint() == :the_joint(:shoulder, 5) and round.hint() == :the_joint(:shoulder, 5)
 }
 
-test "hints finish the repair, whatever mess the player has made" (
-  mess: List<(Joint, FrameIndex, i8)>,
-  is_jammed: Bool,
-) {
-  var round = if is_jammed { jammed_round() } else { solved_mystery() }
-  for (joint, frame, steps) in mess { _ = round.nudge(joint, frame, Int(steps)) }
-  while round.hint() is not :needless { expect round.hints <= joint_count * 8 }
-  expect round.shoot() is none and round.film.poses[..12] == round.puzzle.knocked.poses[..12]
-}
-
-test "in any shot, hints lead to a wrap from any mess, and a jammed joint turns as planned" (
-  number: ShotNumber,
-  mess: List<(Joint, FrameIndex, i8)>,
-) {
+fn solved_shot(number: ShotNumber) -> Round {
   var round = Round.new(Shot.new(number).puzzle)
   while round.next_knock() is some(knock) { _ = round.accuse(knock.joint, knock.frame) }
-  for (joint, frame, steps) in mess { _ = round.nudge(joint, frame, Int(steps)) }
-  (joint, plan) = (round.puzzle.knocks[0].joint, round.puzzle.plan)
-  loop {
-    for frame in 13..frame_count {
-      expect not model.has_a_jam(number) or round.film.turn(joint, frame) == plan.turn(joint, frame)
-    }
+  round
+}
 
-    if round.hint() is :needless { break }
-    expect round.hints <= joint_count * 10
+// Each part is a nudge, which may be followed by a slide of the same joint.
+type Mess = List<(Joint, FrameIndex, i8, Slide?)>
+
+// Makes the mess, and takes hints until it's a wrap.
+fn check_hints_mend(take round: Round, mess: Mess, open: FrameIndex, is_jammed: Bool) {
+  for (joint, frame, steps, slide) in mess {
+    _ = round.nudge(joint, frame, Int(steps))
+    ending = round.film.poses[19]
+    if slide is some(way) { _ = round.slide(joint, way) }
+    expect round.film.poses[19] == ending
+    expect_fixed_parts_kept(round, open, is_jammed)
+  }
+
+  while round.hint() is not :needless {
+    expect round.hints <= joint_count * (frame_count - open)
+    expect_fixed_parts_kept(round, open, is_jammed)
   }
 
   expect round.shoot() is none
+  expect_fixed_parts_kept(round, open, is_jammed)
+}
+
+// The shot frames are as they were, and a jammed joint turns as planned in the others.
+fn expect_fixed_parts_kept(round: Round, open: FrameIndex, is_jammed: Bool) {
+  expect round.film.poses[..open] == round.puzzle.knocked.poses[..open]
+  if not is_jammed { return }
+  joint = round.puzzle.knocks[0].joint
+  for frame in open..frame_count {
+    expect round.film.turn(joint, frame) == round.puzzle.plan.turn(joint, frame)
+  }
+}
+
+test "hints lead from any nudges and slides to a wrap, and none changes a shot frame or a jammed joint" (
+  number: ShotNumber,
+  mess: Mess,
+) {
+  check_hints_mend(solved_mystery(), mess, open: 12, is_jammed: false)
+  check_hints_mend(jammed_round(), mess, open: 12, is_jammed: true)
+  (open, _) = model.level(number)
+  check_hints_mend(solved_shot(number), mess, open, model.has_a_jam(number))
 }
 
 // Moving a step from one open frame to another leaves the hand's end where it was. So this wanders
 // among the repairs that are smooth and reach the teacup, which differ only in what they hit. It
 // returns whether each was accepted.
 fn check_repairs(number: ShotNumber, seed: Int) -> List<Bool> {
-  var round = Round.new(Shot.new(number).puzzle), rng = random.new(seed), verdicts = List<Bool>()
+  var round = solved_shot(number), rng = random.new(seed), verdicts = List<Bool>()
   goal = round.puzzle.goal
-  while round.next_knock() is some(knock) { _ = round.accuse(knock.joint, knock.frame) }
   while round.hint() is not :needless {}
   for _ in 0..300 {
     var tried = copy round
