@@ -1,8 +1,8 @@
-import random
 import ./film { Jolt }
 import ./model
 import ./model_set
 import ./puppet { Pose, joint_count }
+import ./retimings
 import ./shots { Shot, ShotNumber }
 
 // The puppet is holding still at the teacup when it's knocked.
@@ -220,27 +220,17 @@ test "hints lead from any nudges and slides to a wrap, and none changes a shot f
   check_hints_mend(solved_shot(number), mess, open, model.has_a_jam(number))
 }
 
-// Moving a step from one open frame to another leaves the hand's end where it was. So this wanders
-// among the repairs that are smooth and reach the teacup, which differ only in what they hit. It
-// returns whether each was accepted.
+// Returns whether each repair on a random walk was accepted.
 fn check_repairs(number: ShotNumber, seed: Int) -> List<Bool> {
-  var round = solved_shot(number), rng = random.new(seed), verdicts = List<Bool>()
-  goal = round.puzzle.goal
+  var round = solved_shot(number), verdicts = List<Bool>()
   while round.hint() is not :needless {}
-  for _ in 0..300 {
-    var tried = copy round
-    joint = Joint.all[rng.below(joint_count)]
-    for steps in [1, -1] {
-      _ = tried.nudge(joint, rng.between(goal.first_open, last_frame), steps)
-    }
+  for retiming in retimings.wander(round, seed, tries: 300) {
+    for (frame, steps) in retiming.nudges { expect round.nudge(retiming.joint, frame, steps) }
 
-    if model.jolts(tried.film, goal.jerk_limit).any(((_, at)) => at >= goal.first_open) { continue }
-
-    round = tried
-    is_clear = model_set.hits(round.film, goal.teacup).is_empty()
-    var hinted = copy round
+    is_clear = model_set.hits(round.film, round.puzzle.goal.teacup).is_empty()
+    var hinted = copy round, shot = copy round
     expect (hinted.hint() is :needless) == is_clear
-    expect (tried.shoot() is none) == is_clear
+    expect (shot.shoot() is none) == is_clear
     verdicts.push(is_clear)
   }
 

@@ -1,9 +1,7 @@
 // Repairs that hit the table or the cup, and the advice about them.
-import random
 import ../messages
-import ../model
 import ../model_set
-import ../puppet { Joint }
+import ../retimings
 import ../shots { ShotNumber }
 import ./player { Player, left }
 import ./readers { gives_both_ways_out, marked_frames }
@@ -77,25 +75,20 @@ test "the same advice shows in shots 546 and 941, where timing isn't enough eith
   expect gives_both_ways_out(player.nudge_joint(:shoulder, [1, 1, 1, 1, 1, 1, 0]), 14, "cup")
 }
 
-// Wanders from the known repair by moving a step from one open frame to another, which leaves the
-// hand at the teacup. Returns how many of the smooth repairs on the way hit something.
+// Returns how many of the repairs on a random walk hit something.
 fn check_advice(number: ShotNumber, seed: Int) -> Int {
-  var player = Player.new(number), rng = random.new(seed), hit_count = 0
+  var player = Player.new(number), hit_count = 0
   _ = player.find_the_knocks()
   while player.state.notice != :hint(:needless) { player.state.make(:ask_for_hint) }
-  (open, limit) = model.level(number)
-  for _ in 0..200 {
-    var tried = copy player.state
-    tried.make(:choose_joint(rng.below(Joint.all.size)))
-    if tried.round.known_jam() == tried.joint { continue }
-    for steps in [1, -1] {
-      tried.make(:flip(rng.between(open, 19) - tried.frame))
-      tried.make(:nudge(steps))
+  for retiming in retimings.wander(player.state.round, seed, tries: 200) {
+    // These skip the keys, since drawing a screen for each would be slow.
+    player.state.make(:choose_joint(Int(retiming.joint) - Int(player.state.joint)))
+    for (at, steps) in retiming.nudges {
+      player.state.make(:flip(at - player.state.frame))
+      player.state.make(:nudge(steps))
     }
 
-    (film, teacup) = (tried.round.film, tried.round.puzzle.goal.teacup)
-    if model.jolts(film, limit).any(((_, at)) => at >= open) { continue }
-    player.state = tried
+    (film, teacup) = (player.state.round.film, player.state.round.puzzle.goal.teacup)
     (frame, solid) = model_set.hits(film, teacup).first() else {
       expect messages.current(player.state).text.ends_with("Press Enter to shoot it.")
       continue
