@@ -6,33 +6,8 @@ import ./model_set
 import ./puppet { Joint, Pose }
 import ./shots { Shot, ShotNumber }
 
-test "on the smallest stage, the repaired hand never leaves the picture" {
-  picture = Picture.new(55, 16)
-  for number in 1..=300 {
-    puzzle = Shot.new(number).puzzle
-    camera = wide_camera(Round.new(puzzle), picture)
-    for pose in puzzle.known_repair.poses {
-      (column, row) = camera.dot(pose.hand()).cell()
-      expect 0 <= column < picture.columns and 0 <= row < picture.rows
-    }
-  }
-}
-
-test "nor does any limb or the top of the hat, knocked or repaired" {
-  picture = Picture.new(55, 16)
-  for number in 1..=300 {
-    puzzle = Shot.new(number).puzzle
-    camera = wide_camera(Round.new(puzzle), picture)
-    for pose in puzzle.knocked.poses[..] + puzzle.known_repair.poses[..] {
-      neck = pose.limb(:neck)
-      for point in Joint.all.map(joint => pose.limb(joint).tip)
-          + [neck.pivot.moved(neck.heading, 84)] {
-        (column, row) = camera.dot(point).cell()
-        expect 0 <= column < picture.columns and 0 <= row < picture.rows
-      }
-    }
-  }
-}
+// This is the stage in a terminal of 80 by 24, once the sheet is showing.
+pub const smallest_stage = (55, 16)
 
 // On a stage of this size a dot is about 1.5 mm, and a cell is 3 by 6.
 const stage_size = (160, 50)
@@ -211,9 +186,6 @@ fn labels(frame: Frame) -> List<Label> {
   found
 }
 
-// This is the stage in a terminal of 80 by 24, once the sheet is showing.
-const smallest_stage = (55, 16)
-
 test "frame 13 isn't numbered 1 at the edge of a close-up" {
   var state = solved_mystery(3)
   state.go_to(:shoulder, 0)
@@ -282,18 +254,6 @@ test "a close-up keeps a trail that four smooth nudges have lifted" {
   expect labels(drawn(state, smallest_stage)).any(label => label.text == "15")
 }
 
-test "the stage keeps a hand that smooth nudges have lowered" {
-  var state = solved_mystery(4)
-  for at, steps in [1, 2, 2, 2, 2, 2, 1] {
-    state.go_to(:waist, 11 + at)
-    state.make(:nudge(-steps))
-  }
-
-  expect state.round.puzzle.goal.flaw(state.round.film) == :miss
-  camera = wide_camera(state.round, Picture.new(smallest_stage.0, smallest_stage.1))
-  expect camera.dot(state.pose().hand()).cell().1 < smallest_stage.1
-}
-
 test "however the puppet is nudged, a close-up shows the current frame" (
   number: ShotNumber,
   nudges: Nudges,
@@ -307,23 +267,46 @@ test "however the puppet is nudged, a close-up shows the current frame" (
   }
 }
 
+// In the round's wide view, each of these poses has every limb and the top of the hat on the stage.
+fn expect_on_stage(poses: [Pose], round: Round, size: (Int, Int)) {
+  camera = wide_camera(round, Picture.new(size.0, size.1))
+  for pose in poses {
+    neck = pose.limb(:neck)
+    hat = neck.pivot.moved(neck.heading, 84)
+    for point in Joint.all.map(joint => pose.limb(joint).tip) + [hat] {
+      (column, row) = camera.dot(point).cell()
+      expect 0 <= column < size.0 and 0 <= row < size.1
+    }
+  }
+}
+
+test "the puppet's limbs and hat stay on the smallest stage, knocked or repaired" {
+  for number in 1..=300 {
+    puzzle = Shot.new(number).puzzle
+    for film in [puzzle.knocked, puzzle.known_repair] {
+      expect_on_stage(film.poses, Round.new(puzzle), smallest_stage)
+    }
+  }
+}
+
+test "the stage keeps a hand that smooth nudges have lowered" {
+  var state = solved_mystery(4)
+  for at, steps in [1, 2, 2, 2, 2, 2, 1] {
+    state.go_to(:waist, 11 + at)
+    state.make(:nudge(-steps))
+  }
+
+  expect state.round.puzzle.goal.flaw(state.round.film) == :miss
+  expect_on_stage([state.pose()], state.round, smallest_stage)
+}
+
 test "however the puppet is nudged, its limbs and its hat stay on the stage" (
   number: ShotNumber,
   nudges: Nudges,
   spare: (Spare, Spare),
 ) {
   state = after_nudges(number, nudges)
-  for (columns, rows) in stage_sizes(spare) {
-    camera = wide_camera(state.round, Picture.new(columns, rows))
-    for pose in state.round.film.poses {
-      neck = pose.limb(:neck)
-      hat = neck.pivot.moved(neck.heading, 84)
-      for point in Joint.all.map(joint => pose.limb(joint).tip) + [hat] {
-        (column, row) = camera.dot(point).cell()
-        expect 0 <= column < columns and 0 <= row < rows
-      }
-    }
-  }
+  for size in stage_sizes(spare) { expect_on_stage(state.round.film.poses, state.round, size) }
 }
 
 // The puppet as the stage would show it with nothing else there.

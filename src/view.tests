@@ -7,7 +7,7 @@ import ./play/readers { direction_shown, keys_offered, message }
 test "the screen's stage is the picture that stage.tests measures" {
   var player = Player.new(1)
   rows = player.press("hh\r" + "-".repeat(5)).lines()
-  var picture = Frame.new((55, 16))
+  var picture = Frame.new(stage.smallest_stage)
   stage.draw(edit picture, player.state)
   for row, line in picture.text().lines() { expect rows[row + 1].starts_with(line.trim_end()) }
 }
