@@ -34,7 +34,7 @@ test "every limb is where plain trigonometry puts it" (angles: [i16; joint_count
   check_limbs(pose)
 }
 
-test "and so it is at each step of a full turn, either way" {
+test "every limb is where trigonometry puts it at each step of a full turn, either way" {
   for joint in Joint.all {
     for steps in -240..=240 { check_limbs(straight_up.turned(joint, steps)) }
   }

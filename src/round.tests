@@ -237,13 +237,16 @@ fn check_repairs(number: ShotNumber, seed: Int) -> List<Bool> {
   verdicts
 }
 
-test "a smooth repair that reaches the teacup is accepted just when it hits nothing" {
+test "in shots 1 to 50, a smooth repair that reaches the teacup is accepted just when it hits nothing" {
   verdicts = List.filled_by(50, at => check_repairs(at + 1, at)).flat_map(some_of => some_of)
   expect verdicts.count(is_accepted => is_accepted) >= 100
   expect verdicts.count(is_accepted => not is_accepted) >= 100
 }
 
-test "so is one in any other shot" (number: ShotNumber, seed: Int) {
+test "in any shot, a smooth repair that reaches the teacup is accepted just when it hits nothing" (
+  number: ShotNumber,
+  seed: Int,
+) {
   _ = check_repairs(number, seed)
 }
 

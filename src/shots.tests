@@ -106,7 +106,7 @@ test "each of the first 1,000 shots is fair and can be repaired" {
   for number in 1..=1000 { check_shot(number) }
 }
 
-test "so is any other" (number: ShotNumber) { check_shot(number) }
+test "a shot of any number is fair and can be repaired" (number: ShotNumber) { check_shot(number) }
 
 test "a knock isn't hidden by a hand that's close to the joint" { check_shot(5115381907478227591) }
 
@@ -180,13 +180,13 @@ test "a shot that has no twist is the plain one" {
   }
 }
 
-test "nor has any shot with two knocks changed" {
+test "no shot in the first 1,000 that has two knocks and no jam has changed" {
   numbers = first_thousand.filter(number => model.knock_count(number) == 2 and number % 2 == 0)
   expect checksum(numbers.map(number => Shot.new(number)))
     == "ca11ea13f665e6586fbc5c10eecfa7347bdd42dc883b04981cf7e87294bbb78b"
 }
 
-test "nor has any shot with a jam" {
+test "no shot in the first 1,000 that has a jam has changed" {
   numbers = first_thousand.filter(number => model.has_a_jam(number))
   expect checksum(numbers.map(number => Shot.new(number)))
     == "2ba75264b15571717282b5a71b205aae49c9c17bf68d306759c15f0cac368cae"

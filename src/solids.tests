@@ -51,6 +51,9 @@ test "a line that grazes a corner, runs along an edge or misses by a micrometer 
   }
 }
 
-test "so is any other line" (from: (i8, i8), to: (i8, i8)) {
+test "any line near the cup touches the same solids as in the model" (
+  from: (i8, i8),
+  to: (i8, i8),
+) {
   check_line(beside(handle, from.0, from.1), beside(handle, to.0, to.1))
 }

@@ -63,7 +63,7 @@ test "the advice about shot 21's hit offers other joints, and they make a wrap" 
   expect player.press("\r").contains("still warm! ★★★")
 }
 
-test "the same advice shows in shots 546 and 941, where timing isn't enough either" {
+test "both ways out of a hit are given in shots 546 and 941, where timing isn't enough" {
   var player = Player.new(546)
   _ = player.accuse(:elbow, 3)
   _ = player.accuse(:chest, 10)
@@ -108,7 +108,10 @@ test "a repair whose only flaw is a hit is given both ways out, before it's refu
   expect List.filled_by(30, at => check_advice(at + 1, at)).sum() >= 50
 }
 
-test "so is one in any other shot" (number: ShotNumber, seed: Int) {
+test "in any shot, a repair whose only flaw is a hit is given both ways out" (
+  number: ShotNumber,
+  seed: Int,
+) {
   set_time_limit(120s)
   _ = check_advice(number, seed)
 }
