@@ -110,34 +110,46 @@ test "a shot of any number is fair and can be repaired" (number: ShotNumber) { c
 
 test "a knock isn't hidden by a hand that's close to the joint" { check_shot(5115381907478227591) }
 
-// The shot that a number gave before there were twists.
+// The shot that a number would give with one knock and no jam. That's the player's own if the
+// number has no twist, and it's where a jammed shot with one knock starts from.
 fn plain_shot(number: ShotNumber) -> Shot { make_up(number, Twists {}) }
 
-// The gesture, and the knock's joint, frame and steps. Frames count from 0.
-fn answer(number: ShotNumber) -> (Gesture, Joint, Int, Int) {
-  shot = plain_shot(number)
-  knock = shot.puzzle.knocks[0]
-  (shot.gesture, knock.joint, knock.frame, knock.steps)
+// The gesture, and each knock's joint, frame and steps. Frames count from 0.
+type Answer = (Gesture, List<(Joint, Int, Int)>)
+
+fn answer_to(shot: Shot) -> Answer {
+  (shot.gesture, shot.puzzle.knocks.map(knock => (knock.joint, Int(knock.frame), knock.steps)))
 }
 
-// A number has to give the same puzzle in every run and every version. If this test or the next one
-// fails, players' shots have changed, so don't just copy in the new values.
+fn answer(number: ShotNumber) -> Answer { answer_to(Shot.new(number)) }
+fn plain_answer(number: ShotNumber) -> Answer { answer_to(plain_shot(number)) }
+
+// A number has to give the same puzzle in every run and every version. If one of these answers or
+// the checksums below is wrong, shots have changed, so don't just copy in the new values.
 test answer {
-  1                   => (:lap, :shoulder, 6, 10)
-  2                   => (:heart, :chest, 6, 7)
-  3                   => (:heart, :elbow, 6, -12)
-  4                   => (:chin, :chest, 3, -8)
-  5                   => (:heart, :chest, 6, 8)
-  6                   => (:heart, :elbow, 9, 11)
-  7                   => (:lap, :elbow, 8, -9)
-  8                   => (:lap, :wrist, 10, -16)
-  9                   => (:lap, :waist, 7, 10)
-  10                  => (:heart, :wrist, 11, 16)
-  11                  => (:chin, :chest, 5, -9)
-  12                  => (:chin, :chest, 9, 9)
-  1000                => (:lap, :elbow, 9, -11)
-  4294967297          => (:hat, :waist, 9, -10)
-  9223372036854775807 => (:lap, :waist, 8, -9)
+  1                   => (:lap, [(:shoulder, 6, 10)])
+  2                   => (:heart, [(:chest, 6, 7)])
+  3                   => (:heart, [(:elbow, 6, -12)])
+  4                   => (:chin, [(:chest, 3, -8)])
+  5                   => (:heart, [(:chest, 6, 8)])
+  6                   => (:heart, [(:elbow, 9, 11)])
+  7                   => (:lap, [(:elbow, 8, -9)])
+  8                   => (:lap, [(:wrist, 10, -16)])
+  9                   => (:lap, [(:waist, 7, 10)])
+  10                  => (:heart, [(:wrist, 11, 16)])
+  11                  => (:chin, [(:chest, 5, -9)])
+  12                  => (:heart, [(:chest, 5, 11), (:wrist, 9, -12)])
+  1000                => (:lap, [(:elbow, 9, -11)])
+  4294967297          => (:hat, [(:waist, 9, -10)])
+  9223372036854775807 => (:lap, [(:waist, 8, -9)])
+}
+
+// These are the numbers above that have a twist.
+test plain_answer {
+  11                  => (:chin, [(:chest, 5, -9)])
+  12                  => (:chin, [(:chest, 9, 9)])
+  4294967297          => (:hat, [(:waist, 9, -10)])
+  9223372036854775807 => (:lap, [(:waist, 8, -9)])
 }
 
 fn checksum(shots: [Shot]) -> Text {
@@ -155,22 +167,12 @@ fn checksum(shots: [Shot]) -> Text {
   codec.hex(hash.digest())
 }
 
-// The first puzzle that each of these would otherwise give has a hit.
-const passed_over: List<Int> = [
-  45, 60, 115, 122, 130, 143, 145, 155, 172, 207, 248, 251, 268, 298, 324, 328, 363, 375, 377, 394,
-  425, 476, 498, 522, 528, 538, 540, 580, 581, 610, 612, 615, 616, 617, 618, 655, 657, 691, 692,
-  702, 742, 750, 783, 789, 803, 805, 819, 831, 837, 868, 877, 910, 927, 942, 991,
-]
+const first_thousand = List.filled_by(1000, at => at + 1)
 
 test "no angle, teacup or known repair in the first 1,000 plain shots has changed" {
-  others = List.filled_by(1000, at => at + 1).filter(number => not passed_over.has(number))
-  expect checksum(others.map(number => plain_shot(number)))
-    == "dbb7b672037d2038160f3f8c0523b45e1734ba7f94d532b7235805e187900aaa"
-  expect checksum(passed_over.map(number => plain_shot(number)))
-    == "3d02dbdd19ae0d937ac8c828fa842ef36320dbfd0713c9856781943d2b45f420"
+  expect checksum(first_thousand.map(number => plain_shot(number)))
+    == "dec17d90a63c27027abe7d3a3710c8679c7aad7cb35c2ff368707d0e4282a45d"
 }
-
-const first_thousand = List.filled_by(1000, at => at + 1)
 
 fn has_a_twist(number: Int) -> Bool { model.knock_count(number) == 2 or model.has_a_jam(number) }
 
@@ -209,8 +211,9 @@ test "any joint but the neck can be jammed, with one knock or two" {
   expect Joint.all.filter(joint => not puzzles.any(made => made.jammed == joint)) == [:neck]
 }
 
-// These numbers have other puzzles now, but the poses hit what they did.
-test "the poses of plain shots 93 and 273 hit the table and the cup, or clear them" {
+// Each row turns the knock back smoothly in frames 14 to 20, and lists the frames that then hit, as
+// the screen numbers them.
+test "smooth repairs of plain shots 93 and 273 hit the table or the cup, or clear them" {
   (number, nudges, marked, flaw) = each<(ShotNumber, [Int; 7], List<Int>, Flaw?)>(
     (93, [0, 1, 2, 2, 3, 2, 1], [17, 18], :hit(Hit { solid: :table, frame: 16 })),
     (93, [1, 1, 2, 2, 2, 2, 1], [], none),
@@ -224,8 +227,8 @@ test "the poses of plain shots 93 and 273 hit the table and the cup, or clear th
   }
 
   expect made.goal.flaw(nudged) == flaw
-  expect first_thousand[..frame_count].filter(at => made.goal.hit_in(nudged, at - 1) is not none)
-    == marked
+  frame_numbers = List.filled_by(frame_count, at => at + 1)
+  expect frame_numbers.filter(shown => made.goal.hit_in(nudged, shown - 1) is not none) == marked
 }
 
 test "any two suspects can be knocked, in either order" {

@@ -37,6 +37,8 @@ test "hints undo other nudges in shot 23, and leave its jammed shoulder alone" {
   expect player.press("\r").contains("That's a wrap")
 }
 
+// The first puzzle that's made up for each of these numbers has a hit, so the game has to pass it
+// over.
 test "hints don't lead the hand through the table or into the cup" {
   var player = Player.new(each(45, 60, 115, 122, 130, 172))
   expect player.finish_by_hints().contains("That's a wrap")
