@@ -53,11 +53,15 @@ fn play(
   if not exec.wait_for_end(child) is :exited(0) { panic("it didn't end cleanly") }
 }
 
+// This is the first game in README.md, so keep the two alike.
 fn play_the_first_shot(columns: tui.Dimension, rows: tui.Dimension) {
   play(program(), 1, columns, rows, [
-    (up.repeat(2) + left.repeat(3) + "\r", "Found it!"),
+    (
+      up.repeat(2) + left.repeat(3) + "\r",
+      "Found it! The shoulder was knocked by +10 steps in frame 7.",
+    ),
     (("-" + right).repeat(10), "✓ 0 mm from the cup"),
-    ("\r", "★★★"),
+    ("\r", "That's a wrap, and the tea is still warm! ★★★"),
     ("n", "Shot 2"),
   ])
 }
